@@ -1,0 +1,130 @@
+// The life of one block: what opens it, what it then owes, and what closes it again.
+import time { Date }
+
+pub type Months = Int where it >= 1
+pub type StemsPerHectare = Int where it >= 0
+pub type Meters = Decimal(2) where it >= 0
+
+// What a block's young trees have to reach, and how long the forester has for each job.
+pub data Standard {
+  replant_within_months: Months,
+  survey_within_months: Months,
+  min_stems_per_ha: StemsPerHectare,
+  min_height_m: Meters,
+} where min_stems_per_ha >= 1, "min_stems_per_ha must be at least 1, or bare ground would pass"
+
+pub data Survey { stems_per_ha: StemsPerHectare, height_m: Meters }
+pub type Action = harvest | fire | planting | survey(Survey)
+
+// `regrown_on` is the date of the survey that closed the block, if it has ever been open.
+pub type Cover = standing(regrown_on: Date?) | open(Duty)
+
+pub data Duty {
+  // The latest harvest or fire, which may be after the one that set the deadline.
+  cleared_on: Date,
+  replant_by: Date,
+  stage: Stage,
+}
+
+pub type Stage = bare | growing(survey_by: Date)
+
+pub table Refusal   | message: Str {
+  already_open      | "the block is already open"
+  not_open          | "the block isn't open, so a harvest or a fire may be missing before this"
+  too_soon          | "a survey on the day of a harvest or a fire can't show regrowth"
+  past_the_calendar | "its deadline would fall after the year 9999"
+}
+
+pub fn Cover.is_open(self) -> Bool { self is :open(_) }
+
+pub spec fn is_passing_survey(action: Action, standard: Standard) -> Bool {
+  action is :survey(survey)
+    and survey.stems_per_ha >= standard.min_stems_per_ha
+    and survey.height_m >= standard.min_height_m
+}
+
+// Returns the block's cover after the action. The limit on openings is the estate's to apply.
+pub fn Cover.after(self, action: Action, date: Date, standard: Standard) -> Cover fails Refusal {
+  // A harvest or a fire leaves the block open, and nothing else opens it.
+  claim if succeeds and action is :harvest | :fire { result is :open(duty) and duty.stage is :bare }
+  claim if succeeds and self is :standing(_) and action is :planting | :survey(_) { result == self }
+
+  // An open block is closed by a passing survey from after its clearing, and by nothing else.
+  claim if self is :open(duty) {
+    (succeeds and result is :standing(_))
+      == (is_passing_survey(action, standard) and date > duty.cleared_on)
+  }
+
+  // Whatever the standard, ground with no trees on it never comes to count as forest.
+  claim if succeeds and action is :survey(survey) and survey.stems_per_ha == 0 {
+    result is :open(duty) and duty.stage is :bare
+  }
+
+  // The deadline is set when the block opens, and never moves.
+  claim if succeeds and result is :open(duty) {
+    match self {
+      :standing(_) => date.plus_months(standard.replant_within_months) == duty.replant_by
+      :open(earlier) => duty.replant_by == earlier.replant_by
+    }
+  }
+
+  claim if action is :harvest {
+    succeeds
+      == (self is :standing(_) and date.plus_months(standard.replant_within_months) is not none)
+  }
+
+  if self is :open(duty) { return duty.after(action, date, standard) }
+
+  match action {
+    :harvest | :fire => {
+      replant_by = deadline(date, standard.replant_within_months)
+      :open(Duty { cleared_on: date, replant_by, stage: :bare })
+    }
+    :survey(survey) if standard.judge(survey) is :passed => self
+    :planting | :survey(_) => fail :not_open
+  }
+}
+
+fn Duty.after(self, action: Action, date: Date, standard: Standard) -> Cover fails Refusal {
+  match action {
+    :harvest => fail :already_open
+    :fire => :open(Duty { ..self, cleared_on: date, stage: :bare })
+    // Filling gaps doesn't put off the survey, or a block could go unmeasured for ever.
+    :planting if @stage is :growing(_) => :open(self)
+    :planting => :open(@growing_from(date, standard))
+    :survey(_) if date <= @cleared_on => fail :too_soon
+    :survey(survey) => match standard.judge(survey) {
+      :passed => :standing(date)
+      :too_short => :open(@growing_from(date, standard))
+      :too_sparse => :open(Duty { ..self, stage: :bare })
+    }
+  }
+}
+
+fn Duty.growing_from(self, date: Date, standard: Standard) -> Duty fails Refusal {
+  Duty { ..self, stage: :growing(deadline(date, standard.survey_within_months)) }
+}
+
+type Verdict = passed | too_short | too_sparse
+
+fn Standard.judge(self, survey: Survey) -> Verdict {
+  if survey.stems_per_ha < @min_stems_per_ha { return :too_sparse }
+  if survey.height_m < @min_height_m { :too_short } else { :passed }
+}
+
+fn deadline(start: Date, months: Months) -> Date fails Refusal {
+  start.plus_months(months) else fail :past_the_calendar
+}
+
+pub type Job = replant | survey
+pub data Work { job: Job, due: Date }
+
+// Work that's done on the day that it's due is on time.
+pub fn Work.is_overdue(self, today: Date) -> Bool { today > @due }
+
+pub fn Duty.next_work(self) -> Work {
+  match @stage {
+    :bare => Work { job: :replant, due: @replant_by }
+    :growing(survey_by) => Work { job: :survey, due: survey_by }
+  }
+}

@@ -1,0 +1,17 @@
+// Values that the tests of several modules share.
+import time { Date }
+import ./regrowth { Action, Standard, Survey }
+
+pub const radiata = Standard {
+  replant_within_months: 24,
+  survey_within_months: 12,
+  min_stems_per_ha: 900,
+  min_height_m: 1.5,
+}
+
+// One survey just meets `radiata`, and the others just miss it.
+pub const passing: Action = :survey(Survey { stems_per_ha: 900, height_m: 1.5 })
+pub const too_short: Action = :survey(Survey { stems_per_ha: 900, height_m: 1.49 })
+pub const too_sparse: Action = :survey(Survey { stems_per_ha: 899, height_m: 1.5 })
+
+pub fn day(text: Str) -> Date { Date.parse(text) else panic("a test's date is valid") }
