@@ -1,5 +1,6 @@
 // Values that the tests of several modules share.
 import time { Date }
+import ./land { Area, Listing }
 import ./regrowth { Action, Standard, Survey }
 
 pub const radiata = Standard {
@@ -15,3 +16,8 @@ pub const too_short: Action = :survey(Survey { stems_per_ha: 900, height_m: 1.49
 pub const too_sparse: Action = :survey(Survey { stems_per_ha: 899, height_m: 1.5 })
 
 pub fn day(text: Str) -> Date { Date.parse(text) else panic("a test's date is valid") }
+
+// The neighbors' names have spaces between them.
+pub fn block(name: Str, area: Area, neighbors: Str = "") -> Listing {
+  Listing { name, area, standard: radiata, neighbors: neighbors.words().map(word => "{word}") }
+}
