@@ -1,0 +1,84 @@
+// Joins open blocks into openings. Throughout, `covers` has each block's cover, by its id.
+import ./land { BlockId, Land }
+import ./regrowth { Cover }
+
+// Says that `members` is the opening that `start` is in, or would be in if it were felled.
+pub spec fn is_opening_around(
+  land: Land,
+  covers: [Cover],
+  start: BlockId,
+  members: [BlockId],
+) -> Bool {
+  members.all_distinct(id => id)
+    and spreads_from(land, covers, start, members)
+    and every id in members { has_open_neighbors_of(land, covers, id, members) }
+}
+
+// After `start`, each member is an open neighbor of an earlier one.
+spec fn spreads_from(land: Land, covers: [Cover], start: BlockId, members: [BlockId]) -> Bool {
+  members.size > 0
+    and members[0] == start
+    and members.all(id => 0 <= id < land.blocks.size)
+    and every at in 1..members.size {
+      is_open(covers, members[at])
+        and any earlier in 0..at { touches(land, members[earlier], members[at]) }
+    }
+}
+
+spec fn has_open_neighbors_of(
+  land: Land,
+  covers: [Cover],
+  id: BlockId,
+  members: [BlockId],
+) -> Bool {
+  every other in 0..land.blocks.size {
+    if touches(land, id, other) and is_open(covers, other) { members.has(other) }
+  }
+}
+
+pub spec fn touches(land: Land, id: BlockId, other: BlockId) -> Bool {
+  0 <= id < land.neighbors.size and land.neighbors[id].has(other)
+}
+
+pub spec fn is_open(covers: [Cover], id: BlockId) -> Bool {
+  0 <= id < covers.size and covers[id] is :open(_)
+}
+
+pub fn open_neighbors(land: Land, covers: [Cover], id: BlockId) -> List<BlockId> {
+  claim every other: BlockId {
+    result.has(other) == (touches(land, id, other) and is_open(covers, other))
+  }
+
+  land.neighbors[id].keys().filter(other => covers[other].is_open())
+}
+
+// Returns `start`, open or not, and every block that it reaches over open ground.
+pub fn around(land: Land, covers: [Cover], start: BlockId) -> List<BlockId> {
+  require covers.size == land.blocks.size, 0 <= start < covers.size
+
+  claim is_opening_around(land, covers, start, result)
+
+  var members: List<BlockId> = [start], seen = Set.of([start]), done = 0
+  while done < members.size {
+    invariant 0 <= done <= members.size
+    invariant every id: BlockId { seen.has(id) == members.has(id) }
+    invariant members.all_distinct(id => id) and spreads_from(land, covers, start, members)
+    invariant every at in 0..done { has_open_neighbors_of(land, covers, members[at], members) }
+
+    current = members[done]
+    neighbors = open_neighbors(land, covers, current)
+    for position, neighbor in neighbors {
+      invariant done < members.size and members[done] == current
+      invariant every id: BlockId { seen.has(id) == members.has(id) }
+      invariant members.all_distinct(id => id) and spreads_from(land, covers, start, members)
+      invariant every at in 0..done { has_open_neighbors_of(land, covers, members[at], members) }
+      invariant every at in 0..position { seen.has(neighbors[at]) }
+
+      if seen.add(neighbor) { members.push(neighbor) }
+    }
+
+    done += 1
+  }
+
+  members
+}
