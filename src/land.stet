@@ -4,6 +4,8 @@ import ./regrowth { Standard }
 pub type Hectares = Decimal(4)  // Exact to a square meter.
 pub type Area = Hectares where it > 0
 
+pub fn area_text(area: Hectares) -> Text { "{area.text().without_trailing_zeros()} ha" }
+
 // A block's position in the list that the land was made from.
 pub type BlockId = Int
 

@@ -16,6 +16,15 @@ pub data Standard {
 pub data Survey { stems_per_ha: StemsPerHectare, height_m: Meters }
 pub type Action = harvest | fire | planting | survey(Survey)
 
+pub fn Action.noun(self) -> Str {
+  match self {
+    :harvest => "harvest"
+    :fire => "burning"
+    :planting => "planting"
+    :survey(_) => "survey"
+  }
+}
+
 // `regrown_on` is the date of the survey that closed the block, if it has ever been open.
 pub type Cover = standing(regrown_on: Date?) | open(Duty)
 

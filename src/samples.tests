@@ -1,5 +1,6 @@
 // Values that the tests of several modules share.
 import time { Date }
+import ./estate { Event }
 import ./land { Area, Listing }
 import ./regrowth { Action, Standard, Survey }
 
@@ -20,4 +21,8 @@ pub fn day(text: Str) -> Date { Date.parse(text) else panic("a test's date is va
 // The neighbors' names have spaces between them.
 pub fn block(name: Str, area: Area, neighbors: Str = "") -> Listing {
   Listing { name, area, standard: radiata, neighbors: neighbors.words().map(word => "{word}") }
+}
+
+pub fn on(date: Str, name: Str, action: Action) -> Event {
+  Event { date: day(date), block: name, action }
 }

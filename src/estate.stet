@@ -1,0 +1,103 @@
+// An estate as its history has left it. Every change goes through `record`.
+import time { Date }
+import ./land { Area, BlockId, Hectares, Land }
+import ./openings
+import ./regrowth { Action, Cover }
+
+pub data Event { date: Date, block: Text, action: Action }
+
+pub type Estate {
+  pub readonly land: Land,
+  pub readonly limit: Area,
+  pub readonly covers: List<Cover>,  // Each block's, by its id.
+  pub readonly last_event_on: Date?,
+}
+  claim @covers.size == @land.blocks.size
+
+pub type Refusal =
+  | unknown_block
+  | out_of_order
+  | over_limit(opening: Hectares, limit: Area, open_neighbors: List<Text>)
+  | by_block(regrowth.Refusal)
+
+Refusal is Shown {
+  fn text(self) -> Text {
+    match self {
+      :unknown_block => "there's no such block"
+      :out_of_order => "a later event is already recorded"
+      :over_limit(opening, limit, neighbors) => {
+        joined = if neighbors.is_empty() { "" } else { "with {neighbors.join(", ")} " }
+        "{joined}it would make an opening of {land.area_text(opening)}, "
+          + "and the limit is {land.area_text(limit)}"
+      }
+      :by_block(refusal) => refusal.message
+    }
+  }
+}
+
+// Every block starts out standing.
+pub fn Estate.new(take land: Land, limit: Area) -> Estate {
+  covers = List.filled(land.blocks.size, Cover.standing(none))
+  Estate { land, limit, covers, last_event_on: none }
+}
+
+pub fn Estate.has_event_after(self, date: Date) -> Bool {
+  @last_event_on is some(last) and last > date
+}
+
+pub fn Estate.record(edit self, event: Event) fails Refusal {
+  // A refused event changes nothing, and an accepted one changes only its own block.
+  claim if fails { identical(self, old self) }
+  claim identical(@land, old @land) and @limit == old @limit
+  claim if succeeds {
+    @land.find(event.block) is some(id)
+      and @covers == (old @covers).with_item_at(
+        id,
+        (old @covers)[id].after(event.action, event.date, @land.blocks[id].standard),
+      )
+  }
+
+  id = @land.find(event.block) else fail :unknown_block
+  if @has_event_after(event.date) { fail :out_of_order }
+
+  standard = @land.blocks[id].standard
+  cover = @covers[id].after(event.action, event.date, standard) catch e { fail :by_block(e) }
+  if event.action is :harvest { @check_limit(id) }
+
+  @covers[id] = cover
+  @last_event_on = event.date
+}
+
+fn Estate.check_limit(self, id: BlockId) fails Refusal {
+  opening = @land.area_of(openings.around(@land, @covers, id))
+  if opening > @limit {
+    fail :over_limit(opening, @limit, @land.names_of(openings.open_neighbors(@land, @covers, id)))
+  }
+}
+
+pub data RefusedEvent { event: Event, reason: Refusal }
+
+RefusedEvent is Shown {
+  fn text(self) -> Text {
+    "the {@event.action.noun()} of {@event.block} on {@event.date} is refused: {@reason}"
+  }
+}
+
+// Returns the estate as it stood at the end of `today`. The history may be in any order, except
+// that one day's events are taken as they're listed.
+//
+// A refused event fails the whole replay. Skipping a harvest that really happened would count bare
+// ground as forest.
+pub fn replay(take land: Land, limit: Area, history: [Event], today: Date) -> Estate
+    fails RefusedEvent {
+  // Nothing counts before its date, so a survey can't close a block early.
+  claim if succeeds { not result.has_event_after(today) }
+
+  var estate = Estate(land, limit)
+  for event in history.sorted_by(event => event.date) {
+    if event.date > today { break }
+    estate.record(event) catch reason { fail RefusedEvent { event, reason } }
+  }
+
+  estate
+}

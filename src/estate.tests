@@ -1,0 +1,68 @@
+import ./samples { block, day, on, passing, too_short, too_sparse }
+
+// Four blocks in a row. A, B and C make 50 ha.
+fn row() -> Land {
+  Land([block("A", 20, "B"), block("B", 10, "C"), block("C", 20, "D"), block("D", 0.0001)])
+}
+
+fn row_after(history: [Event]) -> Estate { replay(row(), 50, history, day("2025-01-01")) }
+
+test "an opening may reach the limit, but not pass it by a square meter" {
+  var estate = row_after(["A", "C", "B"].map(name => on("2020-01-01", name, :harvest)))
+  expect estate.record(on("2020-02-01", "D", :harvest)) fails :over_limit(50.0001, 50, ["C"])
+  expect estate.covers.map(cover => cover.is_open()) == [true, true, true, false]
+}
+
+test "a harvest that bridges two openings counts both" {
+  var estate = row_after(["A", "C", "D"].map(name => on("2020-01-01", name, :harvest)))
+  expect estate.record(on("2020-02-01", "B", :harvest)) fails :over_limit(50.0001, 50, ["A", "C"])
+}
+
+test "an opening that a block touches twice counts once" {
+  var estate = Estate(Land([block("A", 20, "B C"), block("B", 20, "C"), block("C", 10)]), 50)
+  for name in ["A", "B", "C"] { estate.record(on("2020-01-01", name, :harvest)) }
+  expect estate.covers.all(cover => cover.is_open())
+}
+
+test "a block that's larger than the limit can't be felled" {
+  var estate = Estate(row(), 19)
+  expect estate.record(on("2020-01-01", "A", :harvest)) fails :over_limit(20, 19, [])
+}
+
+test "a fire is recorded however large it is" {
+  estate = row_after(["A", "B", "C", "D"].map(name => on("2020-01-01", name, :fire)))
+  expect estate.covers.all(cover => cover.is_open())
+}
+
+test "neither time, a planting nor a failed survey frees a neighbor, but a passing survey does" {
+  var estate = row_after(["A", "B", "C"].map(name => on("2020-01-01", name, :fire)))
+  estate.record(on("2021-01-01", "B", each(Action.planting, too_short, too_sparse)))
+  expect estate.record(on("2090-01-01", "D", :harvest)) fails :over_limit(_, _, _)
+  estate.record(on("2090-01-01", "B", passing))
+  estate.record(on("2090-01-01", "D", :harvest))
+  expect estate.covers.map(cover => cover.is_open()) == [true, false, true, true]
+}
+
+test "an event needs a known block, a date in order and an action that suits the block" {
+  var estate = row_after([on("2020-01-02", "A", :harvest)])
+  expect estate.record(on("2020-01-02", "Z", :fire)) fails :unknown_block
+  expect estate.record(on("2020-01-01", "B", :fire)) fails :out_of_order
+  expect estate.record(on("2020-01-02", "A", :harvest)) fails :by_block(:already_open)
+}
+
+test "a history is replayed by date, and only up to the day that's asked for" {
+  history = [on("2023-05-01", "A", passing), on("2020-01-01", "A", :harvest)]
+  expect replay(row(), 50, history, day("2023-04-30")).covers[0].is_open()
+  expect replay(row(), 50, history, day("2023-05-01")).covers[0] == :standing(day("2023-05-01"))
+}
+
+test "one day's events are taken as they're listed, and a refused one stops the replay" {
+  harvest = on("2020-01-01", "A", :harvest)
+  fire = on("2020-01-01", "B", :fire)
+  today = day("2020-01-01")
+  expect replay(row(), 25, [harvest, fire], today).covers[0].is_open()
+  expect replay(row(), 25, [fire, harvest], today) fails RefusedEvent {
+    reason: :over_limit(30, 25, ["B"]),
+    ..,
+  }
+}
