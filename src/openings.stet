@@ -1,5 +1,5 @@
 // Joins open blocks into openings. Throughout, `covers` has each block's cover, by its id.
-import ./land { BlockId, Land }
+import ./land { BlockId, Hectares, Land }
 import ./regrowth { Cover }
 
 // Says that `members` is the opening that `start` is in, or would be in if it were felled.
@@ -81,4 +81,45 @@ pub fn around(land: Land, covers: [Cover], start: BlockId) -> List<BlockId> {
   }
 
   members
+}
+
+pub data Opening { members: List<BlockId>, area: Hectares }
+
+// Every opening, found once, so that asking about all the blocks around a large burn doesn't walk
+// the burn again for each of them.
+pub type Index {
+  pub readonly openings: List<Opening>,
+  positions: List<Int?>,  // For each open block, where its opening is in `openings`.
+}
+
+pub fn Index.new(land: Land, covers: [Cover]) -> Index {
+  require covers.size == land.blocks.size
+
+  var index = Index { openings: [], positions: List<Int?>.filled(covers.size, none) }
+  for id, cover in covers {
+    if cover.is_open() and index.positions[id] is none {
+      members = around(land, covers, id)
+      index.add(Opening { members, area: land.area_of(members) })
+    }
+  }
+
+  index
+}
+
+fn Index.add(edit self, take opening: Opening) {
+  for member in opening.members { @positions[member] = @openings.size }
+  @openings.push(opening)
+}
+
+// The area of the opening that felling a standing block would make.
+pub fn Index.area_if_felled(self, land: Land, id: BlockId) -> Hectares {
+  // Several neighbors may be in one opening, which counts once.
+  var area: Hectares = land.blocks[id].area, joined = Set<Int>()
+  for neighbor in land.neighbors[id] {
+    if @positions[neighbor] is some(position) and joined.add(position) {
+      area += @openings[position].area
+    }
+  }
+
+  area
 }

@@ -1,0 +1,73 @@
+// Where an estate stands on one day: its openings, the work that it owes, and what may be cut next.
+import time { Date }
+import ./estate { Estate }
+import ./land { Area, BlockId, Hectares }
+import ./openings { Index, open_neighbors }
+import ./regrowth { Work }
+
+// Each block is in just one of the last five lists. Work is in order of its due date, and all else
+// is in the order that the forester listed the blocks.
+pub data Standing {
+  date: Date,
+  opening_limit_ha: Area,
+  openings: List<Opening>,
+  overdue: List<Task>,
+  upcoming: List<Task>,
+  may_fell: List<Fellable> = [],
+  held_back: List<HeldBack> = [],
+  too_large: List<TooLarge> = [],
+}
+
+pub data Opening { blocks: List<Text>, area_ha: Hectares }
+pub data Task { block: Text, work: Work }
+
+// `opening_ha` is the opening that felling this block, and no other, would make.
+pub data Fellable { block: Text, opening_ha: Hectares, regrown_on: Date? }
+pub data HeldBack { block: Text, opening_ha: Hectares, open_neighbors: List<Text> }
+
+// A block that's over the limit by itself, so that no neighbor's regrowth would free it.
+pub data TooLarge { block: Text, area_ha: Area }
+
+// For a day before the estate's last event, replay its history up to that day.
+pub fn of(estate: Estate, today: Date) -> Standing {
+  require not estate.has_event_after(today)
+
+  index = Index(estate.land, estate.covers)
+  tasks = tasks_of(estate).sorted_by(task => task.work.due)
+  var standing = Standing {
+    date: today,
+    opening_limit_ha: estate.limit,
+    openings: index.openings.map(one => Opening {
+      blocks: estate.land.names_of(one.members),
+      area_ha: one.area,
+    }),
+    overdue: tasks.filter(task => task.work.is_overdue(today)),
+    upcoming: tasks.filter(task => not task.work.is_overdue(today)),
+  }
+
+  for id, cover in estate.covers {
+    :standing(regrown_on) = cover else continue
+    block = estate.land.blocks[id]
+    opening_ha = index.area_if_felled(estate.land, id)
+    if opening_ha <= estate.limit {
+      standing.may_fell.push(Fellable { block: block.name, opening_ha, regrown_on })
+    } else if block.area <= estate.limit {
+      names = estate.land.names_of(open_neighbors(estate.land, estate.covers, id))
+      standing.held_back.push(HeldBack { block: block.name, opening_ha, open_neighbors: names })
+    } else {
+      standing.too_large.push(TooLarge { block: block.name, area_ha: block.area })
+    }
+  }
+
+  standing
+}
+
+fn tasks_of(estate: Estate) -> List<Task> {
+  var tasks = List<Task>()
+  for id, cover in estate.covers {
+    :open(duty) = cover else continue
+    tasks.push(Task { block: estate.land.blocks[id].name, work: duty.next_work() })
+  }
+
+  tasks
+}
