@@ -26,3 +26,7 @@ pub fn block(name: Str, area: Area, neighbors: Str = "") -> Listing {
 pub fn on(date: Str, name: Str, action: Action) -> Event {
   Event { date: day(date), block: name, action }
 }
+
+const los_robles_bytes: [u8] = embed "../examples/los-robles.json"
+
+pub fn los_robles() -> Text { los_robles_bytes.utf8() else panic("the example is UTF-8") }

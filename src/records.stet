@@ -1,0 +1,61 @@
+// Reads the forester's file, of which examples/los-robles.json is a sample.
+import json { Json }
+import time { Date }
+import ./estate { Event }
+import ./land { Area, Land, Listing }
+import ./regrowth { Action, Meters, Standard, StemsPerHectare, Survey }
+
+pub data Records { land: Land, limit: Area, history: List<Event> }
+
+pub data UnknownStandard { block: Text, standard: Text }
+
+UnknownStandard is Shown {
+  fn text(self) -> Text { "block {@block} has an unknown standard, {@standard}" }
+}
+
+// No field has a default, since a forgotten history or border would hide open ground.
+data File {
+  opening_limit_ha: Area,
+  standards: Map<Text, Standard>,
+  blocks: List<BlockEntry>,
+  history: List<EventEntry>,
+}
+
+File is Json
+
+type Name = Text where not it.is_blank(), "can't be blank"
+data BlockEntry { name: Name, area_ha: Area, standard: Text, neighbors: List<Text> }
+
+type EventEntry = harvest(Dated) | fire(Dated) | planting(Dated) | survey(SurveyEntry)
+EventEntry is Json { tag = :member("event") }
+
+data Dated { date: Date, block: Text }
+data SurveyEntry { date: Date, block: Text, stems_per_ha: StemsPerHectare, height_m: Meters }
+
+pub fn read(source: [u8]) -> Records fails json.Error | UnknownStandard | land.Problem {
+  file = json.decode_strict<File>(source)
+  listings = file.blocks.map(block => block.to_listing(file.standards))
+  history = file.history.map(entry => entry.to_event())
+  Records { land: Land(listings), limit: file.opening_limit_ha, history }
+}
+
+fn BlockEntry.to_listing(self, standards: Map<Text, Standard>) -> Listing {
+  standard = standards.get(@standard)
+    else fail UnknownStandard { block: @name, standard: @standard }
+  Listing { name: @name, area: @area_ha, standard, neighbors: @neighbors }
+}
+
+fn EventEntry.to_event(self) -> Event {
+  match self {
+    :harvest(dated) => dated.to_event(:harvest)
+    :fire(dated) => dated.to_event(:fire)
+    :planting(dated) => dated.to_event(:planting)
+    :survey(SurveyEntry { date, block, stems_per_ha, height_m }) => Event {
+      date,
+      block,
+      action: :survey(Survey { stems_per_ha, height_m }),
+    }
+  }
+}
+
+fn Dated.to_event(self, action: Action) -> Event { Event { date: @date, block: @block, action } }

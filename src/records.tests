@@ -1,0 +1,42 @@
+import ./samples { los_robles, on, radiata }
+
+test "the example's blocks and each kind of event are read" {
+  records = read(los_robles())
+  expect records.limit == 50
+  expect records.land.blocks[3] == land.Block { name: "Estero", area: 9.25, standard: radiata }
+  expect records.land.names_of(records.land.neighbors[3].keys()) == ["Bajo", "Loma"]
+  expect records.history[5..] == [
+    on("2025-11-20", "Ñirre", :harvest),
+    on("2026-02-03", "Bajo", :fire),
+    on("2026-04-20", "Alto", :survey(Survey { stems_per_ha: 420, height_m: 0.5 })),
+    on("2026-07-15", "Ñirre", :planting),
+  ]
+}
+
+// What's wrong with the example, once `right` is replaced by `wrong`.
+fn complaint(right: Str, wrong: Str) -> Text {
+  _ = read(los_robles().replace(right, wrong)) catch e { return "{e}" }
+  "nothing"
+}
+
+test "a value that's out of range is refused, with where it is" {
+  expect complaint("18.5", "0") == `"blocks[0].area_ha": must be more than 0`
+  expect complaint("18.5", "18.50001").ends_with("must have at most 4 digits after the point")
+  expect complaint("420", "-1") == `"history[7].stems_per_ha": must be at least 0`
+  expect complaint("900", "0").ends_with("or bare ground would pass")
+  expect complaint(": 24", ": 0").ends_with(`replant_within_months, line 5": must be at least 1`)
+  expect complaint("02-03", "02-30").starts_with(`"history[6].date": must be a date`)
+  expect complaint(`"name": "Alto"`, `"name": " "`) == `"blocks[0].name": can't be blank`
+}
+
+test "an unknown or missing field is refused" {
+  expect complaint(`"fire"`, `"flood"`).ends_with("must be harvest, fire, planting or survey")
+  expect complaint(`"fire"`, `"survey"`) == `"history[6].stems_per_ha": is needed`
+  expect complaint(`"fire"`, `"fire", "height_m": 1`).ends_with("isn't allowed here")
+  expect complaint("neighbors", "neighbours").contains("neighbours isn't allowed here")
+}
+
+test "a name that stands for nothing is refused" {
+  expect complaint(`"radiata": `, `"pino": `) == "block Alto has an unknown standard, radiata"
+  expect complaint(`["Loma"]`, `["Lomo"]`) == "block Estero has an unknown neighbor, Lomo"
+}
