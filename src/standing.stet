@@ -1,4 +1,5 @@
 // Where an estate stands on one day: its openings, the work that it owes, and what may be cut next.
+import json { Json }
 import time { Date }
 import ./estate { Estate }
 import ./land { Area, BlockId, Hectares }
@@ -17,6 +18,8 @@ pub data Standing {
   held_back: List<HeldBack> = [],
   too_large: List<TooLarge> = [],
 }
+
+pub Standing is Json
 
 pub data Opening { blocks: List<Text>, area_ha: Hectares }
 pub data Task { block: Text, work: Work }

@@ -1,0 +1,36 @@
+// Writes a standing as tables, for a person to read.
+import unicode
+import ./land { area_text }
+import ./standing { Standing, Task }
+
+pub fn text(standing: Standing) -> Text {
+  var out =
+    "Standing on {standing.date}, with openings limited to {area_text(standing.opening_limit_ha)}\n"
+  out += section("Openings", standing.openings, one => [
+    area_text(one.area_ha),
+    one.blocks.join(", "),
+  ])
+  out += section("Overdue work", standing.overdue, task_row)
+  out += section("Upcoming work", standing.upcoming, task_row)
+  out += section("May be felled, each on its own", standing.may_fell, one => {
+    regrown = if one.regrown_on is some(date) { ", passed its survey on {date}" } else { "" }
+    [one.block, "would make an opening of {area_text(one.opening_ha)}{regrown}"]
+  })
+
+  out += section("Held back", standing.held_back, one => {
+    neighbors = one.open_neighbors.join(", ")
+    [one.block, "would make an opening of {area_text(one.opening_ha)}, held by {neighbors}"]
+  })
+
+  out + section("Too large to fell whole", standing.too_large, one => [
+    one.block,
+    area_text(one.area_ha),
+  ])
+}
+
+fn task_row(task: Task) -> List<Text> { [task.block, "{task.work.job.name} by {task.work.due}"] }
+
+fn section<T>(title: Str, items: [T], row: fn(T) -> List<Text>) -> Text {
+  body = if items.is_empty() { "none" } else { unicode.format_table(items.map(row), []) }
+  "\n{title}\n" + body.lines().map(line => "  {line}\n").join("")
+}
