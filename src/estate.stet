@@ -101,3 +101,14 @@ pub fn replay(take land: Land, limit: Area, history: [Event], today: Date) -> Es
 
   estate
 }
+
+// Returns the estate as it would be if all these blocks were felled on one day.
+pub fn Estate.after_felling(self, blocks: [Text], date: Date) -> Estate fails RefusedEvent {
+  var trial = self
+  for block in blocks {
+    event = Event { date, block, action: :harvest }
+    trial.record(event) catch reason { fail RefusedEvent { event, reason } }
+  }
+
+  trial
+}

@@ -17,7 +17,10 @@ data Options {
 }
 
 type Command =
-  | report(file: cli.FileOrDash, Format)  // list openings, work that's due, and what may be felled
+  | report(file: cli.FileOrDash, Format)        // list openings, work and what may be felled
+  | check(file: cli.FileOrDash, blocks: Names)  // say whether these may be felled together
+
+type Names = List<Text> where it.size > 0
 
 data Format {
   json: Bool,  // print JSON
@@ -45,6 +48,10 @@ fn run(options: Options) -> Text {
     :report(file, format) => {
       found = standing.of(load(file, today), today)
       if format.json { json.pretty(json.encode(found)) + "\n" } else { report.text(found) }
+    }
+    :check(file, blocks) => {
+      trial = load(file, today).after_felling(blocks, today)
+      report.approval(blocks, standing.of(trial, today))
     }
   }
 }

@@ -83,6 +83,34 @@ test "a history with a harvest over the limit gives no report" with scenarios {
   })
 }
 
+test "check shows the openings that a harvest would leave" with scenarios {
+  with_tool(() => {
+    expect run_command("check estate.json Estero --on 2027-01-07") == CommandResult {
+      stdout: "Estero may be felled on 2027-01-07\n\nOpenings afterward\n"
+        + "  41.75 ha  Alto, Bajo, Estero\n  12 ha     Ñirre\n",
+    }
+  })
+}
+
+test "check refuses two blocks that only fit one at a time" with scenarios {
+  with_tool(() => {
+    expect run_command("check estate.json Estero Loma --on 2027-01-07") == CommandResult {
+      exit_code: 1,
+      stderr: "standing: the harvest of Loma on 2027-01-07 is refused: with Estero it would make an "
+        + "opening of 71.75 ha, and the limit is 50 ha\n",
+    }
+  })
+}
+
+test "check refuses a block that's unknown, open or named twice" with scenarios {
+  (blocks, reason) =
+    each(("Lomo", "no such block"), ("Alto", "already open"), ("Loma Loma", "already open"))
+  with_tool(() => {
+    ran = run_command("check estate.json {blocks} --on 2027-01-07")
+    expect ran.exit_code == 1 and ran.stdout == "" and ran.stderr.ends_with("{reason}\n")
+  })
+}
+
 test "a file or an argument that can't be read exits with 2" with scenarios {
   with_tool(() => {
     expect run_command("report x")
@@ -93,6 +121,7 @@ test "a file or an argument that can't be read exits with 2" with scenarios {
         stderr: "standing: block Estero has an unknown neighbor, Lomo\n",
       }
 
+    expect run_command("check estate.json").exit_code == 2
     expect run_command("report -", input: "").exit_code == 2
     expect run_command("report estate.json --on 2027-02-30").exit_code == 2
   })

@@ -1,15 +1,13 @@
 // Writes a standing as tables, for a person to read.
+import printf
 import unicode
 import ./land { area_text }
-import ./standing { Standing, Task }
+import ./standing { Opening, Standing, Task }
 
 pub fn text(standing: Standing) -> Text {
   var out =
     "Standing on {standing.date}, with openings limited to {area_text(standing.opening_limit_ha)}\n"
-  out += section("Openings", standing.openings, one => [
-    area_text(one.area_ha),
-    one.blocks.join(", "),
-  ])
+  out += section("Openings", standing.openings, opening_row)
   out += section("Overdue work", standing.overdue, task_row)
   out += section("Upcoming work", standing.upcoming, task_row)
   out += section("May be felled, each on its own", standing.may_fell, one => {
@@ -26,6 +24,17 @@ pub fn text(standing: Standing) -> Text {
     one.block,
     area_text(one.area_ha),
   ])
+}
+
+// Says that these blocks may be felled, given the standing that felling them would leave.
+pub fn approval(blocks: [Text], after: Standing) -> Text {
+  names = printf.replace_control_chars(blocks.join(", "))
+  "{names} may be felled on {after.date}\n"
+    + section("Openings afterward", after.openings, opening_row)
+}
+
+fn opening_row(opening: Opening) -> List<Text> {
+  [area_text(opening.area_ha), opening.blocks.join(", ")]
 }
 
 fn task_row(task: Task) -> List<Text> { [task.block, "{task.work.job.name} by {task.work.due}"] }

@@ -24,6 +24,11 @@ expect_exit 0 "$PROGRAM" report "$example" --on 2027-01-07
 expect_text out 'Alto  replant by 2026-03-10'
 expect_text out 'Cerro  would make an opening of 66.5 ha, held by Alto, Bajo, Ñirre'
 
+expect_exit 0 "$PROGRAM" check "$example" Estero --on 2027-01-07
+expect_text out 'Estero may be felled'
+expect_exit 1 "$PROGRAM" check "$example" Estero Loma --on 2027-01-07
+expect_text err 'opening of 71.75 ha'
+
 # With no date, it has to be allowed to read the machine's time zone.
 expect_exit 0 "$PROGRAM" report - < "$example"
 expect_text out 'Standing on '
