@@ -1,7 +1,7 @@
 // An estate as its history has left it. Every change goes through `record`.
 import time { Date }
 import ./land { Area, BlockId, Hectares, Land }
-import ./openings
+import ./openings { is_patch, square_meters }
 import ./regrowth { Action, Cover }
 
 pub data Event { date: Date, block: Text, action: Action }
@@ -45,6 +45,12 @@ pub fn Estate.has_event_after(self, date: Date) -> Bool {
   @last_event_on is some(last) and last > date
 }
 
+pub spec fn fits(land: Land, covers: [Cover], id: BlockId, limit: Area) -> Bool {
+  every patch: List<BlockId> {
+    if is_patch(land, covers, id, patch) { square_meters(land, patch) <= limit.units }
+  }
+}
+
 pub fn Estate.record(edit self, event: Event) fails Refusal {
   // A refused event changes nothing, and an accepted one changes only its own block.
   claim if fails { identical(self, old self) }
@@ -57,6 +63,20 @@ pub fn Estate.record(edit self, event: Event) fails Refusal {
       )
   }
 
+  // After a harvest, no connected open ground around the block is larger than the limit.
+  claim if succeeds and event.action is :harvest and @land.find(event.block) is some(id) {
+    fits(@land, @covers, id, @limit)
+  }
+
+  // A standing block that fits is always felled, if the date is in order and leaves a deadline.
+  claim if event.action is :harvest and @land.find(event.block) is some(id) {
+    succeeds
+      == ((old @covers)[id] is :standing(_)
+        and fits(@land, old @covers, id, @limit)
+        and not (old self).has_event_after(event.date)
+        and event.date.plus_months(@land.blocks[id].standard.replant_within_months) is not none)
+  }
+
   id = @land.find(event.block) else fail :unknown_block
   if @has_event_after(event.date) { fail :out_of_order }
 
@@ -65,11 +85,17 @@ pub fn Estate.record(edit self, event: Event) fails Refusal {
   if event.action is :harvest { @check_limit(id) }
 
   @covers[id] = cover
+  proof openings.own_cover_is_ignored(@land, old @covers, @covers, id)
   @last_event_on = event.date
 }
 
 fn Estate.check_limit(self, id: BlockId) fails Refusal {
-  opening = @land.area_of(openings.around(@land, @covers, id))
+  claim succeeds == fits(@land, @covers, id, @limit)
+
+  members = openings.around(@land, @covers, id)
+  opening = @land.area_of(members)
+  prove opening.units == square_meters(@land, members)
+  proof openings.opening_holds_every_patch(@land, @covers, id, members)
   if opening > @limit {
     fail :over_limit(opening, @limit, @land.names_of(openings.open_neighbors(@land, @covers, id)))
   }

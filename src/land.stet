@@ -20,6 +20,7 @@ pub type Land {
   ids: Map<Text, BlockId>,
 }
   claim @neighbors.size == @blocks.size and is_mutual(@neighbors)
+  claim every name, id in @ids { 0 <= id < @blocks.size and @blocks[id].name == name }
 
 spec fn is_mutual(neighbors: [Set<BlockId>]) -> Bool {
   every id in 0..neighbors.size {

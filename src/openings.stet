@@ -2,6 +2,8 @@
 import ./land { BlockId, Hectares, Land }
 import ./regrowth { Cover }
 
+part proofs/openings
+
 // Says that `members` is the opening that `start` is in, or would be in if it were felled.
 pub spec fn is_opening_around(
   land: Land,
@@ -9,9 +11,20 @@ pub spec fn is_opening_around(
   start: BlockId,
   members: [BlockId],
 ) -> Bool {
-  members.all_distinct(id => id)
-    and spreads_from(land, covers, start, members)
-    and every id in members { has_open_neighbors_of(land, covers, id, members) }
+  is_patch(land, covers, start, members) and is_whole(land, covers, members)
+}
+
+// A patch is `start` and any amount of the open ground that's connected to it, with no block twice.
+pub spec fn is_patch(land: Land, covers: [Cover], start: BlockId, members: [BlockId]) -> Bool {
+  members.all_distinct(id => id) and spreads_from(land, covers, start, members)
+}
+
+spec fn is_whole(land: Land, covers: [Cover], members: [BlockId]) -> Bool {
+  every id in members { has_open_neighbors_of(land, covers, id, members) }
+}
+
+pub spec fn square_meters(land: Land, ids: [BlockId]) -> Int {
+  ids.sum(id => if 0 <= id < land.blocks.size { land.blocks[id].area.units } else { 0 })
 }
 
 // After `start`, each member is an open neighbor of an earlier one.

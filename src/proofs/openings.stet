@@ -1,0 +1,57 @@
+part of openings
+
+// A patch that starts in a region can't leave it, if no open ground leads out.
+proof fn stays_inside(
+  land: Land,
+  covers: [Cover],
+  start: BlockId,
+  patch: [BlockId],
+  region: [BlockId],
+  count: Int,
+) {
+  require spreads_from(land, covers, start, patch), 0 <= count <= patch.size
+  require is_whole(land, covers, region), region.has(start)
+  decreases count
+
+  claim every at in 0..count { region.has(patch[at]) }
+
+  if count > 0 { stays_inside(land, covers, start, patch, region, count - 1) }
+}
+
+proof fn part_is_no_larger(land: Land, some_ids: [BlockId], all_ids: [BlockId]) {
+  require some_ids.all_distinct(id => id), every id in some_ids { all_ids.has(id) }
+  decreases some_ids.size
+
+  claim square_meters(land, some_ids) <= square_meters(land, all_ids)
+
+  if some_ids.last() is some(last) and all_ids.find(last) is some(at) {
+    part_is_no_larger(land, some_ids[..some_ids.size - 1], all_ids.without(at))
+  }
+}
+
+pub proof fn opening_holds_every_patch(
+  land: Land,
+  covers: [Cover],
+  start: BlockId,
+  members: [BlockId],
+) {
+  require is_whole(land, covers, members), members.has(start)
+
+  claim every patch: List<BlockId> {
+    if is_patch(land, covers, start, patch) {
+      square_meters(land, patch) <= square_meters(land, members)
+    }
+  } by {
+    stays_inside(land, covers, start, patch, members, patch.size)
+    part_is_no_larger(land, patch, members)
+  }
+}
+
+// The patches around a block are the same before and after it's felled.
+pub proof fn own_cover_is_ignored(land: Land, before: [Cover], after: [Cover], start: BlockId) {
+  require every id: BlockId { id == start or is_open(after, id) == is_open(before, id) }
+
+  claim every patch: List<BlockId> {
+    if is_patch(land, after, start, patch) { is_patch(land, before, start, patch) }
+  }
+}
