@@ -105,13 +105,48 @@ pub type Index {
   positions: List<Int?>,  // For each open block, where its opening is in `openings`.
 }
 
+pub spec fn Index.describes(self, land: Land, covers: [Cover]) -> Bool {
+  @is_accurate(land, covers) and every id in 0..covers.size {
+    if is_open(covers, id) { @positions[id] is not none }
+  }
+}
+
+// What the index holds so far is right, though it may lack some openings.
+spec fn Index.is_accurate(self, land: Land, covers: [Cover]) -> Bool {
+  @positions.size == covers.size
+    and covers.size == land.blocks.size
+    and (every id in 0..covers.size {
+      if @positions[id] is some(at) {
+        is_open(covers, id) and 0 <= at < @openings.size and @openings[at].members.has(id)
+      }
+    })
+    and every at, opening in @openings {
+      opening.is_accurate(land, covers) and every id in opening.members { @positions[id] == at }
+    }
+}
+
+spec fn Opening.is_accurate(self, land: Land, covers: [Cover]) -> Bool {
+  @members.size > 0
+    and is_open(covers, @members[0])
+    and is_opening_around(land, covers, @members[0], @members)
+    and @area.units == square_meters(land, @members)
+}
+
 pub fn Index.new(land: Land, covers: [Cover]) -> Index {
   require covers.size == land.blocks.size
 
+  claim result.describes(land, covers)
+
   var index = Index { openings: [], positions: List<Int?>.filled(covers.size, none) }
   for id, cover in covers {
+    invariant index.is_accurate(land, covers)
+    invariant every done in 0..id {
+      if is_open(covers, done) { index.positions[done] is not none }
+    }
+
     if cover.is_open() and index.positions[id] is none {
       members = around(land, covers, id)
+      proof openings_are_apart(index, land, covers, id, members, members.size)
       index.add(Opening { members, area: land.area_of(members) })
     }
   }
@@ -120,19 +155,51 @@ pub fn Index.new(land: Land, covers: [Cover]) -> Index {
 }
 
 fn Index.add(edit self, take opening: Opening) {
+  claim @openings == old @openings + [old opening] and @positions.size == old @positions.size
+  claim every id in 0..@positions.size {
+    if (old opening).members.has(id) {
+      @positions[id] == old @openings.size
+    } else {
+      @positions[id] == (old @positions)[id]
+    }
+  }
+
   for member in opening.members { @positions[member] = @openings.size }
   @openings.push(opening)
 }
 
 // The area of the opening that felling a standing block would make.
-pub fn Index.area_if_felled(self, land: Land, id: BlockId) -> Hectares {
+pub fn Index.area_if_felled(self, land: Land, covers: [Cover], id: BlockId) -> Hectares {
+  proved require @describes(land, covers), 0 <= id < covers.size, not is_open(covers, id)
+
+  claim every members: List<BlockId> {
+    if is_opening_around(land, covers, id, members) { result.units == square_meters(land, members) }
+  }
+
   // Several neighbors may be in one opening, which counts once.
   var area: Hectares = land.blocks[id].area, joined = Set<Int>()
-  for neighbor in land.neighbors[id] {
-    if @positions[neighbor] is some(position) and joined.add(position) {
+  spec var counted: [BlockId] = [id]
+  neighbors = open_neighbors(land, covers, id)
+  for done, neighbor in neighbors {
+    invariant area.units == square_meters(land, counted) and counted.all_distinct(one => one)
+    invariant every other: BlockId {
+      counted.has(other)
+        == (other == id
+          or (0 <= other < covers.size and @positions[other] is some(at) and joined.has(at)))
+    }
+
+    invariant every at in 0..done { counted.has(neighbors[at]) }
+    invariant is_within_opening(land, covers, id, counted)
+
+    position = @positions[neighbor] else panic("every open block is in an opening")
+    if joined.add(position) {
       area += @openings[position].area
+      proof neighbor_brings_its_opening(land, covers, id, neighbor, @openings[position])
+      spec counted = counted + @openings[position].members
     }
   }
 
+  prove is_whole(land, covers, counted)
+  proof same_blocks_same_area(land, covers, id, counted)
   area
 }

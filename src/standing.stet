@@ -51,7 +51,7 @@ pub fn of(estate: Estate, today: Date) -> Standing {
   for id, cover in estate.covers {
     :standing(regrown_on) = cover else continue
     block = estate.land.blocks[id]
-    opening_ha = index.area_if_felled(estate.land, id)
+    opening_ha = index.area_if_felled(estate.land, estate.covers, id)
     if opening_ha <= estate.limit {
       standing.may_fell.push(Fellable { block: block.name, opening_ha, regrown_on })
     } else if block.area <= estate.limit {

@@ -55,3 +55,91 @@ pub proof fn own_cover_is_ignored(land: Land, before: [Cover], after: [Cover], s
     if is_patch(land, after, start, patch) { is_patch(land, before, start, patch) }
   }
 }
+
+// An opening that starts outside the index shares no block with those inside it.
+proof fn openings_are_apart(
+  index: Index,
+  land: Land,
+  covers: [Cover],
+  start: BlockId,
+  patch: [BlockId],
+  count: Int,
+) {
+  require index.is_accurate(land, covers), is_open(covers, start), index.positions[start] is none
+  require spreads_from(land, covers, start, patch), 0 <= count <= patch.size
+  decreases count
+
+  claim every at in 0..count { index.positions[patch[at]] is none }
+
+  if count > 0 {
+    openings_are_apart(index, land, covers, start, patch, count - 1)
+  }
+}
+
+// Borders go both ways, so a patch can't enter such a region either.
+proof fn stays_outside(
+  land: Land,
+  covers: [Cover],
+  start: BlockId,
+  patch: [BlockId],
+  region: [BlockId],
+  count: Int,
+) {
+  require spreads_from(land, covers, start, patch), 0 <= count <= patch.size
+  require is_whole(land, covers, region), is_open(covers, start), not region.has(start)
+  decreases count
+
+  claim every at in 0..count { not region.has(patch[at]) }
+
+  if count > 0 { stays_outside(land, covers, start, patch, region, count - 1) }
+}
+
+spec fn is_within_opening(land: Land, covers: [Cover], start: BlockId, ids: [BlockId]) -> Bool {
+  every members: List<BlockId> {
+    if is_opening_around(land, covers, start, members) {
+      every id in ids { members.has(id) }
+    }
+  }
+}
+
+proof fn neighbor_brings_its_opening(
+  land: Land,
+  covers: [Cover],
+  start: BlockId,
+  neighbor: BlockId,
+  opening: Opening,
+) {
+  require opening.is_accurate(land, covers), opening.members.has(neighbor)
+  require touches(land, start, neighbor), is_open(covers, neighbor)
+
+  claim is_within_opening(land, covers, start, opening.members)
+
+  patch = opening.members
+  prove every members: List<BlockId> {
+    if is_opening_around(land, covers, start, members) {
+      every id in patch { members.has(id) }
+    }
+  } by {
+    prove members.has(neighbor)
+    if members.has(patch[0]) {
+      stays_inside(land, covers, patch[0], patch, members, patch.size)
+    } else {
+      stays_outside(land, covers, patch[0], patch, members, patch.size)
+    }
+  }
+}
+
+proof fn same_blocks_same_area(land: Land, covers: [Cover], start: BlockId, ids: [BlockId]) {
+  require ids.all_distinct(id => id), ids.has(start), is_whole(land, covers, ids)
+  require is_within_opening(land, covers, start, ids)
+
+  claim every members: List<BlockId> {
+    if is_opening_around(land, covers, start, members) {
+      square_meters(land, ids) == square_meters(land, members)
+    }
+  } by {
+    stays_inside(land, covers, start, members, ids, members.size)
+    part_is_no_larger(land, members, ids)
+    part_is_no_larger(land, ids, members)
+  }
+}
