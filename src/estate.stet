@@ -1,7 +1,7 @@
 // An estate as its history has left it. Every change goes through `record`.
 import time { Date }
 import ./land { Area, BlockId, Hectares, Land }
-import ./openings { is_patch, square_meters }
+import ./openings { fits, square_meters }
 import ./regrowth { Action, Cover }
 
 pub data Event { date: Date, block: Text, action: Action }
@@ -43,12 +43,6 @@ pub fn Estate.new(take land: Land, limit: Area) -> Estate {
 
 pub fn Estate.has_event_after(self, date: Date) -> Bool {
   @last_event_on is some(last) and last > date
-}
-
-pub spec fn fits(land: Land, covers: [Cover], id: BlockId, limit: Area) -> Bool {
-  every patch: List<BlockId> {
-    if is_patch(land, covers, id, patch) { square_meters(land, patch) <= limit.units }
-  }
 }
 
 pub fn Estate.record(edit self, event: Event) fails Refusal {

@@ -21,6 +21,7 @@ pub type Land {
 }
   claim @neighbors.size == @blocks.size and is_mutual(@neighbors)
   claim every name, id in @ids { 0 <= id < @blocks.size and @blocks[id].name == name }
+  claim every id, block in @blocks { @ids.get(block.name) == id }
 
 spec fn is_mutual(neighbors: [Set<BlockId>]) -> Bool {
   every id in 0..neighbors.size {
@@ -46,38 +47,73 @@ Problem is Shown {
 }
 
 pub fn Land.new(listings: [Listing]) -> Land fails Problem {
+  // Each block keeps what it was listed with, and no border is lost.
+  claim if succeeds {
+    result.blocks.size == listings.size and every id, one in listings {
+      result.blocks[id] == Block { name: one.name, area: one.area, standard: one.standard }
+        and every name in one.neighbors {
+          result.find(name) is some(other) and result.neighbors[id].has(other)
+        }
+    }
+  }
+
   // If the whole estate's area can be added up, so can any opening's.
-  var ids = Map<Text, BlockId>(), total: Hectares = 0
-  for id, listing in listings {
-    if ids.has(listing.name) { fail :repeated_block(listing.name) }
-    ids[listing.name] = id
+  var total: Hectares = 0
+  for listing in listings {
     total = total.checked_add(listing.area) else fail :too_much_land
   }
 
-  var borders = List<(BlockId, BlockId)>()
+  ids = ids_by_name(listings)
+  blocks = listings.map(one => Block { name: one.name, area: one.area, standard: one.standard })
+  Land { blocks, neighbors: join_both_ways(listings, ids), ids }
+}
+
+fn ids_by_name(listings: [Listing]) -> Map<Text, BlockId> fails Problem {
+  claim if succeeds {
+    every name, id in result { 0 <= id < listings.size and listings[id].name == name }
+  }
+
+  claim if succeeds {
+    every id, listing in listings { result.get(listing.name) == id }
+  }
+
+  var ids = Map<Text, BlockId>()
   for id, listing in listings {
-    for name in listing.neighbors {
+    if ids.has(listing.name) { fail :repeated_block(listing.name) }
+    ids[listing.name] = id
+  }
+
+  ids
+}
+
+spec fn has_named(neighbors: Set<BlockId>, names: [Text], ids: Map<Text, BlockId>) -> Bool {
+  every name in names { ids.get(name) is some(id) and neighbors.has(id) }
+}
+
+fn join_both_ways(listings: [Listing], ids: Map<Text, BlockId>) -> List<Set<BlockId>>
+    fails Problem {
+  claim if succeeds { result.size == listings.size and is_mutual(result) }
+  claim if succeeds {
+    every id, listing in listings { has_named(result[id], listing.neighbors, ids) }
+  }
+
+  var neighbors = List.filled(listings.size, Set<BlockId>())
+  for id, listing in listings {
+    invariant neighbors.size == listings.size and is_mutual(neighbors)
+    invariant every done in 0..id { has_named(neighbors[done], listings[done].neighbors, ids) }
+
+    for at, name in listing.neighbors {
+      invariant neighbors.size == listings.size and is_mutual(neighbors)
+      invariant every done in 0..id { has_named(neighbors[done], listings[done].neighbors, ids) }
+      invariant has_named(neighbors[id], listing.neighbors[..at], ids)
+
       other = ids.get(name) else fail :unknown_neighbor(listing.name, name)
 
       // This is likely a slip for another name, and a missing border would split an opening.
       if other == id { fail :own_neighbor(name) }
-      borders.push((id, other))
+      _ = neighbors[id].add(other)
+      _ = neighbors[other].add(id)
     }
-  }
-
-  blocks = listings.map(one => Block { name: one.name, area: one.area, standard: one.standard })
-  Land { blocks, neighbors: join_both_ways(listings.size, borders), ids }
-}
-
-fn join_both_ways(block_count: Size, borders: [(BlockId, BlockId)]) -> List<Set<BlockId>> {
-  claim result.size == block_count and is_mutual(result)
-
-  var neighbors = List.filled(block_count, Set<BlockId>())
-  for (one, other) in borders {
-    invariant neighbors.size == block_count and is_mutual(neighbors)
-
-    _ = neighbors[one].add(other)
-    _ = neighbors[other].add(one)
   }
 
   neighbors

@@ -1,5 +1,5 @@
 // Joins open blocks into openings. Throughout, `covers` has each block's cover, by its id.
-import ./land { BlockId, Hectares, Land }
+import ./land { Area, BlockId, Hectares, Land }
 import ./regrowth { Cover }
 
 part proofs/openings
@@ -25,6 +25,13 @@ spec fn is_whole(land: Land, covers: [Cover], members: [BlockId]) -> Bool {
 
 pub spec fn square_meters(land: Land, ids: [BlockId]) -> Int {
   ids.sum(id => if 0 <= id < land.blocks.size { land.blocks[id].area.units } else { 0 })
+}
+
+// Says that no patch around the block is larger than the limit.
+pub spec fn fits(land: Land, covers: [Cover], id: BlockId, limit: Area) -> Bool {
+  every patch: List<BlockId> {
+    if is_patch(land, covers, id, patch) { square_meters(land, patch) <= limit.units }
+  }
 }
 
 // After `start`, each member is an open neighbor of an earlier one.
@@ -176,6 +183,8 @@ pub fn Index.area_if_felled(self, land: Land, covers: [Cover], id: BlockId) -> H
     if is_opening_around(land, covers, id, members) { result.units == square_meters(land, members) }
   }
 
+  claim every limit: Area { (result <= limit) == fits(land, covers, id, limit) }
+
   // Several neighbors may be in one opening, which counts once.
   var area: Hectares = land.blocks[id].area, joined = Set<Int>()
   spec var counted: [BlockId] = [id]
@@ -201,5 +210,7 @@ pub fn Index.area_if_felled(self, land: Land, covers: [Cover], id: BlockId) -> H
 
   prove is_whole(land, covers, counted)
   proof same_blocks_same_area(land, covers, id, counted)
+  proof opening_holds_every_patch(land, covers, id, counted)
+  proof patch_grows_to_an_opening(land, covers, id, [id])
   area
 }

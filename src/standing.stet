@@ -3,7 +3,7 @@ import json { Json }
 import time { Date }
 import ./estate { Estate }
 import ./land { Area, BlockId, Hectares }
-import ./openings { Index, open_neighbors }
+import ./openings { Index, fits, open_neighbors }
 import ./regrowth { Work }
 
 // Each block is in just one of the last five lists. Work is in order of its due date, and all else
@@ -35,6 +35,24 @@ pub data TooLarge { block: Text, area_ha: Area }
 pub fn of(estate: Estate, today: Date) -> Standing {
   require not estate.has_event_after(today)
 
+  // A block is offered just when it's standing and fits, which is what a harvest of it needs.
+  claim every id, block in estate.land.blocks {
+    result.may_fell.any(one => one.block == block.name)
+      == (estate.covers[id] is :standing(_) and fits(estate.land, estate.covers, id, estate.limit))
+  }
+
+  // No block lies bare past its deadline without being listed.
+  claim every id, block in estate.land.blocks {
+    if estate.covers[id] is :open(duty) and duty.stage is :bare and today > duty.replant_by {
+      result.overdue.has(Task {
+        block: block.name,
+        work: Work { job: :replant, due: duty.replant_by },
+      })
+    }
+  }
+
+  claim every task in result.overdue { today > task.work.due }
+
   index = Index(estate.land, estate.covers)
   tasks = tasks_of(estate).sorted_by(task => task.work.due)
   var standing = Standing {
@@ -49,6 +67,13 @@ pub fn of(estate: Estate, today: Date) -> Standing {
   }
 
   for id, cover in estate.covers {
+    invariant every other, listed in estate.land.blocks {
+      standing.may_fell.any(one => one.block == listed.name)
+        == (other < id
+          and estate.covers[other] is :standing(_)
+          and fits(estate.land, estate.covers, other, estate.limit))
+    }
+
     :standing(regrown_on) = cover else continue
     block = estate.land.blocks[id]
     opening_ha = index.area_if_felled(estate.land, estate.covers, id)
@@ -66,6 +91,12 @@ pub fn of(estate: Estate, today: Date) -> Standing {
 }
 
 fn tasks_of(estate: Estate) -> List<Task> {
+  claim every id, block in estate.land.blocks {
+    if estate.covers[id] is :open(duty) {
+      result.has(Task { block: block.name, work: duty.next_work() })
+    }
+  }
+
   var tasks = List<Task>()
   for id, cover in estate.covers {
     :open(duty) = cover else continue

@@ -143,3 +143,23 @@ proof fn same_blocks_same_area(land: Land, covers: [Cover], start: BlockId, ids:
     part_is_no_larger(land, ids, members)
   }
 }
+
+proof fn patch_grows_to_an_opening(land: Land, covers: [Cover], start: BlockId, patch: [BlockId]) {
+  require is_patch(land, covers, start, patch)
+  decreases land.blocks.size - patch.size
+
+  claim any members: List<BlockId> { is_opening_around(land, covers, start, members) }
+
+  pigeonhole_in_range(patch, id => id, 0, land.blocks.size)
+  beyond = range_list(0, land.blocks.size).first_where(other => {
+    is_open(covers, other) and not patch.has(other) and patch.any(id => touches(land, id, other))
+  })
+
+  if beyond is some(other) {
+    prove is_patch(land, covers, start, patch + [other])
+    pigeonhole_in_range(patch + [other], id => id, 0, land.blocks.size)
+    patch_grows_to_an_opening(land, covers, start, patch + [other])
+  } else {
+    prove is_opening_around(land, covers, start, patch)
+  }
+}
