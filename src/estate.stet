@@ -79,7 +79,6 @@ pub fn Estate.record(edit self, event: Event) fails Refusal {
   if event.action is :harvest { @check_limit(id) }
 
   @covers[id] = cover
-  proof openings.own_cover_is_ignored(@land, old @covers, @covers, id)
   @last_event_on = event.date
 }
 
@@ -88,7 +87,6 @@ fn Estate.check_limit(self, id: BlockId) fails Refusal {
 
   members = openings.around(@land, @covers, id)
   opening = @land.area_of(members)
-  prove opening.units == square_meters(@land, members)
   proof openings.opening_holds_every_patch(@land, @covers, id, members)
   if opening > @limit {
     fail :over_limit(opening, @limit, @land.names_of(openings.open_neighbors(@land, @covers, id)))

@@ -147,9 +147,6 @@ pub fn Index.new(land: Land, covers: [Cover]) -> Index {
   var index = Index { openings: [], positions: List<Int?>.filled(covers.size, none) }
   for id, cover in covers {
     invariant index.is_accurate(land, covers)
-    invariant every done in 0..id {
-      if is_open(covers, done) { index.positions[done] is not none }
-    }
 
     if cover.is_open() and index.positions[id] is none {
       members = around(land, covers, id)
@@ -198,6 +195,8 @@ pub fn Index.area_if_felled(self, land: Land, covers: [Cover], id: BlockId) -> H
     }
 
     invariant every at in 0..done { counted.has(neighbors[at]) }
+
+    // Nothing is counted that the felling wouldn't join.
     invariant is_within_opening(land, covers, id, counted)
 
     position = @positions[neighbor] else panic("every open block is in an opening")

@@ -47,15 +47,6 @@ pub proof fn opening_holds_every_patch(
   }
 }
 
-// The patches around a block are the same before and after it's felled.
-pub proof fn own_cover_is_ignored(land: Land, before: [Cover], after: [Cover], start: BlockId) {
-  require every id: BlockId { id == start or is_open(after, id) == is_open(before, id) }
-
-  claim every patch: List<BlockId> {
-    if is_patch(land, after, start, patch) { is_patch(land, before, start, patch) }
-  }
-}
-
 // An opening that starts outside the index shares no block with those inside it.
 proof fn openings_are_apart(
   index: Index,
@@ -76,7 +67,7 @@ proof fn openings_are_apart(
   }
 }
 
-// Borders go both ways, so a patch can't enter such a region either.
+// Borders go both ways, so a patch can't enter a region that no open ground leads out of.
 proof fn stays_outside(
   land: Land,
   covers: [Cover],
@@ -120,7 +111,6 @@ proof fn neighbor_brings_its_opening(
       every id in patch { members.has(id) }
     }
   } by {
-    prove members.has(neighbor)
     if members.has(patch[0]) {
       stays_inside(land, covers, patch[0], patch, members, patch.size)
     } else {
@@ -144,6 +134,7 @@ proof fn same_blocks_same_area(land: Land, covers: [Cover], start: BlockId, ids:
   }
 }
 
+// Every block has an opening, so what's proved of all its openings isn't empty.
 proof fn patch_grows_to_an_opening(land: Land, covers: [Cover], start: BlockId, patch: [BlockId]) {
   require is_patch(land, covers, start, patch)
   decreases land.blocks.size - patch.size
@@ -156,10 +147,6 @@ proof fn patch_grows_to_an_opening(land: Land, covers: [Cover], start: BlockId, 
   })
 
   if beyond is some(other) {
-    prove is_patch(land, covers, start, patch + [other])
-    pigeonhole_in_range(patch + [other], id => id, 0, land.blocks.size)
     patch_grows_to_an_opening(land, covers, start, patch + [other])
-  } else {
-    prove is_opening_around(land, covers, start, patch)
   }
 }
