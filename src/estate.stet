@@ -49,6 +49,7 @@ pub fn Estate.record(edit self, event: Event) fails Refusal {
   // A refused event changes nothing, and an accepted one changes only its own block.
   claim if fails { identical(self, old self) }
   claim identical(@land, old @land) and @limit == old @limit
+  claim if succeeds { @last_event_on == event.date }
   claim if succeeds {
     @land.find(event.block) is some(id)
       and @covers == (old @covers).with_item_at(
@@ -67,7 +68,7 @@ pub fn Estate.record(edit self, event: Event) fails Refusal {
     succeeds
       == ((old @covers)[id] is :standing(_)
         and fits(@land, old @covers, id, @limit)
-        and not (old self).has_event_after(event.date)
+        and not (old @last_event_on is some(last) and event.date < last)
         and event.date.plus_months(@land.blocks[id].standard.replant_within_months) is not none)
   }
 

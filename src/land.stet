@@ -119,7 +119,11 @@ fn join_both_ways(listings: [Listing], ids: Map<Text, BlockId>) -> List<Set<Bloc
   neighbors
 }
 
-pub fn Land.find(self, name: Str) -> BlockId? { @ids.get(name) }
+pub fn Land.find(self, name: Str) -> BlockId? {
+  claim every id, block in @blocks { (result == id) == (block.name == name) }
+
+  @ids.get(name)
+}
 
 pub fn Land.area_of(self, ids: [BlockId]) -> Hectares { ids.sum(id => @blocks[id].area) }
 

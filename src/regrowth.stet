@@ -58,6 +58,14 @@ pub fn Cover.after(self, action: Action, date: Date, standard: Standard) -> Cove
   claim if succeeds and action is :harvest | :fire { result is :open(duty) and duty.stage is :bare }
   claim if succeeds and self is :standing(_) and action is :planting | :survey(_) { result == self }
 
+  claim if succeeds and result is :open(duty) {
+    if action is :harvest | :fire {
+      duty.cleared_on == date
+    } else {
+      self is :open(earlier) and duty.cleared_on == earlier.cleared_on
+    }
+  }
+
   // An open block is closed by a passing survey from after its clearing, and by nothing else.
   claim if self is :open(duty) {
     (succeeds and result is :standing(_))
