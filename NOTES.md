@@ -15,3 +15,17 @@
 5. A block is listed as one that may be felled just when it's standing and its opening would fit the limit.
 6. No open block drops out of sight: each owes a planting or a survey, which is overdue once its date has passed.
 7. A refused event changes nothing, and an accepted one changes only its own block.
+
+## Other rules
+- An opening of exactly the limit is allowed, and work that's done on its due date is on time.
+- A deadline that lands on a day that its month lacks is that month's last day. An event whose deadline would be after the year 9999 is refused.
+- Events dated after the day asked for are left out, unchecked, and standard error says how many. So a planned harvest holds back no neighbor until its date.
+- Any refused event in the history stops both commands, which name the first one.
+- A survey of an open block on the day of its harvest or fire is refused, since it can't show regrowth.
+- A standing block takes a passing survey, which changes nothing. A planting or any other survey of it is refused, since a harvest or a fire is likely missing.
+- Planting again among growing trees doesn't put off the survey that's due.
+- Work that was done late is no longer listed as overdue.
+- A block that's held back lists all its open neighbors, though the regrowth of fewer, or of a block beyond them, may free it.
+- A block that's larger than the limit is listed apart, and blames no neighbor.
+- Names match exactly, in case and accents. A blank or repeated block name, an unknown neighbor or standard, and a block that names itself as a neighbor are refused.
+- A standard has to ask for at least one stem a hectare, and allow at least a month for each job.

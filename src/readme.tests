@@ -1,0 +1,25 @@
+// The example of the library in README.md.
+import time { Date }
+import ./estate { Estate, Event }
+import ./land { Land, Listing }
+import ./regrowth { Standard }
+import ./standing
+
+fn held_back_by_felling_alto(today: Date) -> List<Text> {
+  standard = Standard {
+    replant_within_months: 24,
+    survey_within_months: 12,
+    min_stems_per_ha: 900,
+    min_height_m: 1.5,
+  }
+
+  alto = Listing { name: "Alto", area: 30, standard, neighbors: ["Bajo"] }
+  bajo = Listing { name: "Bajo", area: 25, standard, neighbors: [] }
+  var pines = Estate(Land([alto, bajo]), 50)
+  pines.record(Event { date: today, block: "Alto", action: :harvest })
+  standing.of(pines, today).held_back.map(held => held.block)  // ["Bajo"]
+}
+
+test "the README's example" {
+  expect held_back_by_felling_alto(Date { year: 2027, month: 1, day: 7 }) == ["Bajo"]
+}
