@@ -29,6 +29,15 @@ spec fn is_mutual(neighbors: [Set<BlockId>]) -> Bool {
   }
 }
 
+spec fn has_only_listed_borders(neighbors: [Set<BlockId>], listings: [Listing]) -> Bool {
+  neighbors.size == listings.size and every id, one in listings {
+    every other in neighbors[id] {
+      0 <= other < listings.size
+        and (one.neighbors.has(listings[other].name) or listings[other].neighbors.has(one.name))
+    }
+  }
+}
+
 pub type Problem =
   | repeated_block(Text)
   | unknown_neighbor(block: Text, neighbor: Text)
@@ -56,6 +65,9 @@ pub fn Land.new(listings: [Listing]) -> Land fails Problem {
         }
     }
   }
+
+  // No border is invented, which would refuse a harvest that fits.
+  claim if succeeds { has_only_listed_borders(result.neighbors, listings) }
 
   // If the whole estate's area can be added up, so can any opening's.
   var total: Hectares = 0
@@ -92,18 +104,21 @@ spec fn has_named(neighbors: Set<BlockId>, names: [Text], ids: Map<Text, BlockId
 
 fn join_both_ways(listings: [Listing], ids: Map<Text, BlockId>) -> List<Set<BlockId>>
     fails Problem {
+  proved require every name, id in ids { 0 <= id < listings.size and listings[id].name == name }
+
   claim if succeeds { result.size == listings.size and is_mutual(result) }
+  claim if succeeds { has_only_listed_borders(result, listings) }
   claim if succeeds {
     every id, listing in listings { has_named(result[id], listing.neighbors, ids) }
   }
 
   var neighbors = List.filled(listings.size, Set<BlockId>())
   for id, listing in listings {
-    invariant neighbors.size == listings.size and is_mutual(neighbors)
+    invariant is_mutual(neighbors) and has_only_listed_borders(neighbors, listings)
     invariant every done in 0..id { has_named(neighbors[done], listings[done].neighbors, ids) }
 
     for at, name in listing.neighbors {
-      invariant neighbors.size == listings.size and is_mutual(neighbors)
+      invariant is_mutual(neighbors) and has_only_listed_borders(neighbors, listings)
       invariant every done in 0..id { has_named(neighbors[done], listings[done].neighbors, ids) }
       invariant has_named(neighbors[id], listing.neighbors[..at], ids)
 
