@@ -38,6 +38,12 @@ spec fn has_only_listed_borders(neighbors: [Set<BlockId>], listings: [Listing]) 
   }
 }
 
+spec fn names_other_blocks(listing: Listing, listings: [Listing]) -> Bool {
+  every name in listing.neighbors {
+    name != listing.name and any other in listings { other.name == name }
+  }
+}
+
 pub type Problem =
   | repeated_block(Text)
   | unknown_neighbor(block: Text, neighbor: Text)
@@ -69,9 +75,17 @@ pub fn Land.new(listings: [Listing]) -> Land fails Problem {
   // No border is invented, which would refuse a harvest that fits.
   claim if succeeds { has_only_listed_borders(result.neighbors, listings) }
 
+  // A map is refused just when a name is repeated, a neighbor is wrong or the areas overflow.
+  claim succeeds
+    == (listings.all_distinct(one => one.name)
+      and (every one in listings { names_other_blocks(one, listings) })
+      and listings.sum(one => one.area.units) <= Int.max_value())
+
   // If the whole estate's area can be added up, so can any opening's.
   var total: Hectares = 0
-  for listing in listings {
+  for at, listing in listings {
+    invariant total.units == listings[..at].sum(one => one.area.units)
+
     total = total.checked_add(listing.area) else fail :too_much_land
   }
 
@@ -81,6 +95,7 @@ pub fn Land.new(listings: [Listing]) -> Land fails Problem {
 }
 
 fn ids_by_name(listings: [Listing]) -> Map<Text, BlockId> fails Problem {
+  claim succeeds == listings.all_distinct(one => one.name)
   claim if succeeds {
     every name, id in result { 0 <= id < listings.size and listings[id].name == name }
   }
@@ -91,6 +106,9 @@ fn ids_by_name(listings: [Listing]) -> Map<Text, BlockId> fails Problem {
 
   var ids = Map<Text, BlockId>()
   for id, listing in listings {
+    invariant every name, at in ids { 0 <= at < id and listings[at].name == name }
+    invariant every at in 0..id { ids.get(listings[at].name) == at }
+
     if ids.has(listing.name) { fail :repeated_block(listing.name) }
     ids[listing.name] = id
   }
@@ -105,7 +123,9 @@ spec fn has_named(neighbors: Set<BlockId>, names: [Text], ids: Map<Text, BlockId
 fn join_both_ways(listings: [Listing], ids: Map<Text, BlockId>) -> List<Set<BlockId>>
     fails Problem {
   proved require every name, id in ids { 0 <= id < listings.size and listings[id].name == name }
+  proved require every id, listing in listings { ids.get(listing.name) == id }
 
+  claim succeeds == every listing in listings { names_other_blocks(listing, listings) }
   claim if succeeds { result.size == listings.size and is_mutual(result) }
   claim if succeeds { has_only_listed_borders(result, listings) }
   claim if succeeds {
@@ -116,11 +136,13 @@ fn join_both_ways(listings: [Listing], ids: Map<Text, BlockId>) -> List<Set<Bloc
   for id, listing in listings {
     invariant is_mutual(neighbors) and has_only_listed_borders(neighbors, listings)
     invariant every done in 0..id { has_named(neighbors[done], listings[done].neighbors, ids) }
+    invariant every done in 0..id { names_other_blocks(listings[done], listings) }
 
     for at, name in listing.neighbors {
       invariant is_mutual(neighbors) and has_only_listed_borders(neighbors, listings)
       invariant every done in 0..id { has_named(neighbors[done], listings[done].neighbors, ids) }
       invariant has_named(neighbors[id], listing.neighbors[..at], ids)
+      invariant not listing.neighbors[..at].has(listing.name)
 
       other = ids.get(name) else fail :unknown_neighbor(listing.name, name)
 
