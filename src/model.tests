@@ -2,7 +2,7 @@
 // every answer out from those. It shares the library's data types, but none of its rules.
 import random
 import time { Date }
-import ./estate { Estate, Event }
+import ./estate { Estate, Event, Refusal, RefusedEvent, replay }
 import ./land { Area, Hectares, Land, Listing }
 import ./regrowth { Action, Standard, Work }
 import ./samples { day, passing, radiata, too_short, too_sparse }
@@ -56,14 +56,39 @@ fn Model.opening(self, start: Listing) -> List<Listing> {
   joined
 }
 
-fn Model.accepts(self, event: Event, block: Listing) -> Bool {
+fn Model.open_neighbors(self, block: Listing) -> List<Text> {
+  names(@blocks.filter(other => touch(block, other) and @is_open(other)))
+}
+
+fn Model.refusal(self, event: Event) -> Refusal? {
+  block = @blocks.first_where(one => one.name == event.block) else return :unknown_block
+  if @events.any(past => past.date > event.date) { return :out_of_order }
+
+  is_cleared_today = @open_spell(block).any(past => is_clearing(past) and past.date == event.date)
   match event.action {
-    :harvest => not @is_open(block) and area(@opening(block)) <= @limit
-    :fire => true
-    :planting => @is_open(block)
-    :survey(_) if not @is_open(block) => passes(event, block)
-    :survey(_) => not @open_spell(block).any(past => is_clearing(past) and past.date == event.date)
+    :harvest if @is_open(block) => :by_block(:already_open)
+    :harvest if area(@opening(block)) > @limit =>
+      :over_limit(area(@opening(block)), @limit, @open_neighbors(block))
+    :planting | :survey(_) if not @is_open(block) and not passes(event, block) =>
+      :by_block(:not_open)
+    :survey(_) if is_cleared_today => :by_block(:too_soon)
+    else => none
   }
+}
+
+fn Model.record(edit self, event: Event) fails RefusedEvent {
+  if @refusal(event) is some(reason) { fail RefusedEvent { event, reason } }
+  @events.push(event)
+}
+
+// Takes the first of the earliest events each time, so it doesn't rely on the library's sort.
+fn Model.replayed(self, history: [Event], today: Date) -> Model fails RefusedEvent {
+  var model = self, left = history.filter(event => event.date <= today)
+  while left.find_where(event => left.all(other => event.date <= other.date)) is some(at) {
+    model.record(left.remove(at))
+  }
+
+  model
 }
 
 fn Model.work(self, block: Listing) -> Work {
@@ -98,8 +123,7 @@ fn Model.standing(self, date: Date) -> Standing {
     } else if listing.area > @limit {
       all.too_large.push(TooLarge { block, area_ha: listing.area })
     } else if opening_ha > @limit {
-      open_neighbors = names(joined.filter(other => touch(listing, other)))
-      all.held_back.push(HeldBack { block, opening_ha, open_neighbors })
+      all.held_back.push(HeldBack { block, opening_ha, open_neighbors: @open_neighbors(listing) })
     } else {
       all.may_fell.push(Fellable { block, opening_ha, regrown_on: @regrown_on(listing) })
     }
@@ -139,21 +163,70 @@ const actions: List<Action> = [
   too_sparse,
 ]
 
+fn Model.random_name(self, edit rng: random.Rng) -> Text {
+  if rng.below(30) == 0 { "nowhere" } else { @blocks[rng.below(@blocks.size)].name }
+}
+
+fn Model.random_event(self, edit rng: random.Rng, date: Date) -> Event {
+  Event { date, block: @random_name(edit rng), action: actions[rng.below(actions.size)] }
+}
+
+// A day in the three years that a random history covers, or just outside them.
+fn random_day(edit rng: random.Rng) -> Date { months_after(day("2019-12-15"), rng.below(38)) }
+
+// The days come in any order, and their events are mixed together. Half of the histories are
+// sound, and the others get up to three stray events, which may be refused.
+fn Model.random_history(self, edit rng: random.Rng) -> List<Event> {
+  var sound = self, history = List<Event>()
+  for month in 0..36 {
+    var earliest = 0  // One day's events keep their order.
+    for _ in 0..rng.below(4) {
+      event = @random_event(edit rng, months_after(day("2020-01-15"), month))
+      sound.record(event) catch _ { continue }
+      at = earliest + rng.below(history.size - earliest + 1)
+      history.insert(at, event)
+      earliest = at + 1
+    }
+  }
+
+  for _ in 0..max(0, rng.below(6) - 2) {
+    stray = @random_event(edit rng, random_day(edit rng))
+    history.insert(rng.below(history.size + 1), stray)
+  }
+
+  history
+}
+
 test "the library and the model agree after every event of a random history" (seed: u64) {
   var rng = random.new(seed)
   var model = random_model(edit rng)
   var real = Estate(Land(model.blocks), model.limit), date = day("2020-01-15")
   for _ in 0..60 {
     date = months_after(date, rng.below(3))
-    block = model.blocks[rng.below(model.blocks.size)]
-    event = Event { date, block: block.name, action: actions[rng.below(actions.size)] }
-    if model.accepts(event, block) {
-      real.record(event)
-      model.events.push(event)
+    event =
+      model.random_event(edit rng, if rng.below(15) == 0 { months_after(date, -1) } else { date })
+    if model.refusal(event) is some(expected) {
+      expect real.record(event) fails reason and reason == expected
     } else {
-      expect real.record(event) fails _
+      real.record(event)
+      model.record(event)
     }
 
     expect standing.of(real, date) == model.standing(date)
   }
+}
+
+test "a replay of a shuffled history gives the model's standing, or its first refusal" (seed: u64) {
+  var rng = random.new(seed)
+  start = random_model(edit rng)
+  history = start.random_history(edit rng)
+  today = random_day(edit rng)
+  model = start.replayed(history, today) catch expected {
+    expect replay(Land(start.blocks), start.limit, history, today) fails refused
+      and refused == expected
+    return
+  }
+
+  real = replay(Land(start.blocks), start.limit, history, today)
+  expect standing.of(real, today) == model.standing(today)
 }
