@@ -230,3 +230,32 @@ test "a replay of a shuffled history gives the model's standing, or its first re
   real = replay(Land(start.blocks), start.limit, history, today)
   expect standing.of(real, today) == model.standing(today)
 }
+
+// Judges the blocks all at once, as if they had burned, where the library fells them one by one.
+fn Model.may_fell_together(self, chosen: [Text], date: Date) -> Bool {
+  felled = @blocks.filter(block => chosen.has(block.name) and not @is_open(block))
+  fires = chosen.map(block => Event { date, block, action: :fire })
+  after = Model { ..self, events: @events + fires }
+  felled.size == chosen.size and felled.all(block => area(after.opening(block)) <= @limit)
+}
+
+test "blocks may be felled together just when the model says that they all fit" (seed: u64) {
+  var rng = random.new(seed)
+  start = random_model(edit rng)
+  history = start.random_history(edit rng)
+  today = random_day(edit rng)
+  model = start.replayed(history, today) catch _ { start }
+  real = replay(Land(start.blocks), start.limit, model.events, today)
+  for _ in 0..10 {
+    chosen = List.filled_by(rng.below(4), _ => start.random_name(edit rng))
+    harvests = chosen.map(block => Event { date: today, block, action: :harvest })
+    if model.may_fell_together(chosen, today) {
+      after = Model { ..model, events: model.events + harvests }
+      expect standing.of(real.after_felling(chosen, today), today) == after.standing(today)
+    } else {
+      expect real.after_felling(chosen, today) fails refused
+        and model.replayed(harvests, today) fails expected
+        and refused == expected
+    }
+  }
+}
