@@ -37,12 +37,23 @@ Refusal is Shown {
 
 // Every block starts out standing.
 pub fn Estate.new(take land: Land, limit: Area) -> Estate {
+  claim identical(result.land, old land) and result.limit == limit and result.last_event_on is none
+  claim every cover in result.covers { cover == :standing(none) }
+
   covers = List.filled(land.blocks.size, Cover.standing(none))
   Estate { land, limit, covers, last_event_on: none }
 }
 
 pub fn Estate.has_event_after(self, date: Date) -> Bool {
   @last_event_on is some(last) and last > date
+}
+
+// Says that the event names a block, suits that block, and fits the limit if it's a harvest.
+pub spec fn is_allowed(land: Land, limit: Area, covers: [Cover], event: Event) -> Bool {
+  land.find(event.block) is some(id)
+    and id < covers.size
+    and covers[id].allows(event.action, event.date, land.blocks[id].standard)
+    and (event.action is not :harvest or fits(land, covers, id, limit))
 }
 
 pub fn Estate.record(edit self, event: Event) fails Refusal {
@@ -71,6 +82,11 @@ pub fn Estate.record(edit self, event: Event) fails Refusal {
         and not (old @last_event_on is some(last) and event.date < last)
         and event.date.plus_months(@land.blocks[id].standard.replant_within_months) is not none)
   }
+
+  // Nor is any other event refused without cause. A fire, above all, isn't held to the limit.
+  claim succeeds
+    == (is_allowed(@land, @limit, old @covers, event)
+      and not (old self).has_event_after(event.date))
 
   id = @land.find(event.block) else fail :unknown_block
   if @has_event_after(event.date) { fail :out_of_order }

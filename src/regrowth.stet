@@ -52,6 +52,28 @@ pub spec fn is_passing_survey(action: Action, standard: Standard) -> Bool {
     and survey.height_m >= standard.min_height_m
 }
 
+spec fn leaves_trees(action: Action, standard: Standard) -> Bool {
+  action is :planting
+    or (action is :survey(survey) and survey.stems_per_ha >= standard.min_stems_per_ha)
+}
+
+// Says that the action suits the block, and that any deadline which it sets is in the calendar.
+pub spec fn Cover.allows(self, action: Action, date: Date, standard: Standard) -> Bool {
+  can_date_replanting = date.plus_months(standard.replant_within_months) is not none
+  can_date_survey = date.plus_months(standard.survey_within_months) is not none
+  passes = is_passing_survey(action, standard)
+  match action {
+    :harvest => self is :standing(_) and can_date_replanting
+    :fire => self is :open(_) or can_date_replanting
+    :planting => self is :open(duty) and (duty.stage is :growing(_) or can_date_survey)
+    :survey(_) => match self {
+      :standing(_) => passes
+      :open(duty) =>
+        date > duty.cleared_on and (passes or not leaves_trees(action, standard) or can_date_survey)
+    }
+  }
+}
+
 // Returns the block's cover after the action. The limit on openings is the estate's to apply.
 pub fn Cover.after(self, action: Action, date: Date, standard: Standard) -> Cover fails Refusal {
   // A harvest or a fire leaves the block open, and nothing else opens it.
@@ -85,10 +107,19 @@ pub fn Cover.after(self, action: Action, date: Date, standard: Standard) -> Cove
     }
   }
 
-  claim if action is :harvest {
-    succeeds
-      == (self is :standing(_) and date.plus_months(standard.replant_within_months) is not none)
+  // Live trees owe a survey, counted from their first planting or their latest survey.
+  claim if succeeds and self is :open(earlier) and result is :open(duty) {
+    if action is :planting and earlier.stage is :growing(_) {
+      duty.stage == earlier.stage
+    } else if leaves_trees(action, standard) {
+      duty.stage is :growing(due) and date.plus_months(standard.survey_within_months) == due
+    } else {
+      duty.stage is :bare
+    }
   }
+
+  claim if succeeds and self is :open(_) and result is :standing(regrown_on) { regrown_on == date }
+  claim succeeds == @allows(action, date, standard)
 
   if self is :open(duty) { return duty.after(action, date, standard) }
 
