@@ -1,6 +1,6 @@
 // An estate as its history has left it. Every change goes through `record`.
 import time { Date }
-import ./land { Area, BlockId, Hectares, Land }
+import ./land { Area, Block, BlockId, Hectares, Land }
 import ./openings { fits, square_meters }
 import ./regrowth { Action, Cover }
 
@@ -118,6 +118,45 @@ RefusedEvent is Shown {
   }
 }
 
+// A block's cover once it has taken its own events from among these, in this order.
+pub spec fn cover_after(block: Block, events: [Event]) -> Cover {
+  last = events.last() else return :standing(none)
+  before = cover_after(block, events[..events.size - 1])
+  if last.block == block.name
+      and before.after(last.action, last.date, block.standard) returns cover {
+    cover
+  } else {
+    before
+  }
+}
+
+pub spec fn covers_after(land: Land, events: [Event]) -> [Cover] {
+  land.blocks.map(block => cover_after(block, events))
+}
+
+// Says that each event is allowed where the ones before it have left the estate.
+pub spec fn are_allowed(land: Land, limit: Area, events: [Event]) -> Bool {
+  every at, event in events {
+    is_allowed(land, limit, covers_after(land, events[..at]), event)
+  }
+}
+
+// The events that count at the end of `today`, in the order that they're taken.
+fn events_through(history: [Event], today: Date) -> List<Event> {
+  claim result.sorted((a, b) => a.date < b.date)
+  claim every event in result { event.date <= today and history.has(event) }
+  claim every event in history {
+    if event.date <= today { result.has(event) }
+  }
+
+  // No event is lost or repeated, and each day's stay as they were listed.
+  claim keeps_ties(result, history.filter(event => event.date <= today), (a, b) => a.date < b.date)
+
+  var events = history.filter(event => event.date <= today)
+  events.sort_by(event => event.date)
+  events
+}
+
 // Returns the estate as it stood at the end of `today`. The history may be in any order, except
 // that one day's events are taken as they're listed.
 //
@@ -125,12 +164,36 @@ RefusedEvent is Shown {
 // ground as forest.
 pub fn replay(take land: Land, limit: Area, history: [Event], today: Date) -> Estate
     fails RefusedEvent {
+  spec counted = events_through(history, today)
+
   // Nothing counts before its date, so a survey can't close a block early.
   claim if succeeds { not result.has_event_after(today) }
 
+  // Every event up to the day is taken, once and in order, and none of them is refused.
+  claim succeeds == are_allowed(old land, limit, counted)
+  claim if succeeds {
+    identical(result.land, old land)
+      and result.limit == limit
+      and result.covers == covers_after(old land, counted)
+  }
+
+  // The event that's blamed is the first that isn't allowed.
+  claim if fails refused {
+    any at in 0..counted.size {
+      refused.event == counted[at]
+        and are_allowed(old land, limit, counted[..at])
+        and not is_allowed(old land, limit, covers_after(old land, counted[..at]), counted[at])
+    }
+  }
+
   var estate = Estate(land, limit)
-  for event in history.sorted_by(event => event.date) {
-    if event.date > today { break }
+  events = events_through(history, today)
+  for at, event in events {
+    invariant identical(estate.land, old land) and estate.limit == limit
+    invariant estate.last_event_on == if at == 0 { none } else { events[at - 1].date }
+    invariant estate.covers == covers_after(old land, events[..at])
+    invariant are_allowed(old land, limit, events[..at])
+
     estate.record(event) catch reason { fail RefusedEvent { event, reason } }
   }
 
