@@ -2,7 +2,9 @@
 import time { Date }
 import ./land { Area, Block, BlockId, Hectares, Land }
 import ./openings { fits, square_meters }
-import ./regrowth { Action, Cover }
+import ./regrowth { Action, Cover, is_passing_survey }
+
+part proofs/estate
 
 pub data Event { date: Date, block: Text, action: Action }
 
@@ -141,6 +143,30 @@ pub spec fn are_allowed(land: Land, limit: Area, events: [Event]) -> Bool {
   }
 }
 
+spec fn clears(event: Event, block: Block) -> Bool {
+  event.block == block.name and event.action is :harvest | :fire
+}
+
+// Says that `clearing` felled or burned the block, and that no survey of a later day has passed it.
+pub spec fn awaits_regrowth(block: Block, events: [Event], clearing: Event) -> Bool {
+  clears(clearing, block) and not any later in events {
+    later.block == block.name
+      and later.date > clearing.date
+      and is_passing_survey(later.action, block.standard)
+  }
+}
+
+// Says that the deadline is counted from the earliest clearing that still awaits regrowth.
+pub spec fn is_first_deadline(block: Block, events: [Event], deadline: Date) -> Bool {
+  any first in events {
+    awaits_regrowth(block, events, first)
+      and first.date.plus_months(block.standard.replant_within_months) == deadline
+      and every other in events {
+        if awaits_regrowth(block, events, other) { first.date <= other.date }
+      }
+  }
+}
+
 // The events that count at the end of `today`, in the order that they're taken.
 fn events_through(history: [Event], today: Date) -> List<Event> {
   claim result.sorted((a, b) => a.date < b.date)
@@ -186,6 +212,18 @@ pub fn replay(take land: Land, limit: Area, history: [Event], today: Date) -> Es
     }
   }
 
+  // However the history is listed, cleared ground never counts as forest until a later survey has
+  // passed, no other ground counts as open, and nothing in between has moved its deadline.
+  spec past = history.filter(event => event.date <= today)
+  claim if succeeds {
+    every id, block in result.land.blocks {
+      match result.covers[id] {
+        :standing(_) => every event in past { not awaits_regrowth(block, past, event) }
+        :open(duty) => is_first_deadline(block, past, duty.replant_by)
+      }
+    }
+  }
+
   var estate = Estate(land, limit)
   events = events_through(history, today)
   for at, event in events {
@@ -197,6 +235,7 @@ pub fn replay(take land: Land, limit: Area, history: [Event], today: Date) -> Es
     estate.record(event) catch reason { fail RefusedEvent { event, reason } }
   }
 
+  proof covers_follow_history(estate.land, limit, events, past)
   estate
 }
 
