@@ -239,12 +239,65 @@ pub fn replay(take land: Land, limit: Area, history: [Event], today: Date) -> Es
   estate
 }
 
+// Each block's cover, had all of these been felled at once.
+pub spec fn Estate.covers_if_felled(self, blocks: [Text], date: Date) -> [Cover] {
+  range_list(0, @covers.size).map(id => {
+    block = @land.blocks[id]
+    if blocks.has(block.name) and @covers[id].after(:harvest, date, block.standard) returns cover {
+      cover
+    } else {
+      @covers[id]
+    }
+  })
+}
+
+// Says that the block could be felled on that day, and would fit among the `final` covers.
+pub spec fn Estate.can_fell(self, name: Text, date: Date, final: [Cover]) -> Bool {
+  @land.find(name) is some(id)
+    and not @has_event_after(date)
+    and @covers[id].allows(:harvest, date, @land.blocks[id].standard)
+    and fits(@land, final, id, @limit)
+}
+
 // Returns the estate as it would be if all these blocks were felled on one day.
 pub fn Estate.after_felling(self, blocks: [Text], date: Date) -> Estate fails RefusedEvent {
+  spec final = @covers_if_felled(blocks, date)
+
+  // They're approved just when they all fit together, so the order that they're named in is no
+  // help.
+  claim succeeds
+    == (blocks.all_distinct(name => name) and every name in blocks { @can_fell(name, date, final) })
+
+  claim if succeeds {
+    identical(result.land, @land) and result.limit == @limit and result.covers == final
+  }
+
+  // In the end, each of them is open, and its connected open ground is within the limit.
+  claim if succeeds {
+    every name in blocks {
+      @land.find(name) is some(id)
+        and result.covers[id] is :open(_)
+        and fits(@land, result.covers, id, @limit)
+    }
+  }
+
   var trial = self
-  for block in blocks {
+  for at, block in blocks {
+    invariant identical(trial.land, @land) and trial.limit == @limit
+    invariant trial.last_event_on == if at == 0 { @last_event_on } else { date }
+    invariant trial.covers == @covers_if_felled(blocks[..at], date)
+    invariant blocks[..at].all_distinct(name => name)
+    invariant every name in blocks[..at] { @can_fell(name, date, trial.covers) }
+    invariant every name in blocks[..at] {
+      @land.find(name) is some(id) and trial.covers[id] is :open(_)
+    }
+
+    spec before = trial.covers
+    proof openings.fits_with_less_open(@land, before, final, @limit)
+
     event = Event { date, block, action: :harvest }
     trial.record(event) catch reason { fail RefusedEvent { event, reason } }
+    proof harvest_keeps_others_fitting(@land, before, trial.covers, block, @limit)
   }
 
   trial

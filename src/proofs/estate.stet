@@ -52,3 +52,23 @@ proof fn covers_follow_history(land: Land, limit: Area, events: [Event], listed:
     cover_sums_up_events(block, events)
   }
 }
+
+proof fn harvest_keeps_others_fitting(
+  land: Land,
+  before: [Cover],
+  after: [Cover],
+  name: Text,
+  limit: Area,
+) {
+  require before.size == land.blocks.size, after.size == land.blocks.size
+  require land.find(name) is some(id) and fits(land, after, id, limit)
+  require every id, block in land.blocks { block.name == name or after[id] == before[id] }
+
+  claim every id in 0..after.size {
+    if after[id] is :open(_) and fits(land, before, id, limit) { fits(land, after, id, limit) }
+  } by {
+    if land.find(name) is some(felled) {
+      openings.earlier_opening_still_fits(land, before, after, felled, id, limit)
+    }
+  }
+}

@@ -150,3 +150,51 @@ proof fn patch_grows_to_an_opening(land: Land, covers: [Cover], start: BlockId, 
     patch_grows_to_an_opening(land, covers, start, patch + [other])
   }
 }
+
+// What fits among more open ground fits among less.
+pub proof fn fits_with_less_open(land: Land, less: [Cover], more: [Cover], limit: Area) {
+  require every id in 0..less.size {
+    if is_open(less, id) { is_open(more, id) }
+  }
+
+  claim every id in 0..less.size {
+    if fits(land, more, id, limit) { fits(land, less, id, limit) }
+  } by {
+    prove every patch: List<BlockId> {
+      if is_patch(land, less, id, patch) { is_patch(land, more, id, patch) }
+    }
+  }
+}
+
+// A harvest either joins an earlier opening, which then fits as its own does, or leaves it alone.
+pub proof fn earlier_opening_still_fits(
+  land: Land,
+  before: [Cover],
+  after: [Cover],
+  felled: BlockId,
+  earlier: BlockId,
+  limit: Area,
+) {
+  require 0 <= felled < land.blocks.size, fits(land, after, felled, limit)
+  require is_open(after, earlier), fits(land, before, earlier, limit)
+  require every id in 0..after.size {
+    if is_open(after, id) { id == felled or is_open(before, id) }
+  }
+
+  claim fits(land, after, earlier, limit)
+
+  patch_grows_to_an_opening(land, after, felled, [felled])
+  prove every members: List<BlockId> {
+    if is_opening_around(land, after, felled, members) { fits(land, after, earlier, limit) }
+  } by {
+    if members.has(earlier) {
+      opening_holds_every_patch(land, after, earlier, members)
+    } else {
+      prove every patch: List<BlockId> {
+        if is_patch(land, after, earlier, patch) { is_patch(land, before, earlier, patch) }
+      } by {
+        stays_outside(land, after, earlier, patch, members, patch.size)
+      }
+    }
+  }
+}
