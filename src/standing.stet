@@ -4,7 +4,7 @@ import time { Date }
 import ./estate { Estate }
 import ./land { Area, BlockId, Hectares }
 import ./openings { Index, fits, open_neighbors }
-import ./regrowth { Work }
+import ./regrowth { Duty, Work }
 
 // Each block is in just one of the last five lists. Work is in order of its due date, and all else
 // is in the order that the forester listed the blocks.
@@ -31,6 +31,20 @@ pub data HeldBack { block: Text, opening_ha: Hectares, open_neighbors: List<Text
 // A block that's over the limit by itself, so that no neighbor's regrowth would free it.
 pub data TooLarge { block: Text, area_ha: Area }
 
+// The claims say for themselves what a duty owes, so that they'd catch a slip in `next_work`.
+spec fn task_for(block: Text, duty: Duty) -> Task {
+  match duty.stage {
+    :bare => Task { block, work: Work { job: :replant, due: duty.replant_by } }
+    :growing(due) => Task { block, work: Work { job: :survey, due } }
+  }
+}
+
+spec fn is_owed(estate: Estate, task: Task) -> Bool {
+  estate.land.find(task.block) is some(id)
+    and estate.covers[id] is :open(duty)
+    and task == task_for(task.block, duty)
+}
+
 // For a day before the estate's last event, replay its history up to that day.
 pub fn of(estate: Estate, today: Date) -> Standing {
   require not estate.has_event_after(today)
@@ -51,7 +65,19 @@ pub fn of(estate: Estate, today: Date) -> Standing {
     }
   }
 
-  claim every task in result.overdue { today > task.work.due }
+  // Nor does any other open block drop out of sight. Each has one task, and no other block has any.
+  claim every id, block in estate.land.blocks {
+    if estate.covers[id] is :open(duty) {
+      result.overdue.has(task_for(block.name, duty))
+        or result.upcoming.has(task_for(block.name, duty))
+    }
+  }
+
+  claim every task in result.overdue { is_owed(estate, task) and today > task.work.due }
+  claim every task in result.upcoming { is_owed(estate, task) and today <= task.work.due }
+  claim every tasks in [result.overdue, result.upcoming] {
+    tasks.all_distinct(task => task.block) and tasks.sorted((a, b) => a.work.due < b.work.due)
+  }
 
   index = Index(estate.land, estate.covers)
   tasks = tasks_of(estate).sorted_by(task => task.work.due)
@@ -92,13 +118,17 @@ pub fn of(estate: Estate, today: Date) -> Standing {
 
 fn tasks_of(estate: Estate) -> List<Task> {
   claim every id, block in estate.land.blocks {
-    if estate.covers[id] is :open(duty) {
-      result.has(Task { block: block.name, work: duty.next_work() })
-    }
+    if estate.covers[id] is :open(duty) { result.has(task_for(block.name, duty)) }
   }
+
+  claim result.all_distinct(task => task.block) and every task in result { is_owed(estate, task) }
 
   var tasks = List<Task>()
   for id, cover in estate.covers {
+    invariant every task in tasks { is_owed(estate, task) }
+    invariant every task in tasks { estate.land.find(task.block) is some(done) and done < id }
+    invariant tasks.all_distinct(task => task.block)
+
     :open(duty) = cover else continue
     tasks.push(Task { block: estate.land.blocks[id].name, work: duty.next_work() })
   }
