@@ -164,7 +164,16 @@ pub fn Land.find(self, name: Str) -> BlockId? {
 
 pub fn Land.area_of(self, ids: [BlockId]) -> Hectares { ids.sum(id => @blocks[id].area) }
 
+// Says that `names` has the name of each of these blocks, once, and no other.
+pub spec fn Land.are_names_of(self, names: [Text], ids: [BlockId]) -> Bool {
+  names.all_distinct(name => name)
+    and (every name in names { @find(name) is some(id) and ids.has(id) })
+    and every id in ids { 0 <= id < @blocks.size and names.has(@blocks[id].name) }
+}
+
 // The names come in the order that the forester listed the blocks.
 pub fn Land.names_of(self, ids: [BlockId]) -> List<Text> {
+  claim if ids.all_distinct(id => id) { @are_names_of(result, ids) }
+
   ids.sorted().map(id => @blocks[id].name)
 }

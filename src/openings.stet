@@ -27,6 +27,13 @@ pub spec fn square_meters(land: Land, ids: [BlockId]) -> Int {
   ids.sum(id => if 0 <= id < land.blocks.size { land.blocks[id].area.units } else { 0 })
 }
 
+// Says that this is the area of the opening that the block is in, or would be in if it were felled.
+pub spec fn is_area_around(land: Land, covers: [Cover], id: BlockId, area: Hectares) -> Bool {
+  every members: List<BlockId> {
+    if is_opening_around(land, covers, id, members) { area.units == square_meters(land, members) }
+  }
+}
+
 // Says that no patch around the block is larger than the limit.
 pub spec fn fits(land: Land, covers: [Cover], id: BlockId, limit: Area) -> Bool {
   every patch: List<BlockId> {
@@ -65,6 +72,7 @@ pub spec fn is_open(covers: [Cover], id: BlockId) -> Bool {
 }
 
 pub fn open_neighbors(land: Land, covers: [Cover], id: BlockId) -> List<BlockId> {
+  claim result.all_distinct(other => other)
   claim every other: BlockId {
     result.has(other) == (touches(land, id, other) and is_open(covers, other))
   }
@@ -176,11 +184,12 @@ fn Index.add(edit self, take opening: Opening) {
 pub fn Index.area_if_felled(self, land: Land, covers: [Cover], id: BlockId) -> Hectares {
   proved require @describes(land, covers), 0 <= id < covers.size, not is_open(covers, id)
 
-  claim every members: List<BlockId> {
-    if is_opening_around(land, covers, id, members) { result.units == square_meters(land, members) }
-  }
-
+  claim is_area_around(land, covers, id, result)
   claim every limit: Area { (result <= limit) == fits(land, covers, id, limit) }
+  claim result >= land.blocks[id].area
+  claim if result > land.blocks[id].area {
+    any other in 0..covers.size { touches(land, id, other) and is_open(covers, other) }
+  }
 
   // Several neighbors may be in one opening, which counts once.
   var area: Hectares = land.blocks[id].area, joined = Set<Int>()

@@ -3,7 +3,7 @@ import json { Json }
 import time { Date }
 import ./estate { Estate }
 import ./land { Area, BlockId, Hectares }
-import ./openings { Index, fits, open_neighbors }
+import ./openings { Index, fits, is_area_around, is_open, open_neighbors, touches }
 import ./regrowth { Duty, Work }
 
 // Each block is in just one of the last five lists. Work is in order of its due date, and all else
@@ -45,6 +45,45 @@ spec fn is_owed(estate: Estate, task: Task) -> Bool {
     and task == task_for(task.block, duty)
 }
 
+spec fn Fellable.is_true_of(self, estate: Estate) -> Bool {
+  estate.land.find(@block) is some(id)
+    and estate.covers[id] == :standing(@regrown_on)
+    and is_area_around(estate.land, estate.covers, id, @opening_ha)
+    and @opening_ha <= estate.limit
+}
+
+spec fn holding(estate: Estate, id: BlockId) -> [BlockId] {
+  claim every other: BlockId {
+    result.has(other) == (touches(estate.land, id, other) and is_open(estate.covers, other))
+  }
+
+  range_list(0, estate.covers.size)
+    .filter(other => touches(estate.land, id, other) and is_open(estate.covers, other))
+}
+
+// It names all of the block's open neighbors and no other block, and there's always one to name.
+spec fn HeldBack.is_true_of(self, estate: Estate) -> Bool {
+  id = estate.land.find(@block) else return false
+  estate.covers[id] is :standing(_)
+    and is_area_around(estate.land, estate.covers, id, @opening_ha)
+    and estate.land.blocks[id].area <= estate.limit < @opening_ha
+    and estate.land.are_names_of(@open_neighbors, holding(estate, id))
+    and @open_neighbors.size > 0
+}
+
+spec fn TooLarge.is_true_of(self, estate: Estate) -> Bool {
+  estate.land.find(@block) is some(id)
+    and estate.covers[id] is :standing(_)
+    and @area_ha == estate.land.blocks[id].area
+    and @area_ha > estate.limit
+}
+
+spec fn Standing.times_judged(self, name: Text) -> Int {
+  @may_fell.count(one => one.block == name)
+    + @held_back.count(one => one.block == name)
+    + @too_large.count(one => one.block == name)
+}
+
 // For a day before the estate's last event, replay its history up to that day.
 pub fn of(estate: Estate, today: Date) -> Standing {
   require not estate.has_event_after(today)
@@ -54,6 +93,15 @@ pub fn of(estate: Estate, today: Date) -> Standing {
     result.may_fell.any(one => one.block == block.name)
       == (estate.covers[id] is :standing(_) and fits(estate.land, estate.covers, id, estate.limit))
   }
+
+  // Each standing block is in just one of three lists, and what that says of it is true.
+  claim every id, block in estate.land.blocks {
+    result.times_judged(block.name) == if estate.covers[id] is :standing(_) { 1 } else { 0 }
+  }
+
+  claim every one in result.may_fell { one.is_true_of(estate) }
+  claim every one in result.held_back { one.is_true_of(estate) }
+  claim every one in result.too_large { one.is_true_of(estate) }
 
   // No block lies bare past its deadline without being listed.
   claim every id, block in estate.land.blocks {
@@ -80,7 +128,7 @@ pub fn of(estate: Estate, today: Date) -> Standing {
   }
 
   index = Index(estate.land, estate.covers)
-  tasks = tasks_of(estate).sorted_by(task => task.work.due)
+  tasks = tasks_of(estate)
   var standing = Standing {
     date: today,
     opening_limit_ha: estate.limit,
@@ -100,13 +148,22 @@ pub fn of(estate: Estate, today: Date) -> Standing {
           and fits(estate.land, estate.covers, other, estate.limit))
     }
 
+    invariant every other, listed in estate.land.blocks {
+      standing.times_judged(listed.name)
+        == if other < id and estate.covers[other] is :standing(_) { 1 } else { 0 }
+    }
+
+    invariant every one in standing.may_fell { one.is_true_of(estate) }
+    invariant every one in standing.held_back { one.is_true_of(estate) }
+    invariant every one in standing.too_large { one.is_true_of(estate) }
+
     :standing(regrown_on) = cover else continue
     block = estate.land.blocks[id]
     opening_ha = index.area_if_felled(estate.land, estate.covers, id)
     if opening_ha <= estate.limit {
       standing.may_fell.push(Fellable { block: block.name, opening_ha, regrown_on })
     } else if block.area <= estate.limit {
-      names = estate.land.names_of(open_neighbors(estate.land, estate.covers, id))
+      names = names_holding(estate, id)
       standing.held_back.push(HeldBack { block: block.name, opening_ha, open_neighbors: names })
     } else {
       standing.too_large.push(TooLarge { block: block.name, area_ha: block.area })
@@ -116,12 +173,20 @@ pub fn of(estate: Estate, today: Date) -> Standing {
   standing
 }
 
+fn names_holding(estate: Estate, id: BlockId) -> List<Text> {
+  claim estate.land.are_names_of(result, holding(estate, id))
+
+  estate.land.names_of(open_neighbors(estate.land, estate.covers, id))
+}
+
+// The earliest due comes first.
 fn tasks_of(estate: Estate) -> List<Task> {
   claim every id, block in estate.land.blocks {
     if estate.covers[id] is :open(duty) { result.has(task_for(block.name, duty)) }
   }
 
   claim result.all_distinct(task => task.block) and every task in result { is_owed(estate, task) }
+  claim result.sorted((a, b) => a.work.due < b.work.due)
 
   var tasks = List<Task>()
   for id, cover in estate.covers {
@@ -133,5 +198,6 @@ fn tasks_of(estate: Estate) -> List<Task> {
     tasks.push(Task { block: estate.land.blocks[id].name, work: duty.next_work() })
   }
 
+  tasks.sort_by(task => task.work.due)
   tasks
 }
