@@ -140,7 +140,8 @@ spec fn Index.is_accurate(self, land: Land, covers: [Cover]) -> Bool {
     }
 }
 
-spec fn Opening.is_accurate(self, land: Land, covers: [Cover]) -> Bool {
+// Says that it's one whole opening, with no standing block in it, and that its area is right.
+pub spec fn Opening.is_accurate(self, land: Land, covers: [Cover]) -> Bool {
   @members.size > 0
     and is_open(covers, @members[0])
     and is_opening_around(land, covers, @members[0], @members)

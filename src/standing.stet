@@ -45,6 +45,21 @@ spec fn is_owed(estate: Estate, task: Task) -> Bool {
     and task == task_for(task.block, duty)
 }
 
+spec fn Opening.is_true_of(self, estate: Estate) -> Bool {
+  any found: openings.Opening {
+    found.is_accurate(estate.land, estate.covers)
+      and estate.land.are_names_of(@blocks, found.members)
+      and @area_ha == found.area
+  }
+}
+
+spec fn has_each_open_block_once(listed: [Opening], estate: Estate) -> Bool {
+  every id, block in estate.land.blocks {
+    listed.count(one => one.blocks.has(block.name))
+      == if estate.covers[id] is :open(_) { 1 } else { 0 }
+  }
+}
+
 spec fn Fellable.is_true_of(self, estate: Estate) -> Bool {
   estate.land.find(@block) is some(id)
     and estate.covers[id] == :standing(@regrown_on)
@@ -103,6 +118,10 @@ pub fn of(estate: Estate, today: Date) -> Standing {
   claim every one in result.held_back { one.is_true_of(estate) }
   claim every one in result.too_large { one.is_true_of(estate) }
 
+  // The openings are whole, have the right areas, and share out the open blocks between them.
+  claim every one in result.openings { one.is_true_of(estate) }
+  claim has_each_open_block_once(result.openings, estate)
+
   // No block lies bare past its deadline without being listed.
   claim every id, block in estate.land.blocks {
     if estate.covers[id] is :open(duty) and duty.stage is :bare and today > duty.replant_by {
@@ -132,10 +151,7 @@ pub fn of(estate: Estate, today: Date) -> Standing {
   var standing = Standing {
     date: today,
     opening_limit_ha: estate.limit,
-    openings: index.openings.map(one => Opening {
-      blocks: estate.land.names_of(one.members),
-      area_ha: one.area,
-    }),
+    openings: openings_of(estate, index),
     overdue: tasks.filter(task => task.work.is_overdue(today)),
     upcoming: tasks.filter(task => not task.work.is_overdue(today)),
   }
@@ -171,6 +187,18 @@ pub fn of(estate: Estate, today: Date) -> Standing {
   }
 
   standing
+}
+
+fn openings_of(estate: Estate, index: Index) -> List<Opening> {
+  proved require index.describes(estate.land, estate.covers)
+
+  claim every one in result { one.is_true_of(estate) }
+  claim has_each_open_block_once(result, estate)
+
+  index.openings.map(one => Opening {
+    blocks: estate.land.names_of(one.members),
+    area_ha: one.area,
+  })
 }
 
 fn names_holding(estate: Estate, id: BlockId) -> List<Text> {
