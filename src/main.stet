@@ -32,6 +32,17 @@ Format is cli.Cli
 fn local_today() -> Date { zone.local(system.time_zone()).to_local(Clock.now()).date }
 
 fn load(file: cli.FileOrDash, today: Date) -> Estate {
+  // The estate is the replay of the file's whole history, on the file's land and with its limit.
+  claim if succeeds {
+    any records.read(_) returned given {
+      any estate.replay(land, limit, history, day) returned replayed {
+        identical((land, limit, day), (given.land, given.limit, today))
+          and history == given.history
+          and identical(result, replayed)
+      }
+    }
+  }
+
   given = records.read(io.reader_or_stdin(file.path()).read_all())
   later = given.history.count(event => event.date > today)
   if later > 0 {
@@ -43,6 +54,15 @@ fn load(file: cli.FileOrDash, today: Date) -> Estate {
 
 // Returns what to print.
 fn run(options: Options) -> Text {
+  // Nothing is approved unless just those blocks passed their trial on the estate that was loaded.
+  claim before report.approval(approved, after) {
+    any load(_, day) returned loaded {
+      any Estate.after_felling(start, tried, date) returned _ {
+        identical(start, loaded) and tried == approved and date == day and after.date == day
+      }
+    }
+  }
+
   today = options.on else local_today()
   match options.command {
     :report(file, format) => {

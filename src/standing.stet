@@ -103,6 +103,8 @@ spec fn Standing.times_judged(self, name: Text) -> Int {
 pub fn of(estate: Estate, today: Date) -> Standing {
   require not estate.has_event_after(today)
 
+  claim result.date == today and result.opening_limit_ha == estate.limit
+
   // A block is offered just when it's standing and fits, which is what a harvest of it needs.
   claim every id, block in estate.land.blocks {
     result.may_fell.any(one => one.block == block.name)
