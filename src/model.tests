@@ -8,7 +8,7 @@ import ./regrowth { Action, Standard, Work }
 import ./samples { day, passing, radiata, too_short, too_sparse }
 import ./standing { Fellable, HeldBack, Opening, Standing, Task, TooLarge }
 
-data Model { blocks: List<Listing>, limit: Area, events: List<Event> = [] }
+pub data Model { blocks: List<Listing>, limit: Area, events: List<Event> = [] }
 
 fn is_clearing(event: Event) -> Bool { event.action is :harvest | :fire }
 
@@ -82,7 +82,7 @@ fn Model.record(edit self, event: Event) fails RefusedEvent {
 }
 
 // Takes the first of the earliest events each time, so it doesn't rely on the library's sort.
-fn Model.replayed(self, history: [Event], today: Date) -> Model fails RefusedEvent {
+pub fn Model.replayed(self, history: [Event], today: Date) -> Model fails RefusedEvent {
   var model = self, left = history.filter(event => event.date <= today)
   while left.find_where(event => left.all(other => event.date <= other.date)) is some(at) {
     model.record(left.remove(at))
@@ -107,7 +107,7 @@ fn Model.work(self, block: Listing) -> Work {
   Work { job: :survey, due: months_after(since, block.standard.survey_within_months) }
 }
 
-fn Model.standing(self, date: Date) -> Standing {
+pub fn Model.standing(self, date: Date) -> Standing {
   var all = Standing { date, opening_limit_ha: @limit, openings: [], overdue: [], upcoming: [] }
   for listing in @blocks {
     block = listing.name
@@ -135,7 +135,7 @@ fn Model.standing(self, date: Date) -> Standing {
 }
 
 // Whole hectares and whole months make exact ties with the limit and the deadlines common.
-fn random_model(edit rng: random.Rng) -> Model {
+pub fn random_model(edit rng: random.Rng) -> Model {
   hasty = Standard { ..radiata, replant_within_months: 3, survey_within_months: 2, min_height_m: 1 }
   count = 1 + rng.below(8)
   var blocks = List<Listing>()
@@ -163,7 +163,7 @@ const actions: List<Action> = [
   too_sparse,
 ]
 
-fn Model.random_name(self, edit rng: random.Rng) -> Text {
+pub fn Model.random_name(self, edit rng: random.Rng) -> Text {
   if rng.below(30) == 0 { "nowhere" } else { @blocks[rng.below(@blocks.size)].name }
 }
 
@@ -172,11 +172,11 @@ fn Model.random_event(self, edit rng: random.Rng, date: Date) -> Event {
 }
 
 // A day in the three years that a random history covers, or just outside them.
-fn random_day(edit rng: random.Rng) -> Date { months_after(day("2019-12-15"), rng.below(38)) }
+pub fn random_day(edit rng: random.Rng) -> Date { months_after(day("2019-12-15"), rng.below(38)) }
 
 // The days come in any order, and their events are mixed together. Half of the histories are
 // sound, and the others get up to three stray events, which may be refused.
-fn Model.random_history(self, edit rng: random.Rng) -> List<Event> {
+pub fn Model.random_history(self, edit rng: random.Rng) -> List<Event> {
   var sound = self, history = List<Event>()
   for month in 0..36 {
     var earliest = 0  // One day's events keep their order.

@@ -1,0 +1,86 @@
+// Runs the real main on random files, and compares what it prints with the model's answers. This
+// covers what the proofs don't: reading the file, and passing the library's answers on.
+import json
+import random
+import server/scenarios { CommandResult, run_command }
+import ./estate { Event }
+import ./land { Listing }
+import ./main as command
+import ./model { Model, random_day, random_model }
+import ./report
+import ./standing { Standing }
+
+// Each block has a standard of its own, which shares its name.
+fn standard_entry(block: Listing) -> Text {
+  """
+    "{block.name}": \{
+      "replant_within_months": {block.standard.replant_within_months},
+      "survey_within_months": {block.standard.survey_within_months},
+      "min_stems_per_ha": {block.standard.min_stems_per_ha},
+      "min_height_m": {block.standard.min_height_m}
+    }
+    """
+}
+
+fn block_entry(block: Listing) -> Text {
+  """
+    \{"name": "{block.name}", "area_ha": {block.area}, "standard": "{block.name}",
+      "neighbors": {json.encode(block.neighbors)}}
+    """
+}
+
+fn event_entry(event: Event) -> Text {
+  kind = match event.action {
+    :harvest => `"harvest"`
+    :fire => `"fire"`
+    :planting => `"planting"`
+    :survey(found) =>
+      "\"survey\", \"stems_per_ha\": {found.stems_per_ha}, \"height_m\": {found.height_m}"
+  }
+
+  "\{\"date\": \"{event.date}\", \"block\": \"{event.block}\", \"event\": {kind}}"
+}
+
+fn file_for(start: Model, history: [Event]) -> Text {
+  """
+    \{
+      "opening_limit_ha": {start.limit},
+      "standards": \{{start.blocks.reversed().map(standard_entry).join(",")}},
+      "blocks": [{start.blocks.map(block_entry).join(",")}],
+      "history": [{history.map(event_entry).join(",")}]
+    }
+    """
+}
+
+test "both commands agree with the model on a random file" (seed: u64) with scenarios {
+  var rng = random.new(seed)
+  start = random_model(edit rng)
+  history = start.random_history(edit rng)
+  today = random_day(edit rng)
+  chosen = List.filled_by(1 + rng.below(2), _ => start.random_name(edit rng))
+  file = file_for(start, history)
+  scenarios.run(command.main, autostart: false, () => {
+    reported = run_command("report - --json --on {today}", input: file)
+    checked = run_command("check - {chosen.join(" ")} --on {today}", input: file)
+    now = start.replayed(history, today) catch refused {
+      expect is_refusal(reported, "{refused}") and is_refusal(checked, "{refused}")
+      return
+    }
+
+    expect reported.exit_code == 0
+    expect json.decode_strict<Standing>(reported.stdout) == now.standing(today)
+
+    harvests = chosen.map(block => Event { date: today, block, action: :harvest })
+    after = now.replayed(harvests, today) catch refused {
+      expect is_refusal(checked, "{refused}")
+      return
+    }
+
+    expect checked.exit_code == 0
+    expect checked.stdout == report.approval(chosen, after.standing(today))
+  })
+}
+
+fn is_refusal(ran: CommandResult, message: Str) -> Bool {
+  ran.exit_code == 1 and ran.stdout == "" and ran.stderr.ends_with("standing: {message}\n")
+}
