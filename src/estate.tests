@@ -66,3 +66,28 @@ test "one day's events are taken as they're listed, and a refused one stops the 
     ..,
   }
 }
+
+test "an event after the day isn't checked, and of two refused ones the earlier is named" {
+  history = [on("2021-01-01", "Z", :fire), on("2020-01-01", "A", :planting)]
+  expect replay(row(), 50, history, day("2019-12-31")).last_event_on is none
+  expect replay(row(), 50, history, day("2021-01-01")) fails refused
+    and "{refused}"
+      == "the planting of A on 2020-01-01 is refused: the block isn't open, so a "
+        + "harvest or a fire may be missing before this"
+}
+
+test "a trial can't be dated before the estate's last event" {
+  estate = row_after([on("2020-01-02", "A", :fire)])
+  expect estate.after_felling(["D"], day("2020-01-01")) fails refused
+    and "{refused}"
+      == "the harvest of D on 2020-01-01 is refused: a later event is already recorded"
+}
+
+test "a fire over the limit holds back its neighbors, but no block that's apart from it" {
+  estate = replay(row(), 15, [on("2020-01-01", "A", :fire)], day("2020-01-01"))
+  expect estate.after_felling(["D"], day("2020-01-01")) succeeds
+  expect estate.after_felling(each(["D", "B"], ["B", "D"]), day("2020-01-01")) fails RefusedEvent {
+    reason: :over_limit(30, 15, ["A"]),
+    ..,
+  }
+}

@@ -65,9 +65,17 @@ test "the report as JSON" with scenarios {
   with_tool(() => {
     printed = run_command("report estate.json --json --on 2027-01-07").stdout
     compact = printed.replace("\n", "").replace(" ", "")
-    expect compact.contains(
-      `"overdue":[{"block":"Alto","work":{"job":"replant","due":"2026-03-10"}}]`
-    )
+    expect compact
+      == `{"date":"2027-01-07","opening_limit_ha":50.0000,"openings":[`
+        + `{"blocks":["Alto","Bajo"],"area_ha":32.5000},{"blocks":["Ñirre"],"area_ha":12.0000}],`
+        + `"overdue":[{"block":"Alto","work":{"job":"replant","due":"2026-03-10"}}],`
+        + `"upcoming":[{"block":"Ñirre","work":{"job":"survey","due":"2027-07-15"}},`
+        + `{"block":"Bajo","work":{"job":"replant","due":"2028-02-03"}}],`
+        + `"may_fell":[{"block":"Estero","opening_ha":41.7500},`
+        + `{"block":"Loma","opening_ha":30.0000,"regrown_on":"2022-05-16"}],`
+        + `"held_back":[{"block":"Cerro","opening_ha":66.5000,`
+        + `"open_neighbors":["Alto","Bajo","Ñirre"]}],`
+        + `"too_large":[{"block":"Pampa","area_ha":64.0000}]}`
     expect report.text(json.decode_strict<standing.Standing>(printed)) == example_report
   })
 }

@@ -40,3 +40,22 @@ test "a name that stands for nothing is refused" {
   expect complaint(`"radiata": `, `"pino": `) == "block Alto has an unknown standard, radiata"
   expect complaint(`["Loma"]`, `["Lomo"]`) == "block Estero has an unknown neighbor, Lomo"
 }
+
+test "a key that's given twice is refused, since one of its values would be lost" {
+  expect complaint(`"history": [`, `"history": [], "history": [`) == `"history": appears twice`
+  expect complaint(`["Loma"]`, `["Loma"], "neighbors": []`)
+    == `"blocks[3].neighbors": appears twice`
+  expect complaint(`"fire"`, `"fire", "event": "planting"`).ends_with("appears twice")
+}
+
+test "a forgotten history or list of neighbors isn't taken to be empty" {
+  expect read(`{"opening_limit_ha": 50, "standards": {}, "blocks": []}`) fails e
+    and "{e}" == `"history": is needed`
+  expect complaint(`, "neighbors": ["Loma"]`, "") == `"blocks[3].neighbors": is needed`
+}
+
+test "a map that can't be right is refused in the forester's words" {
+  expect complaint(`"name": "Bajo"`, `"name": "Alto"`) == "there are two blocks named Alto"
+  expect complaint(`["Loma"]`, `["Estero"]`) == "block Estero is listed as its own neighbor"
+  expect complaint("18.5", "922337203685477") == "the blocks' areas are too large to add up"
+}

@@ -36,5 +36,12 @@ expect_text out 'Standing on '
 expect_exit 2 "$PROGRAM" report missing
 expect_text err 'no such file or folder'
 
+# A report that's cut short mustn't pass for a whole one. Not every system has this device.
+if [ -c /dev/full ]; then
+  report_to_full_disk() { "$PROGRAM" report "$example" --on 2027-01-07 > /dev/full; }
+  expect_exit 3 report_to_full_disk
+  expect_text err 'the output is incomplete'
+fi
+
 expect_exit 0 "$PROGRAM" --help
 expect_text out usage
