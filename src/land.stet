@@ -45,6 +45,7 @@ spec fn names_other_blocks(listing: Listing, listings: [Listing]) -> Bool {
 }
 
 pub type Problem =
+  | blank_name
   | repeated_block(Text)
   | unknown_neighbor(block: Text, neighbor: Text)
   | own_neighbor(Text)
@@ -53,6 +54,7 @@ pub type Problem =
 Problem is Shown {
   fn text(self) -> Text {
     match self {
+      :blank_name => "a block's name is blank"
       :repeated_block(block) => "there are two blocks named {block}"
       :unknown_neighbor(block, neighbor) => "block {block} has an unknown neighbor, {neighbor}"
       :own_neighbor(block) => "block {block} is listed as its own neighbor"
@@ -75,11 +77,15 @@ pub fn Land.new(listings: [Listing]) -> Land fails Problem {
   // No border is invented, which would refuse a harvest that fits.
   claim if succeeds { has_only_listed_borders(result.neighbors, listings) }
 
-  // A map is refused just when a name is repeated, a neighbor is wrong or the areas overflow.
+  // A map is refused just for a blank or repeated name, a wrong neighbor or areas that overflow.
   claim succeeds
     == (listings.all_distinct(one => one.name)
-      and (every one in listings { names_other_blocks(one, listings) })
+      and (every one in listings {
+        not one.name.is_blank() and names_other_blocks(one, listings)
+      })
       and listings.sum(one => one.area.units) <= Int.max_value())
+
+  if listings.any(one => one.name.is_blank()) { fail :blank_name }
 
   // If the whole estate's area can be added up, so can any opening's.
   var total: Hectares = 0

@@ -17,6 +17,7 @@ test "areas add up exactly" {
 
 test "a map that can't be right is refused" {
   expect Land([block("A", 1), block("A", 2)]) fails :repeated_block("A")
+  expect Land([block("A", 1), block(each("", " \t"), 2)]) fails :blank_name
   expect Land([block("A", 1, "Z")]) fails :unknown_neighbor("A", "Z")
   expect Land([block("A", 1, "A")]) fails :own_neighbor("A")
   huge: Area = 500_000_000_000_000
