@@ -227,7 +227,6 @@ pub fn replay(take land: Land, limit: Area, history: [Event], today: Date) -> Es
   var estate = Estate(land, limit)
   events = events_through(history, today)
   for at, event in events {
-    invariant identical(estate.land, old land) and estate.limit == limit
     invariant estate.last_event_on == if at == 0 { none } else { events[at - 1].date }
     invariant estate.covers == covers_after(old land, events[..at])
     invariant are_allowed(old land, limit, events[..at])

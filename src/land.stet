@@ -89,9 +89,7 @@ pub fn Land.new(listings: [Listing]) -> Land fails Problem {
 
   // If the whole estate's area can be added up, so can any opening's.
   var total: Hectares = 0
-  for at, listing in listings {
-    invariant total.units == listings[..at].sum(one => one.area.units)
-
+  for listing in listings {
     total = total.checked_add(listing.area) else fail :too_much_land
   }
 
@@ -141,7 +139,6 @@ fn join_both_ways(listings: [Listing], ids: Map<Text, BlockId>) -> List<Set<Bloc
   var neighbors = List.filled(listings.size, Set<BlockId>())
   for id, listing in listings {
     invariant is_mutual(neighbors) and has_only_listed_borders(neighbors, listings)
-    invariant every done in 0..id { has_named(neighbors[done], listings[done].neighbors, ids) }
     invariant every done in 0..id { names_other_blocks(listings[done], listings) }
 
     for at, name in listing.neighbors {

@@ -39,7 +39,6 @@ proof fn cover_sums_up_events(block: Block, events: [Event]) {
     earlier = events[..events.size - 1]
     cover_sums_up_events(block, earlier)
     one_more_event(block, earlier, cover_after(block, earlier), last, cover_after(block, events))
-    prove earlier + [last] == events
   }
 }
 

@@ -159,10 +159,6 @@ pub proof fn fits_with_less_open(land: Land, less: [Cover], more: [Cover], limit
 
   claim every id in 0..less.size {
     if fits(land, more, id, limit) { fits(land, less, id, limit) }
-  } by {
-    prove every patch: List<BlockId> {
-      if is_patch(land, less, id, patch) { is_patch(land, more, id, patch) }
-    }
   }
 }
 
