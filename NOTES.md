@@ -15,9 +15,14 @@
 5. A block is listed as one that may be felled just when it's standing and its opening would fit the limit.
 6. No open block drops out of sight: each owes a planting or a survey, which is overdue once its date has passed.
 7. A refused event changes nothing, and an accepted one changes only its own block.
+8. The map has every border that was listed, and no other.
+9. Every event up to the day asked for counts, once and in order of date. None is skipped.
+10. Several blocks are approved together just when they're standing and would all fit once felled.
 
 ## Other rules
 - An opening of exactly the limit is allowed, and work that's done on its due date is on time.
+- A burn that's over the limit stops the harvests that would join it, and no others.
+- `check` refuses a block that's named twice, as it would a second harvest of it.
 - A deadline that lands on a day that its month lacks is that month's last day. An event whose deadline would be after the year 9999 is refused.
 - Events dated after the day asked for are left out, unchecked, and standard error says how many. So a planned harvest holds back no neighbor until its date.
 - Any refused event in the history stops both commands, which name the first one.

@@ -99,25 +99,66 @@ fn held_back_by_felling_alto(today: Date) -> List<Text> {
 | records, report | Reading the file, and writing the lists as text |
 
 ## What's proved, and what's only tested
-These are proved of the library, for every call that returns:
+These are proved for every call that returns.
+
+**The map**
+- It keeps each block's area and standard, has every listed border in both directions, and has no
+  other border.
+- It's refused just when a name is blank or repeated, a neighbor is unknown or the block itself, or
+  the areas are too large to add up.
+
+**One event**
 - After a harvest, the connected open ground around the block is within the limit, with each block's
   area counted once.
-- The harvest of a standing block that fits is always accepted, unless it's dated before an event
-  that's already recorded, or its deadline would be after the year 9999.
-- A block is listed as one that may be felled just when it's standing and fits.
+- The harvest of a standing block that fits is always accepted, and so is any fire. The exceptions
+  are an event that's dated before one that's already recorded, and a deadline after the year 9999.
+  With the same exceptions, an open block takes any planting, and any survey that's dated after its
+  latest clearing.
 - A harvest or a fire leaves its block open. A survey that reaches both minimums, dated after the
   latest clearing, closes it, and nothing else does.
 - The replanting deadline is the standard's number of months after the block opened, and never
   moves while the block is open.
-- A block that's bare after its deadline is listed as overdue, and nothing is overdue on or before
-  its due date.
+- In an open block, a planting of bare ground or a survey of enough short trees sets the date of the
+  next survey, and planting again doesn't put it off. A fire or too few stems leaves the block bare.
 - A refused event changes nothing, and an accepted one changes no block but its own.
-- The map keeps each block's area and standard, and has every listed border in both directions.
 
-The rest is only tested: the order and the cutoff day of a replay, when surveys are due, that a
-sparse survey fails a planting, the other lists and the areas that they show, reading the file, and
-the command and its output. A slow, separate model checks the whole standing after each event of
-random histories.
+**A history**
+- A replay takes every event up to its day, once, by date and then as listed, and takes no later one.
+  It fails just when one of them is refused, and names the first.
+- Afterward, a block is open just when it was felled or burned and no survey of a later day has
+  passed it. Its deadline is counted from the earliest such clearing.
+
+**Several harvests together**
+- They're approved just when each is a different standing block, and each one's opening fits with all
+  of them felled, whatever order they're named in. The same exceptions for dates apply. No other
+  block changes.
+
+**The lists for a day**
+- Each opening is whole, holds no standing block and has the right area. Each open block is in just
+  one of them.
+- Each open block has one task, the planting or survey that it owes, and no other block has any. A
+  task is overdue just when its date has passed, and the earliest due comes first.
+- Each standing block is listed once: as one that may be felled if it fits, as too large if it's over
+  the limit by itself, and otherwise as held back. The area that's given for it is right.
+- A block that's held back names all its open neighbors and no other block, and there's at least one.
+
+**The command**
+- Its estate is the replay of the whole history that the reader returned. `check` only writes an
+  approval for blocks that passed their trial together on that estate.
+
+The proofs start from what the reader returns, and stop at the lists, before they're printed. The
+rest is only tested:
+- reading the file and the arguments, and finding today's date
+- that the command prints the library's lists, the text and JSON themselves, and the exit codes
+- the reason and the figures in a refusal, and which block a refused `check` blames
+- that blocks are listed in the forester's order, as are tasks that are due on the same day
+
+A slow, separate model checks the whole standing and each refusal on random estates of up to eight
+blocks: after each event, after a replay of a shuffled history, after a trial of several harvests,
+and through both commands from a random file.
+
+It isn't proved that no call panics. Indexes and sums that the compiler can't prove safe are checked
+at run time, as is the rule that `standing.of` isn't asked about a day before the estate's last event.
 
 A report on 200,000 blocks and 100,000 events took 0.2 s and 170 MB. Each harvest walks the opening
 that it joins, so felling 20,000 blocks into a single opening took 5 s.
