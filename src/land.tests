@@ -23,3 +23,8 @@ test "a map that can't be right is refused" {
   huge: Area = 500_000_000_000_000
   expect Land([block("A", huge), block("B", huge)]) fails :too_much_land
 }
+
+test "a block that's listed twice is refused, even if its name was typed another way" {
+  again = block(each("N\u{303}irre", "Ñirre "), 30, "Cerro")
+  expect Land([block("Ñirre", 30), again, block("Cerro", 30)]) fails :repeated_block(_)
+}
