@@ -32,5 +32,6 @@
 - Work that was done late is no longer listed as overdue.
 - A block that's held back lists all its open neighbors, though the regrowth of fewer, or of a block beyond them, may free it.
 - A block that's larger than the limit is listed apart, and blames no neighbor.
-- Names match exactly, in case and accents. A blank or repeated block name, an unknown neighbor or standard, and a block that names itself as a neighbor are refused.
+- A name has to be typed exactly as in its block's entry. A blank or repeated block name, an unknown neighbor or standard, and a block that names itself as a neighbor are refused.
+- Two blocks' names count as repeated if they differ only in extra spaces, in the kind of space, in invisible characters or in how an accent was typed. A different case or accent makes a different name.
 - A standard has to ask for at least one stem a hectare, and allow at least a month for each job.

@@ -105,7 +105,8 @@ These are proved for every call that returns.
 - It keeps each block's area and standard, has every listed border in both directions, and has no
   other border.
 - It's refused just when a name is blank or repeated, a neighbor is unknown or the block itself, or
-  the areas are too large to add up.
+  the areas are too large to add up. Which other typings of a name count as repeating it is only
+  tested.
 
 **One event**
 - After a harvest, the connected open ground around the block is within the limit, with each block's

@@ -1,4 +1,5 @@
 // The map of an estate: its blocks, their areas and which of them touch. No event changes it.
+import unicode
 import ./regrowth { Standard }
 
 pub type Hectares = Decimal(4)  // Exact to a square meter.
@@ -79,7 +80,7 @@ pub fn Land.new(listings: [Listing]) -> Land fails Problem {
 
   // A map is refused just for a blank or repeated name, a wrong neighbor or areas that overflow.
   claim succeeds
-    == (listings.all_distinct(one => one.name)
+    == (listings.all_distinct(one => as_read(one.name))
       and (every one in listings {
         not one.name.is_blank() and names_other_blocks(one, listings)
       })
@@ -98,8 +99,15 @@ pub fn Land.new(listings: [Listing]) -> Land fails Problem {
   Land { blocks, neighbors: join_both_ways(listings, ids), ids }
 }
 
+// A name as a person reads it, however its accents and spaces were typed. Unlike
+// `unicode.name_key`, it keeps the case, since 12A and 12a may be different blocks.
+fn as_read(name: Str) -> Text {
+  visible = Text.from_chars(name.char_list().filter(c => not unicode.is_default_ignorable(c)))
+  unicode.nfc(unicode.words(visible).join(" "))
+}
+
 fn ids_by_name(listings: [Listing]) -> Map<Text, BlockId> fails Problem {
-  claim succeeds == listings.all_distinct(one => one.name)
+  claim succeeds == listings.all_distinct(one => as_read(one.name))
   claim if succeeds {
     every name, id in result { 0 <= id < listings.size and listings[id].name == name }
   }
@@ -108,12 +116,16 @@ fn ids_by_name(listings: [Listing]) -> Map<Text, BlockId> fails Problem {
     every id, listing in listings { result.get(listing.name) == id }
   }
 
-  var ids = Map<Text, BlockId>()
+  var ids = Map<Text, BlockId>(), seen = Set<Text>()
   for id, listing in listings {
     invariant every name, at in ids { 0 <= at < id and listings[at].name == name }
     invariant every at in 0..id { ids.get(listings[at].name) == at }
+    invariant every name in seen {
+      any at in 0..id { as_read(listings[at].name) == name }
+    }
 
-    if ids.has(listing.name) { fail :repeated_block(listing.name) }
+    // A block that's listed twice could have its harvest in one entry and its borders in the other.
+    if not seen.add(as_read(listing.name)) { fail :repeated_block(listing.name) }
     ids[listing.name] = id
   }
 
