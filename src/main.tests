@@ -91,6 +91,15 @@ test "a history with a harvest over the limit gives no report" with scenarios {
   })
 }
 
+test "a count of the losses on the day of a fire doesn't stop the report" with scenarios {
+  with_tool(() => {
+    losses = `"date": "2026-02-03", "block": "Bajo", "stems_per_ha": 0, "height_m": 0`
+    input = los_robles().replace(`"fire"}`, `"fire"}, {"event": "survey", ` + losses + "}")
+    expect run_command("report - --on 2027-01-07", input: input)
+      == CommandResult { stdout: example_report }
+  })
+}
+
 test "check shows the openings that a harvest would leave" with scenarios {
   with_tool(() => {
     expect run_command("check estate.json Estero --on 2027-01-07") == CommandResult {
