@@ -99,6 +99,11 @@ pub fn Cover.after(self, action: Action, date: Date, standard: Standard) -> Cove
     result is :open(duty) and duty.stage is :bare
   }
 
+  // News that an open block has lost its trees is never turned away, whenever it comes.
+  claim if self is :open(_) and action is not :harvest and not leaves_trees(action, standard) {
+    succeeds
+  }
+
   // The deadline is set when the block opens, and never moves.
   claim if succeeds and result is :open(duty) {
     match self {
