@@ -26,7 +26,7 @@
 - A deadline that lands on a day that its month lacks is that month's last day. An event whose deadline would be after the year 9999 is refused.
 - Events dated after the day asked for are left out, unchecked, and standard error says how many. So a planned harvest holds back no neighbor until its date.
 - Any refused event in the history stops both commands, which name the first one.
-- A survey of an open block on the day of its harvest or fire is refused, since it can't show regrowth.
+- A survey that follows a harvest or a fire on the same day is refused if it finds enough stems, since those can't be regrowth. One that's listed before the harvest or fire counts as usual, so if it passes, the clearing starts a new duty.
 - A standing block takes a passing survey, which changes nothing. A planting or any other survey of it is refused, since a harvest or a fire is likely missing.
 - Planting again among growing trees doesn't put off the survey that's due.
 - Work that was done late is no longer listed as overdue.

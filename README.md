@@ -113,8 +113,8 @@ These are proved for every call that returns.
   area counted once.
 - The harvest of a standing block that fits is always accepted, and so is any fire. The exceptions
   are an event that's dated before one that's already recorded, and a deadline after the year 9999.
-  With the same exceptions, an open block takes any planting, and any survey that's dated after its
-  latest clearing.
+  With the same exceptions, an open block takes any planting, any survey of too few stems, and any
+  other survey that's dated after its latest clearing.
 - A harvest or a fire leaves its block open. A survey that reaches both minimums, dated after the
   latest clearing, closes it, and nothing else does.
 - The replanting deadline is the standard's number of months after the block opened, and never

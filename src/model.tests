@@ -71,7 +71,7 @@ fn Model.refusal(self, event: Event) -> Refusal? {
       :over_limit(area(@opening(block)), @limit, @open_neighbors(block))
     :planting | :survey(_) if not @is_open(block) and not passes(event, block) =>
       :by_block(:not_open)
-    :survey(_) if is_cleared_today => :by_block(:too_soon)
+    :survey(_) if is_cleared_today and leaves_trees(event, block) => :by_block(:too_soon)
     else => none
   }
 }

@@ -68,8 +68,8 @@ pub spec fn Cover.allows(self, action: Action, date: Date, standard: Standard) -
     :planting => self is :open(duty) and (duty.stage is :growing(_) or can_date_survey)
     :survey(_) => match self {
       :standing(_) => passes
-      :open(duty) =>
-        date > duty.cleared_on and (passes or not leaves_trees(action, standard) or can_date_survey)
+      :open(duty) => not leaves_trees(action, standard)
+        or (date > duty.cleared_on and (passes or can_date_survey))
     }
   }
 }
@@ -145,8 +145,8 @@ fn Duty.after(self, action: Action, date: Date, standard: Standard) -> Cover fai
     // Filling gaps doesn't put off the survey, or a block could go unmeasured for ever.
     :planting if @stage is :growing(_) => :open(self)
     :planting => :open(@growing_from(date, standard))
-    :survey(_) if date <= @cleared_on => fail :too_soon
     :survey(survey) => match standard.judge(survey) {
+      :passed | :too_short if date <= @cleared_on => fail :too_soon
       :passed => :standing(date)
       :too_short => :open(@growing_from(date, standard))
       :too_sparse => :open(Duty { ..self, stage: :bare })
