@@ -146,11 +146,15 @@ These are proved for every call that returns.
 **The command**
 - Its estate is the replay of the whole history that the reader returned. `check` only writes an
   approval for blocks that passed their trial together on that estate.
+- It uses the day given by `--on`. It works out the lists from that estate for `report`, and from the
+  trial's outcome for `check`.
+- Once its arguments are read, `check` exits with 0 only if it approved the very blocks that were named.
 
 The proofs start from what the reader returns, and stop at the lists, before they're printed. The
 rest is only tested:
 - reading the file and the arguments, and finding today's date
-- that the command prints the library's lists, the text and JSON themselves, and the exit codes
+- that the command prints the library's lists, the text and JSON themselves, and which failure has
+  which exit code
 - the reason and the figures in a refusal, and which block a refused `check` blames
 - that blocks are listed in the forester's order, as are tasks that are due on the same day
 

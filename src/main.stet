@@ -63,6 +63,26 @@ fn run(options: Options) -> Text {
     }
   }
 
+  // It answers for the day that was asked about.
+  claim before load(_, day) { options.on is none or options.on == day }
+
+  // The lists are those of the loaded estate for `report`, and those of its trial for `check`.
+  claim before standing.of(listed, day) {
+    any load(_, loaded_day) returned loaded {
+      day == loaded_day and match options.command {
+        :report(_, _) => identical(listed, loaded)
+        :check(_, asked) => any Estate.after_felling(start, tried, date) returned trial {
+          identical((start, date, trial), (loaded, day, listed)) and tried == asked
+        }
+      }
+    }
+  }
+
+  // `check` can't succeed except by approving.
+  claim if succeeds and options.command is :check(_, asked) {
+    any report.approval(approved, _) returned text { approved == asked and result == text }
+  }
+
   today = options.on else local_today()
   match options.command {
     :report(file, format) => {
@@ -81,6 +101,11 @@ fn complain(exit_code: u8, message: Str) -> u8 {
 }
 
 fn main() -> u8 {
+  // A script that looks only at the exit code never takes a refusal for an approval.
+  claim if result == 0 {
+    after cli.read<Options> returned given { run(given) returned _ }
+  }
+
   options = cli.read<Options>("standing") catch e { return cli.report(e) }
   output = run(options) catch e {
     return complain(if e is RefusedEvent(_) { 1 } else { 2 }, "{e}")
