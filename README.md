@@ -121,6 +121,8 @@ These are proved for every call that returns.
   moves while the block is open.
 - In an open block, a planting of bare ground or a survey of enough short trees sets the date of the
   next survey, and planting again doesn't put it off. A fire or too few stems leaves the block bare.
+- The reason for a refusal is true. One for size has the right area and limit, and names just the
+  block's open neighbors.
 - A refused event changes nothing, and an accepted one changes no block but its own.
 
 **A history**
@@ -155,7 +157,8 @@ rest is only tested:
 - reading the file and the arguments, and finding today's date
 - that the command prints the library's lists, the text and JSON themselves, and which failure has
   which exit code
-- the reason and the figures in a refusal, and which block a refused `check` blames
+- that a replay or a trial passes on an event's reason for refusal unchanged, how that's worded, and
+  which block a refused `check` blames
 - that blocks are listed in the forester's order, as are tasks that are due on the same day
 
 A slow, separate model checks the whole standing and each refusal on random estates of up to eight

@@ -1,7 +1,7 @@
 // An estate as its history has left it. Every change goes through `record`.
 import time { Date }
 import ./land { Area, Block, BlockId, Hectares, Land }
-import ./openings { fits, square_meters }
+import ./openings { fits, holding, is_area_around }
 import ./regrowth { Action, Cover, is_passing_survey }
 
 part proofs/estate
@@ -58,6 +58,25 @@ pub spec fn is_allowed(land: Land, limit: Area, covers: [Cover], event: Event) -
     and (event.action is not :harvest or fits(land, covers, id, limit))
 }
 
+spec fn Refusal.is_true_of(self, estate: Estate, event: Event) -> Bool {
+  id = estate.land.find(event.block) else return self is :unknown_block
+  match self {
+    :unknown_block => false
+    :out_of_order => estate.last_event_on is some(last) and event.date < last
+    :over_limit(opening, limit, neighbors) => event.action is :harvest
+      and is_area_around(estate.land, estate.covers, id, opening)
+      and limit == estate.limit
+      and opening > limit
+      and estate.land.are_names_of(neighbors, holding(estate.land, estate.covers, id))
+    :by_block(refusal) => refusal.is_true_of(
+      estate.covers[id],
+      event.action,
+      event.date,
+      estate.land.blocks[id].standard,
+    )
+  }
+}
+
 pub fn Estate.record(edit self, event: Event) fails Refusal {
   // A refused event changes nothing, and an accepted one changes only its own block.
   claim if fails { identical(self, old self) }
@@ -90,6 +109,9 @@ pub fn Estate.record(edit self, event: Event) fails Refusal {
     == (is_allowed(@land, @limit, old @covers, event)
       and not (old self).has_event_after(event.date))
 
+  // The forester is never sent after the wrong cause, or given the wrong figures.
+  claim if fails reason { reason.is_true_of(self, event) }
+
   id = @land.find(event.block) else fail :unknown_block
   if @has_event_after(event.date) { fail :out_of_order }
 
@@ -107,6 +129,7 @@ fn Estate.check_limit(self, id: BlockId) fails Refusal {
   members = openings.around(@land, @covers, id)
   opening = @land.area_of(members)
   proof openings.opening_holds_every_patch(@land, @covers, id, members)
+  proof openings.opening_has_one_area(@land, @covers, id, members)
   if opening > @limit {
     fail :over_limit(opening, @limit, @land.names_of(openings.open_neighbors(@land, @covers, id)))
   }

@@ -71,6 +71,15 @@ pub spec fn is_open(covers: [Cover], id: BlockId) -> Bool {
   0 <= id < covers.size and covers[id] is :open(_)
 }
 
+// The neighbors that would be named as holding the block back.
+pub spec fn holding(land: Land, covers: [Cover], id: BlockId) -> [BlockId] {
+  claim every other: BlockId {
+    result.has(other) == (touches(land, id, other) and is_open(covers, other))
+  }
+
+  range_list(0, covers.size).filter(other => touches(land, id, other) and is_open(covers, other))
+}
+
 pub fn open_neighbors(land: Land, covers: [Cover], id: BlockId) -> List<BlockId> {
   claim result.all_distinct(other => other)
   claim every other: BlockId {

@@ -74,6 +74,24 @@ pub spec fn Cover.allows(self, action: Action, date: Date, standard: Standard) -
   }
 }
 
+pub spec fn Refusal.is_true_of(
+  self,
+  cover: Cover,
+  action: Action,
+  date: Date,
+  standard: Standard,
+) -> Bool {
+  match self {
+    :already_open => cover is :open(_) and action is :harvest
+    :not_open => cover is :standing(_) and action is :planting | :survey(_)
+    :too_soon => action is :survey(_) and cover is :open(duty) and date <= duty.cleared_on
+    :past_the_calendar => match cover {
+      :standing(_) => date.plus_months(standard.replant_within_months) is none
+      :open(_) => date.plus_months(standard.survey_within_months) is none
+    }
+  }
+}
+
 // Returns the block's cover after the action. The limit on openings is the estate's to apply.
 pub fn Cover.after(self, action: Action, date: Date, standard: Standard) -> Cover fails Refusal {
   // A harvest or a fire leaves the block open, and nothing else opens it.
@@ -125,6 +143,7 @@ pub fn Cover.after(self, action: Action, date: Date, standard: Standard) -> Cove
 
   claim if succeeds and self is :open(_) and result is :standing(regrown_on) { regrown_on == date }
   claim succeeds == @allows(action, date, standard)
+  claim if fails reason { reason.is_true_of(self, action, date, standard) }
 
   if self is :open(duty) { return duty.after(action, date, standard) }
 

@@ -3,7 +3,7 @@ import json { Json }
 import time { Date }
 import ./estate { Estate }
 import ./land { Area, BlockId, Hectares }
-import ./openings { Index, fits, is_area_around, is_open, open_neighbors, touches }
+import ./openings { Index, fits, holding, is_area_around, open_neighbors }
 import ./regrowth { Duty, Work }
 
 // Each block is in just one of the last five lists. Work is in order of its due date, and all else
@@ -67,22 +67,13 @@ spec fn Fellable.is_true_of(self, estate: Estate) -> Bool {
     and @opening_ha <= estate.limit
 }
 
-spec fn holding(estate: Estate, id: BlockId) -> [BlockId] {
-  claim every other: BlockId {
-    result.has(other) == (touches(estate.land, id, other) and is_open(estate.covers, other))
-  }
-
-  range_list(0, estate.covers.size)
-    .filter(other => touches(estate.land, id, other) and is_open(estate.covers, other))
-}
-
 // It names all of the block's open neighbors and no other block, and there's always one to name.
 spec fn HeldBack.is_true_of(self, estate: Estate) -> Bool {
   id = estate.land.find(@block) else return false
   estate.covers[id] is :standing(_)
     and is_area_around(estate.land, estate.covers, id, @opening_ha)
     and estate.land.blocks[id].area <= estate.limit < @opening_ha
-    and estate.land.are_names_of(@open_neighbors, holding(estate, id))
+    and estate.land.are_names_of(@open_neighbors, holding(estate.land, estate.covers, id))
     and @open_neighbors.size > 0
 }
 
@@ -204,7 +195,7 @@ fn openings_of(estate: Estate, index: Index) -> List<Opening> {
 }
 
 fn names_holding(estate: Estate, id: BlockId) -> List<Text> {
-  claim estate.land.are_names_of(result, holding(estate, id))
+  claim estate.land.are_names_of(result, holding(estate.land, estate.covers, id))
 
   estate.land.names_of(open_neighbors(estate.land, estate.covers, id))
 }

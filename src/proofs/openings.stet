@@ -134,6 +134,19 @@ proof fn same_blocks_same_area(land: Land, covers: [Cover], start: BlockId, ids:
   }
 }
 
+pub proof fn opening_has_one_area(land: Land, covers: [Cover], start: BlockId, members: [BlockId]) {
+  require is_opening_around(land, covers, start, members)
+
+  claim every other: List<BlockId> {
+    if is_opening_around(land, covers, start, other) {
+      square_meters(land, other) == square_meters(land, members)
+    }
+  } by {
+    opening_holds_every_patch(land, covers, start, members)
+    opening_holds_every_patch(land, covers, start, other)
+  }
+}
+
 // Every block has an opening, so what's proved of all its openings isn't empty.
 proof fn patch_grows_to_an_opening(land: Land, covers: [Cover], start: BlockId, patch: [BlockId]) {
   require is_patch(land, covers, start, patch)
