@@ -101,6 +101,10 @@ fn held_back_by_felling_alto(today: Date) -> List<Text> {
 ## What's proved, and what's only tested
 These are proved for every call that returns.
 
+**The file**
+- Once its JSON is decoded, its limit and each of its blocks, borders and events reach the library
+  unchanged, with the events in their order, unless the file is refused.
+
 **The map**
 - It keeps each block's area and standard, has every listed border in both directions, and has no
   other border.
@@ -152,9 +156,10 @@ These are proved for every call that returns.
   trial's outcome for `check`.
 - Once its arguments are read, `check` exits with 0 only if it approved the very blocks that were named.
 
-The proofs start from what the reader returns, and stop at the lists, before they're printed. The
+The proofs start from the decoded JSON, and stop at the lists, before they're printed. The
 rest is only tested:
-- reading the file and the arguments, and finding today's date
+- reading the arguments, reading and decoding the file, which files are refused, and finding today's
+  date
 - that the command prints the library's lists, the text and JSON themselves, and which failure has
   which exit code
 - that a replay or a trial passes on an event's reason for refusal unchanged, how that's worded, and

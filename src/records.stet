@@ -32,7 +32,39 @@ EventEntry is Json { tag = :member("event") }
 data Dated { date: Date, block: Text }
 data SurveyEntry { date: Date, block: Text, stems_per_ha: StemsPerHectare, height_m: Meters }
 
+spec fn EventEntry.describes(self, event: Event) -> Bool {
+  dated = Dated { date: event.date, block: event.block }
+  match event.action {
+    :harvest => self == :harvest(dated)
+    :fire => self == :fire(dated)
+    :planting => self == :planting(dated)
+    :survey(Survey { stems_per_ha, height_m }) =>
+      self == :survey(SurveyEntry { date: event.date, block: event.block, stems_per_ha, height_m })
+  }
+}
+
+spec fn File.describes(self, records: Records) -> Bool {
+  records.limit == @opening_limit_ha
+    and records.history.size == @history.size
+    and (every at, entry in @history { entry.describes(records.history[at]) })
+    and records.land.blocks.size == @blocks.size
+    and every id, entry in @blocks {
+      block = records.land.blocks[id]
+      block.name == entry.name
+        and block.area == entry.area_ha
+        and @standards.get(entry.standard) == block.standard
+        and every name in entry.neighbors {
+          records.land.find(name) is some(other) and records.land.neighbors[id].has(other)
+        }
+    }
+}
+
 pub fn read(source: [u8]) -> Records fails json.Error | UnknownStandard | land.Problem {
+  // No block, border or event is lost or changed on its way to the library.
+  claim if succeeds {
+    any json.decode_strict<File>(_, _, _) returned decoded { decoded.describes(result) }
+  }
+
   file = json.decode_strict<File>(source)
   listings = file.blocks.map(block => block.to_listing(file.standards))
   history = file.history.map(entry => entry.to_event())
