@@ -170,8 +170,10 @@ A slow, separate model checks the whole standing and each refusal on random esta
 blocks: after each event, after a replay of a shuffled history, after a trial of several harvests,
 and through both commands from a random file.
 
-It isn't proved that no call panics. Indexes and sums that the compiler can't prove safe are checked
-at run time, as is the rule that `standing.of` isn't asked about a day before the estate's last event.
+It's proved that no input to the command can make an index or a sum in this project's code go out of
+range. That doesn't cover Stet's own libraries, running out of memory, or one check at run time that
+each open block is in an opening. A caller of the library gets a panic if it passes an id that's no
+block's, or asks `standing.of` about a day before the estate's last event.
 
 A report on 200,000 blocks and 100,000 events took 0.2 s and 170 MB. Each harvest walks the opening
 that it joins, so felling 20,000 blocks into a single opening took 5 s.

@@ -124,6 +124,8 @@ pub fn Estate.record(edit self, event: Event) fails Refusal {
 }
 
 fn Estate.check_limit(self, id: BlockId) fails Refusal {
+  proved require 0 <= id < @covers.size
+
   claim succeeds == fits(@land, @covers, id, @limit)
 
   members = openings.around(@land, @covers, id)

@@ -2,6 +2,8 @@
 import unicode
 import ./regrowth { Standard }
 
+part proofs/land
+
 pub type Hectares = Decimal(4)  // Exact to a square meter.
 pub type Area = Hectares where it > 0
 
@@ -23,6 +25,7 @@ pub type Land {
   claim @neighbors.size == @blocks.size and is_mutual(@neighbors)
   claim every name, id in @ids { 0 <= id < @blocks.size and @blocks[id].name == name }
   claim every id, block in @blocks { @ids.get(block.name) == id }
+  claim @blocks.sum(block => block.area.units) <= Int.max_value()
 
 spec fn is_mutual(neighbors: [Set<BlockId>]) -> Bool {
   every id in 0..neighbors.size {
@@ -177,7 +180,16 @@ pub fn Land.find(self, name: Str) -> BlockId? {
   @ids.get(name)
 }
 
-pub fn Land.area_of(self, ids: [BlockId]) -> Hectares { ids.sum(id => @blocks[id].area) }
+pub spec fn square_meters(land: Land, ids: [BlockId]) -> Int {
+  ids.sum(id => if 0 <= id < land.blocks.size { land.blocks[id].area.units } else { 0 })
+}
+
+pub fn Land.area_of(self, ids: [BlockId]) -> Hectares {
+  proved require ids.all_distinct(id => id), every id in ids { 0 <= id < @blocks.size }
+
+  proof areas_add_up(self, ids)
+  ids.sum(id => @blocks[id].area)
+}
 
 // Says that `names` has the name of each of these blocks, once, and no other.
 pub spec fn Land.are_names_of(self, names: [Text], ids: [BlockId]) -> Bool {
@@ -188,6 +200,8 @@ pub spec fn Land.are_names_of(self, names: [Text], ids: [BlockId]) -> Bool {
 
 // The names come in the order that the forester listed the blocks.
 pub fn Land.names_of(self, ids: [BlockId]) -> List<Text> {
+  require ids.all(id => 0 <= id < @blocks.size)
+
   claim if ids.all_distinct(id => id) { @are_names_of(result, ids) }
 
   ids.sorted().map(id => @blocks[id].name)

@@ -1,4 +1,6 @@
 // The command that drives the library. Only this module reads files, the clock or the arguments.
+must only panic explicitly
+
 import cli
 import io
 import json

@@ -1,5 +1,5 @@
 // Joins open blocks into openings. Throughout, `covers` has each block's cover, by its id.
-import ./land { Area, BlockId, Hectares, Land }
+import ./land { Area, BlockId, Hectares, Land, areas_add_up, part_is_no_larger, square_meters }
 import ./regrowth { Cover }
 
 part proofs/openings
@@ -21,10 +21,6 @@ pub spec fn is_patch(land: Land, covers: [Cover], start: BlockId, members: [Bloc
 
 spec fn is_whole(land: Land, covers: [Cover], members: [BlockId]) -> Bool {
   every id in members { has_open_neighbors_of(land, covers, id, members) }
-}
-
-pub spec fn square_meters(land: Land, ids: [BlockId]) -> Int {
-  ids.sum(id => if 0 <= id < land.blocks.size { land.blocks[id].area.units } else { 0 })
 }
 
 // Says that this is the area of the opening that the block is in, or would be in if it were felled.
@@ -81,6 +77,8 @@ pub spec fn holding(land: Land, covers: [Cover], id: BlockId) -> [BlockId] {
 }
 
 pub fn open_neighbors(land: Land, covers: [Cover], id: BlockId) -> List<BlockId> {
+  require covers.size == land.blocks.size, 0 <= id < covers.size
+
   claim result.all_distinct(other => other)
   claim every other: BlockId {
     result.has(other) == (touches(land, id, other) and is_open(covers, other))
@@ -177,6 +175,8 @@ pub fn Index.new(land: Land, covers: [Cover]) -> Index {
 }
 
 fn Index.add(edit self, take opening: Opening) {
+  proved require every id in opening.members { 0 <= id < @positions.size }
+
   claim @openings == old @openings + [old opening] and @positions.size == old @positions.size
   claim every id in 0..@positions.size {
     if (old opening).members.has(id) {
@@ -220,6 +220,7 @@ pub fn Index.area_if_felled(self, land: Land, covers: [Cover], id: BlockId) -> H
 
     position = @positions[neighbor] else panic("every open block is in an opening")
     if joined.add(position) {
+      proof areas_add_up(land, counted + @openings[position].members)
       area += @openings[position].area
       proof neighbor_brings_its_opening(land, covers, id, neighbor, @openings[position])
       spec counted = counted + @openings[position].members

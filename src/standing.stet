@@ -188,13 +188,27 @@ fn openings_of(estate: Estate, index: Index) -> List<Opening> {
   claim every one in result { one.is_true_of(estate) }
   claim has_each_open_block_once(result, estate)
 
-  index.openings.map(one => Opening {
+  listed = index.openings.map(one => Opening {
     blocks: estate.land.names_of(one.members),
     area_ha: one.area,
   })
+
+  prove every at, one in listed {
+    estate.land.are_names_of(one.blocks, index.openings[at].members)
+  }
+
+  prove every id, block in estate.land.blocks {
+    every at, one in listed {
+      one.blocks.has(block.name) == index.openings[at].members.has(id)
+    }
+  }
+
+  listed
 }
 
 fn names_holding(estate: Estate, id: BlockId) -> List<Text> {
+  require 0 <= id < estate.covers.size
+
   claim estate.land.are_names_of(result, holding(estate.land, estate.covers, id))
 
   estate.land.names_of(open_neighbors(estate.land, estate.covers, id))

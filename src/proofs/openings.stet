@@ -18,17 +18,6 @@ proof fn stays_inside(
   if count > 0 { stays_inside(land, covers, start, patch, region, count - 1) }
 }
 
-proof fn part_is_no_larger(land: Land, some_ids: [BlockId], all_ids: [BlockId]) {
-  require some_ids.all_distinct(id => id), every id in some_ids { all_ids.has(id) }
-  decreases some_ids.size
-
-  claim square_meters(land, some_ids) <= square_meters(land, all_ids)
-
-  if some_ids.last() is some(last) and all_ids.find(last) is some(at) {
-    part_is_no_larger(land, some_ids[..some_ids.size - 1], all_ids.without(at))
-  }
-}
-
 pub proof fn opening_holds_every_patch(
   land: Land,
   covers: [Cover],
