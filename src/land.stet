@@ -121,8 +121,6 @@ fn ids_by_name(listings: [Listing]) -> Map<Text, BlockId> fails Problem {
 
   var ids = Map<Text, BlockId>(), seen = Set<Text>()
   for id, listing in listings {
-    invariant every name, at in ids { 0 <= at < id and listings[at].name == name }
-    invariant every at in 0..id { ids.get(listings[at].name) == at }
     invariant every name in seen {
       any at in 0..id { as_read(listings[at].name) == name }
     }

@@ -47,7 +47,6 @@ proof fn covers_follow_history(land: Land, limit: Area, events: [Event], listed:
   require every event in events { listed.has(event) }, every event in listed { events.has(event) }
 
   claim every block in land.blocks { sums_up(cover_after(block, events), block, listed) } by {
-    prove suit(block, events)
     cover_sums_up_events(block, events)
   }
 }

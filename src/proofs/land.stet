@@ -19,5 +19,7 @@ pub proof fn areas_add_up(land: Land, ids: [BlockId]) {
   all_ids = range_list(0, land.blocks.size)
   prove every id in ids { all_ids[id] == id }
   part_is_no_larger(land, ids, all_ids)
+
+  // That's the whole estate, whose area is known to be in range.
   prove all_ids.map(id => land.blocks[id]) == land.blocks
 }
