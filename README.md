@@ -40,7 +40,8 @@ these two, which would open 71.75 ha:
 
 Without `--on`, the day is today in the local time zone. `report --json` prints JSON, and `-` as the
 file reads standard input. Neither command changes the file. The exit code is 1 if a harvest or an
-event of the history is refused, 2 for a bad file or argument, and 3 if output was lost.
+event of the history is refused, 2 for a bad file or argument, and 3 if output was lost, or 141 if
+it went to a pipe that was closed.
 
 ## The file
 Start from [examples/los-robles.json](examples/los-robles.json). Every field is required.
@@ -154,12 +155,12 @@ These are proved for every call that returns.
   approval for blocks that passed their trial together on that estate.
 - It uses the day given by `--on`. It works out the lists from that estate for `report`, and from the
   trial's outcome for `check`.
-- Once its arguments are read, `check` exits with 0 only if it approved the very blocks that were named.
+- Once its arguments are read, `check` exits with 0 only if it approved just the named blocks.
 
 The proofs start from the decoded JSON, and stop at the lists, before they're printed. The
 rest is only tested:
-- reading the arguments, reading and decoding the file, which files are refused, and finding today's
-  date
+- reading the arguments, and finding today's date
+- reading and decoding the file, which files the reader refuses, and that it adds no border
 - that the command prints the library's lists, the text and JSON themselves, and which failure has
   which exit code
 - that a replay or a trial passes on an event's reason for refusal unchanged, how that's worded, and
@@ -176,4 +177,5 @@ each open block is in an opening. A caller of the library gets a panic if it pas
 block's, or asks `standing.of` about a day before the estate's last event.
 
 A report on 200,000 blocks and 100,000 events took 0.2 s and 170 MB. Each harvest walks the opening
-that it joins, so felling 20,000 blocks into a single opening took 5 s.
+that it joins, so 100,000 harvests took 0.2 s in openings of about 50 blocks, 1 s in openings of 500,
+and 10 s in openings of 5,000.
