@@ -173,8 +173,8 @@ and through both commands from a random file.
 
 It's proved that no input to the command can make an index or a sum in this project's code go out of
 range. That doesn't cover Stet's own libraries, running out of memory, or one check at run time that
-each open block is in an opening. A caller of the library gets a panic if it passes an id that's no
-block's, or asks `standing.of` about a day before the estate's last event.
+each open block is in an opening. A caller of the library has to meet each function's `require`. For
+example, `standing.of` panics if it's asked about a day before the estate's last event.
 
 A report on 200,000 blocks and 100,000 events took 0.2 s and 170 MB. Each harvest walks the opening
 that it joins, so 100,000 harvests took 0.2 s in openings of about 50 blocks, 1 s in openings of 500,
