@@ -3,14 +3,9 @@
 ## Open questions for the owner
 - **Should `check` respect events dated after its day?** It leaves them out, and only counts them on standard error. In the example, with Loma's harvest entered for tomorrow, it approves Estero today, though the two make 71.75 ha. Once both are entered, tomorrow's report is refused. A fire mistyped as 2062 likewise counts as forest. It could instead refuse a harvest that would make a later event fail, or refuse any file with later events.
 - **Can the limit or a standard change over time?** Here each applies to the whole history. Lowering the limit below an old harvest stops every report. Raising the example's 900 stems to 1,200 reopens Loma, which passed in 2022, as overdue since 2021. Each could instead have a date from which it applies.
-- **When has a planting that doesn't grow failed?** Never, while it has enough stems. Trees that measure 0.2 m at every survey for twenty years keep their block open, but nothing is overdue. A standard could instead give a time to reach its height.
 - **May a standing block be thinned or filled in?** A planting or a failing survey of one is refused, and stops every report, even for 600 stems that are 12 m tall. It could instead be ignored, or reopen the block.
 - **What if the history holds a harvest that broke the limit?** It's refused like any other, and no report is given. Skipping it would count bare ground as forest, and offer its neighbors for felling. If it really happened, it can be entered as a fire, which the limit doesn't apply to.
-- **Does natural regeneration count?** Here it does. A survey is judged by what it measured, whether or not a planting was recorded. So enough stems of any height, even 0 m, turn an overdue replanting into an upcoming survey.
-- **Does a fire in young trees give a new deadline?** Not while the block is open, since that's a failed planting. Once the block has passed a survey, a fire starts a new duty.
-- **Is there a minimum age for felling?** The spec gives none, so a block may be felled as soon as it has passed its survey. The report shows when it passed. Nor does regrowth take a minimum time, so a survey of the old trees that's dated the day after their harvest closes the block. A standard could give either minimum.
 - **Is salvaging burned timber a harvest?** Not here. A harvest of an open block is refused, so leave salvage out of the history.
-- **Can one opening hold thousands of blocks?** It's assumed not, since each harvest walks the opening that it joins. README.md has the timings. If it can, the estate would have to keep its openings from one event to the next.
 
 ## Rules that must always hold
 1. No harvest leaves a connected opening larger than the limit, and none is refused for its size if it would fit.
@@ -33,6 +28,11 @@
 - Any refused event in the history stops both commands, which name the first one.
 - A survey that follows a harvest or a fire on the same day is refused if it finds enough stems, since those can't be regrowth. One that's listed before the harvest or fire counts as usual, so if it passes, the clearing starts a new duty.
 - A standing block takes a passing survey, which changes nothing. A planting or any other survey of it is refused, since a harvest or a fire is likely missing.
+- Natural regeneration counts: a survey is judged by what it measured, whether or not a planting was recorded. So enough stems of any height, even 0 m, turn an overdue replanting into an upcoming survey.
+- A fire in an open block gives no new deadline. Once the block has passed a survey, a fire starts a new duty.
+- A survey is believed, however soon after the day of clearing it's dated.
+- Short trees with enough stems haven't failed, however long they stay short. Their block stays open, and owes only its next survey.
+- There's no minimum age for felling, so a block may be felled as soon as it has passed its survey.
 - Planting again among growing trees doesn't put off the survey that's due.
 - Work that was done late is no longer listed as overdue.
 - A block that's held back lists all its open neighbors, though the regrowth of fewer, or of a block beyond them, may free it.

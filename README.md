@@ -176,6 +176,7 @@ range. That doesn't cover Stet's own libraries, running out of memory, or one ch
 each open block is in an opening. A caller of the library has to meet each function's `require`. For
 example, `standing.of` panics if it's asked about a day before the estate's last event.
 
-A report on 200,000 blocks and 100,000 events took 0.2 s and 170 MB. Each harvest walks the opening
-that it joins, so 100,000 harvests took 0.2 s in openings of about 50 blocks, 1 s in openings of 500,
-and 10 s in openings of 5,000.
+A report on 200,000 blocks and 100,000 events took 0.2 s and 170 MB. The program is meant for
+estates where no opening holds thousands of blocks, though it doesn't refuse one. Each harvest walks
+the opening that it joins, so 100,000 harvests took 0.2 s in openings of about 50 blocks, 1 s in
+openings of 500, and 10 s in openings of 5,000.
