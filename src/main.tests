@@ -100,6 +100,91 @@ test "a count of the losses on the day of a fire doesn't stop the report" with s
   })
 }
 
+// An event as the file has it.
+fn entry(date: Str, block: Str, kind: Str, more_fields: Str = "") -> Text {
+  "\{\"date\": \"{date}\", \"block\": \"{block}\", \"event\": \"{kind}\"{more_fields}}"
+}
+
+fn survey_entry(date: Str, block: Str, stems: Int, height: F64) -> Text {
+  entry(date, block, "survey", ", \"stems_per_ha\": {stems}, \"height_m\": {height}")
+}
+
+// The example, with these at the end of its history.
+fn example_with(entries: [Text]) -> Text {
+  los_robles().replace("\n  ]\n}", ", {entries.join(", ")}]}")
+}
+
+test "a thinned block's survey leaves the report as it was" with scenarios {
+  with_tool(() => {
+    input = example_with([survey_entry("2026-12-01", "Loma", 600, 12)])
+    expect run_command("report - --on 2027-01-07", input: input)
+      == CommandResult { stdout: example_report }
+  })
+}
+
+test "salvage changes nothing, whether the block is bare or planted" with scenarios {
+  with_tool(() => {
+    input = example_with([
+      survey_entry("2026-12-01", "Loma", 600, 12),
+      entry("2026-04-01", "Bajo", "salvage"),
+      entry("2026-09-01", "Ñirre", "salvage"),
+    ])
+    expect run_command("report - --on 2027-01-07", input: input)
+      == CommandResult { stdout: example_report }
+  })
+}
+
+test "a standing block refuses salvage" with scenarios {
+  with_tool(() => {
+    input = example_with([entry("2026-12-01", "Cerro", "salvage")])
+    expect run_command("report - --on 2027-01-07", input: input) == CommandResult {
+      exit_code: 1,
+      stderr: "standing: the salvage of Cerro on 2026-12-01 is refused: the block isn't open, so a "
+        + "harvest or a fire may be missing before this\n",
+    }
+  })
+}
+
+const report_after_losses = """
+  Standing on 2027-01-07, with openings limited to 50 ha
+
+  Openings
+    32.5 ha  Alto, Bajo
+    12 ha    Ñirre
+    64 ha    Pampa
+
+  Overdue work
+    Alto  replant by 2026-03-10
+
+  Upcoming work
+    Ñirre  replant by 2027-11-20
+    Bajo   replant by 2028-02-03
+    Pampa  replant by 2028-08-31
+
+  May be felled, each on its own
+    Estero  would make an opening of 41.75 ha
+
+  Held back
+    Cerro  would make an opening of 66.5 ha, held by Alto, Bajo, Ñirre
+    Loma   would make an opening of 94 ha, held by Pampa
+
+  Too large to fell whole
+    none
+
+  """
+
+test "a loss opens a block over the limit, and fails a planting" with scenarios {
+  with_tool(() => {
+    input = example_with([
+      entry("2026-08-31", "Pampa", "loss"),
+      entry("2026-08-31", "Pampa", "salvage"),
+      entry("2026-08-31", "Ñirre", "loss"),
+    ])
+    expect run_command("report - --on 2027-01-07", input: input)
+      == CommandResult { stdout: report_after_losses }
+  })
+}
+
 test "check shows the openings that a harvest would leave" with scenarios {
   with_tool(() => {
     expect run_command("check estate.json Estero --on 2027-01-07") == CommandResult {
