@@ -7,6 +7,7 @@ import ./estate { Event }
 import ./land { Listing }
 import ./main as command
 import ./model { Model, random_day, random_model }
+import ./regrowth { Meters, Survey }
 import ./report
 import ./standing { Standing }
 
@@ -41,13 +42,13 @@ fn event_entry(event: Event) -> Text {
   "\{\"date\": \"{event.date}\", \"block\": \"{event.block}\", \"event\": {kind}}"
 }
 
-fn file_for(start: Model, history: [Event]) -> Text {
+fn file_for(start: Model, history: [Text]) -> Text {
   """
     \{
       "opening_limit_ha": {start.limit},
       "standards": \{{start.blocks.reversed().map(standard_entry).join(",")}},
       "blocks": [{start.blocks.map(block_entry).join(",")}],
-      "history": [{history.map(event_entry).join(",")}]
+      "history": [{history.join(",")}]
     }
     """
 }
@@ -58,7 +59,7 @@ test "both commands agree with the model on a random file" (seed: u64) with scen
   history = start.random_history(edit rng)
   today = random_day(edit rng)
   chosen = List.filled_by(1 + rng.below(2), _ => start.random_name(edit rng))
-  file = file_for(start, history)
+  file = file_for(start, history.map(event_entry))
   scenarios.run(command.main, autostart: false, () => {
     reported = run_command("report - --json --on {today}", input: file)
     checked = run_command("check - {chosen.join(" ")} --on {today}", input: file)
@@ -78,6 +79,32 @@ test "both commands agree with the model on a random file" (seed: u64) with scen
 
     expect checked.exit_code == 0
     expect checked.stdout == report.approval(chosen, after.standing(today))
+  })
+}
+
+test "salvage, thinning and calling a fire a loss change no report" (seed: u64) with scenarios {
+  var rng = random.new(seed)
+  start = random_model(edit rng)
+  today = random_day(edit rng)
+  now = start.replayed(start.random_history(edit rng), today) catch _ { start }
+  expected = now.standing(today)
+  var entries = now.events.map(event => event_entry(event).replace("fire", "loss"))
+  for block in start.blocks {
+    if expected.openings.any(opening => opening.blocks.has(block.name)) {
+      entries.push("\{\"date\": \"{today}\", \"block\": \"{block.name}\", \"event\": \"salvage\"}")
+    } else {
+      thinned = Survey {
+        stems_per_ha: 1 + 400 * rng.below(4),
+        height_m: block.standard.min_height_m + Meters.units(500 * rng.below(3)),
+      }
+
+      entries.push(event_entry(Event { date: today, block: block.name, action: :survey(thinned) }))
+    }
+  }
+
+  scenarios.run(command.main, autostart: false, () => {
+    reported = run_command("report - --on {today}", input: file_for(start, entries))
+    expect reported == CommandResult { stdout: report.text(expected) }
   })
 }
 

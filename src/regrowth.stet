@@ -122,6 +122,11 @@ pub fn Cover.after(self, action: Action, date: Date, standard: Standard) -> Cove
     succeeds
   }
 
+  // Nor is news that a standing block has tall trees, however few are left.
+  claim if self is :standing(_) and action is :survey(survey) {
+    succeeds == (survey.stems_per_ha > 0 and survey.height_m >= standard.min_height_m)
+  }
+
   // The deadline is set when the block opens, and never moves.
   claim if succeeds and result is :open(duty) {
     match self {
