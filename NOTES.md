@@ -3,14 +3,11 @@
 ## Open questions for the owner
 - **Should `check` respect events dated after its day?** It leaves them out, and only counts them on standard error. In the example, with Loma's harvest entered for tomorrow, it approves Estero today, though the two make 71.75 ha. Once both are entered, tomorrow's report is refused. A fire mistyped as 2062 likewise counts as forest. It could instead refuse a harvest that would make a later event fail, or refuse any file with later events.
 - **Can the limit or a standard change over time?** Here each applies to the whole history. Lowering the limit below an old harvest stops every report. Raising the example's 900 stems to 1,200 reopens Loma, which passed in 2022, as overdue since 2021. Each could instead have a date from which it applies.
-- **May a standing block be thinned or filled in?** A planting or a failing survey of one is refused, and stops every report, even for 600 stems that are 12 m tall. It could instead be ignored, or reopen the block.
-- **What if the history holds a harvest that broke the limit?** It's refused like any other, and no report is given. Skipping it would count bare ground as forest, and offer its neighbors for felling. If it really happened, it can be entered as a fire, which the limit doesn't apply to.
-- **Is salvaging burned timber a harvest?** Not here. A harvest of an open block is refused, so leave salvage out of the history.
 
 ## Rules that must always hold
 1. No harvest leaves a connected opening larger than the limit, and none is refused for its size if it would fit.
 2. An opening is all the open blocks that are joined by neighbors, with each block's area counted once.
-3. A felled or burned block is open, and only a passing survey ends that.
+3. A block whose trees were felled, burned or lost is open, and only a passing survey ends that.
 4. A block's replanting deadline never moves while it's open, however many plantings fail.
 5. A block is listed as one that may be felled just when it's standing and its opening would fit the limit.
 6. No open block drops out of sight: each owes a planting or a survey, which is overdue once its date has passed.
@@ -21,15 +18,14 @@
 
 ## Other rules
 - An opening of exactly the limit is allowed, and work that's done on its due date is on time.
-- A burn that's over the limit stops the harvests that would join it, and no others.
+- A burn or a loss that's over the limit stops the harvests that would join it, and no others.
 - `check` refuses a block that's named twice, as it would a second harvest of it.
 - A deadline that lands on a day that its month lacks is that month's last day. An event whose deadline would be after the year 9999 is refused.
 - Events dated after the day asked for are left out, unchecked, and standard error says how many. So a planned harvest holds back no neighbor until its date.
 - Any refused event in the history stops both commands, which name the first one.
-- A survey that follows a harvest or a fire on the same day is refused if it finds enough stems, since those can't be regrowth. One that's listed before the harvest or fire counts as usual, so if it passes, the clearing starts a new duty.
-- A standing block takes a passing survey, which changes nothing. A planting or any other survey of it is refused, since a harvest or a fire is likely missing.
+- A survey that follows a harvest, a fire or a loss on the same day is refused if it finds enough stems, since those can't be regrowth. One that's listed before the clearing counts as usual, so if it passes, the clearing starts a new duty.
 - Natural regeneration counts: a survey is judged by what it measured, whether or not a planting was recorded. So enough stems of any height, even 0 m, turn an overdue replanting into an upcoming survey.
-- A fire in an open block gives no new deadline. Once the block has passed a survey, a fire starts a new duty.
+- A fire or a loss in an open block gives no new deadline. Once the block has passed a survey, either starts a new duty.
 - A survey is believed, however soon after the day of clearing it's dated.
 - Short trees with enough stems haven't failed, however long they stay short. Their block stays open, and owes only its next survey.
 - There's no minimum age for felling, so a block may be felled as soon as it has passed its survey.

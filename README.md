@@ -1,8 +1,9 @@
 # Harvest and Regrowth Standing
 
 A library, with a small command, for a pine estate that limits how much connected land may lie bare.
-It folds a history of harvests, fires, plantings and seedling surveys into the estate's openings,
-its overdue work, the blocks that may be felled and the neighbors that hold back the others.
+It folds a history of harvests, fires and other losses, plantings and surveys into the estate's
+openings, its overdue work, the blocks that may be felled and the neighbors that hold back the
+others.
 
 ## The command
 `stet build` writes it to tmp/main.
@@ -51,18 +52,25 @@ Start from [examples/los-robles.json](examples/los-robles.json). Every field is 
 | `opening_limit_ha` | The largest connected area that a harvest may leave open |
 | `standards` | By name: `replant_within_months`, `survey_within_months`, `min_stems_per_ha` and `min_height_m` |
 | `blocks` | Each with `name`, `area_ha`, `standard` and `neighbors`. It's enough for one side of a border to name the other |
-| `history` | Each with `date`, `block` and `event`, which is `harvest`, `fire`, `planting` or `survey`. A survey adds `stems_per_ha` and `height_m` |
+| `history` | Each with `date`, `block` and `event`, which is `harvest`, `fire`, `loss`, `salvage`, `planting` or `survey`. A survey adds `stems_per_ha` and `height_m` |
 
 Areas have up to four decimal places, and heights two. Every block starts out standing. Events are
 taken by date, and within a day as they're listed.
 
 | Event | What it does |
 |-|-|
-| A harvest or a fire in a standing block | Opens it, and sets its replanting deadline. Only a harvest is held to the limit |
+| A harvest, a fire or a loss in a standing block | Opens it, and sets its replanting deadline. Only a harvest is held to the limit |
 | A planting | A survey is due within `survey_within_months` |
 | A survey that reaches both minimums | Passes, and the block is standing again |
 | A survey with enough stems that are too short | Another is due within `survey_within_months` |
-| A survey with too few stems, or a fire in an open block | The planting has failed, and replanting is due by the original deadline |
+| A survey with too few stems, a fire or a loss in an open block | The planting has failed, and replanting is due by the original deadline |
+| A salvage | Nothing. Any open block takes it, however large its opening, and a standing block refuses it |
+| A survey of a standing block, thinned or not | Nothing. It's refused unless it finds at least one stem a hectare and reaches `min_height_m` |
+
+Use `loss` when a block's trees are gone and it was neither a fire nor a harvest within the limit:
+windthrow, disease, a landslide, or a felling that did break the limit. It does just what a fire
+does. Don't use it for a felling that's still to come, since the limit wouldn't be checked. Use
+`salvage` for taking the timber out afterward, since a `harvest` of an open block is refused.
 
 [NOTES.md](NOTES.md) has the finer rules, and the questions that the spec leaves open.
 
@@ -116,16 +124,19 @@ These are proved for every call that returns.
 **One event**
 - After a harvest, the connected open ground around the block is within the limit, with each block's
   area counted once.
-- The harvest of a standing block that fits is always accepted, and so is any fire. The exceptions
-  are an event that's dated before one that's already recorded, and a deadline after the year 9999.
-  With the same exceptions, an open block takes any planting, any survey of too few stems, and any
-  other survey that's dated after its latest clearing.
-- A harvest or a fire leaves its block open. A survey that reaches both minimums, dated after the
-  latest clearing, closes it, and nothing else does.
+- The harvest of a standing block that fits is always accepted, and so is any fire or loss. The
+  exceptions are an event that's dated before one that's already recorded, and a deadline after the
+  year 9999. With the same exceptions, an open block takes any salvage, any planting, any survey of
+  too few stems, and any other survey that's dated after its latest clearing. A standing block takes
+  just the surveys that find a stem and reach the minimum height, and no planting or salvage.
+- A harvest, a fire or a loss leaves its block open. A survey that reaches both minimums, dated after
+  the latest clearing, closes it, and nothing else does.
+- A salvage, or a survey of a standing block, leaves the block just as it was.
 - The replanting deadline is the standard's number of months after the block opened, and never
   moves while the block is open.
 - In an open block, a planting of bare ground or a survey of enough short trees sets the date of the
-  next survey, and planting again doesn't put it off. A fire or too few stems leaves the block bare.
+  next survey, and planting again doesn't put it off. A fire, a loss or too few stems leaves the
+  block bare.
 - The reason for a refusal is true. One for size has the right area and limit, and names just the
   block's open neighbors.
 - A refused event changes nothing, and an accepted one changes no block but its own.
@@ -133,8 +144,8 @@ These are proved for every call that returns.
 **A history**
 - A replay takes every event up to its day, once, by date and then as listed, and takes no later one.
   It fails just when one of them is refused, and names the first.
-- Afterward, a block is open just when it was felled or burned and no survey of a later day has
-  passed it. Its deadline is counted from the earliest such clearing.
+- Afterward, a block is open just when it was cleared and no survey of a later day has passed it.
+  Its deadline is counted from the earliest such clearing.
 
 **Several harvests together**
 - They're approved just when each is a different standing block, and each one's opening fits with all

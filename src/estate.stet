@@ -169,10 +169,10 @@ pub spec fn are_allowed(land: Land, limit: Area, events: [Event]) -> Bool {
 }
 
 spec fn clears(event: Event, block: Block) -> Bool {
-  event.block == block.name and event.action is :harvest | :fire
+  event.block == block.name and event.action is :harvest | :fire | :loss
 }
 
-// Says that `clearing` felled or burned the block, and that no survey of a later day has passed it.
+// Says that `clearing` took the block's trees, and that no survey of a later day has passed it.
 pub spec fn awaits_regrowth(block: Block, events: [Event], clearing: Event) -> Bool {
   clears(clearing, block) and not any later in events {
     later.block == block.name

@@ -5,22 +5,26 @@ import time { Date }
 import ./estate { Estate, Event, Refusal, RefusedEvent, replay }
 import ./land { Area, Hectares, Land, Listing }
 import ./regrowth { Action, Standard, Work }
-import ./samples { day, passing, radiata, too_short, too_sparse }
+import ./samples { day, no_stems, passing, radiata, too_short, too_sparse }
 import ./standing { Fellable, HeldBack, Opening, Standing, Task, TooLarge }
 
 pub data Model { blocks: List<Listing>, limit: Area, events: List<Event> = [] }
 
-fn is_clearing(event: Event) -> Bool { event.action is :harvest | :fire }
+fn is_clearing(event: Event) -> Bool { event.action is :harvest | :fire | :loss }
 
 fn leaves_trees(event: Event, block: Listing) -> Bool {
   event.action is :planting
     or (event.action is :survey(survey) and survey.stems_per_ha >= block.standard.min_stems_per_ha)
 }
 
-fn passes(event: Event, block: Listing) -> Bool {
-  leaves_trees(event, block)
-    and event.action is :survey(survey)
+fn finds_tall_trees(event: Event, block: Listing) -> Bool {
+  event.action is :survey(survey)
+    and survey.stems_per_ha > 0
     and survey.height_m >= block.standard.min_height_m
+}
+
+fn passes(event: Event, block: Listing) -> Bool {
+  leaves_trees(event, block) and finds_tall_trees(event, block)
 }
 
 fn touch(a: Listing, b: Listing) -> Bool { a.neighbors.has(b.name) or b.neighbors.has(a.name) }
@@ -31,14 +35,15 @@ fn months_after(date: Date, months: Int) -> Date {
   date.plus_months(months) else panic("the test stays inside the calendar")
 }
 
-// A block's events since its last passing survey.
+// A block's events from the first clearing since its last passing survey, apart from salvage.
 fn Model.open_spell(self, block: Listing) -> List<Event> {
-  own = @events.filter(event => event.block == block.name)
-  last_pass = own.find_last_where(event => passes(event, block)) else return own
-  copy own[last_pass + 1..]
+  own = @events.filter(event => event.block == block.name and event.action is not :salvage)
+  since_pass = own[(own.find_last_where(event => passes(event, block)) else 0)..]
+  cleared = since_pass.find_where(is_clearing) else return []
+  copy since_pass[cleared..]
 }
 
-fn Model.is_open(self, block: Listing) -> Bool { @open_spell(block).any(is_clearing) }
+fn Model.is_open(self, block: Listing) -> Bool { not @open_spell(block).is_empty() }
 
 fn Model.regrown_on(self, block: Listing) -> Date? {
   own = @events.filter(event => event.block == block.name)
@@ -69,8 +74,8 @@ fn Model.refusal(self, event: Event) -> Refusal? {
     :harvest if @is_open(block) => :by_block(:already_open)
     :harvest if area(@opening(block)) > @limit =>
       :over_limit(area(@opening(block)), @limit, @open_neighbors(block))
-    :planting | :survey(_) if not @is_open(block) and not passes(event, block) =>
-      :by_block(:not_open)
+    :salvage | :planting | :survey(_)
+      if not @is_open(block) and not finds_tall_trees(event, block) => :by_block(:not_open)
     :survey(_) if is_cleared_today and leaves_trees(event, block) => :by_block(:too_soon)
     else => none
   }
@@ -155,12 +160,17 @@ pub fn random_model(edit rng: random.Rng) -> Model {
 const actions: List<Action> = [
   :harvest,
   :harvest,
+  :harvest,
   :fire,
+  :loss,
+  :salvage,
   :planting,
+  passing,
   passing,
   passing,
   too_short,
   too_sparse,
+  no_stems,
 ]
 
 pub fn Model.random_name(self, edit rng: random.Rng) -> Text {

@@ -7,7 +7,7 @@ import ./estate { Event }
 import ./land { Listing }
 import ./main as command
 import ./model { Model, random_day, random_model }
-import ./regrowth { Meters, Survey }
+import ./regrowth { Action, Meters, Survey }
 import ./report
 import ./standing { Standing }
 
@@ -34,6 +34,8 @@ fn event_entry(event: Event) -> Text {
   kind = match event.action {
     :harvest => `"harvest"`
     :fire => `"fire"`
+    :loss => `"loss"`
+    :salvage => `"salvage"`
     :planting => `"planting"`
     :survey(found) =>
       "\"survey\", \"stems_per_ha\": {found.stems_per_ha}, \"height_m\": {found.height_m}"
@@ -90,16 +92,14 @@ test "salvage, thinning and calling a fire a loss change no report" (seed: u64) 
   expected = now.standing(today)
   var entries = now.events.map(event => event_entry(event).replace("fire", "loss"))
   for block in start.blocks {
-    if expected.openings.any(opening => opening.blocks.has(block.name)) {
-      entries.push("\{\"date\": \"{today}\", \"block\": \"{block.name}\", \"event\": \"salvage\"}")
-    } else {
-      thinned = Survey {
-        stems_per_ha: 1 + 400 * rng.below(4),
-        height_m: block.standard.min_height_m + Meters.units(500 * rng.below(3)),
-      }
-
-      entries.push(event_entry(Event { date: today, block: block.name, action: :survey(thinned) }))
+    thinned = Survey {
+      stems_per_ha: 1 + 400 * rng.below(4),
+      height_m: block.standard.min_height_m + Meters.units(500 * rng.below(3)),
     }
+
+    is_open = expected.openings.any(opening => opening.blocks.has(block.name))
+    action: Action = if is_open { :salvage } else { :survey(thinned) }
+    entries.push(event_entry(Event { date: today, block: block.name, action }))
   }
 
   scenarios.run(command.main, autostart: false, () => {

@@ -26,7 +26,14 @@ File is Json
 type Name = Text where not it.is_blank(), "can't be blank"
 data BlockEntry { name: Name, area_ha: Area, standard: Text, neighbors: List<Text> }
 
-type EventEntry = harvest(Dated) | fire(Dated) | planting(Dated) | survey(SurveyEntry)
+type EventEntry =
+  | harvest(Dated)
+  | fire(Dated)
+  | loss(Dated)
+  | salvage(Dated)
+  | planting(Dated)
+  | survey(SurveyEntry)
+
 EventEntry is Json { tag = :member("event") }
 
 data Dated { date: Date, block: Text }
@@ -37,6 +44,8 @@ spec fn EventEntry.describes(self, event: Event) -> Bool {
   match event.action {
     :harvest => self == :harvest(dated)
     :fire => self == :fire(dated)
+    :loss => self == :loss(dated)
+    :salvage => self == :salvage(dated)
     :planting => self == :planting(dated)
     :survey(Survey { stems_per_ha, height_m }) =>
       self == :survey(SurveyEntry { date: event.date, block: event.block, stems_per_ha, height_m })
@@ -81,6 +90,8 @@ fn EventEntry.to_event(self) -> Event {
   match self {
     :harvest(dated) => dated.to_event(:harvest)
     :fire(dated) => dated.to_event(:fire)
+    :loss(dated) => dated.to_event(:loss)
+    :salvage(dated) => dated.to_event(:salvage)
     :planting(dated) => dated.to_event(:planting)
     :survey(SurveyEntry { date, block, stems_per_ha, height_m }) => Event {
       date,

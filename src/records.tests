@@ -30,7 +30,8 @@ test "a value that's out of range is refused, with where it is" {
 }
 
 test "an unknown or missing field is refused" {
-  expect complaint(`"fire"`, `"flood"`).ends_with("must be harvest, fire, planting or survey")
+  expect complaint(`"fire"`, `"flood"`)
+    .ends_with("must be harvest, fire, loss, salvage, planting or survey")
   expect complaint(`"fire"`, `"survey"`) == `"history[6].stems_per_ha": is needed`
   expect complaint(`"fire"`, `"fire", "height_m": 1`).ends_with("isn't allowed here")
   expect complaint("neighbors", "neighbours").contains("neighbours isn't allowed here")

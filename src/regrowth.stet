@@ -14,12 +14,21 @@ pub data Standard {
 } where min_stems_per_ha >= 1, "min_stems_per_ha must be at least 1, or bare ground would pass"
 
 pub data Survey { stems_per_ha: StemsPerHectare, height_m: Meters }
-pub type Action = harvest | fire | planting | survey(Survey)
+
+pub type Action =
+  | harvest
+  | fire
+  | loss     // The trees were lost in some other way, such as to the wind.
+  | salvage  // Dead timber was taken from an open block.
+  | planting
+  | survey(Survey)
 
 pub fn Action.noun(self) -> Str {
   match self {
     :harvest => "harvest"
     :fire => "burning"
+    :loss => "loss"
+    :salvage => "salvage"
     :planting => "planting"
     :survey(_) => "survey"
   }
@@ -29,7 +38,7 @@ pub fn Action.noun(self) -> Str {
 pub type Cover = standing(regrown_on: Date?) | open(Duty)
 
 pub data Duty {
-  // The latest harvest or fire, which may be after the one that set the deadline.
+  // The latest harvest, fire or loss, which may be after the one that set the deadline.
   cleared_on: Date,
   replant_by: Date,
   stage: Stage,
@@ -64,10 +73,11 @@ pub spec fn Cover.allows(self, action: Action, date: Date, standard: Standard) -
   passes = is_passing_survey(action, standard)
   match action {
     :harvest => self is :standing(_) and can_date_replanting
-    :fire => self is :open(_) or can_date_replanting
+    :fire | :loss => self is :open(_) or can_date_replanting
+    :salvage => self is :open(_)
     :planting => self is :open(duty) and (duty.stage is :growing(_) or can_date_survey)
-    :survey(_) => match self {
-      :standing(_) => passes
+    :survey(survey) => match self {
+      :standing(_) => survey.stems_per_ha >= 1 and survey.height_m >= standard.min_height_m
       :open(duty) => not leaves_trees(action, standard)
         or (date > duty.cleared_on and (passes or can_date_survey))
     }
@@ -83,7 +93,7 @@ pub spec fn Refusal.is_true_of(
 ) -> Bool {
   match self {
     :already_open => cover is :open(_) and action is :harvest
-    :not_open => cover is :standing(_) and action is :planting | :survey(_)
+    :not_open => cover is :standing(_) and action is :salvage | :planting | :survey(_)
     :too_soon => action is :survey(_) and cover is :open(duty) and date <= duty.cleared_on
     :past_the_calendar => match cover {
       :standing(_) => date.plus_months(standard.replant_within_months) is none
@@ -94,12 +104,17 @@ pub spec fn Refusal.is_true_of(
 
 // Returns the block's cover after the action. The limit on openings is the estate's to apply.
 pub fn Cover.after(self, action: Action, date: Date, standard: Standard) -> Cover fails Refusal {
-  // A harvest or a fire leaves the block open, and nothing else opens it.
-  claim if succeeds and action is :harvest | :fire { result is :open(duty) and duty.stage is :bare }
-  claim if succeeds and self is :standing(_) and action is :planting | :survey(_) { result == self }
+  // A harvest, a fire or a loss leaves the block open, and nothing else opens it.
+  claim if succeeds and action is :harvest | :fire | :loss {
+    result is :open(duty) and duty.stage is :bare
+  }
+
+  claim if succeeds and self is :standing(_) and action is :salvage | :planting | :survey(_) {
+    result == self
+  }
 
   claim if succeeds and result is :open(duty) {
-    if action is :harvest | :fire {
+    if action is :harvest | :fire | :loss {
       duty.cleared_on == date
     } else {
       self is :open(earlier) and duty.cleared_on == earlier.cleared_on
@@ -127,6 +142,9 @@ pub fn Cover.after(self, action: Action, date: Date, standard: Standard) -> Cove
     succeeds == (survey.stems_per_ha > 0 and survey.height_m >= standard.min_height_m)
   }
 
+  // Salvage neither frees a neighbor nor buys time.
+  claim if succeeds and action is :salvage { result == self }
+
   // The deadline is set when the block opens, and never moves.
   claim if succeeds and result is :open(duty) {
     match self {
@@ -137,7 +155,7 @@ pub fn Cover.after(self, action: Action, date: Date, standard: Standard) -> Cove
 
   // Live trees owe a survey, counted from their first planting or their latest survey.
   claim if succeeds and self is :open(earlier) and result is :open(duty) {
-    if action is :planting and earlier.stage is :growing(_) {
+    if action is :salvage or (action is :planting and earlier.stage is :growing(_)) {
       duty.stage == earlier.stage
     } else if leaves_trees(action, standard) {
       duty.stage is :growing(due) and date.plus_months(standard.survey_within_months) == due
@@ -153,19 +171,20 @@ pub fn Cover.after(self, action: Action, date: Date, standard: Standard) -> Cove
   if self is :open(duty) { return duty.after(action, date, standard) }
 
   match action {
-    :harvest | :fire => {
+    :harvest | :fire | :loss => {
       replant_by = deadline(date, standard.replant_within_months)
       :open(Duty { cleared_on: date, replant_by, stage: :bare })
     }
-    :survey(survey) if standard.judge(survey) is :passed => self
-    :planting | :survey(_) => fail :not_open
+    :survey(survey) if standard.is_still_forest(survey) => self
+    :salvage | :planting | :survey(_) => fail :not_open
   }
 }
 
 fn Duty.after(self, action: Action, date: Date, standard: Standard) -> Cover fails Refusal {
   match action {
     :harvest => fail :already_open
-    :fire => :open(Duty { ..self, cleared_on: date, stage: :bare })
+    :fire | :loss => :open(Duty { ..self, cleared_on: date, stage: :bare })
+    :salvage => :open(self)
     // Filling gaps doesn't put off the survey, or a block could go unmeasured for ever.
     :planting if @stage is :growing(_) => :open(self)
     :planting => :open(@growing_from(date, standard))
@@ -187,6 +206,11 @@ type Verdict = passed | too_short | too_sparse
 fn Standard.judge(self, survey: Survey) -> Verdict {
   if survey.stems_per_ha < @min_stems_per_ha { return :too_sparse }
   if survey.height_m < @min_height_m { :too_short } else { :passed }
+}
+
+// A standing block may have been thinned, so it isn't held to the count that seedlings are.
+fn Standard.is_still_forest(self, survey: Survey) -> Bool {
+  survey.stems_per_ha >= 1 and survey.height_m >= @min_height_m
 }
 
 fn deadline(start: Date, months: Months) -> Date fails Refusal {

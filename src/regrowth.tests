@@ -1,4 +1,4 @@
-import ./samples { day, passing, radiata, too_short, too_sparse }
+import ./samples { day, no_stems, passing, radiata, too_short, too_sparse }
 
 // The cover of a block that was felled on 2020-03-10, after these later actions.
 fn felled_then(actions: [(Str, Action)]) -> Cover {
@@ -13,8 +13,9 @@ fn Cover.owes(self) -> Text {
   "{work.job.name} by {work.due}"
 }
 
-test "a harvest or a fire starts a duty to replant" {
-  cover = Cover.standing(none).after(each(Action.harvest, Action.fire), day("2020-02-29"), radiata)
+test "a harvest, a fire or a loss starts a duty to replant" {
+  cover = Cover.standing(none)
+    .after(each(Action.harvest, Action.fire, Action.loss), day("2020-02-29"), radiata)
   expect cover.owes() == "replant by 2022-02-28"
 }
 
@@ -59,14 +60,23 @@ test "an open block can't be harvested" {
 
 test "a survey can't close a block on the day that it was cleared" {
   expect felled_then([("2020-03-10", passing)]) fails :too_soon
-  expect felled_then([("2023-02-03", :fire), ("2023-02-03", passing)]) fails :too_soon
+  expect felled_then([
+    ("2023-02-03", each(Action.fire, Action.loss)),
+    ("2023-02-03", passing),
+  ]) fails :too_soon
 }
 
-test "a standing block takes a passing survey, but no other, and no planting" {
+test "a standing block takes a survey of tall trees, but no other, and no planting or salvage" {
   cover = Cover.standing(day("2019-01-01"))
-  expect cover.after(passing, day("2020-01-01"), radiata) == cover
-  action = each(Action.planting, too_short, too_sparse)
+  one_stem = Action.survey(Survey { stems_per_ha: 1, height_m: 1.5 })
+  expect cover.after(each(passing, too_sparse, one_stem), day("2020-01-01"), radiata) == cover
+  action = each(Action.planting, Action.salvage, too_short, no_stems)
   expect cover.after(action, day("2020-01-01"), radiata) fails :not_open
+}
+
+test "salvage isn't a clearing, so a survey may pass on its day" {
+  expect felled_then([("2023-05-01", :salvage), ("2023-05-01", passing)])
+    == :standing(day("2023-05-01"))
 }
 
 test "a deadline past the end of the calendar is refused" {

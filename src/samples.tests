@@ -16,6 +16,8 @@ pub const passing: Action = :survey(Survey { stems_per_ha: 900, height_m: 1.5 })
 pub const too_short: Action = :survey(Survey { stems_per_ha: 900, height_m: 1.49 })
 pub const too_sparse: Action = :survey(Survey { stems_per_ha: 899, height_m: 1.5 })
 
+pub const no_stems: Action = :survey(Survey { stems_per_ha: 0, height_m: 12 })
+
 pub fn day(text: Str) -> Date { Date.parse(text) else panic("a test's date is valid") }
 
 // The neighbors' names have spaces between them.
