@@ -185,6 +185,83 @@ test "a loss opens a block over the limit, and fails a planting" with scenarios 
   })
 }
 
+fn with_earlier_rules(file: Str, entries: [Str]) -> Text {
+  file.replace(`"blocks":`, "\"earlier_rules\": [{entries.join(", ")}], \"blocks\":")
+}
+
+const report_under_stricter_rules = """
+  Standing on 2027-01-07, with openings limited to 25 ha
+
+  Openings
+    32.5 ha  Alto, Bajo
+    12 ha    Ñirre
+
+  Overdue work
+    Alto  replant by 2026-03-10
+    Bajo  replant by 2026-08-03
+
+  Upcoming work
+    Ñirre  survey by 2027-07-15
+
+  May be felled, each on its own
+    none
+
+  Held back
+    Cerro   would make an opening of 66.5 ha, held by Alto, Bajo, Ñirre
+    Estero  would make an opening of 41.75 ha, held by Bajo
+
+  Too large to fell whole
+    Loma   30 ha
+    Pampa  64 ha
+
+  """
+
+// Loma passed on the last day of the oldest rules, and Bajo burned on the first day of the newest.
+test "stricter rules leave alone what was done under the earlier ones" with scenarios {
+  stricter = los_robles().replace(": 50", ": 25").replace(": 24", ": 6").replace("900", "1200")
+  input = with_earlier_rules(stricter, [
+    `{"until": "2026-02-02", "opening_limit_ha": 20, "standards": {"radiata": {`
+      + `"replant_within_months": 24, "survey_within_months": 12, `
+      + `"min_stems_per_ha": 900, "min_height_m": 1.5}}}`,
+    `{"until": "2022-05-16", "opening_limit_ha": 50, "standards": {}}`,
+  ])
+  with_tool(() => {
+    expect run_command("report - --on 2027-01-07", input: input)
+      == CommandResult { stdout: report_under_stricter_rules }
+  })
+}
+
+test "check uses an earlier limit through its last day, and no longer" with scenarios {
+  input = with_earlier_rules(los_robles(), [
+    `{"until": "2027-01-07", "opening_limit_ha": 70, "standards": {}}`,
+  ])
+  with_tool(() => {
+    expect run_command("check - Cerro --on 2027-01-07", input: input) == CommandResult {
+      stdout: "Cerro may be felled on 2027-01-07\n\nOpenings afterward\n"
+        + "  66.5 ha  Alto, Bajo, Cerro, Ñirre\n",
+    }
+
+    expect run_command("check - Cerro --on 2027-01-08", input: input) == CommandResult {
+      exit_code: 1,
+      stderr: "standing: the harvest of Cerro on 2027-01-08 is refused: with Alto, Bajo, Ñirre it "
+        + "would make an opening of 66.5 ha, and the limit is 50 ha\n",
+    }
+  })
+}
+
+test "two sets of rules that end on one day make a bad file" with scenarios {
+  input = with_earlier_rules(los_robles(), [
+    `{"until": "2020-12-31", "opening_limit_ha": 70, "standards": {}}`,
+    `{"until": "2020-12-31", "opening_limit_ha": 60, "standards": {}}`,
+  ])
+  with_tool(() => {
+    expect run_command("report - --on 2027-01-07", input: input) == CommandResult {
+      exit_code: 2,
+      stderr: "standing: two sets of earlier rules apply until 2020-12-31\n",
+    }
+  })
+}
+
 test "check shows the openings that a harvest would leave" with scenarios {
   with_tool(() => {
     expect run_command("check estate.json Estero --on 2027-01-07") == CommandResult {
