@@ -2,12 +2,13 @@
 // covers what the proofs don't: reading the file, and passing the library's answers on.
 import json
 import random
+import time { Date }
 import server/scenarios { CommandResult, run_command }
 import ./estate { Event }
-import ./land { Listing }
+import ./land { Area, Hectares, Listing }
 import ./main as command
 import ./model { Model, random_day, random_model }
-import ./regrowth { Action, Meters, Survey }
+import ./regrowth { Action, Meters, Standard, Survey }
 import ./report
 import ./standing { Standing }
 
@@ -44,11 +45,15 @@ fn event_entry(event: Event) -> Text {
   "\{\"date\": \"{event.date}\", \"block\": \"{event.block}\", \"event\": {kind}}"
 }
 
-fn file_for(start: Model, history: [Text]) -> Text {
+fn rules_fields(limit: Area, blocks: [Listing]) -> Text {
+  "\"opening_limit_ha\": {limit}, \"standards\": \{{blocks.map(standard_entry).join(",")}}"
+}
+
+fn file_for(start: Model, history: [Text], earlier_rules: Str = "") -> Text {
   """
     \{
-      "opening_limit_ha": {start.limit},
-      "standards": \{{start.blocks.reversed().map(standard_entry).join(",")}},
+      {rules_fields(start.limit, start.blocks.reversed())},
+      {earlier_rules}
       "blocks": [{start.blocks.map(block_entry).join(",")}],
       "history": [{history.join(",")}]
     }
@@ -106,6 +111,44 @@ test "salvage, thinning and calling a fire a loss change no report" (seed: u64) 
     reported = run_command("report - --on {today}", input: file_for(start, entries))
     expect reported == CommandResult { stdout: report.text(expected) }
   })
+}
+
+fn random_standard(edit rng: random.Rng) -> Standard {
+  Standard {
+    replant_within_months: 1 + rng.below(24),
+    survey_within_months: 1 + rng.below(12),
+    min_stems_per_ha: 899 + rng.below(3),
+    min_height_m: Meters.units(149 + rng.below(3)),
+  }
+}
+
+test "new rules open no block, close none and move no due date" (seed: u64) with scenarios {
+  var rng = random.new(seed)
+  start = random_model(edit rng)
+  last_day = random_day(edit rng)
+  next_day = last_day.plus_days(1) else panic("the test stays inside the calendar")
+  now = start.replayed(start.random_history(edit rng), last_day) catch _ { start }
+  changed = Model {
+    blocks: start.blocks.map(block => Listing { ..block, standard: random_standard(edit rng) }),
+    limit: Hectares.units(10_000 * (1 + rng.below(20))),
+  }
+
+  former = rules_fields(start.limit, start.blocks)
+  earlier_rules = "\"earlier_rules\": [\{\"until\": \"{last_day}\", {former}}],"
+  file = file_for(changed, now.events.map(event_entry), earlier_rules)
+  scenarios.run(command.main, autostart: false, () => {
+    before = reported_standing(file, last_day)
+    after = reported_standing(file, next_day)
+    expect before == now.standing(last_day)
+    expect after.opening_limit_ha == changed.limit and after.openings == before.openings
+    expect after.overdue + after.upcoming == before.overdue + before.upcoming
+  })
+}
+
+fn reported_standing(file: Str, day: Date) -> Standing {
+  reported = run_command("report - --json --on {day}", input: file)
+  expect reported.exit_code == 0
+  json.decode_strict<Standing>(reported.stdout)
 }
 
 fn is_refusal(ran: CommandResult, message: Str) -> Bool {
