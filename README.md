@@ -78,21 +78,26 @@ does. Don't use it for a felling that's still to come, since the limit wouldn't 
 ```stet
 import time { Date }
 import ./estate { Estate, Event }
-import ./land { Land, Listing }
+import ./land { Area, Land, Listing }
 import ./regrowth { Standard }
 import ./standing
+import ./timeline { Period, Timeline }
 
 fn held_back_by_felling_alto(today: Date) -> List<Text> {
-  standard = Standard {
+  standard = Timeline(Standard {
     replant_within_months: 24,
     survey_within_months: 12,
     min_stems_per_ha: 900,
     min_height_m: 1.5,
-  }
+  })
+
+  // The limit is 50 ha, and was 70 ha until the end of 2020.
+  former = Period<Area> { until: Date { year: 2020, month: 12, day: 31 }, rule: 70 }
+  limit = Timeline<Area>(50, [former])
 
   alto = Listing { name: "Alto", area: 30, standard, neighbors: ["Bajo"] }
   bajo = Listing { name: "Bajo", area: 25, standard, neighbors: [] }
-  var pines = Estate(Land([alto, bajo]), 50)
+  var pines = Estate(Land([alto, bajo]), limit)
   pines.record(Event { date: today, block: "Alto", action: :harvest })
   standing.of(pines, today).held_back.map(held => held.block)  // ["Bajo"]
 }

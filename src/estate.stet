@@ -3,6 +3,7 @@ import time { Date }
 import ./land { Area, Block, BlockId, Hectares, Land }
 import ./openings { fits, holding, is_area_around }
 import ./regrowth { Action, Cover, is_passing_survey }
+import ./timeline { Timeline }
 
 part proofs/estate
 
@@ -10,7 +11,7 @@ pub data Event { date: Date, block: Text, action: Action }
 
 pub type Estate {
   pub readonly land: Land,
-  pub readonly limit: Area,
+  pub readonly limit: Timeline<Area>,
   pub readonly covers: List<Cover>,  // Each block's, by its id.
   pub readonly last_event_on: Date?,
 }
@@ -38,7 +39,7 @@ Refusal is Shown {
 }
 
 // Every block starts out standing.
-pub fn Estate.new(take land: Land, limit: Area) -> Estate {
+pub fn Estate.new(take land: Land, limit: Timeline<Area>) -> Estate {
   claim identical(result.land, old land) and result.limit == limit and result.last_event_on is none
   claim every cover in result.covers { cover == :standing(none) }
 
@@ -50,12 +51,13 @@ pub fn Estate.has_event_after(self, date: Date) -> Bool {
   @last_event_on is some(last) and last > date
 }
 
-// Says that the event names a block, suits that block, and fits the limit if it's a harvest.
-pub spec fn is_allowed(land: Land, limit: Area, covers: [Cover], event: Event) -> Bool {
+// Says that the event names a block, and that by its own day's rules it suits that block, and fits
+// the limit if it's a harvest.
+pub spec fn is_allowed(land: Land, limit: Timeline<Area>, covers: [Cover], event: Event) -> Bool {
   land.find(event.block) is some(id)
     and id < covers.size
-    and covers[id].allows(event.action, event.date, land.blocks[id].standard)
-    and (event.action is not :harvest or fits(land, covers, id, limit))
+    and covers[id].allows(event.action, event.date, land.blocks[id].standard.on(event.date))
+    and (event.action is not :harvest or fits(land, covers, id, limit.on(event.date)))
 }
 
 spec fn Refusal.is_true_of(self, estate: Estate, event: Event) -> Bool {
@@ -65,14 +67,14 @@ spec fn Refusal.is_true_of(self, estate: Estate, event: Event) -> Bool {
     :out_of_order => estate.last_event_on is some(last) and event.date < last
     :over_limit(opening, limit, neighbors) => event.action is :harvest
       and is_area_around(estate.land, estate.covers, id, opening)
-      and limit == estate.limit
+      and limit == estate.limit.on(event.date)
       and opening > limit
       and estate.land.are_names_of(neighbors, holding(estate.land, estate.covers, id))
     :by_block(refusal) => refusal.is_true_of(
       estate.covers[id],
       event.action,
       event.date,
-      estate.land.blocks[id].standard,
+      estate.land.blocks[id].standard.on(event.date),
     )
   }
 }
@@ -86,22 +88,23 @@ pub fn Estate.record(edit self, event: Event) fails Refusal {
     @land.find(event.block) is some(id)
       and @covers == (old @covers).with_item_at(
         id,
-        (old @covers)[id].after(event.action, event.date, @land.blocks[id].standard),
+        (old @covers)[id].after(event.action, event.date, @land.blocks[id].standard.on(event.date)),
       )
   }
 
-  // After a harvest, no connected open ground around the block is larger than the limit.
+  // After a harvest, no connected open ground around the block is larger than its day's limit.
   claim if succeeds and event.action is :harvest and @land.find(event.block) is some(id) {
-    fits(@land, @covers, id, @limit)
+    fits(@land, @covers, id, @limit.on(event.date))
   }
 
   // A standing block that fits is always felled, if the date is in order and leaves a deadline.
   claim if event.action is :harvest and @land.find(event.block) is some(id) {
     succeeds
       == ((old @covers)[id] is :standing(_)
-        and fits(@land, old @covers, id, @limit)
+        and fits(@land, old @covers, id, @limit.on(event.date))
         and not (old @last_event_on is some(last) and event.date < last)
-        and event.date.plus_months(@land.blocks[id].standard.replant_within_months) is not none)
+        and event.date.plus_months(@land.blocks[id].standard.on(event.date).replant_within_months)
+          is not none)
   }
 
   // Nor is any other event refused without cause. A fire, above all, isn't held to the limit.
@@ -115,25 +118,25 @@ pub fn Estate.record(edit self, event: Event) fails Refusal {
   id = @land.find(event.block) else fail :unknown_block
   if @has_event_after(event.date) { fail :out_of_order }
 
-  standard = @land.blocks[id].standard
+  standard = @land.blocks[id].standard.on(event.date)
   cover = @covers[id].after(event.action, event.date, standard) catch e { fail :by_block(e) }
-  if event.action is :harvest { @check_limit(id) }
+  if event.action is :harvest { @check_limit(id, @limit.on(event.date)) }
 
   @covers[id] = cover
   @last_event_on = event.date
 }
 
-fn Estate.check_limit(self, id: BlockId) fails Refusal {
+fn Estate.check_limit(self, id: BlockId, limit: Area) fails Refusal {
   proved require 0 <= id < @covers.size
 
-  claim succeeds == fits(@land, @covers, id, @limit)
+  claim succeeds == fits(@land, @covers, id, limit)
 
   members = openings.around(@land, @covers, id)
   opening = @land.area_of(members)
   proof openings.opening_holds_every_patch(@land, @covers, id, members)
   proof openings.opening_has_one_area(@land, @covers, id, members)
-  if opening > @limit {
-    fail :over_limit(opening, @limit, @land.names_of(openings.open_neighbors(@land, @covers, id)))
+  if opening > limit {
+    fail :over_limit(opening, limit, @land.names_of(openings.open_neighbors(@land, @covers, id)))
   }
 }
 
@@ -150,7 +153,7 @@ pub spec fn cover_after(block: Block, events: [Event]) -> Cover {
   last = events.last() else return :standing(none)
   before = cover_after(block, events[..events.size - 1])
   if last.block == block.name
-      and before.after(last.action, last.date, block.standard) returns cover {
+      and before.after(last.action, last.date, block.standard.on(last.date)) returns cover {
     cover
   } else {
     before
@@ -162,7 +165,7 @@ pub spec fn covers_after(land: Land, events: [Event]) -> [Cover] {
 }
 
 // Says that each event is allowed where the ones before it have left the estate.
-pub spec fn are_allowed(land: Land, limit: Area, events: [Event]) -> Bool {
+pub spec fn are_allowed(land: Land, limit: Timeline<Area>, events: [Event]) -> Bool {
   every at, event in events {
     is_allowed(land, limit, covers_after(land, events[..at]), event)
   }
@@ -177,7 +180,7 @@ pub spec fn awaits_regrowth(block: Block, events: [Event], clearing: Event) -> B
   clears(clearing, block) and not any later in events {
     later.block == block.name
       and later.date > clearing.date
-      and is_passing_survey(later.action, block.standard)
+      and is_passing_survey(later.action, block.standard.on(later.date))
   }
 }
 
@@ -185,7 +188,7 @@ pub spec fn awaits_regrowth(block: Block, events: [Event], clearing: Event) -> B
 pub spec fn is_first_deadline(block: Block, events: [Event], deadline: Date) -> Bool {
   any first in events {
     awaits_regrowth(block, events, first)
-      and first.date.plus_months(block.standard.replant_within_months) == deadline
+      and first.date.plus_months(block.standard.on(first.date).replant_within_months) == deadline
       and every other in events {
         if awaits_regrowth(block, events, other) { first.date <= other.date }
       }
@@ -213,7 +216,7 @@ fn events_through(history: [Event], today: Date) -> List<Event> {
 //
 // A refused event fails the whole replay. Skipping a harvest that really happened would count bare
 // ground as forest.
-pub fn replay(take land: Land, limit: Area, history: [Event], today: Date) -> Estate
+pub fn replay(take land: Land, limit: Timeline<Area>, history: [Event], today: Date) -> Estate
     fails RefusedEvent {
   spec counted = events_through(history, today)
 
@@ -267,7 +270,8 @@ pub fn replay(take land: Land, limit: Area, history: [Event], today: Date) -> Es
 pub spec fn Estate.covers_if_felled(self, blocks: [Text], date: Date) -> [Cover] {
   range_list(0, @covers.size).map(id => {
     block = @land.blocks[id]
-    if blocks.has(block.name) and @covers[id].after(:harvest, date, block.standard) returns cover {
+    if blocks.has(block.name)
+        and @covers[id].after(:harvest, date, block.standard.on(date)) returns cover {
       cover
     } else {
       @covers[id]
@@ -279,8 +283,8 @@ pub spec fn Estate.covers_if_felled(self, blocks: [Text], date: Date) -> [Cover]
 pub spec fn Estate.can_fell(self, name: Text, date: Date, final: [Cover]) -> Bool {
   @land.find(name) is some(id)
     and not @has_event_after(date)
-    and @covers[id].allows(:harvest, date, @land.blocks[id].standard)
-    and fits(@land, final, id, @limit)
+    and @covers[id].allows(:harvest, date, @land.blocks[id].standard.on(date))
+    and fits(@land, final, id, @limit.on(date))
 }
 
 // Returns the estate as it would be if all these blocks were felled on one day.
@@ -301,7 +305,7 @@ pub fn Estate.after_felling(self, blocks: [Text], date: Date) -> Estate fails Re
     every name in blocks {
       @land.find(name) is some(id)
         and result.covers[id] is :open(_)
-        and fits(@land, result.covers, id, @limit)
+        and fits(@land, result.covers, id, @limit.on(date))
     }
   }
 
@@ -317,11 +321,11 @@ pub fn Estate.after_felling(self, blocks: [Text], date: Date) -> Estate fails Re
     }
 
     spec before = trial.covers
-    proof openings.fits_with_less_open(@land, before, final, @limit)
+    proof openings.fits_with_less_open(@land, before, final, @limit.on(date))
 
     event = Event { date, block, action: :harvest }
     trial.record(event) catch reason { fail RefusedEvent { event, reason } }
-    proof harvest_keeps_others_fitting(@land, before, trial.covers, block, @limit)
+    proof harvest_keeps_others_fitting(@land, before, trial.covers, block, @limit.on(date))
   }
 
   trial

@@ -5,7 +5,7 @@ fn row() -> Land {
   Land([block("A", 20, "B"), block("B", 10, "C"), block("C", 20, "D"), block("D", 0.0001)])
 }
 
-fn row_after(history: [Event]) -> Estate { replay(row(), 50, history, day("2025-01-01")) }
+fn row_after(history: [Event]) -> Estate { replay(row(), Timeline(50), history, day("2025-01-01")) }
 
 test "an opening may reach the limit, but not pass it by a square meter" {
   var estate = row_after(["A", "C", "B"].map(name => on("2020-01-01", name, :harvest)))
@@ -19,13 +19,14 @@ test "a harvest that bridges two openings counts both" {
 }
 
 test "an opening that a block touches twice counts once" {
-  var estate = Estate(Land([block("A", 20, "B C"), block("B", 20, "C"), block("C", 10)]), 50)
+  var estate =
+    Estate(Land([block("A", 20, "B C"), block("B", 20, "C"), block("C", 10)]), Timeline(50))
   for name in ["A", "B", "C"] { estate.record(on("2020-01-01", name, :harvest)) }
   expect estate.covers.all(cover => cover.is_open())
 }
 
 test "a block that's larger than the limit can't be felled" {
-  var estate = Estate(row(), 19)
+  var estate = Estate(row(), Timeline(19))
   expect estate.record(on("2020-01-01", "A", :harvest)) fails :over_limit(20, 19, [])
 }
 
@@ -52,16 +53,17 @@ test "an event needs a known block, a date in order and an action that suits the
 
 test "a history is replayed by date, and only up to the day that's asked for" {
   history = [on("2023-05-01", "A", passing), on("2020-01-01", "A", :harvest)]
-  expect replay(row(), 50, history, day("2023-04-30")).covers[0].is_open()
-  expect replay(row(), 50, history, day("2023-05-01")).covers[0] == :standing(day("2023-05-01"))
+  expect replay(row(), Timeline(50), history, day("2023-04-30")).covers[0].is_open()
+  expect replay(row(), Timeline(50), history, day("2023-05-01")).covers[0]
+    == :standing(day("2023-05-01"))
 }
 
 test "one day's events are taken as they're listed, and a refused one stops the replay" {
   harvest = on("2020-01-01", "A", :harvest)
   fire = on("2020-01-01", "B", :fire)
   today = day("2020-01-01")
-  expect replay(row(), 25, [harvest, fire], today).covers[0].is_open()
-  expect replay(row(), 25, [fire, harvest], today) fails RefusedEvent {
+  expect replay(row(), Timeline(25), [harvest, fire], today).covers[0].is_open()
+  expect replay(row(), Timeline(25), [fire, harvest], today) fails RefusedEvent {
     reason: :over_limit(30, 25, ["B"]),
     ..,
   }
@@ -69,8 +71,8 @@ test "one day's events are taken as they're listed, and a refused one stops the 
 
 test "an event after the day isn't checked, and of two refused ones the earlier is named" {
   history = [on("2021-01-01", "Z", :fire), on("2020-01-01", "A", :planting)]
-  expect replay(row(), 50, history, day("2019-12-31")).last_event_on is none
-  expect replay(row(), 50, history, day("2021-01-01")) fails refused
+  expect replay(row(), Timeline(50), history, day("2019-12-31")).last_event_on is none
+  expect replay(row(), Timeline(50), history, day("2021-01-01")) fails refused
     and "{refused}"
       == "the planting of A on 2020-01-01 is refused: the block isn't open, so a "
         + "harvest or a fire may be missing before this"
@@ -84,7 +86,7 @@ test "a trial can't be dated before the estate's last event" {
 }
 
 test "a fire over the limit holds back its neighbors, but no block that's apart from it" {
-  estate = replay(row(), 15, [on("2020-01-01", "A", :fire)], day("2020-01-01"))
+  estate = replay(row(), Timeline(15), [on("2020-01-01", "A", :fire)], day("2020-01-01"))
   expect estate.after_felling(["D"], day("2020-01-01")) succeeds
   expect estate.after_felling(each(["D", "B"], ["B", "D"]), day("2020-01-01")) fails RefusedEvent {
     reason: :over_limit(30, 15, ["A"]),

@@ -4,23 +4,30 @@ import random
 import time { Date }
 import ./estate { Estate, Event, Refusal, RefusedEvent, replay }
 import ./land { Area, Hectares, Land, Listing }
-import ./regrowth { Action, Standard, Work }
+import ./regrowth { Action, Meters, Standard, Work }
 import ./samples { day, no_stems, passing, radiata, too_short, too_sparse }
 import ./standing { Fellable, HeldBack, Opening, Standing, Task, TooLarge }
+import ./timeline { Period, Timeline }
 
-pub data Model { blocks: List<Listing>, limit: Area, events: List<Event> = [] }
+pub data Model { blocks: List<Listing>, limit: Timeline<Area>, events: List<Event> = [] }
+
+fn rule_on<T: Plain>(rules: Timeline<T>, date: Date) -> T {
+  unexpired = rules.earlier.value.filter(period => period.until >= date)
+  unexpired.min_by(period => period.until)?.rule else rules.latest
+}
 
 fn is_clearing(event: Event) -> Bool { event.action is :harvest | :fire | :loss }
 
 fn leaves_trees(event: Event, block: Listing) -> Bool {
   event.action is :planting
-    or (event.action is :survey(survey) and survey.stems_per_ha >= block.standard.min_stems_per_ha)
+    or (event.action is :survey(survey)
+      and survey.stems_per_ha >= rule_on(block.standard, event.date).min_stems_per_ha)
 }
 
 fn finds_tall_trees(event: Event, block: Listing) -> Bool {
   event.action is :survey(survey)
     and survey.stems_per_ha > 0
-    and survey.height_m >= block.standard.min_height_m
+    and survey.height_m >= rule_on(block.standard, event.date).min_height_m
 }
 
 fn passes(event: Event, block: Listing) -> Bool {
@@ -70,10 +77,11 @@ fn Model.refusal(self, event: Event) -> Refusal? {
   if @events.any(past => past.date > event.date) { return :out_of_order }
 
   is_cleared_today = @open_spell(block).any(past => is_clearing(past) and past.date == event.date)
+  limit = rule_on(@limit, event.date)
   match event.action {
     :harvest if @is_open(block) => :by_block(:already_open)
-    :harvest if area(@opening(block)) > @limit =>
-      :over_limit(area(@opening(block)), @limit, @open_neighbors(block))
+    :harvest if area(@opening(block)) > limit =>
+      :over_limit(area(@opening(block)), limit, @open_neighbors(block))
     :salvage | :planting | :survey(_)
       if not @is_open(block) and not finds_tall_trees(event, block) => :by_block(:not_open)
     :survey(_) if is_cleared_today and leaves_trees(event, block) => :by_block(:too_soon)
@@ -104,16 +112,23 @@ fn Model.work(self, block: Listing) -> Work {
   if growth.is_empty() {
     return Work {
       job: :replant,
-      due: months_after(spell[0].date, block.standard.replant_within_months),
+      due: months_after(
+        spell[0].date,
+        rule_on(block.standard, spell[0].date).replant_within_months,
+      ),
     }
   }
 
   since = growth.last_where(event => event.action is :survey(_))?.date else growth[0].date
-  Work { job: :survey, due: months_after(since, block.standard.survey_within_months) }
+  Work {
+    job: :survey,
+    due: months_after(since, rule_on(block.standard, since).survey_within_months),
+  }
 }
 
 pub fn Model.standing(self, date: Date) -> Standing {
-  var all = Standing { date, opening_limit_ha: @limit, openings: [], overdue: [], upcoming: [] }
+  limit = rule_on(@limit, date)
+  var all = Standing { date, opening_limit_ha: limit, openings: [], overdue: [], upcoming: [] }
   for listing in @blocks {
     block = listing.name
     joined = @opening(listing)
@@ -125,9 +140,9 @@ pub fn Model.standing(self, date: Date) -> Standing {
 
       task = Task { block, work: @work(listing) }
       if task.work.due < date { all.overdue.push(task) } else { all.upcoming.push(task) }
-    } else if listing.area > @limit {
+    } else if listing.area > limit {
       all.too_large.push(TooLarge { block, area_ha: listing.area })
-    } else if opening_ha > @limit {
+    } else if opening_ha > limit {
       all.held_back.push(HeldBack { block, opening_ha, open_neighbors: @open_neighbors(listing) })
     } else {
       all.may_fell.push(Fellable { block, opening_ha, regrown_on: @regrown_on(listing) })
@@ -139,22 +154,39 @@ pub fn Model.standing(self, date: Date) -> Standing {
   all
 }
 
+// The sample surveys pass some of these and miss others.
+pub fn random_standard(edit rng: random.Rng) -> Standard {
+  Standard {
+    replant_within_months: 1 + rng.below(24),
+    survey_within_months: 1 + rng.below(12),
+    min_stems_per_ha: 899 + rng.below(3),
+    min_height_m: Meters.units(149 + rng.below(3)),
+  }
+}
+
+pub fn random_limit(edit rng: random.Rng) -> Area { Hectares.units(10_000 * (3 + rng.below(12))) }
+
 // Whole hectares and whole months make exact ties with the limit and the deadlines common.
-pub fn random_model(edit rng: random.Rng) -> Model {
+pub fn random_model(edit rng: random.Rng, max_rule_changes: Int = 4) -> Model {
   hasty = Standard { ..radiata, replant_within_months: 3, survey_within_months: 2, min_height_m: 1 }
+  ends = Set.of(List.filled_by(rng.below(max_rule_changes + 1), _ => random_day(edit rng))).keys()
   count = 1 + rng.below(8)
   var blocks = List<Listing>()
   for id in 0..count {
     others = List.filled_by(rng.below(4), _ => rng.below(count)).filter(other => other != id)
+    earlier = ends
+      .filter(_ => rng.below(2) == 0)
+      .map(until => Period { until, rule: random_standard(edit rng) })
     blocks.push(Listing {
       name: "B{id}",
       area: Hectares.units(10_000 * (1 + rng.below(5))),
-      standard: if rng.below(2) == 0 { radiata } else { hasty },
+      standard: Timeline(if rng.below(2) == 0 { radiata } else { hasty }, earlier),
       neighbors: others.map(other => "B{other}"),
     })
   }
 
-  Model { blocks, limit: Hectares.units(10_000 * (3 + rng.below(12))) }
+  earlier_limits = ends.map(until => Period { until, rule: random_limit(edit rng) })
+  Model { blocks, limit: Timeline(random_limit(edit rng), earlier_limits) }
 }
 
 const actions: List<Action> = [
@@ -246,7 +278,8 @@ fn Model.may_fell_together(self, chosen: [Text], date: Date) -> Bool {
   felled = @blocks.filter(block => chosen.has(block.name) and not @is_open(block))
   fires = chosen.map(block => Event { date, block, action: :fire })
   after = Model { ..self, events: @events + fires }
-  felled.size == chosen.size and felled.all(block => area(after.opening(block)) <= @limit)
+  felled.size == chosen.size
+    and felled.all(block => area(after.opening(block)) <= rule_on(@limit, date))
 }
 
 test "blocks may be felled together just when the model says that they all fit" (seed: u64) {

@@ -7,19 +7,20 @@ import server/scenarios { CommandResult, run_command }
 import ./estate { Event }
 import ./land { Area, Hectares, Listing }
 import ./main as command
-import ./model { Model, random_day, random_model }
+import ./model { Model, random_day, random_limit, random_model, random_standard }
 import ./regrowth { Action, Meters, Standard, Survey }
 import ./report
 import ./standing { Standing }
+import ./timeline { Timeline }
 
 // Each block has a standard of its own, which shares its name.
 fn standard_entry(block: Listing) -> Text {
   """
     "{block.name}": \{
-      "replant_within_months": {block.standard.replant_within_months},
-      "survey_within_months": {block.standard.survey_within_months},
-      "min_stems_per_ha": {block.standard.min_stems_per_ha},
-      "min_height_m": {block.standard.min_height_m}
+      "replant_within_months": {block.standard.latest.replant_within_months},
+      "survey_within_months": {block.standard.latest.survey_within_months},
+      "min_stems_per_ha": {block.standard.latest.min_stems_per_ha},
+      "min_height_m": {block.standard.latest.min_height_m}
     }
     """
 }
@@ -52,7 +53,7 @@ fn rules_fields(limit: Area, blocks: [Listing]) -> Text {
 fn file_for(start: Model, history: [Text], earlier_rules: Str = "") -> Text {
   """
     \{
-      {rules_fields(start.limit, start.blocks.reversed())},
+      {rules_fields(start.limit.latest, start.blocks.reversed())},
       {earlier_rules}
       "blocks": [{start.blocks.map(block_entry).join(",")}],
       "history": [{history.join(",")}]
@@ -62,7 +63,7 @@ fn file_for(start: Model, history: [Text], earlier_rules: Str = "") -> Text {
 
 test "both commands agree with the model on a random file" (seed: u64) with scenarios {
   var rng = random.new(seed)
-  start = random_model(edit rng)
+  start = random_model(edit rng, max_rule_changes: 0)
   history = start.random_history(edit rng)
   today = random_day(edit rng)
   chosen = List.filled_by(1 + rng.below(2), _ => start.random_name(edit rng))
@@ -91,7 +92,7 @@ test "both commands agree with the model on a random file" (seed: u64) with scen
 
 test "salvage, thinning and calling a fire a loss change no report" (seed: u64) with scenarios {
   var rng = random.new(seed)
-  start = random_model(edit rng)
+  start = random_model(edit rng, max_rule_changes: 0)
   today = random_day(edit rng)
   now = start.replayed(start.random_history(edit rng), today) catch _ { start }
   expected = now.standing(today)
@@ -99,7 +100,7 @@ test "salvage, thinning and calling a fire a loss change no report" (seed: u64) 
   for block in start.blocks {
     thinned = Survey {
       stems_per_ha: 1 + 400 * rng.below(4),
-      height_m: block.standard.min_height_m + Meters.units(500 * rng.below(3)),
+      height_m: block.standard.latest.min_height_m + Meters.units(500 * rng.below(3)),
     }
 
     is_open = expected.openings.any(opening => opening.blocks.has(block.name))
@@ -113,34 +114,28 @@ test "salvage, thinning and calling a fire a loss change no report" (seed: u64) 
   })
 }
 
-fn random_standard(edit rng: random.Rng) -> Standard {
-  Standard {
-    replant_within_months: 1 + rng.below(24),
-    survey_within_months: 1 + rng.below(12),
-    min_stems_per_ha: 899 + rng.below(3),
-    min_height_m: Meters.units(149 + rng.below(3)),
-  }
-}
-
 test "new rules open no block, close none and move no due date" (seed: u64) with scenarios {
   var rng = random.new(seed)
-  start = random_model(edit rng)
+  start = random_model(edit rng, max_rule_changes: 0)
   last_day = random_day(edit rng)
   next_day = last_day.plus_days(1) else panic("the test stays inside the calendar")
   now = start.replayed(start.random_history(edit rng), last_day) catch _ { start }
   changed = Model {
-    blocks: start.blocks.map(block => Listing { ..block, standard: random_standard(edit rng) }),
-    limit: Hectares.units(10_000 * (1 + rng.below(20))),
+    blocks: start.blocks.map(block => Listing {
+      ..block,
+      standard: Timeline(random_standard(edit rng)),
+    }),
+    limit: Timeline(random_limit(edit rng)),
   }
 
-  former = rules_fields(start.limit, start.blocks)
+  former = rules_fields(start.limit.latest, start.blocks)
   earlier_rules = "\"earlier_rules\": [\{\"until\": \"{last_day}\", {former}}],"
   file = file_for(changed, now.events.map(event_entry), earlier_rules)
   scenarios.run(command.main, autostart: false, () => {
     before = reported_standing(file, last_day)
     after = reported_standing(file, next_day)
     expect before == now.standing(last_day)
-    expect after.opening_limit_ha == changed.limit and after.openings == before.openings
+    expect after.opening_limit_ha == changed.limit.latest and after.openings == before.openings
     expect after.overdue + after.upcoming == before.overdue + before.upcoming
   })
 }

@@ -4,8 +4,9 @@ import time { Date }
 import ./estate { Event }
 import ./land { Area, Land, Listing }
 import ./regrowth { Action, Meters, Standard, StemsPerHectare, Survey }
+import ./timeline { RepeatedUntil, Timeline }
 
-pub data Records { land: Land, limit: Area, history: List<Event> }
+pub data Records { land: Land, limit: Timeline<Area>, history: List<Event> }
 
 pub data UnknownStandard { block: Text, standard: Text }
 
@@ -53,7 +54,7 @@ spec fn EventEntry.describes(self, event: Event) -> Bool {
 }
 
 spec fn File.describes(self, records: Records) -> Bool {
-  records.limit == @opening_limit_ha
+  (every day: Date { records.limit.on(day) == @opening_limit_ha })
     and records.history.size == @history.size
     and (every at, entry in @history { entry.describes(records.history[at]) })
     and records.land.blocks.size == @blocks.size
@@ -61,14 +62,15 @@ spec fn File.describes(self, records: Records) -> Bool {
       block = records.land.blocks[id]
       block.name == entry.name
         and block.area == entry.area_ha
-        and @standards.get(entry.standard) == block.standard
+        and (every day: Date { @standards.get(entry.standard) == block.standard.on(day) })
         and every name in entry.neighbors {
           records.land.find(name) is some(other) and records.land.neighbors[id].has(other)
         }
     }
 }
 
-pub fn read(source: [u8]) -> Records fails json.Error | UnknownStandard | land.Problem {
+pub fn read(source: [u8]) -> Records
+    fails json.Error | UnknownStandard | RepeatedUntil | land.Problem {
   // No block, border or event is lost or changed on its way to the library.
   claim if succeeds {
     any json.decode_strict<File>(_, _, _) returned decoded { decoded.describes(result) }
@@ -77,13 +79,13 @@ pub fn read(source: [u8]) -> Records fails json.Error | UnknownStandard | land.P
   file = json.decode_strict<File>(source)
   listings = file.blocks.map(block => block.to_listing(file.standards))
   history = file.history.map(entry => entry.to_event())
-  Records { land: Land(listings), limit: file.opening_limit_ha, history }
+  Records { land: Land(listings), limit: Timeline(file.opening_limit_ha), history }
 }
 
 fn BlockEntry.to_listing(self, standards: Map<Text, Standard>) -> Listing {
   standard = standards.get(@standard)
     else fail UnknownStandard { block: @name, standard: @standard }
-  Listing { name: @name, area: @area_ha, standard, neighbors: @neighbors }
+  Listing { name: @name, area: @area_ha, standard: Timeline(standard), neighbors: @neighbors }
 }
 
 fn EventEntry.to_event(self) -> Event {

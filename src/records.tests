@@ -2,8 +2,9 @@ import ./samples { los_robles, on, radiata }
 
 test "the example's blocks and each kind of event are read" {
   records = read(los_robles())
-  expect records.limit == 50
-  expect records.land.blocks[3] == land.Block { name: "Estero", area: 9.25, standard: radiata }
+  expect records.limit == Timeline<Area>(50)
+  expect records.land.blocks[3]
+    == land.Block { name: "Estero", area: 9.25, standard: Timeline(radiata) }
   expect records.land.names_of(records.land.neighbors[3].keys()) == ["Bajo", "Loma"]
   expect records.history[5..] == [
     on("2025-11-20", "Ñirre", :harvest),

@@ -3,6 +3,7 @@ import time { Date }
 import ./estate { Event }
 import ./land { Area, Listing }
 import ./regrowth { Action, Standard, Survey }
+import ./timeline { Timeline }
 
 pub const radiata = Standard {
   replant_within_months: 24,
@@ -22,7 +23,12 @@ pub fn day(text: Str) -> Date { Date.parse(text) else panic("a test's date is va
 
 // The neighbors' names have spaces between them.
 pub fn block(name: Str, area: Area, neighbors: Str = "") -> Listing {
-  Listing { name, area, standard: radiata, neighbors: neighbors.words().map(word => "{word}") }
+  Listing {
+    name,
+    area,
+    standard: Timeline(radiata),
+    neighbors: neighbors.words().map(word => "{word}"),
+  }
 }
 
 pub fn on(date: Str, name: Str, action: Action) -> Event {

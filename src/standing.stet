@@ -60,28 +60,28 @@ spec fn has_each_open_block_once(listed: [Opening], estate: Estate) -> Bool {
   }
 }
 
-spec fn Fellable.is_true_of(self, estate: Estate) -> Bool {
+spec fn Fellable.is_true_of(self, estate: Estate, limit: Area) -> Bool {
   estate.land.find(@block) is some(id)
     and estate.covers[id] == :standing(@regrown_on)
     and is_area_around(estate.land, estate.covers, id, @opening_ha)
-    and @opening_ha <= estate.limit
+    and @opening_ha <= limit
 }
 
 // It names all of the block's open neighbors and no other block, and there's always one to name.
-spec fn HeldBack.is_true_of(self, estate: Estate) -> Bool {
+spec fn HeldBack.is_true_of(self, estate: Estate, limit: Area) -> Bool {
   id = estate.land.find(@block) else return false
   estate.covers[id] is :standing(_)
     and is_area_around(estate.land, estate.covers, id, @opening_ha)
-    and estate.land.blocks[id].area <= estate.limit < @opening_ha
+    and estate.land.blocks[id].area <= limit < @opening_ha
     and estate.land.are_names_of(@open_neighbors, holding(estate.land, estate.covers, id))
     and @open_neighbors.size > 0
 }
 
-spec fn TooLarge.is_true_of(self, estate: Estate) -> Bool {
+spec fn TooLarge.is_true_of(self, estate: Estate, limit: Area) -> Bool {
   estate.land.find(@block) is some(id)
     and estate.covers[id] is :standing(_)
     and @area_ha == estate.land.blocks[id].area
-    and @area_ha > estate.limit
+    and @area_ha > limit
 }
 
 spec fn Standing.times_judged(self, name: Text) -> Int {
@@ -94,12 +94,13 @@ spec fn Standing.times_judged(self, name: Text) -> Int {
 pub fn of(estate: Estate, today: Date) -> Standing {
   require not estate.has_event_after(today)
 
-  claim result.date == today and result.opening_limit_ha == estate.limit
+  spec todays_limit = estate.limit.on(today)
+  claim result.date == today and result.opening_limit_ha == todays_limit
 
   // A block is offered just when it's standing and fits, which is what a harvest of it needs.
   claim every id, block in estate.land.blocks {
     result.may_fell.any(one => one.block == block.name)
-      == (estate.covers[id] is :standing(_) and fits(estate.land, estate.covers, id, estate.limit))
+      == (estate.covers[id] is :standing(_) and fits(estate.land, estate.covers, id, todays_limit))
   }
 
   // Each standing block is in just one of three lists, and what that says of it is true.
@@ -107,9 +108,9 @@ pub fn of(estate: Estate, today: Date) -> Standing {
     result.times_judged(block.name) == if estate.covers[id] is :standing(_) { 1 } else { 0 }
   }
 
-  claim every one in result.may_fell { one.is_true_of(estate) }
-  claim every one in result.held_back { one.is_true_of(estate) }
-  claim every one in result.too_large { one.is_true_of(estate) }
+  claim every one in result.may_fell { one.is_true_of(estate, todays_limit) }
+  claim every one in result.held_back { one.is_true_of(estate, todays_limit) }
+  claim every one in result.too_large { one.is_true_of(estate, todays_limit) }
 
   // The openings are whole, have the right areas, and share out the open blocks between them.
   claim every one in result.openings { one.is_true_of(estate) }
@@ -139,11 +140,12 @@ pub fn of(estate: Estate, today: Date) -> Standing {
     tasks.all_distinct(task => task.block) and tasks.sorted((a, b) => a.work.due < b.work.due)
   }
 
+  limit = estate.limit.on(today)
   index = Index(estate.land, estate.covers)
   tasks = tasks_of(estate)
   var standing = Standing {
     date: today,
-    opening_limit_ha: estate.limit,
+    opening_limit_ha: limit,
     openings: openings_of(estate, index),
     overdue: tasks.filter(task => task.work.is_overdue(today)),
     upcoming: tasks.filter(task => not task.work.is_overdue(today)),
@@ -154,7 +156,7 @@ pub fn of(estate: Estate, today: Date) -> Standing {
       standing.may_fell.any(one => one.block == listed.name)
         == (other < id
           and estate.covers[other] is :standing(_)
-          and fits(estate.land, estate.covers, other, estate.limit))
+          and fits(estate.land, estate.covers, other, limit))
     }
 
     invariant every other, listed in estate.land.blocks {
@@ -162,16 +164,16 @@ pub fn of(estate: Estate, today: Date) -> Standing {
         == if other < id and estate.covers[other] is :standing(_) { 1 } else { 0 }
     }
 
-    invariant every one in standing.may_fell { one.is_true_of(estate) }
-    invariant every one in standing.held_back { one.is_true_of(estate) }
-    invariant every one in standing.too_large { one.is_true_of(estate) }
+    invariant every one in standing.may_fell { one.is_true_of(estate, limit) }
+    invariant every one in standing.held_back { one.is_true_of(estate, limit) }
+    invariant every one in standing.too_large { one.is_true_of(estate, limit) }
 
     :standing(regrown_on) = cover else continue
     block = estate.land.blocks[id]
     opening_ha = index.area_if_felled(estate.land, estate.covers, id)
-    if opening_ha <= estate.limit {
+    if opening_ha <= limit {
       standing.may_fell.push(Fellable { block: block.name, opening_ha, regrown_on })
-    } else if block.area <= estate.limit {
+    } else if block.area <= limit {
       names = names_holding(estate, id)
       standing.held_back.push(HeldBack { block: block.name, opening_ha, open_neighbors: names })
     } else {

@@ -1,6 +1,7 @@
 import ./estate { Event, replay }
 import ./land { Land }
 import ./samples { block, day, on, passing, too_sparse }
+import ./timeline { Timeline }
 
 // A, B and C all touch. C leads on to D, D to E, and E to F.
 fn standing_on(date: Str, history: [Event]) -> Standing {
@@ -12,7 +13,7 @@ fn standing_on(date: Str, history: [Event]) -> Standing {
     block("E", 5, "F"),
     block("F", 51),
   ])
-  of(replay(map, 50, history, day(date)), day(date))
+  of(replay(map, Timeline(50), history, day(date)), day(date))
 }
 
 fn felled(names: [Str]) -> List<Event> { names.map(name => on("2020-03-10", name, :harvest)) }
@@ -56,6 +57,6 @@ test "a planting that fails after the deadline is overdue at once, from the firs
 
 test "an estate with no blocks has nothing to list" {
   today = day("2021-01-01")
-  expect of(Estate(Land([]), 50), today)
+  expect of(Estate(Land([]), Timeline(50)), today)
     == Standing { date: today, opening_limit_ha: 50, openings: [], overdue: [], upcoming: [] }
 }

@@ -13,7 +13,8 @@ spec fn sums_up(cover: Cover, block: Block, events: [Event]) -> Bool {
 spec fn suit(block: Block, events: [Event]) -> Bool {
   every at, event in events {
     if event.block == block.name {
-      cover_after(block, events[..at]).allows(event.action, event.date, block.standard)
+      cover_after(block, events[..at])
+        .allows(event.action, event.date, block.standard.on(event.date))
     }
   }
 }
@@ -21,7 +22,8 @@ spec fn suit(block: Block, events: [Event]) -> Bool {
 proof fn one_more_event(block: Block, events: [Event], before: Cover, event: Event, after: Cover) {
   require sums_up(before, block, events), every past in events { past.date <= event.date }
   require if event.block == block.name {
-    before.after(event.action, event.date, block.standard) returns cover and cover == after
+    before.after(event.action, event.date, block.standard.on(event.date)) returns cover
+      and cover == after
   } else {
     after == before
   }
@@ -42,7 +44,12 @@ proof fn cover_sums_up_events(block: Block, events: [Event]) {
   }
 }
 
-proof fn covers_follow_history(land: Land, limit: Area, events: [Event], listed: [Event]) {
+proof fn covers_follow_history(
+  land: Land,
+  limit: Timeline<Area>,
+  events: [Event],
+  listed: [Event],
+) {
   require events.sorted((a, b) => a.date < b.date), are_allowed(land, limit, events)
   require every event in events { listed.has(event) }, every event in listed { events.has(event) }
 

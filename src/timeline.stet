@@ -1,0 +1,54 @@
+// A rule that may have changed over the years, such as the limit on openings or one standard.
+import time { Date }
+
+// What a rule used to be. `until` is the last day that it applied.
+pub data Period<T> { until: Date, rule: T }
+
+pub type Timeline<T: Plain> {
+  pub readonly latest: T,
+  // Every block of a standard has a copy of its timeline, so they share the list.
+  pub readonly earlier: Frozen<List<Period<T>>>,
+}
+  claim @earlier.value.strictly_sorted((a, b) => a.until < b.until)
+
+pub data RepeatedUntil { until: Date }
+
+RepeatedUntil is Shown {
+  fn text(self) -> Text { "two sets of earlier rules apply until {@until}" }
+}
+
+// Says that `rule` is that of the period which ends soonest on or after the day, or else the
+// latest.
+pub spec fn is_in_force<T: Plain>(rule: T, day: Date, latest: T, earlier: [Period<T>]) -> Bool {
+  (identical(rule, latest) and every period in earlier { period.until < day })
+    or any period in earlier {
+      identical(rule, period.rule)
+        and day <= period.until
+        and every other in earlier { other.until < day or period.until <= other.until }
+    }
+}
+
+// The earlier periods may be in any order.
+pub fn Timeline.new<T: Plain>(latest: T, earlier: [Period<T>] = []) -> Timeline<T>
+    fails RepeatedUntil {
+  claim succeeds == earlier.all_distinct(period => period.until)
+  claim if succeeds {
+    every day: Date { is_in_force(result.on(day), day, latest, earlier) }
+  }
+
+  periods = earlier.sorted_by(period => period.until)
+  for at in 1..periods.size {
+    if periods[at - 1].until == periods[at].until {
+      fail RepeatedUntil { until: periods[at].until }
+    }
+  }
+
+  Timeline { latest, earlier: Frozen.of(periods) }
+}
+
+pub fn Timeline.on<T: Plain>(self, day: Date) -> T {
+  claim is_in_force(result, day, @latest, @earlier.value)
+
+  periods = @earlier.value
+  periods.get(periods.partition_point(period => period.until < day))?.rule else @latest
+}
