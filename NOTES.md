@@ -2,23 +2,23 @@
 
 ## Open questions for the owner
 - **Should `check` respect events dated after its day?** It leaves them out, and only counts them on standard error. In the example, with Loma's harvest entered for tomorrow, it approves Estero today, though the two make 71.75 ha. Once both are entered, tomorrow's report is refused. A fire mistyped as 2062 likewise counts as forest. It could instead refuse a harvest that would make a later event fail, or refuse any file with later events.
-- **Can the limit or a standard change over time?** Here each applies to the whole history. Lowering the limit below an old harvest stops every report. Raising the example's 900 stems to 1,200 reopens Loma, which passed in 2022, as overdue since 2021. Each could instead have a date from which it applies.
 
 ## Rules that must always hold
-1. No harvest leaves a connected opening larger than the limit, and none is refused for its size if it would fit.
+1. No harvest leaves a connected opening larger than its own day's limit, and none is refused for its size if it would fit.
 2. An opening is all the open blocks that are joined by neighbors, with each block's area counted once.
 3. A block whose trees were felled, burned or lost is open, and only a passing survey ends that.
 4. A block's replanting deadline never moves while it's open, however many plantings fail.
-5. A block is listed as one that may be felled just when it's standing and its opening would fit the limit.
+5. A block is listed as one that may be felled just when it's standing and its opening would fit that day's limit.
 6. No open block drops out of sight: each owes a planting or a survey, which is overdue once its date has passed.
 7. A refused event changes nothing, and an accepted one changes only its own block.
 8. The map has every border that was listed, and no other.
 9. Every event up to the day asked for counts, once and in order of date. None is skipped.
 10. Several blocks are approved together just when they're standing and would all fit once felled.
+11. When one set of rules gives way to the next, that opens no block, closes none and moves no due date.
 
 ## Other rules
 - An opening of exactly the limit is allowed, and work that's done on its due date is on time.
-- A burn or a loss that's over the limit stops the harvests that would join it, and no others.
+- An opening that's over the limit, from a fire, a loss or a lowered limit, stops the harvests that would join it, and no others.
 - `check` refuses a block that's named twice, as it would a second harvest of it.
 - A deadline that lands on a day that its month lacks is that month's last day. An event whose deadline would be after the year 9999 is refused.
 - Events dated after the day asked for are left out, unchecked, and standard error says how many. So a planned harvest holds back no neighbor until its date.

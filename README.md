@@ -45,12 +45,14 @@ event of the history is refused, 2 for a bad file or argument, and 3 if output w
 it went to a pipe that was closed.
 
 ## The file
-Start from [examples/los-robles.json](examples/los-robles.json). Every field is required.
+Start from [examples/los-robles.json](examples/los-robles.json). Every field but `earlier_rules` is
+required.
 
 | Field | What it holds |
 |-|-|
 | `opening_limit_ha` | The largest connected area that a harvest may leave open |
 | `standards` | By name: `replant_within_months`, `survey_within_months`, `min_stems_per_ha` and `min_height_m` |
+| `earlier_rules` | A list, in any order. Each has `until`, the last day that it applied, and `opening_limit_ha` and `standards`, written as above |
 | `blocks` | Each with `name`, `area_ha`, `standard` and `neighbors`. It's enough for one side of a border to name the other |
 | `history` | Each with `date`, `block` and `event`, which is `harvest`, `fire`, `loss`, `salvage`, `planting` or `survey`. A survey adds `stems_per_ha` and `height_m` |
 
@@ -71,6 +73,18 @@ Use `loss` when a block's trees are gone and it was neither a fire nor a harvest
 windthrow, disease, a landslide, or a felling that did break the limit. It does just what a fire
 does. Don't use it for a felling that's still to come, since the limit wouldn't be checked. Use
 `salvage` for taking the timber out afterward, since a `harvest` of an open block is refused.
+
+When a rule changes, put the new one at the top and move the old one to `earlier_rules`:
+
+    "earlier_rules": [{"until": "2020-12-31", "opening_limit_ha": 70, "standards": {}}]
+
+- A day's rules are those of the entry with the earliest `until` on or after it, or else those at the
+  top.
+- A standard that an entry leaves out is as in the rules that come next in time. So before you change
+  a standard at the top, write its old form in the entry that ends then.
+- Each event is judged by its own day's rules, which also give any due date that it sets. A report
+  shows and uses its own day's limit.
+- Two entries with the same `until`, or a standard that the top lacks, make a bad file.
 
 [NOTES.md](NOTES.md) has the finer rules, and the questions that the spec leaves open.
 
@@ -106,6 +120,7 @@ fn held_back_by_felling_alto(today: Date) -> List<Text> {
 | Module in src/ | Its job |
 |-|-|
 | regrowth | One block's cover and replanting duty, and how a survey is judged |
+| timeline | The limit or a standard as it has changed, and which applies on a day |
 | land | The blocks, their areas and their borders |
 | openings | Joining open blocks into openings |
 | estate | `record` for one event, `replay` for a history, and `after_felling` for a trial |
@@ -116,8 +131,10 @@ fn held_back_by_felling_alto(today: Date) -> List<Text> {
 These are proved for every call that returns.
 
 **The file**
-- Once its JSON is decoded, its limit and each of its blocks, borders and events reach the library
-  unchanged, with the events in their order, unless the file is refused.
+- Once its JSON is decoded, each of its blocks, borders and events reaches the library unchanged,
+  with the events in their order, unless the file is refused.
+- Each day's limit and standards are those that the file puts in force that day. Two entries with the
+  same `until` are refused.
 
 **The map**
 - It keeps each block's area and standard, has every listed border in both directions, and has no
@@ -126,7 +143,7 @@ These are proved for every call that returns.
   the areas are too large to add up. Which other typings of a name count as repeating it is only
   tested.
 
-**One event**
+**One event,** by the limit and the standard of its own day
 - After a harvest, the connected open ground around the block is within the limit, with each block's
   area counted once.
 - The harvest of a standing block that fits is always accepted, and so is any fire or loss. The
@@ -157,7 +174,7 @@ These are proved for every call that returns.
   of them felled, whatever order they're named in. The same exceptions for dates apply. No other
   block changes.
 
-**The lists for a day**
+**The lists for a day,** by that day's limit
 - Each opening is whole, holds no standing block and has the right area. Each open block is in just
   one of them.
 - Each open block has one task, the planting or survey that it owes, and no other block has any. A

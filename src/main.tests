@@ -1,7 +1,7 @@
 // These tests run the real main on a simulated machine.
 import tasks
 import server/scenarios { CommandResult, run_command, start_command }
-import ./samples { day, los_robles }
+import ./samples { day, los_robles, with_earlier_rules }
 
 fn with_tool(scene: fn()) {
   example = los_robles()
@@ -183,10 +183,6 @@ test "a loss opens a block over the limit, and fails a planting" with scenarios 
     expect run_command("report - --on 2027-01-07", input: input)
       == CommandResult { stdout: report_after_losses }
   })
-}
-
-fn with_earlier_rules(file: Str, entries: [Str]) -> Text {
-  file.replace(`"blocks":`, "\"earlier_rules\": [{entries.join(", ")}], \"blocks\":")
 }
 
 const report_under_stricter_rules = """

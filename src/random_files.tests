@@ -14,13 +14,13 @@ import ./standing { Standing }
 import ./timeline { Timeline }
 
 // Each block has a standard of its own, which shares its name.
-fn standard_entry(block: Listing) -> Text {
+fn standard_entry(name: Str, standard: Standard) -> Text {
   """
-    "{block.name}": \{
-      "replant_within_months": {block.standard.latest.replant_within_months},
-      "survey_within_months": {block.standard.latest.survey_within_months},
-      "min_stems_per_ha": {block.standard.latest.min_stems_per_ha},
-      "min_height_m": {block.standard.latest.min_height_m}
+    "{name}": \{
+      "replant_within_months": {standard.replant_within_months},
+      "survey_within_months": {standard.survey_within_months},
+      "min_stems_per_ha": {standard.min_stems_per_ha},
+      "min_height_m": {standard.min_height_m}
     }
     """
 }
@@ -46,15 +46,34 @@ fn event_entry(event: Event) -> Text {
   "\{\"date\": \"{event.date}\", \"block\": \"{event.block}\", \"event\": {kind}}"
 }
 
-fn rules_fields(limit: Area, blocks: [Listing]) -> Text {
-  "\"opening_limit_ha\": {limit}, \"standards\": \{{blocks.map(standard_entry).join(",")}}"
+fn rules_fields(limit: Area, standards: [Text]) -> Text {
+  "\"opening_limit_ha\": {limit}, \"standards\": \{{standards.join(",")}}"
 }
 
-fn file_for(start: Model, history: [Text], earlier_rules: Str = "") -> Text {
+fn latest_rules(start: Model) -> Text {
+  standards = start.blocks.reversed().map(one => standard_entry(one.name, one.standard.latest))
+  rules_fields(start.limit.latest, standards)
+}
+
+fn rules_entry(until: Date, fields: Str) -> Text { "\{\"until\": \"{until}\", {fields}}" }
+
+// They aren't in order of date, and each leaves out the standards that didn't change at its end.
+fn earlier_entries(start: Model) -> List<Text> {
+  start.limit.earlier.value.sorted_by(limit => limit.until.month).map(limit => {
+    standards = start.blocks.filter_map(block => {
+      ended = block.standard.earlier.value.first_where(period => period.until == limit.until)
+      ended.map(period => standard_entry(block.name, period.rule))
+    })
+
+    rules_entry(limit.until, rules_fields(limit.rule, standards))
+  })
+}
+
+fn file_for(start: Model, history: [Text], more_rules: [Text] = []) -> Text {
   """
     \{
-      {rules_fields(start.limit.latest, start.blocks.reversed())},
-      {earlier_rules}
+      {latest_rules(start)},
+      "earlier_rules": [{(earlier_entries(start) + more_rules).join(",")}],
       "blocks": [{start.blocks.map(block_entry).join(",")}],
       "history": [{history.join(",")}]
     }
@@ -63,7 +82,7 @@ fn file_for(start: Model, history: [Text], earlier_rules: Str = "") -> Text {
 
 test "both commands agree with the model on a random file" (seed: u64) with scenarios {
   var rng = random.new(seed)
-  start = random_model(edit rng, max_rule_changes: 0)
+  start = random_model(edit rng)
   history = start.random_history(edit rng)
   today = random_day(edit rng)
   chosen = List.filled_by(1 + rng.below(2), _ => start.random_name(edit rng))
@@ -92,7 +111,7 @@ test "both commands agree with the model on a random file" (seed: u64) with scen
 
 test "salvage, thinning and calling a fire a loss change no report" (seed: u64) with scenarios {
   var rng = random.new(seed)
-  start = random_model(edit rng, max_rule_changes: 0)
+  start = random_model(edit rng)
   today = random_day(edit rng)
   now = start.replayed(start.random_history(edit rng), today) catch _ { start }
   expected = now.standing(today)
@@ -100,7 +119,7 @@ test "salvage, thinning and calling a fire a loss change no report" (seed: u64) 
   for block in start.blocks {
     thinned = Survey {
       stems_per_ha: 1 + 400 * rng.below(4),
-      height_m: block.standard.latest.min_height_m + Meters.units(500 * rng.below(3)),
+      height_m: block.standard.on(today).min_height_m + Meters.units(500 * rng.below(3)),
     }
 
     is_open = expected.openings.any(opening => opening.blocks.has(block.name))
@@ -128,9 +147,8 @@ test "new rules open no block, close none and move no due date" (seed: u64) with
     limit: Timeline(random_limit(edit rng)),
   }
 
-  former = rules_fields(start.limit.latest, start.blocks)
-  earlier_rules = "\"earlier_rules\": [\{\"until\": \"{last_day}\", {former}}],"
-  file = file_for(changed, now.events.map(event_entry), earlier_rules)
+  former = rules_entry(last_day, latest_rules(start))
+  file = file_for(changed, now.events.map(event_entry), [former])
   scenarios.run(command.main, autostart: false, () => {
     before = reported_standing(file, last_day)
     after = reported_standing(file, next_day)

@@ -4,25 +4,37 @@ import time { Date }
 import ./estate { Event }
 import ./land { Area, Land, Listing }
 import ./regrowth { Action, Meters, Standard, StemsPerHectare, Survey }
-import ./timeline { RepeatedUntil, Timeline }
+import ./timeline { Period, RepeatedUntil, Timeline }
 
 pub data Records { land: Land, limit: Timeline<Area>, history: List<Event> }
 
-pub data UnknownStandard { block: Text, standard: Text }
+pub type UnknownStandard =
+  | of_block(block: Text, standard: Text)
+  | of_earlier_rules(until: Date, standard: Text)
 
 UnknownStandard is Shown {
-  fn text(self) -> Text { "block {@block} has an unknown standard, {@standard}" }
+  fn text(self) -> Text {
+    match self {
+      :of_block(block, standard) => "block {block} has an unknown standard, {standard}"
+      :of_earlier_rules(until, standard) =>
+        "the rules until {until} have a standard that the top of the file lacks, {standard}"
+    }
+  }
 }
 
-// No field has a default, since a forgotten history or border would hide open ground.
+// Only the earlier rules have a default, since a forgotten history or border would hide open
+// ground.
 data File {
   opening_limit_ha: Area,
   standards: Map<Text, Standard>,
+  earlier_rules: List<RulesEntry> = [],
   blocks: List<BlockEntry>,
   history: List<EventEntry>,
 }
 
 File is Json
+
+data RulesEntry { until: Date, opening_limit_ha: Area, standards: Map<Text, Standard> }
 
 type Name = Text where not it.is_blank(), "can't be blank"
 data BlockEntry { name: Name, area_ha: Area, standard: Text, neighbors: List<Text> }
@@ -53,8 +65,18 @@ spec fn EventEntry.describes(self, event: Event) -> Bool {
   }
 }
 
+spec fn limit_periods(entries: [RulesEntry]) -> [Period<Area>] {
+  entries.map(entry => Period { until: entry.until, rule: entry.opening_limit_ha })
+}
+
+// An entry that leaves the standard out ends no period of it, so its days fall to the next rules.
+spec fn standard_periods(entries: [RulesEntry], name: Text) -> [Period<Standard>] {
+  entries.filter_map(entry => entry.standards.get(name)
+    .map(rule => Period { until: entry.until, rule }))
+}
+
 spec fn File.describes(self, records: Records) -> Bool {
-  (every day: Date { records.limit.on(day) == @opening_limit_ha })
+  records.limit.follows(@opening_limit_ha, limit_periods(@earlier_rules))
     and records.history.size == @history.size
     and (every at, entry in @history { entry.describes(records.history[at]) })
     and records.land.blocks.size == @blocks.size
@@ -62,7 +84,8 @@ spec fn File.describes(self, records: Records) -> Bool {
       block = records.land.blocks[id]
       block.name == entry.name
         and block.area == entry.area_ha
-        and (every day: Date { @standards.get(entry.standard) == block.standard.on(day) })
+        and @standards.get(entry.standard) is some(latest)
+        and block.standard.follows(latest, standard_periods(@earlier_rules, entry.standard))
         and every name in entry.neighbors {
           records.land.find(name) is some(other) and records.land.neighbors[id].has(other)
         }
@@ -71,21 +94,65 @@ spec fn File.describes(self, records: Records) -> Bool {
 
 pub fn read(source: [u8]) -> Records
     fails json.Error | UnknownStandard | RepeatedUntil | land.Problem {
-  // No block, border or event is lost or changed on its way to the library.
+  // No rule, block, border or event is lost or changed on its way to the library.
   claim if succeeds {
     any json.decode_strict<File>(_, _, _) returned decoded { decoded.describes(result) }
   }
 
   file = json.decode_strict<File>(source)
-  listings = file.blocks.map(block => block.to_listing(file.standards))
+  limit = file.limit_timeline()
+  standards = file.standard_timelines()
+  listings = file.blocks.map(block => block.to_listing(standards))
   history = file.history.map(entry => entry.to_event())
-  Records { land: Land(listings), limit: Timeline(file.opening_limit_ha), history }
+  Records { land: Land(listings), limit, history }
 }
 
-fn BlockEntry.to_listing(self, standards: Map<Text, Standard>) -> Listing {
-  standard = standards.get(@standard)
-    else fail UnknownStandard { block: @name, standard: @standard }
-  Listing { name: @name, area: @area_ha, standard: Timeline(standard), neighbors: @neighbors }
+fn File.limit_timeline(self) -> Timeline<Area> {
+  claim succeeds == @earlier_rules.all_distinct(entry => entry.until)
+  claim if succeeds {
+    result.follows(@opening_limit_ha, limit_periods(@earlier_rules))
+  }
+
+  earlier = @earlier_rules.map(entry => Period { until: entry.until, rule: entry.opening_limit_ha })
+  Timeline(@opening_limit_ha, earlier)
+}
+
+fn File.standard_timelines(self) -> Map<Text, Timeline<Standard>> {
+  claim if succeeds {
+    every name, standard in result {
+      @standards.get(name) is some(latest)
+        and standard.follows(latest, standard_periods(@earlier_rules, name))
+    }
+  }
+
+  var earlier = Map<Text, List<Period<Standard>>>()
+  for at, entry in @earlier_rules {
+    invariant every name: Text {
+      (earlier.get(name) else []) == standard_periods(@earlier_rules[..at], name)
+    }
+
+    for name, rule in entry.standards {
+      invariant every other: Text {
+        done = if _rest.has(other) { at } else { at + 1 }
+        (earlier.get(other) else []) == standard_periods(@earlier_rules[..done], other)
+      }
+
+      if not @standards.has(name) { fail UnknownStandard.of_earlier_rules(entry.until, name) }
+      earlier.get_or_insert(name, []).push(Period { until: entry.until, rule })
+    }
+  }
+
+  var timelines = Map<Text, Timeline<Standard>>()
+  for name, latest in @standards {
+    timelines[name] = Timeline(latest, earlier.get(name) else [])
+  }
+
+  timelines
+}
+
+fn BlockEntry.to_listing(self, standards: Map<Text, Timeline<Standard>>) -> Listing {
+  standard = standards.get(@standard) else fail UnknownStandard.of_block(@name, @standard)
+  Listing { name: @name, area: @area_ha, standard, neighbors: @neighbors }
 }
 
 fn EventEntry.to_event(self) -> Event {

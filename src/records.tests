@@ -1,4 +1,4 @@
-import ./samples { los_robles, on, radiata }
+import ./samples { day, los_robles, on, radiata, with_earlier_rules }
 
 test "the example's blocks and each kind of event are read" {
   records = read(los_robles())
@@ -60,4 +60,41 @@ test "a map that can't be right is refused in the forester's words" {
   expect complaint(`"name": "Bajo"`, `"name": "Alto"`) == "there are two blocks named Alto"
   expect complaint(`["Loma"]`, `["Estero"]`) == "block Estero is listed as its own neighbor"
   expect complaint("18.5", "922337203685477") == "the blocks' areas are too large to add up"
+}
+
+fn rules_until(date: Str, standards: Str = "") -> Text {
+  "\{\"until\": \"{date}\", \"opening_limit_ha\": 70, \"standards\": \{{standards}}}"
+}
+
+const laxer = `{"replant_within_months": 24, "survey_within_months": 12, `
+  + `"min_stems_per_ha": 700, "min_height_m": 1.5}`
+
+test "a standard that's left out is as in the next rules, and not the previous ones" {
+  records = read(with_earlier_rules(los_robles(), [
+    rules_until("2023-01-01"),
+    rules_until("2020-01-01"),
+    rules_until("2022-01-01", `"radiata": ` + laxer),
+    rules_until("2021-01-01"),
+  ]))
+  standard = records.land.blocks[0].standard
+  years = [2020, 2021, 2022, 2023, 2024]
+  expect years.map(year => standard.on(day("{year}-01-01")).min_stems_per_ha)
+    == [700, 700, 700, 900, 900]
+}
+
+test "earlier rules need all their fields, and only standards that the top has" {
+  (entry, message) = each(
+    (
+      rules_until("2020-01-01", `"pino": ` + laxer),
+      "the rules until 2020-01-01 have a standard that the top of the file lacks, pino",
+    ),
+    (`{"opening_limit_ha": 70, "standards": {}}`, `"earlier_rules[0].until": is needed`),
+    (`{"until": "2020-01-01", "standards": {}}`, `"earlier_rules[0].opening_limit_ha": is needed`),
+    (`{"until": "2020-01-01", "opening_limit_ha": 70}`, `"earlier_rules[0].standards": is needed`),
+    (
+      rules_until("2020-01-01").replace("70", "0"),
+      `"earlier_rules[0].opening_limit_ha": must be more than 0`,
+    ),
+  )
+  expect read(with_earlier_rules(los_robles(), [entry])) fails e and "{e}" == message
 }

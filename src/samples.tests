@@ -38,3 +38,7 @@ pub fn on(date: Str, name: Str, action: Action) -> Event {
 const los_robles_bytes: [u8] = embed "../examples/los-robles.json"
 
 pub fn los_robles() -> Text { los_robles_bytes.utf8() else panic("the example is UTF-8") }
+
+pub fn with_earlier_rules(file: Str, entries: [Text]) -> Text {
+  file.replace(`"blocks":`, "\"earlier_rules\": [{entries.join(", ")}], \"blocks\":")
+}

@@ -19,7 +19,7 @@ RepeatedUntil is Shown {
 
 // Says that `rule` is that of the period which ends soonest on or after the day, or else the
 // latest.
-pub spec fn is_in_force<T: Plain>(rule: T, day: Date, latest: T, earlier: [Period<T>]) -> Bool {
+spec fn is_in_force<T: Plain>(rule: T, day: Date, latest: T, earlier: [Period<T>]) -> Bool {
   (identical(rule, latest) and every period in earlier { period.until < day })
     or any period in earlier {
       identical(rule, period.rule)
@@ -28,13 +28,16 @@ pub spec fn is_in_force<T: Plain>(rule: T, day: Date, latest: T, earlier: [Perio
     }
 }
 
+// Says that on every day, the timeline gives the rule that these put in force.
+pub spec fn Timeline.follows<T: Plain>(self, latest: T, earlier: [Period<T>]) -> Bool {
+  every day: Date { is_in_force(@on(day), day, latest, earlier) }
+}
+
 // The earlier periods may be in any order.
 pub fn Timeline.new<T: Plain>(latest: T, earlier: [Period<T>] = []) -> Timeline<T>
     fails RepeatedUntil {
   claim succeeds == earlier.all_distinct(period => period.until)
-  claim if succeeds {
-    every day: Date { is_in_force(result.on(day), day, latest, earlier) }
-  }
+  claim if succeeds { result.follows(latest, earlier) }
 
   periods = earlier.sorted_by(period => period.until)
   for at in 1..periods.size {
