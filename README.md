@@ -168,6 +168,8 @@ These are proved for every call that returns.
   It fails just when one of them is refused, and names the first.
 - Afterward, a block is open just when it was cleared and no survey of a later day has passed it.
   Its deadline is counted from the earliest such clearing.
+- Two days with no event between them have the same open blocks and due dates, whatever rules changed.
+  Nor do those depend on the standard of any day but the events' own.
 
 **Several harvests together**
 - They're approved just when each is a different standing block, and each one's opening fits with all

@@ -266,6 +266,45 @@ pub fn replay(take land: Land, limit: Timeline<Area>, history: [Event], today: D
   estate
 }
 
+// Between events, no block opens or closes and no due date moves, whatever rules come and go.
+pub proof fn only_events_change_covers(
+  land: Land,
+  limit: Timeline<Area>,
+  history: [Event],
+  from: Date,
+  to: Date,
+) {
+  require from <= to, every event in history { not (from < event.date <= to) }
+
+  claim if replay(land, limit, history, from) returns before {
+    if replay(land, limit, history, to) returns after { after.covers == before.covers }
+  }
+
+  filter_same(history, event => event.date <= from, event => event.date <= to)
+  stable_sorts_agree(
+    events_through(history, from),
+    events_through(history, to),
+    history.filter(event => event.date <= to),
+    (a, b) => a.date < b.date,
+  )
+}
+
+// Nor does editing a standard rewrite the past, so long as the days of the events keep theirs.
+pub proof fn other_days_rules_are_ignored(block: Block, edited: Block, events: [Event]) {
+  require edited.name == block.name
+  require every event in events {
+    edited.standard.on(event.date) == block.standard.on(event.date)
+  }
+
+  decreases events.size
+
+  claim cover_after(edited, events) == cover_after(block, events)
+
+  if events.size > 0 {
+    other_days_rules_are_ignored(block, edited, events[..events.size - 1])
+  }
+}
+
 // Each block's cover, had all of these been felled at once.
 pub spec fn Estate.covers_if_felled(self, blocks: [Text], date: Date) -> [Cover] {
   range_list(0, @covers.size).map(id => {
