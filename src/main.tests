@@ -258,12 +258,51 @@ test "two sets of rules that end on one day make a bad file" with scenarios {
   })
 }
 
+const estero_approved = "Estero may be felled on 2027-01-07\n\nOpenings afterward\n"
+  + "  41.75 ha  Alto, Bajo, Estero\n  12 ha     Ñirre\n"
+
 test "check shows the openings that a harvest would leave" with scenarios {
   with_tool(() => {
-    expect run_command("check estate.json Estero --on 2027-01-07") == CommandResult {
-      stdout: "Estero may be felled on 2027-01-07\n\nOpenings afterward\n"
-        + "  41.75 ha  Alto, Bajo, Estero\n  12 ha     Ñirre\n",
+    expect run_command("check estate.json Estero --on 2027-01-07")
+      == CommandResult { stdout: estero_approved }
+  })
+}
+
+test "check refuses a harvest that would spoil a planned one" with scenarios {
+  with_tool(() => {
+    input = example_with([entry("2027-02-01", "Loma", "harvest")])
+    expect run_command("check - Estero --on 2027-01-07", input: input) == CommandResult {
+      exit_code: 1,
+      stderr: "standing: the harvest of Loma on 2027-02-01 is refused: with Estero it would make an "
+        + "opening of 71.75 ha, and the limit is 50 ha\n",
     }
+
+    expect run_command("report - --on 2027-01-07", input: input) == CommandResult {
+      stdout: example_report,
+      stderr: "standing: leaving out 1 event dated after 2027-01-07\n",
+    }
+  })
+}
+
+test "check approves if a survey makes room in time, and shows its own day" with scenarios {
+  with_tool(() => {
+    input = example_with([
+      entry("2027-02-01", "Loma", "harvest"),
+      survey_entry("2027-01-20", "Bajo", 1000, 1.5),
+    ])
+    expect run_command("check - Estero --on 2027-01-07", input: input)
+      == CommandResult { stdout: estero_approved }
+  })
+}
+
+test "check names a later event that's refused anyway, unless the harvest mends it" with scenarios {
+  with_tool(() => {
+    input = example_with([entry("9999-12-31", "Estero", "salvage")])
+    ran = run_command("check - Loma --on 2027-01-07", input: input)
+    expect ran.exit_code == 1 and ran.stdout == ""
+    expect ran.stderr.starts_with("standing: the salvage of Estero on 9999-12-31 is refused")
+    expect run_command("check - Estero --on 2027-01-07", input: input)
+      == CommandResult { stdout: estero_approved }
   })
 }
 
