@@ -38,7 +38,7 @@ fn touch(a: Listing, b: Listing) -> Bool { a.neighbors.has(b.name) or b.neighbor
 fn names(blocks: [Listing]) -> List<Text> { blocks.map(block => block.name) }
 fn area(blocks: [Listing]) -> Hectares { blocks.sum(block => block.area) }
 
-fn months_after(date: Date, months: Int) -> Date {
+pub fn months_after(date: Date, months: Int) -> Date {
   date.plus_months(months) else panic("the test stays inside the calendar")
 }
 

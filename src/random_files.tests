@@ -7,7 +7,7 @@ import server/scenarios { CommandResult, run_command }
 import ./estate { Event }
 import ./land { Area, Hectares, Listing }
 import ./main as command
-import ./model { Model, random_day, random_limit, random_model, random_standard }
+import ./model { Model, months_after, random_day, random_limit, random_model, random_standard }
 import ./regrowth { Action, Meters, Standard, Survey }
 import ./report
 import ./standing { Standing }
@@ -106,6 +106,33 @@ test "both commands agree with the model on a random file" (seed: u64) with scen
 
     expect checked.exit_code == 0
     expect checked.stdout == report.approval(chosen, after.standing(today))
+  })
+}
+
+test "check approves just the harvests that leave every day its report" (seed: u64) with scenarios {
+  var rng = random.new(seed)
+  start = random_model(edit rng)
+  today = random_day(edit rng)
+
+  // Nearly any harvest would spoil years of plans, so these only reach a few months ahead.
+  last_day = months_after(today, 1 + rng.below(4))
+  history = start.random_history(edit rng).filter(event => event.date <= last_day)
+  chosen = List.filled_by(1 + rng.below(2), _ => start.random_name(edit rng))
+  entered = history + chosen.map(block => Event { date: today, block, action: :harvest })
+  before = file_for(start, history.map(event_entry))
+  after = file_for(start, entered.map(event_entry))
+  scenarios.run(command.main, autostart: false, () => {
+    checked = run_command("check - {chosen.join(" ")} --on {today}", input: before)
+    for month in -1..=5 {
+      reported = run_command("report - --on {months_after(today, month)}", input: after)
+      if reported.exit_code != 0 {
+        expect checked.exit_code == 1
+        expect checked.stderr.lines().last() == reported.stderr.lines().last()
+        return
+      }
+    }
+
+    expect checked.exit_code == 0
   })
 }
 
