@@ -1,7 +1,7 @@
 # Notes
 
 ## Open questions for the owner
-- **Should `check` respect events dated after its day?** It leaves them out, and only counts them on standard error. In the example, with Loma's harvest entered for tomorrow, it approves Estero today, though the two make 71.75 ha. Once both are entered, tomorrow's report is refused. A fire mistyped as 2062 likewise counts as forest. It could instead refuse a harvest that would make a later event fail, or refuse any file with later events.
+- **Should `check` warn of a fire, a loss or a survey that's dated in the future?** It takes later events as they're written, and an approval says nothing of them. So a fire mistyped as 2062 counts as forest today, and only `report` counts it as left out. A survey that's entered ahead of time can also make room for a planned harvest.
 
 ## Rules that must always hold
 1. No harvest leaves a connected opening larger than its own day's limit, and none is refused for its size if it would fit.
@@ -13,16 +13,17 @@
 7. A refused event changes nothing, and an accepted one changes only its own block.
 8. The map has every border that was listed, and no other.
 9. Every event up to the day asked for counts, once and in order of date. None is skipped.
-10. Several blocks are approved together just when they're standing and would all fit once felled.
+10. Several blocks are approved together just when the whole file, to its last event, would be accepted with their harvests entered last on that day. So they're standing, and all fit once felled.
 11. When one set of rules gives way to the next, that opens no block, closes none and moves no due date.
+12. Harvests that `check` approves can be entered in the file, and no day's report is then refused.
 
 ## Other rules
 - An opening of exactly the limit is allowed, and work that's done on its due date is on time.
 - An opening that's over the limit, from a fire, a loss or a lowered limit, stops the harvests that would join it, and no others.
 - `check` refuses a block that's named twice, as it would a second harvest of it.
 - A deadline that lands on a day that its month lacks is that month's last day. An event whose deadline would be after the year 9999 is refused.
-- Events dated after the day asked for are left out, unchecked, and standard error says how many. So a planned harvest holds back no neighbor until its date.
-- Any refused event in the history stops both commands, which name the first one.
+- `report` leaves out the events dated after its day, unchecked, and standard error says how many. `check` prints no such count.
+- A refused event stops the reports from its date on. It stops `check` for any day, unless the harvests that are asked about would make it acceptable, as they might a later planting. Both name the first one.
 - A survey that follows a harvest, a fire or a loss on the same day is refused if it finds enough stems, since those can't be regrowth. One that's listed before the clearing counts as usual, so if it passes, the clearing starts a new duty.
 - Natural regeneration counts: a survey is judged by what it measured, whether or not a planting was recorded. So enough stems of any height, even 0 m, turn an overdue replanting into an upcoming survey.
 - A fire or a loss in an open block gives no new deadline. Once the block has passed a survey, either starts a new duty.

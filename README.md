@@ -39,6 +39,11 @@ these two, which would open 71.75 ha:
 
     tmp/main check examples/los-robles.json Estero Loma --on 2027-01-07
 
+`check` approves just when the whole file, to its last event, would be accepted with those harvests
+entered last on that day. Otherwise it names the first refused event, even one that would be refused
+anyway. `report` leaves later events out, so it may offer a block whose harvest would spoil a planned
+one. Ask `check` before you fell.
+
 Without `--on`, the day is today in the local time zone. `report --json` prints JSON, and `-` as the
 file reads standard input. Neither command changes the file. The exit code is 1 if a harvest or an
 event of the history is refused, 2 for a bad file or argument, and 3 if output was lost, or 141 if
@@ -123,7 +128,7 @@ fn held_back_by_felling_alto(today: Date) -> List<Text> {
 | timeline | The limit or a standard as it has changed, and which applies on a day |
 | land | The blocks, their areas and their borders |
 | openings | Joining open blocks into openings |
-| estate | `record` for one event, `replay` for a history, and `after_felling` for a trial |
+| estate | `record` for one event, `replay` for a history, and `after_felling` to try harvests against a whole history, as `check` does |
 | standing | The lists for one day |
 | records, report | Reading the file, and writing the lists as text |
 
@@ -172,9 +177,13 @@ These are proved for every call that returns.
   Nor do those depend on the standard of any day but the events' own.
 
 **Several harvests together**
-- They're approved just when each is a different standing block, and each one's opening fits with all
-  of them felled, whatever order they're named in. The same exceptions for dates apply. No other
-  block changes.
+- They're approved just when every event of the history, later ones included, is accepted with them
+  entered last on their day. Otherwise the first refused event is named.
+- Once approved harvests are entered, no day's replay is refused.
+- Each approved block is a different standing one, and its opening fits with all of them felled. If
+  the history is sound and has no later event, that's enough, whatever order they're named in, unless
+  a deadline would be after the year 9999.
+- The estate that's returned is that day's, with those blocks felled and no other changed.
 
 **The lists for a day,** by that day's limit
 - Each opening is whole, holds no standing block and has the right area. Each open block is in just
@@ -186,8 +195,8 @@ These are proved for every call that returns.
 - A block that's held back names all its open neighbors and no other block, and there's at least one.
 
 **The command**
-- Its estate is the replay of the whole history that the reader returned. `check` only writes an
-  approval for blocks that passed their trial together on that estate.
+- `report`'s estate is the replay of the whole history that the reader returned. `check` only writes
+  an approval for blocks that passed their trial together against that whole history.
 - It uses the day given by `--on`. It works out the lists from that estate for `report`, and from the
   trial's outcome for `check`.
 - Once its arguments are read, `check` exits with 0 only if it approved just the named blocks.
@@ -198,13 +207,12 @@ rest is only tested:
 - reading and decoding the file, which files the reader refuses, and that it adds no border
 - that the command prints the library's lists, the text and JSON themselves, and which failure has
   which exit code
-- that a replay or a trial passes on an event's reason for refusal unchanged, how that's worded, and
-  which block a refused `check` blames
+- that a replay or a trial passes on an event's reason for refusal unchanged, and how that's worded
 - that blocks are listed in the forester's order, as are tasks that are due on the same day
 
 A slow, separate model checks the whole standing and each refusal on random estates of up to eight
-blocks: after each event, after a replay of a shuffled history, after a trial of several harvests,
-and through both commands from a random file.
+blocks, with up to four changes of rule: after each event, after a replay of a shuffled history,
+after a trial of several harvests, and through both commands from a random file.
 
 It's proved that no input to the command can make an index or a sum in this project's code go out of
 range. That doesn't cover Stet's own libraries, running out of memory, or one check at run time that

@@ -195,20 +195,75 @@ pub spec fn is_first_deadline(block: Block, events: [Event], deadline: Date) -> 
   }
 }
 
-// The events that count at the end of `today`, in the order that they're taken.
-fn events_through(history: [Event], today: Date) -> List<Event> {
+// The order that events are taken in. Each goes last among those of its day that were listed so
+// far.
+pub spec fn by_date(events: [Event]) -> [Event] {
   claim result.sorted((a, b) => a.date < b.date)
-  claim every event in result { event.date <= today and history.has(event) }
-  claim every event in history {
-    if event.date <= today { result.has(event) }
-  }
+  claim every event: Event { result.has(event) == events.has(event) }
+
+  last = events.last() else return []
+  with_event(by_date(events[..events.size - 1]), last)
+}
+
+spec fn with_event(sorted: [Event], event: Event) -> [Event] {
+  up_to(sorted, event.date) + [event] + later_than(sorted, event.date)
+}
+
+pub spec fn up_to(events: [Event], day: Date) -> [Event] {
+  events.filter(event => event.date <= day)
+}
+
+spec fn later_than(events: [Event], day: Date) -> [Event] {
+  events.filter(event => event.date > day)
+}
+
+fn in_order(take events: List<Event>) -> List<Event> {
+  claim result == by_date(old events)
 
   // No event is lost or repeated, and each day's stay as they were listed.
-  claim keeps_ties(result, history.filter(event => event.date <= today), (a, b) => a.date < b.date)
+  claim keeps_ties(result, old events, (a, b) => a.date < b.date)
 
-  var events = history.filter(event => event.date <= today)
   events.sort_by(event => event.date)
+  proof stable_sort_is_by_date(events, old events)
   events
+}
+
+pub spec fn is_first_refused(
+  land: Land,
+  limit: Timeline<Area>,
+  events: [Event],
+  event: Event,
+) -> Bool {
+  any at in 0..events.size {
+    event == events[at]
+      and are_allowed(land, limit, events[..at])
+      and not is_allowed(land, limit, covers_after(land, events[..at]), events[at])
+  }
+}
+
+// Says that the estate has taken just these events, and that each was allowed.
+spec fn Estate.has_taken(self, events: [Event]) -> Bool {
+  @last_event_on == events.last()?.date
+    and @covers == covers_after(@land, events)
+    and are_allowed(@land, @limit, events)
+}
+
+// Records the rest of the events, of which the estate has taken the first `taken`.
+fn Estate.catch_up(edit self, events: [Event], taken: Int) fails RefusedEvent {
+  proved require 0 <= taken <= events.size, @has_taken(events[..taken])
+  proved require events.sorted((a, b) => a.date < b.date)
+
+  claim identical(@land, old @land) and @limit == old @limit
+  claim succeeds == are_allowed(@land, @limit, events)
+  claim if succeeds { @has_taken(events) }
+  claim if fails refused { is_first_refused(@land, @limit, events, refused.event) }
+
+  for at in taken..events.size {
+    invariant identical(@land, old @land) and @limit == old @limit
+    invariant @has_taken(events[..at])
+
+    @record(events[at]) catch reason { fail RefusedEvent { event: events[at], reason } }
+  }
 }
 
 // Returns the estate as it stood at the end of `today`. The history may be in any order, except
@@ -218,7 +273,8 @@ fn events_through(history: [Event], today: Date) -> List<Event> {
 // ground as forest.
 pub fn replay(take land: Land, limit: Timeline<Area>, history: [Event], today: Date) -> Estate
     fails RefusedEvent {
-  spec counted = events_through(history, today)
+  spec past = up_to(history, today)
+  spec counted = by_date(past)
 
   // Nothing counts before its date, so a survey can't close a block early.
   claim if succeeds { not result.has_event_after(today) }
@@ -232,17 +288,10 @@ pub fn replay(take land: Land, limit: Timeline<Area>, history: [Event], today: D
   }
 
   // The event that's blamed is the first that isn't allowed.
-  claim if fails refused {
-    any at in 0..counted.size {
-      refused.event == counted[at]
-        and are_allowed(old land, limit, counted[..at])
-        and not is_allowed(old land, limit, covers_after(old land, counted[..at]), counted[at])
-    }
-  }
+  claim if fails refused { is_first_refused(old land, limit, counted, refused.event) }
 
   // However the history is listed, cleared ground never counts as forest until a later survey has
   // passed, no other ground counts as open, and nothing in between has moved its deadline.
-  spec past = history.filter(event => event.date <= today)
   claim if succeeds {
     every id, block in result.land.blocks {
       match result.covers[id] {
@@ -253,15 +302,8 @@ pub fn replay(take land: Land, limit: Timeline<Area>, history: [Event], today: D
   }
 
   var estate = Estate(land, limit)
-  events = events_through(history, today)
-  for at, event in events {
-    invariant estate.last_event_on == if at == 0 { none } else { events[at - 1].date }
-    invariant estate.covers == covers_after(old land, events[..at])
-    invariant are_allowed(old land, limit, events[..at])
-
-    estate.record(event) catch reason { fail RefusedEvent { event, reason } }
-  }
-
+  events = in_order(history.filter(event => event.date <= today))
+  estate.catch_up(events, 0)
   proof covers_follow_history(estate.land, limit, events, past)
   estate
 }
@@ -281,12 +323,6 @@ pub proof fn only_events_change_covers(
   }
 
   filter_same(history, event => event.date <= from, event => event.date <= to)
-  stable_sorts_agree(
-    events_through(history, from),
-    events_through(history, to),
-    history.filter(event => event.date <= to),
-    (a, b) => a.date < b.date,
-  )
 }
 
 // Nor does editing a standard rewrite the past, so long as the days of the events keep theirs.
@@ -305,67 +341,109 @@ pub proof fn other_days_rules_are_ignored(block: Block, edited: Block, events: [
   }
 }
 
+pub spec fn harvests(blocks: [Text], date: Date) -> [Event] {
+  blocks.map(block => Event { date, block, action: :harvest })
+}
+
 // Each block's cover, had all of these been felled at once.
-pub spec fn Estate.covers_if_felled(self, blocks: [Text], date: Date) -> [Cover] {
-  range_list(0, @covers.size).map(id => {
-    block = @land.blocks[id]
+pub spec fn covers_if_felled(land: Land, past: [Event], blocks: [Text], date: Date) -> [Cover] {
+  land.blocks.map(block => {
+    before = cover_after(block, past)
     if blocks.has(block.name)
-        and @covers[id].after(:harvest, date, block.standard.on(date)) returns cover {
+        and before.after(:harvest, date, block.standard.on(date)) returns cover {
       cover
     } else {
-      @covers[id]
+      before
     }
   })
 }
 
-// Says that the block could be felled on that day, and would fit among the `final` covers.
-pub spec fn Estate.can_fell(self, name: Text, date: Date, final: [Cover]) -> Bool {
-  @land.find(name) is some(id)
-    and not @has_event_after(date)
-    and @covers[id].allows(:harvest, date, @land.blocks[id].standard.on(date))
-    and fits(@land, final, id, @limit.on(date))
+// Says that these are different blocks, that each could be felled on that day, and that each would
+// fit with all of them felled.
+pub spec fn fit_together(
+  land: Land,
+  limit: Area,
+  past: [Event],
+  blocks: [Text],
+  date: Date,
+) -> Bool {
+  blocks.all_distinct(name => name) and every name in blocks {
+    land.find(name) is some(id)
+      and 0 <= id < land.blocks.size
+      and cover_after(land.blocks[id], past)
+        .allows(:harvest, date, land.blocks[id].standard.on(date))
+      and fits(land, covers_if_felled(land, past, blocks, date), id, limit)
+  }
 }
 
-// Returns the estate as it would be if all these blocks were felled on one day.
-pub fn Estate.after_felling(self, blocks: [Text], date: Date) -> Estate fails RefusedEvent {
-  spec final = @covers_if_felled(blocks, date)
+// Tries the whole history, with harvests of these blocks entered last on `date`. Returns the estate
+// as it would stand at the end of that day.
+//
+// This takes a history and not an Estate, which knows nothing of what's planned after its day.
+pub fn after_felling(
+  take land: Land,
+  limit: Timeline<Area>,
+  history: [Event],
+  blocks: [Text],
+  date: Date,
+) -> Estate fails RefusedEvent {
+  spec entered = history + harvests(blocks, date)
 
-  // They're approved just when they all fit together, so the order that they're named in is no
-  // help.
-  claim succeeds
-    == (blocks.all_distinct(name => name) and every name in blocks { @can_fell(name, date, final) })
+  claim succeeds == are_allowed(old land, limit, by_date(entered))
+  claim if fails refused {
+    is_first_refused(old land, limit, by_date(entered), refused.event)
+  }
 
+  // Once approved harvests are entered, no day's replay is refused.
   claim if succeeds {
-    identical(result.land, @land) and result.limit == @limit and result.covers == final
+    every day: Date { are_allowed(old land, limit, by_date(up_to(entered, day))) }
+  }
+
+  // They have to fit all together, so the order that they're named in is no help. Only another
+  // event can stop them if they do.
+  spec past = by_date(up_to(history, date))
+  spec all_fit = fit_together(old land, limit.on(date), past, blocks, date)
+  claim if succeeds { all_fit }
+  claim if every event in history { event.date <= date } {
+    succeeds == (are_allowed(old land, limit, past) and all_fit)
+  }
+
+  // No other block changes, and no later event shows in the result.
+  claim if succeeds {
+    identical(result.land, old land)
+      and result.limit == limit
+      and result.covers == covers_if_felled(old land, past, blocks, date)
+      and not result.has_event_after(date)
   }
 
   // In the end, each of them is open, and its connected open ground is within the limit.
   claim if succeeds {
     every name in blocks {
-      @land.find(name) is some(id)
+      result.land.find(name) is some(id)
         and result.covers[id] is :open(_)
-        and fits(@land, result.covers, id, @limit.on(date))
+        and fits(result.land, result.covers, id, limit.on(date))
     }
   }
 
-  var trial = self
-  for at, block in blocks {
-    invariant identical(trial.land, @land) and trial.limit == @limit
-    invariant trial.last_event_on == if at == 0 { @last_event_on } else { date }
-    invariant trial.covers == @covers_if_felled(blocks[..at], date)
-    invariant blocks[..at].all_distinct(name => name)
-    invariant every name in blocks[..at] { @can_fell(name, date, trial.covers) }
-    invariant every name in blocks[..at] {
-      @land.find(name) is some(id) and trial.covers[id] is :open(_)
-    }
-
-    spec before = trial.covers
-    proof openings.fits_with_less_open(@land, before, final, @limit.on(date))
-
-    event = Event { date, block, action: :harvest }
-    trial.record(event) catch reason { fail RefusedEvent { event, reason } }
-    proof harvest_keeps_others_fitting(@land, before, trial.covers, block, @limit.on(date))
+  events = in_order(history + blocks.map(block => Event { date, block, action: :harvest }))
+  through_date = events.count(event => event.date <= date)
+  proof day_is_a_prefix(entered, date)
+  proof prefix_is_allowed(land, limit, events, through_date)
+  proof harvests_come_last(history, blocks, date)
+  proof harvests_fit_together(land, limit, past, blocks, date)
+  prove events[..through_date] == past + harvests(blocks, date)
+  prove if every event in history { event.date <= date } {
+    events == past + harvests(blocks, date)
+  } by {
+    prove every event in entered { event.date <= date }
   }
 
-  trial
+  var felled = Estate(land, limit)
+  felled.catch_up(events[..through_date], 0)
+
+  var future = copy felled
+  future.catch_up(events, through_date)
+  proof each_day_is_allowed(felled.land, limit, entered)
+  proof felled_blocks_fit(felled, past, blocks, date)
+  felled
 }

@@ -1,4 +1,5 @@
 import ./samples { block, day, on, passing, too_short, too_sparse }
+import ./timeline { Period }
 
 // Four blocks in a row. A, B and C make 50 ha.
 fn row() -> Land {
@@ -6,6 +7,10 @@ fn row() -> Land {
 }
 
 fn row_after(history: [Event]) -> Estate { replay(row(), Timeline(50), history, day("2025-01-01")) }
+
+fn trial(limit: Area, history: [Event], blocks: [Text]) -> Estate {
+  after_felling(row(), Timeline(limit), history, blocks, day("2020-01-01"))
+}
 
 test "an opening may reach the limit, but not pass it by a square meter" {
   var estate = row_after(["A", "C", "B"].map(name => on("2020-01-01", name, :harvest)))
@@ -78,18 +83,35 @@ test "an event after the day isn't checked, and of two refused ones the earlier 
         + "harvest or a fire may be missing before this"
 }
 
-test "a trial can't be dated before the estate's last event" {
-  estate = row_after([on("2020-01-02", "A", :fire)])
-  expect estate.after_felling(["D"], day("2020-01-01")) fails refused
-    and "{refused}"
+test "a harvest can't be recorded before the estate's last event, but it can be tried" {
+  history = [on("2020-01-02", "A", :fire)]
+  var estate = row_after(history)
+  event = on("2020-01-01", "D", :harvest)
+  expect estate.record(event) fails reason
+    and "{RefusedEvent { event, reason }}"
       == "the harvest of D on 2020-01-01 is refused: a later event is already recorded"
+  expect trial(50, history, ["D"]).covers.map(cover => cover.is_open())
+    == [false, false, false, true]
 }
 
 test "a fire over the limit holds back its neighbors, but no block that's apart from it" {
-  estate = replay(row(), Timeline(15), [on("2020-01-01", "A", :fire)], day("2020-01-01"))
-  expect estate.after_felling(["D"], day("2020-01-01")) succeeds
-  expect estate.after_felling(each(["D", "B"], ["B", "D"]), day("2020-01-01")) fails RefusedEvent {
+  history = [on("2020-01-01", "A", :fire)]
+  expect trial(15, history, ["D"]) succeeds
+  expect trial(15, history, each(["D", "B"], ["B", "D"])) fails RefusedEvent {
     reason: :over_limit(30, 15, ["A"]),
     ..,
   }
+}
+
+test "a trial is refused if the block's own harvest is planned for later" {
+  planned = on("2020-01-02", "A", :harvest)
+  expect trial(50, [planned], ["A"]) fails RefusedEvent(refused)
+    and refused == RefusedEvent { event: planned, reason: :by_block(:already_open) }
+}
+
+test "a trial holds a planned harvest to the limit of its own day" {
+  planned = on("2020-01-02", "B", :harvest)
+  limit = Timeline<Area>(29, [Period { until: day("2020-01-01"), rule: 50 }])
+  expect after_felling(row(), limit, [planned], ["A"], day("2020-01-01")) fails refused
+    and refused == RefusedEvent { event: planned, reason: :over_limit(30, 29, ["A"]) }
 }

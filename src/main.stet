@@ -33,6 +33,10 @@ Format is cli.Cli
 
 fn local_today() -> Date { zone.local(system.time_zone()).to_local(Clock.now()).date }
 
+fn read_file(file: cli.FileOrDash) -> records.Records {
+  records.read(io.reader_or_stdin(file.path()).read_all())
+}
+
 fn load(file: cli.FileOrDash, today: Date) -> Estate {
   // The estate is the replay of the file's whole history, on the file's land and with its limit.
   claim if succeeds {
@@ -45,7 +49,7 @@ fn load(file: cli.FileOrDash, today: Date) -> Estate {
     }
   }
 
-  given = records.read(io.reader_or_stdin(file.path()).read_all())
+  given = read_file(file)
   later = given.history.count(event => event.date > today)
   if later > 0 {
     io.print_error("standing: leaving out {later.with_noun("event", "events")} dated after {today}")
@@ -54,28 +58,42 @@ fn load(file: cli.FileOrDash, today: Date) -> Estate {
   estate.replay(given.land, given.limit, given.history, today)
 }
 
-// Returns what to print.
-fn run(options: Options) -> Text {
-  // Nothing is approved unless just those blocks passed their trial on the estate that was loaded.
-  claim before report.approval(approved, after) {
-    any load(_, day) returned loaded {
-      any Estate.after_felling(start, tried, date) returned _ {
-        identical(start, loaded) and tried == approved and date == day and after.date == day
+fn try_felling(file: cli.FileOrDash, blocks: [Text], today: Date) -> Estate {
+  // Just those blocks are tried, against the file's whole history, on its land and with its limit.
+  claim if succeeds {
+    any records.read(_) returned given {
+      any estate.after_felling(land, limit, history, tried, day) returned trial {
+        identical((land, limit, day), (given.land, given.limit, today))
+          and history == given.history
+          and tried == blocks
+          and identical(result, trial)
       }
     }
   }
 
+  given = read_file(file)
+  estate.after_felling(given.land, given.limit, given.history, blocks, today)
+}
+
+// Returns what to print.
+fn run(options: Options) -> Text {
+  // Nothing is approved unless just those blocks passed their trial.
+  claim before report.approval(approved, after) {
+    any try_felling(_, tried, day) returned _ { tried == approved and after.date == day }
+  }
+
   // It answers for the day that was asked about.
   claim before load(_, day) { options.on is none or options.on == day }
+  claim before try_felling(_, _, day) { options.on is none or options.on == day }
 
-  // The lists are those of the loaded estate for `report`, and those of its trial for `check`.
+  // The lists are those of the loaded estate for `report`, and those of the trial for `check`.
   claim before standing.of(listed, day) {
-    any load(_, loaded_day) returned loaded {
-      day == loaded_day and match options.command {
-        :report(_, _) => identical(listed, loaded)
-        :check(_, asked) => any Estate.after_felling(start, tried, date) returned trial {
-          identical((start, date, trial), (loaded, day, listed)) and tried == asked
-        }
+    match options.command {
+      :report(_, _) => any load(_, date) returned loaded {
+        identical((date, loaded), (day, listed))
+      }
+      :check(_, asked) => any try_felling(_, tried, date) returned trial {
+        identical((date, trial), (day, listed)) and tried == asked
       }
     }
   }
@@ -92,7 +110,7 @@ fn run(options: Options) -> Text {
       if format.json { json.pretty(json.encode(found)) + "\n" } else { report.text(found) }
     }
     :check(file, blocks) => {
-      trial = load(file, today).after_felling(blocks, today)
+      trial = try_felling(file, blocks, today)
       report.approval(blocks, standing.of(trial, today))
     }
   }

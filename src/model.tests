@@ -2,7 +2,7 @@
 // every answer out from those. It shares the library's data types, but none of its rules.
 import random
 import time { Date }
-import ./estate { Estate, Event, Refusal, RefusedEvent, replay }
+import ./estate { Estate, Event, Refusal, RefusedEvent, after_felling, replay }
 import ./land { Area, Hectares, Land, Listing }
 import ./regrowth { Action, Meters, Standard, Work }
 import ./samples { day, no_stems, passing, radiata, too_short, too_sparse }
@@ -288,15 +288,16 @@ test "blocks may be felled together just when the model says that they all fit" 
   history = start.random_history(edit rng)
   today = random_day(edit rng)
   model = start.replayed(history, today) catch _ { start }
-  real = replay(Land(start.blocks), start.limit, model.events, today)
+  map = Land(start.blocks)
   for _ in 0..10 {
     chosen = List.filled_by(rng.below(4), _ => start.random_name(edit rng))
     harvests = chosen.map(block => Event { date: today, block, action: :harvest })
     if model.may_fell_together(chosen, today) {
       after = Model { ..model, events: model.events + harvests }
-      expect standing.of(real.after_felling(chosen, today), today) == after.standing(today)
+      expect standing.of(after_felling(map, start.limit, model.events, chosen, today), today)
+        == after.standing(today)
     } else {
-      expect real.after_felling(chosen, today) fails refused
+      expect after_felling(map, start.limit, model.events, chosen, today) fails refused
         and model.replayed(harvests, today) fails expected
         and refused == expected
     }

@@ -99,13 +99,13 @@ test "both commands agree with the model on a random file" (seed: u64) with scen
     expect json.decode_strict<Standing>(reported.stdout) == now.standing(today)
 
     harvests = chosen.map(block => Event { date: today, block, action: :harvest })
-    after = now.replayed(harvests, today) catch refused {
+    _ = start.replayed(history + harvests, Date { year: 9999, month: 12, day: 31 }) catch refused {
       expect is_refusal(checked, "{refused}")
       return
     }
 
-    expect checked.exit_code == 0
-    expect checked.stdout == report.approval(chosen, after.standing(today))
+    after = now.replayed(harvests, today)
+    expect checked == CommandResult { stdout: report.approval(chosen, after.standing(today)) }
   })
 }
 
@@ -132,7 +132,8 @@ test "check approves just the harvests that leave every day its report" (seed: u
       }
     }
 
-    expect checked.exit_code == 0
+    felled = start.replayed(entered, today).standing(today)
+    expect checked == CommandResult { stdout: report.approval(chosen, felled) }
   })
 }
 

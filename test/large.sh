@@ -30,3 +30,22 @@ code=0
 "$PROGRAM" check estate.json side0 side50000 --on 2027-01-07 2> err || code=$?
 test "$code" = 1
 grep -q 'with strip50000 it would make an opening of 100002 ha' err
+
+# Every fire is still to come on this day, and has to be tried.
+"$PROGRAM" check estate.json side0 --on 2019-12-31 > out
+grep -q '^  1 ha  side0$' out
+
+# With 5,000 earlier rules, no block may get its own copy of them.
+awk '/^"blocks"/ {
+  print "\"earlier_rules\": ["
+  for (i = 0; i < 5000; i++) {
+    printf "%s{\"until\": \"%04d-12-31\", \"opening_limit_ha\": %d,", (i ? "," : ""), i, i + 1
+    printf "\"standards\": {\"s\": {\"replant_within_months\": %d,", (i == 2020 ? 12 : 36)
+    print "\"survey_within_months\": 12, \"min_stems_per_ha\": 900, \"min_height_m\": 1.5}}}"
+  }
+  print "],"
+} { print }' estate.json > changing.json
+
+"$PROGRAM" report changing.json --on 2027-01-07 > out
+grep -q 'limited to 2028 ha' out
+test "$(grep -c 'replant by 2021-01-' out)" = 100000

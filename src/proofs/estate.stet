@@ -77,3 +77,302 @@ proof fn harvest_keeps_others_fitting(
     }
   }
 }
+
+// Where each of `by_date(events[..count])` came from.
+spec fn sources(events: [Event], count: Int) -> [Int] {
+  require 0 <= count <= events.size
+  decreases count
+
+  claim result.size == count and every at in result { 0 <= at < count }
+  claim every at in 0..count { result.count_of(at) == 1 }
+  claim every j in 0..result.size {
+    every i in 0..j {
+      result[i] < result[j] or events[result[i]].date < events[result[j]].date
+    }
+  }
+
+  if count == 0 { return [] }
+  others = sources(events, count - 1)
+  day = events[count - 1].date
+  others.filter(at => events[at].date <= day)
+    + [count - 1]
+    + others.filter(at => events[at].date > day)
+}
+
+proof fn filters_follow_sources(events: [Event], picked: [Int], day: Date) {
+  require every at in picked { 0 <= at < events.size }
+  decreases picked.size
+
+  claim picked.filter(at => events[at].date <= day).map(at => events[at])
+    == up_to(picked.map(at => events[at]), day)
+  claim picked.filter(at => events[at].date > day).map(at => events[at])
+    == later_than(picked.map(at => events[at]), day)
+
+  if picked.last() is some(last) {
+    others = picked[..picked.size - 1]
+    filters_follow_sources(events, others, day)
+    prove picked == others + [last]
+    prove picked.map(at => events[at]) == others.map(at => events[at]) + [events[last]]
+    filter_join(others, [last], at => events[at].date <= day)
+    filter_join(others, [last], at => events[at].date > day)
+    days_of_joined(others.map(at => events[at]), [events[last]], day)
+  }
+}
+
+proof fn days_of_joined(first: [Event], second: [Event], day: Date) {
+  claim up_to(first + second, day) == up_to(first, day) + up_to(second, day)
+  claim later_than(first + second, day) == later_than(first, day) + later_than(second, day)
+
+  filter_join(first, second, event => event.date <= day)
+  filter_join(first, second, event => event.date > day)
+}
+
+proof fn all_on_one_side(events: [Event], day: Date) {
+  claim if every event in events { event.date <= day } {
+    up_to(events, day) == events and later_than(events, day) == []
+  }
+
+  claim if every event in events { event.date > day } {
+    up_to(events, day) == [] and later_than(events, day) == events
+  }
+}
+
+proof fn by_date_adds(events: [Event], event: Event) {
+  claim by_date(events + [event]) == with_event(by_date(events), event)
+}
+
+proof fn event_joins_its_side(early: [Event], late: [Event], event: Event, day: Date) {
+  require every one in early { one.date <= day }, every one in late { one.date > day }
+
+  claim with_event(early + late, event)
+    == if event.date <= day {
+      with_event(early, event) + late
+    } else {
+      early + with_event(late, event)
+    }
+
+  days_of_joined(early, late, event.date)
+  all_on_one_side(early, event.date)
+  all_on_one_side(late, event.date)
+}
+
+proof fn sources_give_by_date(events: [Event], count: Int) {
+  require 0 <= count <= events.size
+  decreases count
+
+  claim sources(events, count).map(at => events[at]) == by_date(events[..count])
+
+  if count > 0 {
+    sources_give_by_date(events, count - 1)
+    filters_follow_sources(events, sources(events, count - 1), events[count - 1].date)
+    prove events[..count][..count - 1] == events[..count - 1]
+    prove by_date(events[..count]) == with_event(by_date(events[..count - 1]), events[count - 1])
+  }
+}
+
+proof fn stable_sort_is_by_date(sorted: [Event], events: [Event]) {
+  require sorted.sorted((a, b) => a.date < b.date)
+  require keeps_ties(sorted, events, (a, b) => a.date < b.date)
+
+  claim sorted == by_date(events)
+
+  sources_give_by_date(events, events.size)
+  keeps_ties_by_indexes(
+    by_date(events),
+    events,
+    sources(events, events.size),
+    (a, b) => a.date < b.date,
+  )
+  stable_sorts_agree(sorted, by_date(events), events, (a, b) => a.date < b.date)
+}
+
+proof fn by_date_splits(events: [Event], day: Date) {
+  decreases events.size
+
+  claim by_date(events) == by_date(up_to(events, day)) + by_date(later_than(events, day))
+
+  if events.last() is some(last) {
+    others = events[..events.size - 1]
+    (early, late) = (up_to(others, day), later_than(others, day))
+    by_date_splits(others, day)
+    prove events == others + [last]
+    days_of_joined(others, [last], day)
+    by_date_adds(others, last)
+    event_joins_its_side(by_date(early), by_date(late), last, day)
+    if last.date <= day {
+      prove up_to(events, day) == early + [last] and later_than(events, day) == late
+      by_date_adds(early, last)
+    } else {
+      prove up_to(events, day) == early and later_than(events, day) == late + [last]
+      by_date_adds(late, last)
+    }
+  }
+}
+
+proof fn day_is_a_prefix(history: [Event], day: Date) {
+  spec events = by_date(history)
+  spec count = events.count(event => event.date <= day)
+  claim by_date(up_to(history, day)) == events[..count]
+  claim if count > 0 { events[count - 1].date <= day }
+  claim if every event in history { event.date <= day } { by_date(up_to(history, day)) == events }
+
+  all_on_one_side(history, day)
+  (early, late) = (by_date(up_to(history, day)), by_date(later_than(history, day)))
+  by_date_splits(history, day)
+  early_ones_are_counted(events, early, late, day)
+}
+
+proof fn early_ones_are_counted(events: [Event], early: [Event], late: [Event], day: Date) {
+  require events == early + late
+  require every one in early { one.date <= day }, every one in late { one.date > day }
+
+  claim events.count(event => event.date <= day) == early.size
+
+  prove early.count(event => event.date <= day) == early.size
+  prove late.count(event => event.date <= day) == 0
+}
+
+proof fn each_day_is_allowed(land: Land, limit: Timeline<Area>, history: [Event]) {
+  require are_allowed(land, limit, by_date(history))
+
+  claim every day: Date { are_allowed(land, limit, by_date(up_to(history, day))) } by {
+    day_is_a_prefix(history, day)
+    prefix_is_allowed(
+      land,
+      limit,
+      by_date(history),
+      by_date(history).count(event => event.date <= day),
+    )
+  }
+}
+
+proof fn prefix_is_allowed(land: Land, limit: Timeline<Area>, events: [Event], count: Int) {
+  require 0 <= count <= events.size
+
+  claim if are_allowed(land, limit, events) { are_allowed(land, limit, events[..count]) }
+  claim every event: Event {
+    if is_first_refused(land, limit, events[..count], event) {
+      is_first_refused(land, limit, events, event)
+    }
+  }
+}
+
+proof fn harvests_come_last(history: [Event], blocks: [Text], date: Date) {
+  decreases blocks.size
+
+  claim by_date(up_to(history + harvests(blocks, date), date))
+    == by_date(up_to(history, date)) + harvests(blocks, date)
+
+  if blocks.last() is some(block) {
+    others = blocks[..blocks.size - 1]
+    harvests_come_last(history, others, date)
+    harvest = Event { date, block, action: :harvest }
+    before = history + harvests(others, date)
+    prove harvests(blocks, date) == harvests(others, date) + [harvest]
+    prove history + harvests(blocks, date) == before + [harvest]
+    days_of_joined(before, [harvest], date)
+    prove up_to(before + [harvest], date) == up_to(before, date) + [harvest]
+    by_date_adds(up_to(before, date), harvest)
+    all_on_one_side(by_date(up_to(before, date)), date)
+  } else {
+    prove history + harvests(blocks, date) == history
+  }
+}
+
+proof fn harvests_fit_together(
+  land: Land,
+  limit: Timeline<Area>,
+  past: [Event],
+  blocks: [Text],
+  date: Date,
+) {
+  decreases blocks.size
+
+  spec events = past + harvests(blocks, date)
+  claim are_allowed(land, limit, events)
+    == (are_allowed(land, limit, past) and fit_together(land, limit.on(date), past, blocks, date))
+  claim if are_allowed(land, limit, events) {
+    covers_after(land, events) == covers_if_felled(land, past, blocks, date)
+  }
+
+  if blocks.last() is some(name) {
+    others = blocks[..blocks.size - 1]
+    harvests_fit_together(land, limit, past, others, date)
+    harvest = Event { date, block: name, action: :harvest }
+    prove blocks == others + [name]
+    prove events == past + harvests(others, date) + [harvest]
+    one_more_is_allowed(land, limit, past + harvests(others, date), harvest)
+    one_more_fits(land, limit, past, others, name, date)
+    if are_allowed(land, limit, events) { one_more_is_felled(land, past, others, name, date) }
+  } else {
+    prove events == past
+  }
+}
+
+proof fn one_more_is_allowed(land: Land, limit: Timeline<Area>, events: [Event], event: Event) {
+  claim are_allowed(land, limit, events + [event])
+    == (are_allowed(land, limit, events)
+      and is_allowed(land, limit, covers_after(land, events), event))
+
+  prove every at in 0..=events.size { (events + [event])[..at] == events[..at] }
+  prove (events + [event])[events.size] == event and (events + [event])[..events.size] == events
+}
+
+proof fn one_more_is_felled(land: Land, past: [Event], others: [Text], name: Text, date: Date) {
+  require not others.has(name)
+  require covers_after(land, past + harvests(others, date))
+    == covers_if_felled(land, past, others, date)
+
+  spec before = past + harvests(others, date)
+  spec after = before + [Event { date, block: name, action: :harvest }]
+  claim covers_after(land, after) == covers_if_felled(land, past, others + [name], date)
+
+  prove after[..after.size - 1] == before
+  prove every id, block in land.blocks {
+    cover_after(block, after) == covers_if_felled(land, past, others + [name], date)[id]
+  } by {
+    prove cover_after(block, before) == covers_if_felled(land, past, others, date)[id]
+  }
+}
+
+proof fn one_more_fits(
+  land: Land,
+  limit: Timeline<Area>,
+  past: [Event],
+  others: [Text],
+  name: Text,
+  date: Date,
+) {
+  spec before = covers_if_felled(land, past, others, date)
+  spec all_fit = fit_together(land, limit.on(date), past, others + [name], date)
+  spec others_fit = fit_together(land, limit.on(date), past, others, date)
+  spec last_is_allowed =
+    is_allowed(land, limit, before, Event { date, block: name, action: :harvest })
+  claim all_fit == (others_fit and last_is_allowed)
+
+  after = covers_if_felled(land, past, others + [name], date)
+  openings.fits_with_less_open(land, before, after, limit.on(date))
+  prove (others + [name]).has(name)
+  if all_fit {
+    prove not others.has(name)
+    prove others_fit
+    prove last_is_allowed
+  } else if others_fit and last_is_allowed and land.find(name) is some(id) {
+    prove not others.has(name)
+    prove every other in 0..after.size { other == id or after[other] == before[other] }
+    prove fits(land, after, id, limit.on(date))
+    harvest_keeps_others_fitting(land, before, after, name, limit.on(date))
+    prove every other in others { land.find(other) is some(at) and after[at] is :open(_) }
+  }
+}
+
+proof fn felled_blocks_fit(felled: Estate, past: [Event], blocks: [Text], date: Date) {
+  require fit_together(felled.land, felled.limit.on(date), past, blocks, date)
+  require felled.covers == covers_if_felled(felled.land, past, blocks, date)
+
+  claim every name in blocks {
+    felled.land.find(name) is some(id)
+      and felled.covers[id] is :open(_)
+      and fits(felled.land, felled.covers, id, felled.limit.on(date))
+  }
+}
