@@ -122,9 +122,6 @@ proof fn filters_follow_sources(events: [Event], picked: [Int], day: Date) {
 proof fn days_of_joined(first: [Event], second: [Event], day: Date) {
   claim up_to(first + second, day) == up_to(first, day) + up_to(second, day)
   claim later_than(first + second, day) == later_than(first, day) + later_than(second, day)
-
-  filter_join(first, second, event => event.date <= day)
-  filter_join(first, second, event => event.date > day)
 }
 
 proof fn all_on_one_side(events: [Event], day: Date) {
@@ -229,7 +226,6 @@ proof fn early_ones_are_counted(events: [Event], early: [Event], late: [Event], 
   claim events.count(event => event.date <= day) == early.size
 
   prove early.count(event => event.date <= day) == early.size
-  prove late.count(event => event.date <= day) == 0
 }
 
 proof fn each_day_is_allowed(land: Land, limit: Timeline<Area>, history: [Event]) {
@@ -237,12 +233,6 @@ proof fn each_day_is_allowed(land: Land, limit: Timeline<Area>, history: [Event]
 
   claim every day: Date { are_allowed(land, limit, by_date(up_to(history, day))) } by {
     day_is_a_prefix(history, day)
-    prefix_is_allowed(
-      land,
-      limit,
-      by_date(history),
-      by_date(history).count(event => event.date <= day),
-    )
   }
 }
 
@@ -299,13 +289,10 @@ proof fn harvests_fit_together(
     others = blocks[..blocks.size - 1]
     harvests_fit_together(land, limit, past, others, date)
     harvest = Event { date, block: name, action: :harvest }
-    prove blocks == others + [name]
     prove events == past + harvests(others, date) + [harvest]
     one_more_is_allowed(land, limit, past + harvests(others, date), harvest)
     one_more_fits(land, limit, past, others, name, date)
     if are_allowed(land, limit, events) { one_more_is_felled(land, past, others, name, date) }
-  } else {
-    prove events == past
   }
 }
 
@@ -313,9 +300,6 @@ proof fn one_more_is_allowed(land: Land, limit: Timeline<Area>, events: [Event],
   claim are_allowed(land, limit, events + [event])
     == (are_allowed(land, limit, events)
       and is_allowed(land, limit, covers_after(land, events), event))
-
-  prove every at in 0..=events.size { (events + [event])[..at] == events[..at] }
-  prove (events + [event])[events.size] == event and (events + [event])[..events.size] == events
 }
 
 proof fn one_more_is_felled(land: Land, past: [Event], others: [Text], name: Text, date: Date) {
@@ -327,11 +311,8 @@ proof fn one_more_is_felled(land: Land, past: [Event], others: [Text], name: Tex
   spec after = before + [Event { date, block: name, action: :harvest }]
   claim covers_after(land, after) == covers_if_felled(land, past, others + [name], date)
 
-  prove after[..after.size - 1] == before
   prove every id, block in land.blocks {
     cover_after(block, after) == covers_if_felled(land, past, others + [name], date)[id]
-  } by {
-    prove cover_after(block, before) == covers_if_felled(land, past, others, date)[id]
   }
 }
 
@@ -352,15 +333,9 @@ proof fn one_more_fits(
 
   after = covers_if_felled(land, past, others + [name], date)
   openings.fits_with_less_open(land, before, after, limit.on(date))
-  prove (others + [name]).has(name)
-  if all_fit {
-    prove not others.has(name)
-    prove others_fit
-    prove last_is_allowed
-  } else if others_fit and last_is_allowed and land.find(name) is some(id) {
+  if others_fit and last_is_allowed and land.find(name) is some(id) {
     prove not others.has(name)
     prove every other in 0..after.size { other == id or after[other] == before[other] }
-    prove fits(land, after, id, limit.on(date))
     harvest_keeps_others_fitting(land, before, after, name, limit.on(date))
     prove every other in others { land.find(other) is some(at) and after[at] is :open(_) }
   }
