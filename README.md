@@ -204,7 +204,7 @@ These are proved for every call that returns.
 The proofs start from the decoded JSON, and stop at the lists, before they're printed. The
 rest is only tested:
 - reading the arguments, and finding today's date
-- reading and decoding the file, which files the reader refuses, and that it adds no border
+- reading and decoding the file, which other files the reader refuses, and that it adds no border
 - that the command prints the library's lists, the text and JSON themselves, and which failure has
   which exit code
 - that a replay or a trial passes on an event's reason for refusal unchanged, and how that's worded
@@ -219,7 +219,9 @@ range. That doesn't cover Stet's own libraries, running out of memory, or one ch
 each open block is in an opening. A caller of the library has to meet each function's `require`. For
 example, `standing.of` panics if it's asked about a day before the estate's last event.
 
-A report on 200,000 blocks and 100,000 events took 0.2 s and 170 MB. The program is meant for
-estates where no opening holds thousands of blocks, though it doesn't refuse one. Each harvest walks
-the opening that it joins, so 100,000 harvests took 0.2 s in openings of about 50 blocks, 1 s in
-openings of 500, and 10 s in openings of 5,000.
+A report on 200,000 blocks and 100,000 events took 0.2 s and 130 MB, or 0.4 s and 220 MB with
+100,000 standards and as many earlier rules. `check` takes about as long.
+
+The program is meant for estates where no opening holds thousands of blocks, though it doesn't refuse
+one. Each harvest walks the opening that it joins, so 100,000 harvests took 0.2 s in openings of about
+50 blocks, 1 s in openings of 500, and 10 s in openings of 5,000.

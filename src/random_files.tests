@@ -5,7 +5,7 @@ import random
 import time { Date }
 import server/scenarios { CommandResult, run_command }
 import ./estate { Event }
-import ./land { Area, Hectares, Listing }
+import ./land { Area, Listing }
 import ./main as command
 import ./model { Model, months_after, random_day, random_limit, random_model, random_standard }
 import ./regrowth { Action, Meters, Standard, Survey }

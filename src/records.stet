@@ -76,7 +76,8 @@ spec fn standard_periods(entries: [RulesEntry], name: Text) -> [Period<Standard>
 }
 
 spec fn File.describes(self, records: Records) -> Bool {
-  records.limit.follows(@opening_limit_ha, limit_periods(@earlier_rules))
+  @earlier_rules.all_distinct(entry => entry.until)
+    and records.limit.follows(@opening_limit_ha, limit_periods(@earlier_rules))
     and records.history.size == @history.size
     and (every at, entry in @history { entry.describes(records.history[at]) })
     and records.land.blocks.size == @blocks.size
