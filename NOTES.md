@@ -1,7 +1,7 @@
 # Notes
 
 ## Open questions for the owner
-- **Should `check` warn of a fire, a loss or a survey that's dated in the future?** It takes later events as they're written, and an approval says nothing of them. So a fire mistyped as 2062 counts as forest today, and only `report` counts it as left out. A survey that's entered ahead of time can also make room for a planned harvest.
+None.
 
 ## Rules that must always hold
 1. No harvest leaves a connected opening larger than its own day's limit, and none is refused for its size if it would fit.
@@ -16,6 +16,10 @@
 10. Several blocks are approved together just when the whole file, to its last event, would be accepted with their harvests entered last on that day. So they're standing, and all fit once felled.
 11. When one set of rules gives way to the next, that opens no block, closes none and moves no due date.
 12. Harvests that `check` approves can be entered in the file, and no day's report is then refused.
+13. With passing surveys entered on the expected days, a plan's harvests can all be entered, and no day's report is refused.
+14. No block of a plan could have had an earlier day, given those placed before it.
+15. `check` approves, together, the harvests that a plan places on the day asked for.
+16. A plan places no harvest before its trees reach felling age, and none that takes its year over the yearly cut.
 
 ## Other rules
 - An opening of exactly the limit is allowed, and work that's done on its due date is on time.
@@ -23,13 +27,14 @@
 - `check` refuses a block that's named twice, as it would a second harvest of it.
 - A deadline that lands on a day that its month lacks is that month's last day. An event whose deadline would be after the year 9999 is refused.
 - `report` leaves out the events dated after its day, unchecked, and standard error says how many. `check` prints no such count.
+- `check` and `plan` take later events as they're written. When they succeed, standard error names the earliest fire, loss or survey after their day, and of several on one day the first listed.
 - A refused event stops the reports from its date on. It stops `check` for any day, unless the harvests that are asked about would make it acceptable, as they might a later planting. Both name the first one.
 - A survey that follows a harvest, a fire or a loss on the same day is refused if it finds enough stems, since those can't be regrowth. One that's listed before the clearing counts as usual, so if it passes, the clearing starts a new duty.
 - Natural regeneration counts: a survey is judged by what it measured, whether or not a planting was recorded. So enough stems of any height, even 0 m, turn an overdue replanting into an upcoming survey.
 - A fire or a loss in an open block gives no new deadline. Once the block has passed a survey, either starts a new duty.
 - A survey is believed, however soon after the day of clearing it's dated.
 - Short trees with enough stems haven't failed, however long they stay short. Their block stays open, and owes only its next survey.
-- There's no minimum age for felling, so a block may be felled as soon as it has passed its survey.
+- Only `plan` heeds the felling age. `report`, `check` and the history let a block be felled as soon as it has passed its survey.
 - Planting again among growing trees doesn't put off the survey that's due.
 - Work that was done late is no longer listed as overdue.
 - A block that's held back lists all its open neighbors, though the regrowth of fewer, or of a block beyond them, may free it.
@@ -37,3 +42,7 @@
 - A name has to be typed exactly as in its block's entry. A blank or repeated block name, an unknown neighbor or standard, and a block that names itself as a neighbor are refused.
 - Two blocks' names count as repeated if they differ only in extra spaces, in the kind of space, in invisible characters or in how an accent was typed. A different case or accent makes a different name.
 - A standard has to ask for at least one stem a hectare, and allow at least a month for each job.
+- `planted` is ignored once the block has been cleared, even if it's dated after the clearing.
+- The yearly cut counts every harvest that the file has in that year, before or after the day asked for, and whether or not its block was named. Fires, losses and salvage don't count.
+- A plan has no horizon but the calendar's. A pass that would fall after the year 9999 isn't listed, and its block stays open. A day on which a harvest's deadline would fall after 9999 counts as having no room.
+- `plan` reports a wrong block name or a missing `growth` ahead of a refused event.
