@@ -7,7 +7,7 @@ import json
 import system
 import time { Date }
 import zone
-import ./estate { Estate, RefusedEvent }
+import ./estate { Estate, Event, RefusedEvent }
 import ./records
 import ./report
 import ./standing
@@ -72,7 +72,15 @@ fn try_felling(file: cli.FileOrDash, blocks: [Text], today: Date) -> Estate {
   }
 
   given = read_file(file)
-  estate.after_felling(given.land, given.limit, given.history, blocks, today)
+  trial = estate.after_felling(given.land, given.limit, given.history, blocks, today)
+  warn_of_unforeseeable(given.history, today)
+  trial
+}
+
+fn warn_of_unforeseeable(history: [Event], today: Date) {
+  event = estate.first_unforeseeable(history, today) else return
+  what = "the {event.action.noun()} of {system.unquoted_line(event.block)} on {event.date}"
+  io.print_error("standing: taking {what} as written, though it's after {today}")
 }
 
 // Returns what to print.

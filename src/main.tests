@@ -291,7 +291,26 @@ test "check approves if a survey makes room in time, and shows its own day" with
       survey_entry("2027-01-20", "Bajo", 1000, 1.5),
     ])
     expect run_command("check - Estero --on 2027-01-07", input: input)
-      == CommandResult { stdout: estero_approved }
+      == CommandResult { stdout: estero_approved, stderr: warning("survey of Bajo on 2027-01-20") }
+  })
+}
+
+fn warning(event: Str) -> Text {
+  "standing: taking the {event} as written, though it's after 2027-01-07\n"
+}
+
+test "an approval names the earliest fire, loss or survey that's still to come" with scenarios {
+  with_tool(() => {
+    input = example_with([
+      entry("2062-02-04", "Alto", "fire"),
+      entry("2062-02-03", "Pampa", "loss"),
+      entry("2062-02-03", "Loma", "fire"),
+      entry("2027-02-01", "Bajo", "planting"),
+      survey_entry("2027-01-07", "Loma", 600, 12),
+    ])
+    expect run_command("check - Estero --on 2027-01-07", input: input)
+      == CommandResult { stdout: estero_approved, stderr: warning("loss of Pampa on 2062-02-03") }
+    expect not run_command("check - Cerro --on 2027-01-07", input: input).stderr.contains("2062")
   })
 }
 

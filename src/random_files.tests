@@ -105,7 +105,10 @@ test "both commands agree with the model on a random file" (seed: u64) with scen
     }
 
     after = now.replayed(harvests, today)
-    expect checked == CommandResult { stdout: report.approval(chosen, after.standing(today)) }
+    expect checked == CommandResult {
+      stdout: report.approval(chosen, after.standing(today)),
+      stderr: warning(history, today),
+    }
   })
 }
 
@@ -133,7 +136,8 @@ test "check approves just the harvests that leave every day its report" (seed: u
     }
 
     felled = start.replayed(entered, today).standing(today)
-    expect checked == CommandResult { stdout: report.approval(chosen, felled) }
+    expect checked
+      == CommandResult { stdout: report.approval(chosen, felled), stderr: warning(history, today) }
   })
 }
 
@@ -190,6 +194,16 @@ fn reported_standing(file: Str, day: Date) -> Standing {
   reported = run_command("report - --json --on {day}", input: file)
   expect reported.exit_code == 0
   json.decode_strict<Standing>(reported.stdout)
+}
+
+fn warning(history: [Event], today: Date) -> Text {
+  for event in history.sorted_by(event => event.date) {
+    if event.date <= today or event.action is :harvest | :planting | :salvage { continue }
+    return "standing: taking the {event.action.noun()} of {event.block} on {event.date} as "
+      + "written, though it's after {today}\n"
+  }
+
+  ""
 }
 
 fn is_refusal(ran: CommandResult, message: Str) -> Bool {
