@@ -8,6 +8,9 @@
       "min_height_m": 1.5
     }
   },
+  "growth": {
+    "radiata": {"planting_after_months": 6, "regrowth_months": 36, "felling_age_months": 264}
+  },
   "blocks": [
     {"name": "Alto", "area_ha": 18.5, "standard": "radiata", "neighbors": ["Bajo", "Cerro"]},
     {"name": "Bajo", "area_ha": 14, "standard": "radiata", "neighbors": ["Cerro", "Estero"]},

@@ -2,15 +2,48 @@
 import json { Json }
 import time { Date }
 import ./estate { Event }
+import ./growth { Crop, Growth }
 import ./land { Area, Land, Listing }
 import ./regrowth { Action, Meters, Standard, StemsPerHectare, Survey }
 import ./timeline { Period, RepeatedUntil, Timeline }
 
-pub data Records { land: Land, limit: Timeline<Area>, history: List<Event> }
+pub data Records {
+  land: Land,
+  limit: Timeline<Area>,
+  history: List<Event>,
+  growth: Map<Text, Growth>,  // By standard.
+  origins: List<Origin>,      // Each block's, by its id.
+}
+
+pub data Origin { standard: Text, planted: Date? }
+
+pub data MissingGrowth { standard: Text }
+
+MissingGrowth is Shown {
+  fn text(self) -> Text {
+    "a plan needs the file to give growth for the standard {@standard}"
+  }
+}
+
+// Each block's crop, by its id. Only a plan asks, so other commands take a file with no growth.
+pub fn Records.crops(self) -> List<Crop> fails MissingGrowth {
+  claim succeeds == every origin in @origins { @growth.has(origin.standard) }
+  claim if succeeds {
+    result.size == @origins.size and every id, origin in @origins {
+      @growth.get(origin.standard) == result[id].growth and result[id].planted == origin.planted
+    }
+  }
+
+  @origins.map(origin => Crop {
+    growth: @growth.get(origin.standard) else fail MissingGrowth { standard: origin.standard },
+    planted: origin.planted,
+  })
+}
 
 pub type UnknownStandard =
   | of_block(block: Text, standard: Text)
   | of_earlier_rules(until: Date, standard: Text)
+  | of_growth(standard: Text)
 
 UnknownStandard is Shown {
   fn text(self) -> Text {
@@ -18,16 +51,17 @@ UnknownStandard is Shown {
       :of_block(block, standard) => "block {block} has an unknown standard, {standard}"
       :of_earlier_rules(until, standard) =>
         "the rules until {until} have a standard that the top of the file lacks, {standard}"
+      :of_growth(standard) => "growth is given for an unknown standard, {standard}"
     }
   }
 }
 
-// Only the earlier rules have a default, since a forgotten history or border would hide open
-// ground.
+// The history and the borders have no default, since forgetting one would hide open ground.
 data File {
   opening_limit_ha: Area,
   standards: Map<Text, Standard>,
   earlier_rules: List<RulesEntry> = [],
+  growth: Map<Text, Growth> = Map(),
   blocks: List<BlockEntry>,
   history: List<EventEntry>,
 }
@@ -37,7 +71,7 @@ File is Json
 data RulesEntry { until: Date, opening_limit_ha: Area, standards: Map<Text, Standard> }
 
 type Name = Text where not it.is_blank(), "can't be blank"
-data BlockEntry { name: Name, area_ha: Area, standard: Text, neighbors: List<Text> }
+data BlockEntry { name: Name, area_ha: Area, standard: Text, neighbors: List<Text>, planted: Date? }
 
 type EventEntry =
   | harvest(Dated)
@@ -80,11 +114,15 @@ spec fn File.describes(self, records: Records) -> Bool {
     and records.limit.follows(@opening_limit_ha, limit_periods(@earlier_rules))
     and records.history.size == @history.size
     and (every at, entry in @history { entry.describes(records.history[at]) })
+    and identical(records.growth, @growth)
+    and (every name, _ in @growth { @standards.has(name) })
     and records.land.blocks.size == @blocks.size
+    and records.origins.size == @blocks.size
     and every id, entry in @blocks {
       block = records.land.blocks[id]
       block.name == entry.name
         and block.area == entry.area_ha
+        and records.origins[id] == Origin { standard: entry.standard, planted: entry.planted }
         and @standards.get(entry.standard) is some(latest)
         and block.standard.follows(latest, standard_periods(@earlier_rules, entry.standard))
         and every name in entry.neighbors {
@@ -105,7 +143,12 @@ pub fn read(source: [u8]) -> Records
   standards = file.standard_timelines()
   listings = file.blocks.map(block => block.to_listing(standards))
   history = file.history.map(entry => entry.to_event())
-  Records { land: Land(listings), limit, history }
+  origins = file.blocks.map(block => Origin { standard: block.standard, planted: block.planted })
+  for name, _ in file.growth {
+    if not file.standards.has(name) { fail UnknownStandard.of_growth(name) }
+  }
+
+  Records { land: Land(listings), limit, history, growth: file.growth, origins }
 }
 
 fn File.limit_timeline(self) -> Timeline<Area> {

@@ -1,4 +1,6 @@
-import ./samples { day, los_robles, on, radiata, with_earlier_rules }
+import ./samples {
+  day, los_robles, on, radiata, radiata_growth, with_earlier_rules, with_growth, with_planted,
+}
 
 test "the example's blocks and each kind of event are read" {
   records = read(los_robles())
@@ -97,4 +99,29 @@ test "earlier rules need all their fields, and only standards that the top has" 
     ),
   )
   expect read(with_earlier_rules(los_robles(), [entry])) fails e and "{e}" == message
+}
+
+test "each block's crop has its standard's growth, and its own planting date" {
+  crops = read(with_planted(los_robles(), "Bajo", "2003-07-01")).crops()
+  expect crops.size == 7 and crops[0] == Crop { growth: radiata_growth }
+  expect crops[1] == Crop { growth: radiata_growth, planted: day("2003-07-01") }
+}
+
+test "a file that lacks a block's growth is read, but has no crops" {
+  records = read(with_growth(each(none, "")))
+  expect records.crops() fails MissingGrowth { standard: "radiata" }
+}
+
+test "a standard that no block has needs no growth" {
+  file = los_robles().replace(`"standards": {`, `"standards": {"oregon": ` + laxer + ",")
+  expect read(file).crops().size == 7
+}
+
+test "growth needs a known standard, and at least a month for each stage" {
+  expect complaint(`"radiata": {"planting`, `"pino": {"planting`)
+    == "growth is given for an unknown standard, pino"
+  expect complaint(each(": 6,", ": 36,"), ": 0,").ends_with("must be at least 1")
+  expect complaint(": 264", ": 0").ends_with("must be at least 1")
+  expect complaint(`"regrowth_months": 36, `, "").ends_with("is needed")
+  expect complaint(`["Loma"]`, `["Loma"], "planted": "2003"`).contains("must be a date")
 }

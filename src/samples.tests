@@ -1,6 +1,7 @@
 // Values that the tests of several modules share.
 import time { Date }
 import ./estate { Event }
+import ./growth { Growth }
 import ./land { Area, Listing }
 import ./regrowth { Action, Standard, Survey }
 import ./timeline { Timeline }
@@ -10,6 +11,12 @@ pub const radiata = Standard {
   survey_within_months: 12,
   min_stems_per_ha: 900,
   min_height_m: 1.5,
+}
+
+pub const radiata_growth = Growth {
+  planting_after_months: 6,
+  regrowth_months: 36,
+  felling_age_months: 264,
 }
 
 // One survey just meets `radiata`, and the others just miss it.
@@ -41,4 +48,17 @@ pub fn los_robles() -> Text { los_robles_bytes.utf8() else panic("the example is
 
 pub fn with_earlier_rules(file: Str, entries: [Text]) -> Text {
   file.replace(`"blocks":`, "\"earlier_rules\": [{entries.join(", ")}], \"blocks\":")
+}
+
+// The example, with these entries in its `growth`. With none, it has no such field.
+pub fn with_growth(entries: Str?) -> Text {
+  example = los_robles()
+  (before, some(rest)) = example.cut_text(`"growth":`) else panic("the example has growth")
+  (_, some(after)) = rest.cut_text(`"blocks":`) else panic("its blocks come next")
+  growth = if entries is some(text) { "\"growth\": \{{text}}, " } else { "" }
+  "{before}{growth}\"blocks\":{after}"
+}
+
+pub fn with_planted(file: Str, name: Str, date: Str) -> Text {
+  file.replace("\"name\": \"{name}\"", "\"name\": \"{name}\", \"planted\": \"{date}\"")
 }
