@@ -55,13 +55,15 @@ pub table Refusal   | message: Str {
 
 pub fn Cover.is_open(self) -> Bool { self is :open(_) }
 
+pub fn Cover.is_bare(self) -> Bool { self is :open(duty) and duty.stage is :bare }
+
 pub spec fn is_passing_survey(action: Action, standard: Standard) -> Bool {
   action is :survey(survey)
     and survey.stems_per_ha >= standard.min_stems_per_ha
     and survey.height_m >= standard.min_height_m
 }
 
-spec fn leaves_trees(action: Action, standard: Standard) -> Bool {
+pub spec fn leaves_trees(action: Action, standard: Standard) -> Bool {
   action is :planting
     or (action is :survey(survey) and survey.stems_per_ha >= standard.min_stems_per_ha)
 }

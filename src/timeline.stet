@@ -1,6 +1,9 @@
 // A rule that may have changed over the years, such as the limit on openings or one standard.
 import time { Date }
 
+pub const first_day = Date { year: 0, month: 1, day: 1 }
+pub const last_day = Date { year: 9999, month: 12, day: 31 }
+
 // What a rule used to be. `until` is the last day that it applied.
 pub data Period<T> { until: Date, rule: T }
 
