@@ -217,7 +217,7 @@ spec fn later_than(events: [Event], day: Date) -> [Event] {
   events.filter(event => event.date > day)
 }
 
-fn in_order(take events: List<Event>) -> List<Event> {
+pub fn in_order(take events: List<Event>) -> List<Event> {
   claim result == by_date(old events)
 
   // No event is lost or repeated, and each day's stay as they were listed.

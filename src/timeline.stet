@@ -58,3 +58,15 @@ pub fn Timeline.on<T: Plain>(self, day: Date) -> T {
   periods = @earlier.value
   periods.get(periods.partition_point(period => period.until < day))?.rule else @latest
 }
+
+// The first day of the next rule, or else the calendar's last day.
+pub fn Timeline.next_change<T: Plain>(self, day: Date) -> Date {
+  claim day == last_day or result > day
+  claim every later: Date {
+    if day <= later < result { identical(@on(later), @on(day)) }
+  }
+
+  periods = @earlier.value
+  period = periods.get(periods.partition_point(period => period.until < day)) else return last_day
+  period.until.plus_days(1) else last_day
+}

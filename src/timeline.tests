@@ -12,3 +12,10 @@ test "two periods can't end on one day, even if they agree" {
   periods = [until("2020-01-01", 1), until("2021-01-01", 2), until("2020-01-01", 1)]
   expect Timeline(3, periods) fails repeated and repeated.until == day("2020-01-01")
 }
+
+test "the next change is on the day after a period's last" {
+  limit = Timeline(3, [until("2020-12-31", 1), until("9999-12-31", 2)])
+  expect limit.next_change(day(each("2020-01-01", "2020-12-31"))) == day("2021-01-01")
+  expect limit.next_change(day("2021-01-01")) == last_day
+  expect Timeline(3).next_change(day("2021-01-01")) == last_day
+}

@@ -1,0 +1,89 @@
+import ./land { Listing }
+import ./regrowth { Standard }
+import ./samples { block, day, on, passing, radiata, radiata_growth }
+import ./timeline { Period }
+
+// Three blocks in a row, of which any two fit in 50 ha.
+fn row_under(
+  limit: Timeline<Area>,
+  standard: Timeline<Standard>,
+  history: [Event],
+  today: Str = "2027-01-07",
+) -> Schedule {
+  listings = [block("A", 20, "B"), block("B", 20, "C"), block("C", 20)].map(one => Listing {
+    ..one,
+    standard,
+  })
+
+  crops = listings.map(_ => Crop { growth: radiata_growth })
+  Schedule(Land(listings), limit, history, crops, day(today))
+}
+
+fn schedule_of(history: [Event], today: Str = "2027-01-07") -> Schedule {
+  row_under(Timeline(50), Timeline(radiata), history, today)
+}
+
+fn Schedule.outcome(edit self, name: Str) -> Text {
+  placed = @place(@land.find(name) else panic("the test names a block")) else return "no day"
+  if placed.reason is some(reason) { "{placed.date} {reason.name}" } else { "{placed.date}" }
+}
+
+test "a block waits until the day that its neighbors are expected to pass" {
+  var schedule = schedule_of([])
+  expect schedule.outcome("A") == "2027-01-07" and schedule.outcome("C") == "2027-01-07"
+  expect schedule.place(1)
+    == Placed { date: day("2030-07-07"), reason: :room, passes_on: day("2034-01-07") }
+}
+
+test "a block waits for its base day, and an open one for its new trees" {
+  var schedule = schedule_of([on("2026-12-01", "A", :fire), on("2031-01-01", "C", passing)])
+  expect schedule.outcome("A") == "2049-06-01 trees" and schedule.outcome("C") == "2031-01-01 trees"
+}
+
+test "a block goes ahead of placed harvests only if it stands again by their day" {
+  (date, expected) = each(("2030-07-07", "2027-01-07"), ("2030-07-06", "2034-01-06 room"))
+  var schedule = schedule_of([on(date, "A", passing), on(date, "C", passing)])
+  expect schedule.outcome("A") == "{date} trees" and schedule.outcome("C") == "{date} trees"
+  expect schedule.outcome("B") == expected
+}
+
+test "a shorter deadline can let a later harvest stand again in time" {
+  former = Period { until: day("2027-01-31"), rule: radiata }
+  standard = Timeline(Standard { ..radiata, replant_within_months: 1 }, [former])
+  history = [on("2030-04-01", "A", passing), on("2030-04-01", "C", passing)]
+  var schedule = row_under(Timeline(50), standard, history)
+  expect schedule.outcome("A") == "2030-04-01 trees" and schedule.outcome("C") == "2030-04-01 trees"
+  expect schedule.outcome("B") == "2027-02-01 room"
+}
+
+test "a harvest in the history doesn't count on expected regrowth, but does on a survey" {
+  history: List<Event> = [on("2020-01-01", "A", :fire), on("2060-01-01", "C", :harvest)]
+  var hoping = schedule_of(history)
+  expect hoping.outcome("B") == "2060-01-01 room"
+
+  var surveyed = schedule_of(history + [on("2059-12-31", "A", passing)])
+  expect surveyed.outcome("B") == "2027-01-07"
+}
+
+test "a block that's over the limit waits for a larger one, or has no day" {
+  former = Period<Area> { until: day("2029-12-31"), rule: 10 }
+  var raised = row_under(Timeline<Area>(20, [former]), Timeline(radiata), [])
+  expect raised.outcome("A") == "2030-01-01 room"
+
+  var lowered = row_under(Timeline(19), Timeline(radiata), [])
+  expect lowered.outcome("A") == "no day"
+}
+
+test "the calendar ends before a pass, and then before a deadline" {
+  var late = schedule_of([], today: "9997-12-31")
+  expect late.place(0) == Placed { date: day("9997-12-31"), reason: none, passes_on: none }
+  expect late.outcome("B") == "9997-12-31" and late.outcome("C") == "no day"
+
+  var later = schedule_of([], today: each("9998-01-01", "9999-12-31"))
+  expect later.outcome("A") == "no day"
+}
+
+test "a refused event stops the schedule, however late it is" {
+  salvage = on("9999-12-31", "A", :salvage)
+  expect schedule_of([salvage]) fails RefusedEvent(refused) and refused.event == salvage
+}
