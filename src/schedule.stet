@@ -7,6 +7,7 @@ import ./forecast { Forecast, Instant, Spell, end_of, for_ever, start_of }
 import ./growth { Crop, Stand }
 import ./land { Area, BlockId, Land }
 import ./timeline { Timeline, last_day }
+import ./yearly_cut { YearlyCut, new_year_after }
 
 pub type Schedule {
   pub readonly land: Land,
@@ -15,12 +16,13 @@ pub type Schedule {
   pub readonly stands: List<Stand>,  // Each block's, by its id, as the whole history leaves it.
   expected: Forecast,                // The placed harvests have to fit in this one,
   without_regrowth: Forecast,        // and the history's in this one.
+  cut: YearlyCut,
 }
   claim @stands.size == @land.blocks.size
   claim @expected.is_for(@land) and @without_regrowth.is_for(@land)
 
 // Why a harvest isn't on the day before.
-pub type Reason = trees | room | entered
+pub type Reason = trees | room | yearly_cut | entered
 
 // `passes_on` is when the block is expected to stand again.
 pub data Placed { date: Date, reason: Reason?, passes_on: Date? }
@@ -32,19 +34,22 @@ pub fn Schedule.new(
   history: [Event],
   crops: [Crop],
   today: Date,
+  yearly_ha: Area?,
 ) -> Schedule fails RefusedEvent {
   require crops.size == land.blocks.size
 
   _ = estate.replay(land, limit, history, last_day)
 
   var stands = crops.map(crop => Stand(crop, today)), unended = Map<BlockId, Spell>()
-  var expected = Forecast(land), without_regrowth = Forecast(land)
+  var expected = Forecast(land), without_regrowth = Forecast(land), cut = YearlyCut(yearly_ha)
   for turn, event in estate.in_order(history) {
     id = land.find(event.block) else panic("an accepted event names a block")
     standard = land.blocks[id].standard.on(event.date)
     stands[id] = stands[id].after(event.action, event.date, standard) catch _ {
       panic("an accepted event suits its block")
     }
+
+    if event.action is :harvest { cut.add(event.date, land.blocks[id].area) }
 
     now = Instant { day: event.date, turn }
     if stands[id].cover.is_open() {
@@ -61,7 +66,7 @@ pub fn Schedule.new(
     without_regrowth.add(id, spell)
   }
 
-  Schedule { land, limit, today, stands, expected, without_regrowth }
+  Schedule { land, limit, today, stands, expected, without_regrowth, cut }
 }
 
 // A block stands from the start of the day that it's expected to pass.
@@ -102,7 +107,13 @@ fn Schedule.earliest_day(self, id: BlockId) -> Date? {
   require 0 <= id < @stands.size
 
   var day = @stands[id].ready_on()
-  while day < last_day { day = @lacks_room_until(id, day) else return day }
+  while day < last_day {
+    if @cut.allows(day, @land.blocks[id].area) {
+      day = @lacks_room_until(id, day) else return day
+    } else {
+      day = new_year_after(day)
+    }
+  }
 
   none
 }
@@ -112,7 +123,9 @@ fn Schedule.reason_to_wait(self, id: BlockId, earliest: Date) -> Reason? {
   require 0 <= id < @stands.size
 
   if earliest <= @today { return none }
-  if earliest == @stands[id].ready_on() { :trees } else { :room }
+  if earliest == @stands[id].ready_on() { return :trees }
+  day_before = earliest.plus_days(-1) else panic("a day after today has one before it")
+  if @lacks_room_until(id, day_before) is none { :yearly_cut } else { :room }
 }
 
 // Gives the block a harvest on the earliest day that it can have one, if there's any. Place each
@@ -125,5 +138,6 @@ pub fn Schedule.place(edit self, id: BlockId) -> Placed? {
   passes_on = @if_felled(id, date)?.passes_on()
   @expected.add(id, Spell { from: end_of(date), until: stands_at(passes_on), must_fit: true })
   @without_regrowth.add(id, Spell { from: end_of(date) })
+  @cut.add(date, @land.blocks[id].area)
   Placed { date, reason, passes_on }
 }

@@ -9,6 +9,7 @@ fn row_under(
   standard: Timeline<Standard>,
   history: [Event],
   today: Str = "2027-01-07",
+  yearly_ha: Area? = none,
 ) -> Schedule {
   listings = [block("A", 20, "B"), block("B", 20, "C"), block("C", 20)].map(one => Listing {
     ..one,
@@ -16,11 +17,11 @@ fn row_under(
   })
 
   crops = listings.map(_ => Crop { growth: radiata_growth })
-  Schedule(Land(listings), limit, history, crops, day(today))
+  Schedule(Land(listings), limit, history, crops, day(today), yearly_ha)
 }
 
-fn schedule_of(history: [Event], today: Str = "2027-01-07") -> Schedule {
-  row_under(Timeline(50), Timeline(radiata), history, today)
+fn schedule_of(history: [Event], today: Str = "2027-01-07", yearly_ha: Area? = none) -> Schedule {
+  row_under(Timeline(50), Timeline(radiata), history, today, yearly_ha)
 }
 
 fn Schedule.outcome(edit self, name: Str) -> Text {
@@ -86,4 +87,40 @@ test "the calendar ends before a pass, and then before a deadline" {
 test "a refused event stops the schedule, however late it is" {
   salvage = on("9999-12-31", "A", :salvage)
   expect schedule_of([salvage]) fails RefusedEvent(refused) and refused.event == salvage
+}
+
+test "the yearly cut counts the history's harvests, before and after today, but not its fires" {
+  for date in ["2027-01-01", "2027-12-31"] {
+    var full = schedule_of([on(date, "C", :harvest)], yearly_ha: each(19, 39.9999))
+    expect full.outcome("A") == if full.cut.most == 19 { "no day" } else { "2028-01-01 yearly_cut" }
+
+    var exact = schedule_of([on(date, "C", :harvest)], yearly_ha: 40)
+    expect exact.outcome("A") == "2027-01-07"
+
+    var burned = schedule_of([on(date, "C", :fire)], yearly_ha: 20)
+    expect burned.outcome("A") == "2027-01-07"
+  }
+}
+
+test "room is given as the reason when the yearly cut fails too" {
+  var schedule = schedule_of([], today: "2027-07-01", yearly_ha: 20)
+  expect schedule.outcome("A") == "2027-07-01" and schedule.outcome("C") == "2028-01-01 yearly_cut"
+
+  former = Period<Area> { until: day("2027-12-31"), rule: 30 }
+  var both = row_under(Timeline<Area>(50, [former]), Timeline(radiata), [], yearly_ha: 20)
+  expect both.outcome("A") == "2027-01-07" and both.outcome("B") == "2028-01-01 room"
+}
+
+test "a year's harvests may be too large to add up" {
+  huge: Area = 900_000_000_000_000
+  history = [
+    on("2027-01-01", "A", :harvest),
+    on("2027-01-02", "A", passing),
+    on("2027-01-03", "A", :harvest),
+  ]
+
+  crops = List.filled(2, Crop { growth: radiata_growth })
+  map = Land([block("A", huge), block("B", 1)])
+  var schedule = Schedule(map, Timeline(huge), history, crops, day("2027-01-07"), huge)
+  expect schedule.outcome("B") == "2028-01-01 yearly_cut"
 }
