@@ -1,0 +1,133 @@
+// Plans when each block can be felled.
+import json { Json }
+import time { Date }
+import ./estate { Event, RefusedEvent }
+import ./growth { Crop }
+import ./land { Area, BlockId, Land }
+import ./regrowth { Survey }
+import ./schedule { Placed, Reason, Schedule }
+import ./timeline { Timeline }
+
+// The blocks are placed as they're named. With none, all are, as they reach felling age.
+pub data Request { date: Date, blocks: List<Text> = [], yearly_ha: Area? = none }
+
+// Each list is by date, and then in the order that the forester listed the blocks.
+pub data Plan { date: Date, harvests: List<Harvest>, regrowth: List<Pass>, no_day: List<NoDay> }
+
+pub Plan is Json
+
+// There's no reason for a harvest that's placed on the day asked for.
+pub data Harvest { date: Date, block: Text, area_ha: Area, reason: Reason? }
+
+// The day that an open block is expected to pass its survey.
+pub data Pass { date: Date, block: Text }
+
+pub data NoDay { block: Text, area_ha: Area }
+
+pub type WrongName = unknown(Text) | repeated(Text)
+
+WrongName is Shown {
+  fn text(self) -> Text {
+    match self {
+      :unknown(block) => "there's no block named {block}"
+      :repeated(block) => "block {block} is named twice"
+    }
+  }
+}
+
+// `crops` has each block's, by its id.
+pub fn of(
+  land: Land,
+  limit: Timeline<Area>,
+  history: [Event],
+  crops: [Crop],
+  request: Request,
+) -> Plan fails WrongName | RefusedEvent {
+  require crops.size == land.blocks.size
+
+  named = ids_of(land, request.blocks)
+  var schedule = Schedule(land, limit, history, crops, request.date, request.yearly_ha)
+  entered = first_harvests_after(history, request.date)
+  var outcomes = Map<BlockId, Placed?>()
+  for id in if named.is_empty() { by_felling_age(schedule) } else { named } {
+    outcomes[id] = if entered.get(land.blocks[id].name) is some(date) {
+      Placed { date, reason: :entered, passes_on: none }
+    } else {
+      schedule.place(id)
+    }
+  }
+
+  plan = lists(schedule, outcomes)
+  plan.verify(land, limit, history) catch e { panic("a plan can always be entered, but {e}") }
+  plan
+}
+
+fn ids_of(land: Land, names: [Text]) -> List<BlockId> fails WrongName {
+  var ids = List<BlockId>(), seen = Set<BlockId>()
+  for name in names {
+    id = land.find(name) else fail :unknown(name)
+    if not seen.add(id) { fail :repeated(name) }
+    ids.push(id)
+  }
+
+  ids
+}
+
+fn by_felling_age(schedule: Schedule) -> List<BlockId> {
+  List.filled_by(schedule.stands.size, id => id).sorted_by(id => schedule.stands[id].of_age_on())
+}
+
+fn first_harvests_after(history: [Event], today: Date) -> Map<Text, Date> {
+  var firsts = Map<Text, Date>()
+  for event in history {
+    if event.action is :harvest and event.date > today {
+      firsts[event.block] = min(event.date, firsts.get(event.block) else event.date)
+    }
+  }
+
+  firsts
+}
+
+// `outcomes` has the blocks that were asked about, with none for those that have no day.
+fn lists(schedule: Schedule, outcomes: Map<BlockId, Placed?>) -> Plan {
+  var plan = Plan { date: schedule.today, harvests: [], regrowth: [], no_day: [] }
+  for id, one in schedule.land.blocks {
+    (block, area_ha) = (one.name, one.area)
+    if schedule.stands[id].passes_on() is some(date) { plan.regrowth.push(Pass { date, block }) }
+
+    outcome = outcomes.get(id) else continue
+    if outcome is some(placed) {
+      plan.harvests.push(Harvest { date: placed.date, block, area_ha, reason: placed.reason })
+      if placed.passes_on is some(date) { plan.regrowth.push(Pass { date, block }) }
+    } else {
+      plan.no_day.push(NoDay { block, area_ha })
+    }
+  }
+
+  plan.harvests.sort_by(harvest => harvest.date)
+  plan.regrowth.sort_by(pass => pass.date)
+  plan
+}
+
+// The history, with a passing survey first on each expected day, and the placed harvests last on
+// theirs.
+fn Plan.entered_in(self, land: Land, history: [Event]) -> List<Event> {
+  surveys = @regrowth.map(pass => {
+    id = land.find(pass.block) else panic("a plan names only the land's blocks")
+    standard = land.blocks[id].standard.on(pass.date)
+    least = Survey { stems_per_ha: standard.min_stems_per_ha, height_m: standard.min_height_m }
+    Event { date: pass.date, block: pass.block, action: :survey(least) }
+  })
+
+  placed = @harvests
+    .filter(one => one.reason != :entered)
+    .map(one => Event { date: one.date, block: one.block, action: :harvest })
+  surveys + history + placed
+}
+
+// The schedule only proposes. The estate's own rules, which are proved, have the last word.
+fn Plan.verify(self, land: Land, limit: Timeline<Area>, history: [Event]) fails RefusedEvent {
+  _ = estate.after_felling(land, limit, @entered_in(land, history), [], @date)
+  first_blocks = @harvests.filter(one => one.date == @date).map(one => one.block)
+  _ = estate.after_felling(land, limit, history, first_blocks, @date)
+}
