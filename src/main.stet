@@ -8,6 +8,8 @@ import system
 import time { Date }
 import zone
 import ./estate { Estate, Event, RefusedEvent }
+import ./land { Area }
+import ./plan { Plan, Request }
 import ./records
 import ./report
 import ./standing
@@ -19,8 +21,9 @@ data Options {
 }
 
 type Command =
-  | report(file: cli.FileOrDash, Format)        // list openings, work and what may be felled
+  | report(file: cli.FileOrDash, Format)  // list openings, work and what may be felled
   | check(file: cli.FileOrDash, blocks: Names)  // say whether these may be felled together
+  | plan(file: cli.FileOrDash, blocks: List<Text>, PlanOptions)  // say when each can be felled
 
 type Names = List<Text> where it.size > 0
 
@@ -28,8 +31,14 @@ data Format {
   json: Bool,  // print JSON
 }
 
+data PlanOptions {
+  yearly_ha: Area?,  // fell at most this many hectares in a calendar year
+  json: Bool,        // print JSON
+}
+
 Options is cli.Cli { on as "--on DATE", command as "COMMAND" }
 Format is cli.Cli
+PlanOptions is cli.Cli { yearly_ha as "--yearly-ha AREA" }
 
 fn local_today() -> Date { zone.local(system.time_zone()).to_local(Clock.now()).date }
 
@@ -77,6 +86,13 @@ fn try_felling(file: cli.FileOrDash, blocks: [Text], today: Date) -> Estate {
   trial
 }
 
+fn make_plan(file: cli.FileOrDash, request: Request) -> Plan {
+  given = read_file(file)
+  made = plan.of(given.land, given.limit, given.history, given.crops(), request)
+  warn_of_unforeseeable(given.history, request.date)
+  made
+}
+
 fn warn_of_unforeseeable(history: [Event], today: Date) {
   event = estate.first_unforeseeable(history, today) else return
   what = "the {event.action.noun()} of {system.unquoted_line(event.block)} on {event.date}"
@@ -103,6 +119,7 @@ fn run(options: Options) -> Text {
       :check(_, asked) => any try_felling(_, tried, date) returned trial {
         identical((date, trial), (day, listed)) and tried == asked
       }
+      :plan(_, _, _) => false
     }
   }
 
@@ -120,6 +137,10 @@ fn run(options: Options) -> Text {
     :check(file, blocks) => {
       trial = try_felling(file, blocks, today)
       report.approval(blocks, standing.of(trial, today))
+    }
+    :plan(file, blocks, wanted) => {
+      made = make_plan(file, Request { date: today, blocks, yearly_ha: wanted.yearly_ha })
+      if wanted.json { json.pretty(json.encode(made)) + "\n" } else { report.felling_plan(made) }
     }
   }
 }

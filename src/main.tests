@@ -1,7 +1,9 @@
 // These tests run the real main on a simulated machine.
 import tasks
 import server/scenarios { CommandResult, run_command, start_command }
-import ./samples { day, los_robles, with_earlier_rules }
+import ./samples {
+  day, entry, example_with, los_robles, survey_entry, with_earlier_rules, with_planted,
+}
 
 fn with_tool(scene: fn()) {
   example = los_robles()
@@ -98,20 +100,6 @@ test "a count of the losses on the day of a fire doesn't stop the report" with s
     expect run_command("report - --on 2027-01-07", input: input)
       == CommandResult { stdout: example_report }
   })
-}
-
-// An event as the file has it.
-fn entry(date: Str, block: Str, kind: Str, more_fields: Str = "") -> Text {
-  "\{\"date\": \"{date}\", \"block\": \"{block}\", \"event\": \"{kind}\"{more_fields}}"
-}
-
-fn survey_entry(date: Str, block: Str, stems: Int, height: F64) -> Text {
-  entry(date, block, "survey", ", \"stems_per_ha\": {stems}, \"height_m\": {height}")
-}
-
-// The example, with these at the end of its history.
-fn example_with(entries: [Text]) -> Text {
-  los_robles().replace("\n  ]\n}", ", {entries.join(", ")}]}")
 }
 
 test "a thinned block's survey leaves the report as it was" with scenarios {
@@ -297,6 +285,15 @@ test "check approves if a survey makes room in time, and shows its own day" with
 
 fn warning(event: Str) -> Text {
   "standing: taking the {event} as written, though it's after 2027-01-07\n"
+}
+
+test "a fire that's mistyped as 2062 is named, and young trees may still be felled" with scenarios {
+  with_tool(() => {
+    input =
+      with_planted(example_with([entry("2062-02-03", "Loma", "fire")]), "Estero", "2024-07-01")
+    expect run_command("check - Estero --on 2027-01-07", input: input)
+      == CommandResult { stdout: estero_approved, stderr: warning("burning of Loma on 2062-02-03") }
+  })
 }
 
 test "an approval names the earliest fire, loss or survey that's still to come" with scenarios {

@@ -1,7 +1,9 @@
-// Writes a standing as tables, for a person to read.
+// Writes a standing or a plan as tables, for a person to read.
 import printf
 import unicode
 import ./land { area_text }
+import ./plan { Plan }
+import ./schedule { Reason }
 import ./standing { Opening, Standing, Task }
 
 pub fn text(standing: Standing) -> Text {
@@ -31,6 +33,24 @@ pub fn approval(blocks: [Text], after: Standing) -> Text {
   names = printf.replace_control_chars(blocks.join(", "))
   "{names} may be felled on {after.date}\n"
     + section("Openings afterward", after.openings, opening_row)
+}
+
+pub fn felling_plan(plan: Plan) -> Text {
+  harvests = section("Harvests", plan.harvests, one => {
+    remark = if one.reason is some(reason) { ", {reason_text(reason)}" } else { "" }
+    [one.date.text(), one.block, area_text(one.area_ha) + remark]
+  })
+
+  "Felling plan from {plan.date}\n{harvests}"
+    + section("Expected regrowth", plan.regrowth, pass => [pass.date.text(), pass.block])
+    + section("No day found", plan.no_day, one => [one.block, area_text(one.area_ha)])
+}
+
+table reason_text(reason: Reason) -> Str {
+  :trees      => "waits for its trees"
+  :room       => "waits for room"
+  :yearly_cut => "waits for the yearly cut"
+  :entered    => "already entered"
 }
 
 fn opening_row(opening: Opening) -> List<Text> {

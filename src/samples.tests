@@ -62,3 +62,17 @@ pub fn with_growth(entries: Str?) -> Text {
 pub fn with_planted(file: Str, name: Str, date: Str) -> Text {
   file.replace("\"name\": \"{name}\"", "\"name\": \"{name}\", \"planted\": \"{date}\"")
 }
+
+// An event as the file has it.
+pub fn entry(date: Str, block: Str, kind: Str, more_fields: Str = "") -> Text {
+  "\{\"date\": \"{date}\", \"block\": \"{block}\", \"event\": \"{kind}\"{more_fields}}"
+}
+
+pub fn survey_entry(date: Str, block: Str, stems: Int, height: F64) -> Text {
+  entry(date, block, "survey", ", \"stems_per_ha\": {stems}, \"height_m\": {height}")
+}
+
+// The example, with these at the end of its history.
+pub fn example_with(entries: [Text]) -> Text {
+  los_robles().replace("\n  ]\n}", ", {entries.join(", ")}]}")
+}

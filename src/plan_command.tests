@@ -1,0 +1,227 @@
+// Runs the real main's `plan` on variants of the example.
+import json
+import server/scenarios { CommandResult, run_command }
+import ./main as command
+import ./samples {
+  entry, example_with, los_robles, survey_entry, with_earlier_rules, with_growth, with_planted,
+}
+
+fn expect_plan(file: Str, arguments: Str, expected: CommandResult) {
+  scenarios.run(command.main, autostart: false, () => {
+    expect run_command("plan - {arguments} --on 2027-01-07", input: file) == expected
+  })
+}
+
+const named_blocks = """
+  Felling plan from 2027-01-07
+
+  Harvests
+    2027-01-07  Estero  9.25 ha
+    2030-01-07  Cerro   22 ha, waits for room
+    2041-07-08  Loma    30 ha, waits for its trees
+
+  Expected regrowth
+    2029-07-15  Ñirre
+    2030-01-07  Alto
+    2030-01-07  Bajo
+    2030-07-07  Estero
+    2033-07-07  Cerro
+    2045-01-08  Loma
+
+  No day found
+    Pampa  64 ha
+
+  """
+
+test "named blocks are placed, and every open block's pass is listed" with scenarios {
+  expect_plan(los_robles(), "Estero Cerro Loma Pampa", CommandResult { stdout: named_blocks })
+}
+
+const whole_estate = """
+  Felling plan from 2027-01-07
+
+  Harvests
+    2027-01-07  Estero  9.25 ha
+    2030-01-07  Cerro   22 ha, waits for room
+    2041-07-08  Loma    30 ha, waits for its trees
+    2048-07-15  Ñirre   12 ha, waits for its trees
+    2049-01-07  Alto    18.5 ha, waits for its trees
+    2050-01-01  Bajo    14 ha, waits for the yearly cut
+
+  Expected regrowth
+    2029-07-15  Ñirre
+    2030-01-07  Alto
+    2030-01-07  Bajo
+    2030-07-07  Estero
+    2033-07-07  Cerro
+    2045-01-08  Loma
+    2052-01-15  Ñirre
+    2052-07-07  Alto
+    2053-07-01  Bajo
+
+  No day found
+    Pampa  64 ha
+
+  """
+
+test "with no names, the whole estate is placed within the yearly cut" with scenarios {
+  var file = with_planted(los_robles(), "Cerro", "2003-07-01")
+  file = with_planted(file, "Estero", "2004-06-30")
+  file = with_planted(file, "Pampa", "2001-08-01")
+  expect_plan(file, "--yearly-ha 30", CommandResult { stdout: whole_estate })
+}
+
+const placed_first = """
+  Felling plan from 2027-01-07
+
+  Harvests
+    2029-07-15  Cerro   22 ha, waits for room
+    2029-08-31  Estero  9.25 ha, waits for room
+
+  Expected regrowth
+    2029-07-15  Ñirre
+    2029-08-31  Bajo
+    2033-01-15  Cerro
+    2033-02-28  Estero
+
+  No day found
+    none
+
+  """
+
+test "a block that fits today waits, if it would spoil one that was placed first" with scenarios {
+  file = example_with([
+    entry("2026-08-31", "Bajo", "planting"),
+    survey_entry("2026-12-01", "Alto", 950, 1.6),
+  ])
+  expect_plan(
+    with_planted(file.replace(": 50", ": 40"), "Cerro", "2007-03-31"),
+    "Cerro Estero",
+    CommandResult { stdout: placed_first },
+  )
+}
+
+const already_entered = """
+  Felling plan from 2027-01-07
+
+  Harvests
+    2033-02-01  Estero  9.25 ha, waits for room
+    2033-02-01  Loma    30 ha, already entered
+
+  Expected regrowth
+    2029-07-15  Ñirre
+    2030-01-07  Alto
+    2030-01-07  Bajo
+    2036-08-01  Estero
+    2036-08-01  Loma
+
+  No day found
+    none
+
+  """
+
+test "an entered harvest is kept, and has to fit with no expected regrowth" with scenarios {
+  file =
+    example_with([entry("2033-02-01", "Loma", "harvest"), entry("2033-03-01", "Loma", "salvage")])
+  expect_plan(file, "Estero Loma", CommandResult { stdout: already_entered })
+}
+
+const plan_as_json = `{"date":"2027-01-07","harvests":[`
+  + `{"date":"2027-09-15","block":"Estero","area_ha":9.2500,"reason":"trees"},`
+  + `{"date":"2028-01-01","block":"Pampa","area_ha":64.0000,"reason":"room"},`
+  + `{"date":"2030-01-07","block":"Cerro","area_ha":22.0000,"reason":"room"}],"regrowth":[`
+  + `{"date":"2029-07-15","block":"Ñirre"},{"date":"2030-01-07","block":"Alto"},`
+  + `{"date":"2030-01-07","block":"Bajo"},{"date":"2031-03-15","block":"Estero"},`
+  + `{"date":"2031-07-01","block":"Pampa"},{"date":"2033-07-07","block":"Cerro"}],`
+  + `"no_day":[{"block":"Vega","area_ha":64.5000}]}`
+
+test "a large block is felled while the limit is higher, and the plan is JSON" with scenarios {
+  vega = `{"name": "Vega", "area_ha": 64.5, "standard": "radiata", "neighbors": []}`
+  file = with_earlier_rules(los_robles().replace("[]}\n", "[]}, {vega}\n"), [
+    `{"until": "2027-12-31", "opening_limit_ha": 50, "standards": {}}`,
+    `{"until": "2028-12-31", "opening_limit_ha": 65, "standards": {}}`,
+  ])
+  expect_plan(
+    with_planted(file, "Estero", "2005-09-15"),
+    "Pampa Estero Vega Cerro --yearly-ha 64 --json",
+    CommandResult { stdout: json.pretty(plan_as_json) + "\n" },
+  )
+}
+
+const quick_regrowth = """
+  Felling plan from 2027-01-07
+
+  Harvests
+    2027-10-07  Cerro  22 ha, waits for room
+    2048-06-01  Bajo   14 ha, waits for its trees
+
+  Expected regrowth
+    2027-06-01  Bajo
+    2027-10-07  Alto
+    2027-11-30  Ñirre
+    2030-07-07  Cerro
+    2051-03-01  Bajo
+
+  No day found
+    none
+
+  """
+
+test "trees are expected by the deadline, and pass no sooner than their survey" with scenarios {
+  file = example_with([
+    survey_entry("2026-11-30", "Ñirre", 1000, 0.2),
+    survey_entry("2026-06-01", "Bajo", 2000, 0.1),
+  ])
+  expect_plan(file.replace(": 6,", ": 40,").replace(": 36,", ": 9,"), "Cerro Bajo", CommandResult {
+    stdout: quick_regrowth,
+  })
+}
+
+test "a plan names a fire that's still to come, on one line" with scenarios {
+  file = example_with([entry("2062-02-03", "Pampa", "fire")]).replace("Pampa", `La Ñ\n`)
+  scenarios.run(command.main, autostart: false, () => {
+    ran = run_command("plan - --on 2027-01-07", input: file)
+    expect ran.exit_code == 0
+    expect ran.stderr
+      == `standing: taking the burning of La Ñ\x0a on 2062-02-03 as written, `
+        + "though it's after 2027-01-07\n"
+  })
+}
+
+test "a refused event stops the plan, whenever it's dated" with scenarios {
+  file = example_with([entry("2063-01-01", "Nada", "fire"), entry("2062-01-01", "Alto", "harvest")])
+  expect_plan(file, "Estero", CommandResult {
+    exit_code: 1,
+    stderr: "standing: the harvest of Alto on 2062-01-01 is refused: the block is already open\n",
+  })
+}
+
+fn bad_input(message: Str) -> CommandResult {
+  CommandResult { exit_code: 2, stderr: "standing: {message}\n" }
+}
+
+test "a plan needs the growth of every block's standard, named or not" with scenarios {
+  needs = "a plan needs the file to give growth for the standard"
+  expect_plan(with_growth(none), "Estero", bad_input("{needs} radiata"))
+
+  oregon = `"oregon": {"replant_within_months": 24, "survey_within_months": 12, `
+    + `"min_stems_per_ha": 900, "min_height_m": 1.5}, `
+  file = los_robles()
+    .replace(`"standards": {`, `"standards": {` + oregon)
+    .replace(`64, "standard": "radiata"`, `64, "standard": "oregon"`)
+  expect_plan(file, "Estero", bad_input("{needs} oregon"))
+}
+
+test "an unknown or repeated block is a bad argument" with scenarios {
+  expect_plan(los_robles(), "Loma Lomo", bad_input("there's no block named Lomo"))
+  expect_plan(los_robles(), "Loma Alto Loma", bad_input("block Loma is named twice"))
+}
+
+test "the yearly cut has to be positive" with scenarios {
+  area = each("0", "-5")
+  scenarios.run(command.main, autostart: false, () => {
+    ran = run_command("plan - --yearly-ha {area}", input: los_robles())
+    expect ran.exit_code == 2 and ran.stdout == ""
+    expect ran.stderr.contains("--yearly-ha") and ran.stderr.contains("more than 0")
+  })
+}
