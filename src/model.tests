@@ -11,14 +11,14 @@ import ./timeline { Period, Timeline }
 
 pub data Model { blocks: List<Listing>, limit: Timeline<Area>, events: List<Event> = [] }
 
-fn rule_on<T: Plain>(rules: Timeline<T>, date: Date) -> T {
+pub fn rule_on<T: Plain>(rules: Timeline<T>, date: Date) -> T {
   unexpired = rules.earlier.value.filter(period => period.until >= date)
   unexpired.min_by(period => period.until)?.rule else rules.latest
 }
 
-fn is_clearing(event: Event) -> Bool { event.action is :harvest | :fire | :loss }
+pub fn is_clearing(event: Event) -> Bool { event.action is :harvest | :fire | :loss }
 
-fn leaves_trees(event: Event, block: Listing) -> Bool {
+pub fn leaves_trees(event: Event, block: Listing) -> Bool {
   event.action is :planting
     or (event.action is :survey(survey)
       and survey.stems_per_ha >= rule_on(block.standard, event.date).min_stems_per_ha)
@@ -50,7 +50,7 @@ fn Model.open_spell(self, block: Listing) -> List<Event> {
   copy since_pass[cleared..]
 }
 
-fn Model.is_open(self, block: Listing) -> Bool { not @open_spell(block).is_empty() }
+pub fn Model.is_open(self, block: Listing) -> Bool { not @open_spell(block).is_empty() }
 
 fn Model.regrown_on(self, block: Listing) -> Date? {
   own = @events.filter(event => event.block == block.name)
@@ -89,7 +89,7 @@ fn Model.refusal(self, event: Event) -> Refusal? {
   }
 }
 
-fn Model.record(edit self, event: Event) fails RefusedEvent {
+pub fn Model.record(edit self, event: Event) fails RefusedEvent {
   if @refusal(event) is some(reason) { fail RefusedEvent { event, reason } }
   @events.push(event)
 }
@@ -104,7 +104,7 @@ pub fn Model.replayed(self, history: [Event], today: Date) -> Model fails Refuse
   model
 }
 
-fn Model.work(self, block: Listing) -> Work {
+pub fn Model.work(self, block: Listing) -> Work {
   spell = @open_spell(block)
   last_loss = spell.find_last_where(event => not leaves_trees(event, block))
     else panic("an open block was cleared")
