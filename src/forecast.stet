@@ -98,16 +98,22 @@ pub fn Forecast.last_spoiled(
     @spells[other].first_where(spell => spell.from <= to and extra.from < spell.until)?.until
   })
 
-  var last: Instant? = none
+  var at_risk = List<(Instant, BlockId)>()
   for felled in reach.members {
     for spell in @spells[felled] {
-      if not spell.must_fit or not ((last else extra.from) < spell.from < extra.until) { continue }
-      most = limit.on(spell.from.day)
-      if reach.area > most and @spoils(land, id, felled, spell.from, most) { last = spell.from }
+      is_meanwhile = extra.from < spell.from < extra.until
+      if spell.must_fit and is_meanwhile and reach.area > limit.on(spell.from.day) {
+        at_risk.push((spell.from, felled))
+      }
     }
   }
 
-  last
+  at_risk.sort()
+  for (at, felled) in reverse at_risk {
+    if @spoils(land, id, felled, at, limit.on(at.day)) { return at }
+  }
+
+  none
 }
 
 // Says that with block `id` open too, a harvest of `felled` would be over the limit.

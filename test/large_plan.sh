@@ -1,0 +1,52 @@
+#!/bin/sh
+# Plans 2,000 blocks of one hectare, in the shapes that give the search the most to do.
+set -eu
+
+# Takes the limit, the map's width and how many harvests are entered. Each block borders the one
+# before it, and the one a row above. The trees reach felling age in a scattered order.
+estate() {
+  awk -v limit="$1" -v width="$2" -v entered="$3" 'BEGIN {
+    printf "{\"opening_limit_ha\": %d, \"standards\": {\"s\": {\"replant_within_months\": 24,", limit
+    print "\"survey_within_months\": 12, \"min_stems_per_ha\": 900, \"min_height_m\": 1.5}},"
+    print "\"growth\": {\"s\": {\"planting_after_months\": 6, \"regrowth_months\": 36,"
+    print "\"felling_age_months\": 264}}, \"blocks\": ["
+    for (i = 0; i < 2000; i++) {
+      neighbors = (i ? "\"b" (i - 1) "\"" : "") (i >= width ? ", \"b" (i - width) "\"" : "")
+      printf "%s{\"name\": \"b%d\", \"area_ha\": 1, \"standard\": \"s\",", (i ? "," : ""), i
+      printf "\"planted\": \"%d-%02d-%02d\",", 2006 + i % 5, 1 + i * 7 % 12, 1 + i * 11 % 23
+      printf "\"neighbors\": [%s]}\n", neighbors
+    }
+    print "], \"history\": ["
+    event = "%s{\"date\": \"%d-%02d-01\", \"block\": \"b%d\", \"event\": \"harvest\"}\n"
+    for (i = 0; i < entered; i++) printf event, (i ? "," : ""), 2030 + i % 23, 1 + i % 12, i
+    print "]}"
+  }' > estate.json
+}
+
+# Every block has to get a harvest and a pass.
+plan() {
+  "$PROGRAM" plan estate.json --on 2027-01-07 "$@" > out
+  test "$(grep -c '^  [0-9-]*  b[0-9]* *1 ha' out)" = 2000
+  test "$(grep -c '^  [0-9-]*  b[0-9]*$' out)" = 2000
+}
+
+estate 50 45 0
+plan
+grep -q 'waits for room' out
+
+# Named last to first, each block has to spare hundreds of harvests that were placed after its day.
+plan $(awk 'BEGIN { for (i = 1999; i >= 0; i--) print "b" i }')
+
+# One block a year takes two thousand years.
+plan --yearly-ha 1
+grep -q '^  4027-01-01 .* waits for the yearly cut$' out
+
+# The whole estate is one opening.
+estate 2000 45 0
+plan
+test "$(grep -c 'waits for room' out)" = 0
+
+# Without regrowth, 900 entered harvests leave room for only 100 more blocks to join them.
+estate 1000 45 900
+plan
+test "$(grep -c 'already entered' out)" = 900
