@@ -1,6 +1,8 @@
 // When each block will be open, and which harvests more open ground would take over the limit.
 import time { Date }
-import ./land { Area, BlockId, Hectares, Land }
+import ./land { Area, BlockId, Hectares, Land, areas_add_up, square_meters }
+import ./openings { fits, is_patch, touches }
+import ./regrowth { Cover, Duty }
 import ./timeline { Timeline, first_day, last_day }
 
 // A point within a day. An event's turn is its position in the ordered history, since a harvest is
@@ -37,28 +39,102 @@ pub fn Forecast.add(edit self, id: BlockId, spell: Spell) {
   if spell.must_fit { @last_to_fit = max(@last_to_fit, spell.from) }
 }
 
-// If the block is open at that instant, returns the end of its spell.
-fn Forecast.open_until(self, id: BlockId, at: Instant) -> Instant? {
+spec fn Forecast.is_open_at(self, id: BlockId, at: Instant) -> Bool {
+  0 <= id < @spells.size and any spell in @spells[id] { spell.from <= at < spell.until }
+}
+
+spec fn Forecast.must_fit(self, id: BlockId, at: Instant) -> Bool {
+  0 <= id < @spells.size and any spell in @spells[id] { spell.must_fit and spell.from == at }
+}
+
+// Each block's cover at that instant, had `extra` been felled too. Only being open matters.
+spec fn Forecast.covers_at(self, at: Instant, extra: BlockId) -> [Cover] {
+  open = Cover.open(Duty { cleared_on: first_day, replant_by: last_day, stage: :bare })
+  range_list(0, @spells.size)
+    .map(id => if id == extra or @is_open_at(id, at) { open } else { Cover.standing(none) })
+}
+
+// Says that a harvest of the block at that instant would be within the limit.
+pub spec fn Forecast.fits(self, land: Land, id: BlockId, at: Instant, limit: Area) -> Bool {
+  fits(land, @covers_at(at, id), id, limit)
+}
+
+// Says that a harvest has to fit at that instant, and wouldn't with `extra` open too.
+pub spec fn Forecast.is_spoiled(
+  self,
+  land: Land,
+  limit: Timeline<Area>,
+  extra: BlockId,
+  at: Instant,
+) -> Bool {
+  any felled in 0..@spells.size {
+    @must_fit(felled, at) and not fits(land, @covers_at(at, extra), felled, limit.on(at.day))
+  }
+}
+
+// The ground that's open at some instant from `from` to `to`, along with the block `extra`.
+data Ground { from: Instant, to: Instant, extra: BlockId }
+
+// If the block is part of that ground, returns when it stands again.
+fn Forecast.open_until(self, id: BlockId, ground: Ground) -> Instant? {
   require 0 <= id < @spells.size
 
-  @spells[id].first_where(spell => spell.from <= at < spell.until)?.until
+  claim if result is some(until) {
+    (until > ground.from or until == for_ever) and @stays_open(id, ground, until)
+  }
+
+  if id == ground.extra { return for_ever }
+  @spells[id].first_where(spell => spell.from <= ground.to and ground.from < spell.until)?.until
+}
+
+spec fn Forecast.stays_open(self, id: BlockId, ground: Ground, until: Instant) -> Bool {
+  id == ground.extra
+    or (0 <= id < @spells.size
+      and any spell in @spells[id] { spell.from <= ground.to and until <= spell.until })
 }
 
 // Some connected ground. It can't break up before `until`.
 data Patch { members: List<BlockId>, area: Hectares, until: Instant }
 
-// Walks from `start` over open ground, and stops as soon as that's over the limit, so that a large
-// burn costs no more than a small one. `open_until` is none for a standing block.
-fn walk(land: Land, start: BlockId, limit: Area?, open_until: fn(BlockId) -> Instant?) -> Patch {
-  require 0 <= start < land.blocks.size
+spec fn Patch.spreads_from(self, land: Land, start: BlockId) -> Bool {
+  @members.size > 0
+    and @members[0] == start
+    and @members.all_distinct(id => id)
+    and (every id in @members { 0 <= id < land.blocks.size })
+    and @area.units == square_meters(land, @members)
+    and every at in 1..@members.size {
+      any earlier in 0..at { touches(land, @members[earlier], @members[at]) }
+    }
+}
+
+spec fn Forecast.keeps_open(self, patch: Patch, ground: Ground) -> Bool {
+  (patch.until > ground.from or patch.until == for_ever)
+    and every at in 1..patch.members.size { @stays_open(patch.members[at], ground, patch.until) }
+}
+
+// Walks from `start` over the ground, and stops as soon as that's over the limit, so that a large
+// burn costs no more than a small one.
+fn Forecast.walk(self, land: Land, start: BlockId, ground: Ground, limit: Area?) -> Patch {
+  require @is_for(land), 0 <= start < land.blocks.size
+
+  claim result.spreads_from(land, start) and @keeps_open(result, ground)
 
   var patch = Patch { members: [start], area: land.blocks[start].area, until: for_ever }
   var seen = Set.of([start]), done = 0
   while done < patch.members.size {
-    for neighbor in land.neighbors[patch.members[done]] {
+    invariant every id: BlockId { seen.has(id) == patch.members.has(id) }
+    invariant patch.spreads_from(land, start) and @keeps_open(patch, ground)
+
+    current = patch.members[done]
+    for neighbor in land.neighbors[current] {
+      invariant done < patch.members.size and patch.members[done] == current
+      invariant every id: BlockId { seen.has(id) == patch.members.has(id) }
+      invariant patch.spreads_from(land, start) and @keeps_open(patch, ground)
+
       if limit is some(most) and patch.area > most { return patch }
-      until = open_until(neighbor) else continue
+      until = @open_until(neighbor, ground) else continue
       if seen.add(neighbor) {
+        proof areas_add_up(land, patch.members + [neighbor])
         patch.members.push(neighbor)
         patch.area += land.blocks[neighbor].area
         patch.until = min(patch.until, until)
@@ -71,13 +147,46 @@ fn walk(land: Land, start: BlockId, limit: Area?, open_until: fn(BlockId) -> Ins
   patch
 }
 
+// If a harvest of `felled` at that instant would be over the limit, with `extra` open too, returns
+// a later instant before which it still would be.
+fn Forecast.over_until(
+  self,
+  land: Land,
+  felled: BlockId,
+  extra: BlockId,
+  at: Instant,
+  limit: Area,
+) -> Instant? {
+  require @is_for(land), 0 <= felled < land.blocks.size
+
+  claim if result is some(until) {
+    (until > at or until == for_ever) and every later: Instant {
+      if at <= later < until { not fits(land, @covers_at(later, extra), felled, limit) }
+    }
+  }
+
+  patch = @walk(land, felled, Ground { from: at, to: at, extra }, limit)
+  prove every later: Instant {
+    if at <= later < patch.until {
+      is_patch(land, @covers_at(later, extra), felled, patch.members)
+    }
+  }
+
+  if patch.area > limit { patch.until } else { none }
+}
+
 // If a harvest of the block at that instant would be over the limit, returns a later instant before
 // which it still would be.
 pub fn Forecast.crowded_until(self, land: Land, id: BlockId, at: Instant, limit: Area) -> Instant? {
   require @is_for(land), 0 <= id < land.blocks.size
 
-  patch = walk(land, id, limit, other => @open_until(other, at))
-  if patch.area > limit { patch.until } else { none }
+  claim if result is some(until) {
+    (until > at or until == for_ever) and every later: Instant {
+      if at <= later < until { not @fits(land, id, later, limit) }
+    }
+  }
+
+  @over_until(land, id, id, at, limit)
 }
 
 // The last harvest that has to fit, and that wouldn't if the block were open for this spell too.
@@ -90,17 +199,25 @@ pub fn Forecast.last_spoiled(
 ) -> Instant? {
   require @is_for(land), 0 <= id < land.blocks.size
 
+  claim if result is some(at) {
+    extra.from < at < extra.until and @is_spoiled(land, limit, id, at)
+  }
+
   if @last_to_fit <= extra.from { return none }
 
   // No opening that the block joins can reach beyond the ground that's open at some time meanwhile.
-  to = min(extra.until, @last_to_fit)
-  reach = walk(land, id, none, other => {
-    @spells[other].first_where(spell => spell.from <= to and extra.from < spell.until)?.until
-  })
+  meanwhile = Ground { from: extra.from, to: min(extra.until, @last_to_fit), extra: id }
+  reach = @walk(land, id, meanwhile, none)
 
   var at_risk = List<(Instant, BlockId)>()
   for felled in reach.members {
+    invariant every one in at_risk { extra.from < one.0 < extra.until and @must_fit(one.1, one.0) }
+
     for spell in @spells[felled] {
+      invariant every one in at_risk {
+        extra.from < one.0 < extra.until and @must_fit(one.1, one.0)
+      }
+
       is_meanwhile = extra.from < spell.from < extra.until
       if spell.must_fit and is_meanwhile and reach.area > limit.on(spell.from.day) {
         at_risk.push((spell.from, felled))
@@ -110,24 +227,8 @@ pub fn Forecast.last_spoiled(
 
   at_risk.sort()
   for (at, felled) in reverse at_risk {
-    if @spoils(land, id, felled, at, limit.on(at.day)) { return at }
+    if @over_until(land, felled, id, at, limit.on(at.day)) is not none { return at }
   }
 
   none
-}
-
-// Says that with block `id` open too, a harvest of `felled` would be over the limit.
-fn Forecast.spoils(
-  self,
-  land: Land,
-  id: BlockId,
-  felled: BlockId,
-  at: Instant,
-  limit: Area,
-) -> Bool {
-  require @is_for(land), 0 <= felled < land.blocks.size
-
-  patch =
-    walk(land, felled, limit, other => if other == id { for_ever } else { @open_until(other, at) })
-  patch.area > limit
 }
