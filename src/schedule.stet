@@ -1,8 +1,8 @@
 // Places harvests one at a time, each on the earliest day that those before it have left.
 //
 // No harvest can be entered on the calendar's last day, so here that day stands for never.
-import time { Date }
-import ./estate { Event, RefusedEvent }
+import time { Date, Year }
+import ./estate { Event, RefusedEvent, are_allowed, by_date, is_first_refused }
 import ./forecast { Forecast, Instant, Spell, end_of, for_ever, start_of }
 import ./growth { Crop, Stand }
 import ./land { Area, BlockId, Land }
@@ -18,7 +18,7 @@ pub type Schedule {
   without_regrowth: Forecast,        // and the history's in this one.
   cut: YearlyCut,
 }
-  claim @stands.size == @land.blocks.size
+  claim @stands.size == @land.blocks.size and every stand in @stands { stand.base_day >= @today }
   claim @expected.is_for(@land) and @without_regrowth.is_for(@land)
 
 // Why a harvest isn't on the day before.
@@ -26,6 +26,14 @@ pub type Reason = trees | room | yearly_cut | entered
 
 // `passes_on` is when the block is expected to stand again.
 pub data Placed { date: Date, reason: Reason?, passes_on: Date? }
+
+// The square meters that these events fell in that year.
+spec fn harvested_in(land: Land, events: [Event], year: Year) -> Int {
+  events.sum(event => {
+    is_counted = event.action is :harvest and event.date.year == year
+    if is_counted and land.find(event.block) is some(id) { land.blocks[id].area.units } else { 0 }
+  })
+}
 
 // Starts from the whole history, which has to be accepted. `crops` has each block's, by its id.
 pub fn Schedule.new(
@@ -38,11 +46,34 @@ pub fn Schedule.new(
 ) -> Schedule fails RefusedEvent {
   require crops.size == land.blocks.size
 
+  claim succeeds == are_allowed(land, limit, by_date(history))
+  claim if fails refused {
+    is_first_refused(land, limit, by_date(history), refused.event)
+  }
+
+  claim if succeeds {
+    identical((result.land, result.limit, result.today), (land, limit, today))
+  }
+
+  // Every harvest of the history counts toward its year's cut, and nothing else does.
+  claim if succeeds {
+    result.cut.most == yearly_ha and every year: Year {
+      result.cut.felled_in(year) == harvested_in(land, by_date(history), year)
+    }
+  }
+
+  prove estate.up_to(history, last_day) == history
   _ = estate.replay(land, limit, history, last_day)
 
   var stands = crops.map(crop => Stand(crop, today)), unended = Map<BlockId, Spell>()
   var expected = Forecast(land), without_regrowth = Forecast(land), cut = YearlyCut(yearly_ha)
-  for turn, event in estate.in_order(history) {
+  events = estate.in_order(history)
+  for turn, event in events {
+    invariant every stand in stands { stand.base_day >= today }
+    invariant cut.most == yearly_ha and every year: Year {
+      cut.felled_in(year) == harvested_in(land, events[..turn], year)
+    }
+
     id = land.find(event.block) else panic("an accepted event names a block")
     standard = land.blocks[id].standard.on(event.date)
     stands[id] = stands[id].after(event.action, event.date, standard) catch _ {
@@ -82,32 +113,109 @@ fn Schedule.if_felled(self, id: BlockId, day: Date) -> Stand? {
   standing.after(:harvest, day, @land.blocks[id].standard.on(day)) catch _ { return none }
 }
 
+// Says that a harvest of the block could be entered last on that day, and would fit. So would the
+// placed harvests while it's expected to be open, and the history's if nothing were to regrow.
+spec fn Schedule.has_room(self, id: BlockId, day: Date) -> Bool {
+  0 <= id < @stands.size
+    and @if_felled(id, day) is some(felled)
+    and @expected.fits(@land, id, end_of(day), @limit.on(day))
+    and every at: Instant {
+      if at > end_of(day) {
+        not @without_regrowth.is_spoiled(@land, @limit, id, at)
+          and not (at < stands_at(felled.passes_on())
+            and @expected.is_spoiled(@land, @limit, id, at))
+      }
+    }
+}
+
+spec fn Schedule.could_fell(self, id: BlockId, day: Date) -> Bool {
+  0 <= id < @stands.size
+    and @stands[id].has_trees_on(day)
+    and @has_room(id, day)
+    and @cut.has_left(day.year, @land.blocks[id].area)
+}
+
+// Until a new standard brings its deadline in, felling a block later only has it open until later.
+proof fn later_felling_ends_later(schedule: Schedule, id: BlockId, day: Date, later: Date) {
+  require 0 <= id < schedule.stands.size
+  require day <= later < schedule.land.blocks[id].standard.next_change(day)
+
+  claim if schedule.if_felled(id, later) is some(second) {
+    schedule.if_felled(id, day) is some(first)
+      and stands_at(first.passes_on()) <= stands_at(second.passes_on())
+  }
+}
+
 // If the block has no room on that day, returns the next day that's worth trying.
 fn Schedule.lacks_room_until(self, id: BlockId, day: Date) -> Date? {
   require 0 <= id < @stands.size
 
-  // Felling later only has the block open until later, unless a new standard brings its deadline
-  // in.
+  claim if result is some(next) and day < last_day {
+    next > day and every skipped: Date {
+      if day <= skipped < next { not @has_room(id, skipped) }
+    }
+  }
+
   new_standard = @land.blocks[id].standard.next_change(day)
+  prove every later: Date {
+    if day <= later < new_standard and @if_felled(id, later) is some(second) {
+      @if_felled(id, day) is some(first)
+        and stands_at(first.passes_on()) <= stands_at(second.passes_on())
+    }
+  } by {
+    if day <= later < new_standard { later_felling_ends_later(self, id, day, later) }
+  }
+
   felled = @if_felled(id, day) else return new_standard
   from = end_of(day)
   if @expected.crowded_until(@land, id, from, @limit.on(day)) is some(until) {
-    return min(until.day, @limit.next_change(day))
+    next = min(until.day, @limit.next_change(day))
+    prove every skipped: Date {
+      if day <= skipped < next {
+        not @expected.fits(@land, id, end_of(skipped), @limit.on(skipped))
+      }
+    }
+
+    return next
   }
 
   spell = Spell { from, until: stands_at(felled.passes_on()) }
   if @expected.last_spoiled(@land, @limit, id, spell) is some(placed) {
+    prove every skipped: Date {
+      if day <= skipped < min(placed.day, new_standard) { not @has_room(id, skipped) }
+    }
+
     return min(placed.day, new_standard)
   }
 
-  @without_regrowth.last_spoiled(@land, @limit, id, Spell { from })?.day
+  entered = try @without_regrowth.last_spoiled(@land, @limit, id, Spell { from })
+  prove every skipped: Date {
+    if skipped < entered.day { not @has_room(id, skipped) }
+  }
+
+  entered.day
 }
 
 fn Schedule.earliest_day(self, id: BlockId) -> Date? {
   require 0 <= id < @stands.size
 
+  claim every day: Date {
+    if @could_fell(id, day) { result is some(found) and found <= day }
+  }
+
+  claim if result is some(day) {
+    @stands[id].has_trees_on(day)
+      and day < last_day
+      and @cut.has_left(day.year, @land.blocks[id].area)
+  }
+
   var day = @stands[id].ready_on()
   while day < last_day {
+    invariant day >= @stands[id].ready_on()
+    invariant every skipped: Date {
+      if skipped < day { not @could_fell(id, skipped) }
+    }
+
     if @cut.allows(day, @land.blocks[id].area) {
       day = @lacks_room_until(id, day) else return day
     } else {
@@ -132,6 +240,29 @@ fn Schedule.reason_to_wait(self, id: BlockId, earliest: Date) -> Reason? {
 // block just once.
 pub fn Schedule.place(edit self, id: BlockId) -> Placed? {
   require 0 <= id < @stands.size
+
+  spec area = (old @land).blocks[id].area
+  claim identical((@land, @limit, @today, @stands), old (@land, @limit, @today, @stands))
+
+  // No earlier day would have done, and no day at all if it finds none.
+  claim every day: Date {
+    if (old self).could_fell(id, day) { result is some(placed) and placed.date <= day }
+  }
+
+  // It never fells in the past, or before the trees are ready.
+  claim if result is some(placed) {
+    placed.date >= @today and @stands[id].has_trees_on(placed.date)
+  }
+
+  // The harvest counts toward its own year, which stays within the yearly cut.
+  claim @cut.most == old @cut.most and every year: Year {
+    if result is some(placed) and placed.date.year == year {
+      @cut.felled_in(year) == (old @cut).felled_in(year) + area.units
+        and if @cut.most is some(most) { @cut.felled_in(year) <= most.units }
+    } else {
+      @cut.felled_in(year) == (old @cut).felled_in(year)
+    }
+  }
 
   date = try @earliest_day(id)
   reason = @reason_to_wait(id, date)
