@@ -87,6 +87,18 @@ fn try_felling(file: cli.FileOrDash, blocks: [Text], today: Date) -> Estate {
 }
 
 fn make_plan(file: cli.FileOrDash, request: Request) -> Plan {
+  // The plan is for that request, and for the file's whole history, land, limit and crops.
+  claim if succeeds {
+    any records.read(_) returned given {
+      any plan.of(land, limit, history, crops, asked) returned made {
+        identical((land, limit, asked), (given.land, given.limit, request))
+          and history == given.history
+          and crops == given.crops()
+          and identical(result, made)
+      }
+    }
+  }
+
   given = read_file(file)
   made = plan.of(given.land, given.limit, given.history, given.crops(), request)
   warn_of_unforeseeable(given.history, request.date)
@@ -109,6 +121,7 @@ fn run(options: Options) -> Text {
   // It answers for the day that was asked about.
   claim before load(_, day) { options.on is none or options.on == day }
   claim before try_felling(_, _, day) { options.on is none or options.on == day }
+  claim before make_plan(_, request) { options.on is none or options.on == request.date }
 
   // The lists are those of the loaded estate for `report`, and those of the trial for `check`.
   claim before standing.of(listed, day) {

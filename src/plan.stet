@@ -1,7 +1,7 @@
 // Plans when each block can be felled.
 import json { Json }
 import time { Date }
-import ./estate { Event, RefusedEvent }
+import ./estate { Event, RefusedEvent, are_allowed, by_date, harvests, is_first_refused, up_to }
 import ./growth { Crop }
 import ./land { Area, BlockId, Land }
 import ./regrowth { Survey }
@@ -45,6 +45,25 @@ pub fn of(
 ) -> Plan fails WrongName | RefusedEvent {
   require crops.size == land.blocks.size
 
+  // It's refused just for a wrong name, or for the first event of the history that isn't allowed.
+  claim succeeds == (are_right(land, request.blocks) and are_allowed(land, limit, by_date(history)))
+  claim if fails RefusedEvent(refused) {
+    is_first_refused(land, limit, by_date(history), refused.event)
+  }
+
+  // The plan can be entered, with its passing surveys, and then no day's replay is refused.
+  claim if succeeds {
+    every day: Date {
+      are_allowed(land, limit, by_date(up_to(result.entered_in(land, history), day)))
+    }
+  }
+
+  // `check` approves the first day's harvests together, which takes no expected survey.
+  claim if succeeds {
+    result.date == request.date
+      and are_allowed(land, limit, by_date(history + harvests(result.first_blocks(), request.date)))
+  }
+
   named = ids_of(land, request.blocks)
   var schedule = Schedule(land, limit, history, crops, request.date, request.yearly_ha)
   entered = first_harvests_after(history, request.date)
@@ -62,9 +81,22 @@ pub fn of(
   plan
 }
 
+spec fn are_right(land: Land, names: [Text]) -> Bool {
+  names.all_distinct(name => name) and every name in names { land.find(name) is not none }
+}
+
 fn ids_of(land: Land, names: [Text]) -> List<BlockId> fails WrongName {
+  claim succeeds == are_right(land, names)
+  claim if succeeds {
+    result.size == names.size and every at, name in names { land.find(name) == result[at] }
+  }
+
   var ids = List<BlockId>(), seen = Set<BlockId>()
-  for name in names {
+  for done, name in names {
+    invariant ids.size == done and every at in 0..done { land.find(names[at]) == ids[at] }
+    invariant every id: BlockId { seen.has(id) == ids.has(id) }
+    invariant are_right(land, names[..done])
+
     id = land.find(name) else fail :unknown(name)
     if not seen.add(id) { fail :repeated(name) }
     ids.push(id)
@@ -111,7 +143,7 @@ fn lists(schedule: Schedule, outcomes: Map<BlockId, Placed?>) -> Plan {
 
 // The history, with a passing survey first on each expected day, and the placed harvests last on
 // theirs.
-fn Plan.entered_in(self, land: Land, history: [Event]) -> List<Event> {
+pub fn Plan.entered_in(self, land: Land, history: [Event]) -> List<Event> {
   surveys = @regrowth.map(pass => {
     id = land.find(pass.block) else panic("a plan names only the land's blocks")
     standard = land.blocks[id].standard.on(pass.date)
@@ -125,9 +157,25 @@ fn Plan.entered_in(self, land: Land, history: [Event]) -> List<Event> {
   surveys + history + placed
 }
 
+// The blocks that are felled on the day asked for.
+pub fn Plan.first_blocks(self) -> List<Text> {
+  @harvests.filter(one => one.date == @date).map(one => one.block)
+}
+
 // The schedule only proposes. The estate's own rules, which are proved, have the last word.
 fn Plan.verify(self, land: Land, limit: Timeline<Area>, history: [Event]) fails RefusedEvent {
-  _ = estate.after_felling(land, limit, @entered_in(land, history), [], @date)
-  first_blocks = @harvests.filter(one => one.date == @date).map(one => one.block)
-  _ = estate.after_felling(land, limit, history, first_blocks, @date)
+  claim if succeeds {
+    every day: Date {
+      are_allowed(land, limit, by_date(up_to(@entered_in(land, history), day)))
+    }
+  }
+
+  claim if succeeds {
+    are_allowed(land, limit, by_date(history + harvests(@first_blocks(), @date)))
+  }
+
+  entered = @entered_in(land, history)
+  prove entered + harvests([], @date) == entered
+  _ = estate.after_felling(land, limit, entered, [], @date)
+  _ = estate.after_felling(land, limit, history, @first_blocks(), @date)
 }
