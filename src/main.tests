@@ -374,6 +374,10 @@ test "damaged input neither hangs nor panics" (position: u16, new_byte: u8?) {
     given = records.read(input) catch _ { return }
     replayed = estate.replay(given.land, given.limit, given.history, today) catch _ { return }
     _ = report.text(standing.of(replayed, today))
+    crops = given.crops() catch _ { return }
+    request = Request { date: today }
+    made = plan.of(given.land, given.limit, given.history, crops, request) catch _ { return }
+    _ = report.felling_plan(made)
   })
 }
 

@@ -8,8 +8,11 @@ import ./estate { Event }
 import ./land { Area, Listing }
 import ./main as command
 import ./model { Model, months_after, random_day, random_limit, random_model, random_standard }
+import ./plan { Plan }
+import ./plan_model { Case, random_case }
 import ./regrowth { Action, Meters, Standard, Survey }
 import ./report
+import ./samples { with_planted }
 import ./standing { Standing }
 import ./timeline { Timeline }
 
@@ -187,6 +190,61 @@ test "new rules open no block, close none and move no due date" (seed: u64) with
     expect before == now.standing(last_day)
     expect after.opening_limit_ha == changed.limit.latest and after.openings == before.openings
     expect after.overdue + after.upcoming == before.overdue + before.upcoming
+  })
+}
+
+fn file_to_plan(given: Case) -> Text {
+  var file = file_for(given.start, given.history.map(event_entry)), entries = List<Text>()
+  for id, crop in given.crops {
+    name = given.start.blocks[id].name
+    if crop.planted is some(date) { file = with_planted(file, name, date.text()) }
+    entries.push("""
+      "{name}": \{
+        "planting_after_months": {crop.growth.planting_after_months},
+        "regrowth_months": {crop.growth.regrowth_months},
+        "felling_age_months": {crop.growth.felling_age_months}
+      }
+      """)
+  }
+
+  file.replace(`"blocks":`, "\"growth\": \{{entries.join(",")}}, \"blocks\":")
+}
+
+test "plan prints the model's plan, which check and report then accept" (seed: u64) with scenarios {
+  var rng = random.new(seed)
+  given = random_case(edit rng)
+  (file, today) = (file_to_plan(given), given.request.date)
+  yearly = if given.request.yearly_ha is some(most) { "--yearly-ha {most}" } else { "" }
+  scenarios.run(command.main, autostart: false, () => {
+    ran = run_command(
+      "plan - {given.request.blocks.join(" ")} {yearly} --json --on {today}",
+      input: file,
+    )
+    expected = given.expected_plan() catch refused {
+      expect is_refusal(ran, "{refused}") and ran.stderr.lines().size == 1
+      return
+    }
+
+    expect ran.exit_code == 0 and ran.stderr == warning(given.history, today)
+    expect json.decode_strict<Plan>(ran.stdout) == expected
+
+    first = expected.harvests.filter(one => one.reason is none).map(one => one.block)
+    if not first.is_empty() {
+      expect run_command("check - {first.join(" ")} --on {today}", input: file).exit_code == 0
+    }
+
+    ample = Survey { stems_per_ha: 2000, height_m: 3 }
+    entered = expected.regrowth.map(one => Event {
+      date: one.date,
+      block: one.block,
+      action: :survey(ample),
+    })
+      + given.history
+      + expected.harvests
+        .filter(one => one.reason != :entered)
+        .map(one => Event { date: one.date, block: one.block, action: :harvest })
+    carried_out = file_for(given.start, entered.map(event_entry))
+    expect run_command("report - --on 9999-12-31", input: carried_out).exit_code == 0
   })
 }
 
