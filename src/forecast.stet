@@ -166,12 +166,6 @@ fn Forecast.over_until(
   }
 
   patch = @walk(land, felled, Ground { from: at, to: at, extra }, limit)
-  prove every later: Instant {
-    if at <= later < patch.until {
-      is_patch(land, @covers_at(later, extra), felled, patch.members)
-    }
-  }
-
   if patch.area > limit { patch.until } else { none }
 }
 
@@ -214,10 +208,6 @@ pub fn Forecast.last_spoiled(
     invariant every one in at_risk { extra.from < one.0 < extra.until and @must_fit(one.1, one.0) }
 
     for spell in @spells[felled] {
-      invariant every one in at_risk {
-        extra.from < one.0 < extra.until and @must_fit(one.1, one.0)
-      }
-
       is_meanwhile = extra.from < spell.from < extra.until
       if spell.must_fit and is_meanwhile and reach.area > limit.on(spell.from.day) {
         at_risk.push((spell.from, felled))

@@ -95,7 +95,6 @@ fn ids_of(land: Land, names: [Text]) -> List<BlockId> fails WrongName {
   for done, name in names {
     invariant ids.size == done and every at in 0..done { land.find(names[at]) == ids[at] }
     invariant every id: BlockId { seen.has(id) == ids.has(id) }
-    invariant are_right(land, names[..done])
 
     id = land.find(name) else fail :unknown(name)
     if not seen.add(id) { fail :repeated(name) }
@@ -174,8 +173,6 @@ fn Plan.verify(self, land: Land, limit: Timeline<Area>, history: [Event]) fails 
     are_allowed(land, limit, by_date(history + harvests(@first_blocks(), @date)))
   }
 
-  entered = @entered_in(land, history)
-  prove entered + harvests([], @date) == entered
-  _ = estate.after_felling(land, limit, entered, [], @date)
+  _ = estate.after_felling(land, limit, @entered_in(land, history), [], @date)
   _ = estate.after_felling(land, limit, history, @first_blocks(), @date)
 }

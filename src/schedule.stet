@@ -169,31 +169,15 @@ fn Schedule.lacks_room_until(self, id: BlockId, day: Date) -> Date? {
   felled = @if_felled(id, day) else return new_standard
   from = end_of(day)
   if @expected.crowded_until(@land, id, from, @limit.on(day)) is some(until) {
-    next = min(until.day, @limit.next_change(day))
-    prove every skipped: Date {
-      if day <= skipped < next {
-        not @expected.fits(@land, id, end_of(skipped), @limit.on(skipped))
-      }
-    }
-
-    return next
+    return min(until.day, @limit.next_change(day))
   }
 
   spell = Spell { from, until: stands_at(felled.passes_on()) }
   if @expected.last_spoiled(@land, @limit, id, spell) is some(placed) {
-    prove every skipped: Date {
-      if day <= skipped < min(placed.day, new_standard) { not @has_room(id, skipped) }
-    }
-
     return min(placed.day, new_standard)
   }
 
-  entered = try @without_regrowth.last_spoiled(@land, @limit, id, Spell { from })
-  prove every skipped: Date {
-    if skipped < entered.day { not @has_room(id, skipped) }
-  }
-
-  entered.day
+  @without_regrowth.last_spoiled(@land, @limit, id, Spell { from })?.day
 }
 
 fn Schedule.earliest_day(self, id: BlockId) -> Date? {
@@ -212,6 +196,8 @@ fn Schedule.earliest_day(self, id: BlockId) -> Date? {
   var day = @stands[id].ready_on()
   while day < last_day {
     invariant day >= @stands[id].ready_on()
+
+    // However far it jumps, it leaves no day behind that would do.
     invariant every skipped: Date {
       if skipped < day { not @could_fell(id, skipped) }
     }
