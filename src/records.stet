@@ -148,7 +148,9 @@ pub fn read(source: [u8]) -> Records
     if not file.standards.has(name) { fail UnknownStandard.of_growth(name) }
   }
 
-  Records { land: Land(listings), limit, history, growth: file.growth, origins }
+  // This is the file's last use, so its memory is free before the land is built.
+  growth = copy file.growth
+  Records { land: Land(listings), limit, history, growth, origins }
 }
 
 fn File.limit_timeline(self) -> Timeline<Area> {
