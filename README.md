@@ -3,7 +3,7 @@
 A library, with a small command, for a pine estate that limits how much connected land may lie bare.
 It folds a history of harvests, fires and other losses, plantings and surveys into the estate's
 openings, its overdue work, the blocks that may be felled and the neighbors that hold back the
-others.
+others. It also plans when each block can be felled.
 
 ## The command
 `stet build` writes it to tmp/main.
@@ -44,21 +44,48 @@ entered last on that day. Otherwise it names the first refused event, even one t
 anyway. `report` leaves later events out, so it may offer a block whose harvest would spoil a planned
 one. Ask `check` before you fell.
 
-Without `--on`, the day is today in the local time zone. `report --json` prints JSON, and `-` as the
-file reads standard input. Neither command changes the file. The exit code is 1 if a harvest or an
-event of the history is refused, 2 for a bad file or argument, and 3 if output was lost, or 141 if
-it went to a pipe that was closed.
+`plan` gives each block the earliest day that it can be felled, as "Planning" below explains:
+
+    tmp/main plan examples/los-robles.json Estero Cerro Loma Pampa --on 2027-01-07
+
+```text
+Felling plan from 2027-01-07
+
+Harvests
+  2027-01-07  Estero  9.25 ha
+  2030-01-07  Cerro   22 ha, waits for room
+  2041-07-08  Loma    30 ha, waits for its trees
+
+Expected regrowth
+  2029-07-15  Ñirre
+  2030-01-07  Alto
+  2030-01-07  Bajo
+  2030-07-07  Estero
+  2033-07-07  Cerro
+  2045-01-08  Loma
+
+No day found
+  Pampa  64 ha
+```
+`check` and `plan` take later events as they're written. When they succeed, standard error names the
+earliest fire, loss or survey after their day, since its date may be a slip.
+
+Without `--on`, the day is today in the local time zone. `report` and `plan` print JSON with
+`--json`, and `-` as the file reads standard input. No command changes the file. The exit code is 1
+if a harvest or an event of the history is refused, 2 for a bad file or argument, and 3 if output
+was lost, or 141 if it went to a pipe that was closed. A block with no day isn't a failure.
 
 ## The file
-Start from [examples/los-robles.json](examples/los-robles.json). Every field but `earlier_rules` is
-required.
+Start from [examples/los-robles.json](examples/los-robles.json). Every field but `earlier_rules`,
+`growth` and `planted` is required.
 
 | Field | What it holds |
 |-|-|
 | `opening_limit_ha` | The largest connected area that a harvest may leave open |
 | `standards` | By name: `replant_within_months`, `survey_within_months`, `min_stems_per_ha` and `min_height_m` |
 | `earlier_rules` | A list, in any order. Each has `until`, the last day that it applied, and `opening_limit_ha` and `standards`, written as above |
-| `blocks` | Each with `name`, `area_ha`, `standard` and `neighbors`. It's enough for one side of a border to name the other |
+| `growth` | By standard: `planting_after_months`, `regrowth_months` and `felling_age_months`, each at least 1. Only `plan` uses it, and needs it for every block's standard. Earlier rules don't affect it |
+| `blocks` | Each with `name`, `area_ha`, `standard` and `neighbors`. It's enough for one side of a border to name the other. `planted` dates its original trees |
 | `history` | Each with `date`, `block` and `event`, which is `harvest`, `fire`, `loss`, `salvage`, `planting` or `survey`. A survey adds `stems_per_ha` and `height_m` |
 
 Areas have up to four decimal places, and heights two. Every block starts out standing. Events are
@@ -89,9 +116,34 @@ When a rule changes, put the new one at the top and move the old one to `earlier
   a standard at the top, write its old form in the entry that ends then.
 - Each event is judged by its own day's rules, which also give any due date that it sets. A report
   shows and uses its own day's limit.
-- Two entries with the same `until`, or a standard that the top lacks, make a bad file.
+- Two entries with the same `until`, or a standard that the top lacks, make a bad file. So does an
+  unknown standard in `growth`.
 
-[NOTES.md](NOTES.md) has the finer rules, and the questions that the spec leaves open.
+## Planning
+    plan FILE [BLOCKS...] [--on DATE] [--yearly-ha AREA] [--json]
+
+A block's *base day* is the day asked for, or its last event's if that's later. Once it has been
+cleared, its trees date from the first planting, or survey of enough stems, since it was last bare.
+Each block that the file leaves open, or that the plan fells, is expected to pass a survey:
+- A bare block's trees are expected `planting_after_months` after its latest clearing, or on its
+  deadline if that's sooner, but not before its base day. It passes `regrowth_months` later.
+- A growing block passes `regrowth_months` after its trees' date, but not before its next survey is
+  due, nor before the day after its base day.
+
+Blocks are placed one at a time, as they're named. With no names, all are, in the order that they
+reach felling age: undated trees first, and ties in the file's order. A block with harvests entered
+after the day asked for keeps the first, whose reason is `entered`. Any other gets one harvest, on
+the earliest day with all of these. Its reason is the first that failed on the day before.
+
+| Reason | What the day needs |
+|-|-|
+| `trees` | The base day has come, the block is standing, and its trees have reached felling age. Undated trees have |
+| `room` | Entered last that day, the harvest fits, and those already placed still do. A block stands from the start of the day that it's expected to pass. But the file's harvests have to fit even if no expected regrowth comes, so one that's entered far ahead can hold its neighbors until then |
+| `yearly_cut` | That calendar year's harvests, entered and placed, total at most `--yearly-ha` |
+
+When a block passes on the day that a neighbor is felled, list the survey first.
+
+[NOTES.md](NOTES.md) has the finer rules.
 
 ## The library
 ```stet
@@ -122,6 +174,20 @@ fn held_back_by_felling_alto(today: Date) -> List<Text> {
 }
 ```
 
+A plan also takes each block's `growth.Crop`, in the land's order. Make them yourself, or read them:
+```stet
+import time { Date }
+import ./plan { Request }
+import ./records
+
+fn felling_days(file: [u8], today: Date) -> List<Date> {
+  given = records.read(file)
+  request = Request { date: today, blocks: ["Estero", "Cerro"], yearly_ha: 30 }
+  made = plan.of(given.land, given.limit, given.history, given.crops(), request)
+  made.harvests.map(harvest => harvest.date)
+}
+```
+
 | Module in src/ | Its job |
 |-|-|
 | regrowth | One block's cover and replanting duty, and how a survey is judged |
@@ -130,6 +196,10 @@ fn held_back_by_felling_alto(today: Date) -> List<Text> {
 | openings | Joining open blocks into openings |
 | estate | `record` for one event, `replay` for a history, and `after_felling` to try harvests against a whole history, as `check` does |
 | standing | The lists for one day |
+| growth | One block's trees: their date, their expected pass and their felling age |
+| forecast, yearly_cut | When each block will be open, and how much each year has left |
+| schedule | The earliest day for one block after another |
+| plan | `of` for a whole plan |
 | records, report | Reading the file, and writing the lists as text |
 
 ## What's proved, and what's only tested
@@ -140,6 +210,8 @@ These are proved for every call that returns.
   with the events in their order, unless the file is refused.
 - Each day's limit and standards are those that the file puts in force that day. Two entries with the
   same `until` are refused.
+- Each block's crop has its own `planted` and its standard's growth. An unknown standard in `growth`
+  is refused.
 
 **The map**
 - It keeps each block's area and standard, has every listed border in both directions, and has no
@@ -194,9 +266,30 @@ These are proved for every call that returns.
   the limit by itself, and otherwise as held back. The area that's given for it is right.
 - A block that's held back names all its open neighbors and no other block, and there's at least one.
 
+**A plan**
+- It fails just when a name is unknown or repeated, or an event is refused. The event that it names
+  is the first refused one.
+- A planting, or a survey of enough stems, dates a bare block's trees, and they keep that date until
+  it's bare again. No block is expected to pass on or before its base day.
+- When a block is placed, its day isn't before the day asked for. By then its base day has come, it's
+  expected to be standing, and its trees have reached felling age.
+- Each harvest, entered or placed, counts toward its own year's cut, and placing a block never takes
+  a year over it.
+- No earlier day had trees, room and enough of the yearly cut, and no day at all if the block gets
+  none. Room here is judged by the schedule's forecast of when each block is open. That the forecast
+  follows the history and the harvests placed so far is only tested. So are the expected dates, and
+  that each block's base day and trees are worked out from just its own events.
+
+Two rules are checked on every call, by the proved rules above, and the program would panic sooner
+than give a plan that broke one:
+- With passing surveys on the expected days, the plan's harvests can all be entered, and no day's
+  replay is refused.
+- `check` approves, together, the harvests of the day asked for.
+
 **The command**
 - `report`'s estate is the replay of the whole history that the reader returned. `check` only writes
   an approval for blocks that passed their trial together against that whole history.
+- `plan`'s answer is the library's plan for the whole history and the crops that the reader returned.
 - It uses the day given by `--on`. It works out the lists from that estate for `report`, and from the
   trial's outcome for `check`.
 - Once its arguments are read, `check` exits with 0 only if it approved just the named blocks.
@@ -209,18 +302,27 @@ rest is only tested:
   which exit code
 - that a replay or a trial passes on an event's reason for refusal unchanged, and how that's worded
 - that blocks are listed in the forester's order, as are tasks that are due on the same day
+- a plan's order of placing, its reasons, the entered harvests that it keeps, and its three lists
+- that a plan passes its two checks, and that the harvests which they try are the ones it lists
+- the warning of a later fire, loss or survey
 
 A slow, separate model checks the whole standing and each refusal on random estates of up to eight
 blocks, with up to four changes of rule: after each event, after a replay of a shuffled history,
-after a trial of several harvests, and through both commands from a random file.
+after a trial of several harvests, and through `report` and `check` from a random file. A second
+model plans such estates by trying every day in turn. The library's plan and the command's have to
+equal it.
 
 It's proved that no input to the command can make an index or a sum in this project's code go out of
-range. That doesn't cover Stet's own libraries, running out of memory, or one check at run time that
-each open block is in an opening. A caller of the library has to meet each function's `require`. For
-example, `standing.of` panics if it's asked about a day before the estate's last event.
+range. That doesn't cover Stet's own libraries, running out of memory, or six checks at run time: that
+each open block is in an opening, and five in planning, of which one tries the finished plan. A
+caller of the library has to meet each function's `require`. For example, `standing.of` panics if
+it's asked about a day before the estate's last event.
 
-A report on 200,000 blocks and 100,000 events took 0.2 s and 130 MB, or 0.4 s and 220 MB with
+A report on 200,000 blocks and 100,000 events took 0.2 s and 140 MB, or about 0.4 s with
 100,000 standards and as many earlier rules. `check` takes about as long.
+
+A plan of 2,000 blocks took under 0.1 s with openings of a few blocks, and up to 5 s with openings of
+hundreds and the blocks named in a random order. One of 200,000 blocks with small openings took 1 s.
 
 The program is meant for estates where no opening holds thousands of blocks, though it doesn't refuse
 one. Each harvest walks the opening that it joins, so 100,000 harvests took 0.2 s in openings of about

@@ -1,8 +1,11 @@
-// The example of the library in README.md.
+// The examples of the library in README.md.
 import time { Date }
 import ./estate { Estate, Event }
 import ./land { Area, Land, Listing }
+import ./plan { Request }
+import ./records
 import ./regrowth { Standard }
+import ./samples { day, los_robles }
 import ./standing
 import ./timeline { Period, Timeline }
 
@@ -27,4 +30,15 @@ fn held_back_by_felling_alto(today: Date) -> List<Text> {
 
 test "the README's example" {
   expect held_back_by_felling_alto(Date { year: 2027, month: 1, day: 7 }) == ["Bajo"]
+}
+
+fn felling_days(file: [u8], today: Date) -> List<Date> {
+  given = records.read(file)
+  request = Request { date: today, blocks: ["Estero", "Cerro"], yearly_ha: 30 }
+  made = plan.of(given.land, given.limit, given.history, given.crops(), request)
+  made.harvests.map(harvest => harvest.date)
+}
+
+test "the README's plan" {
+  expect felling_days(los_robles(), day("2027-01-07")) == [day("2027-01-07"), day("2030-01-07")]
 }
