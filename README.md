@@ -267,8 +267,8 @@ These are proved for every call that returns.
 - A block that's held back names all its open neighbors and no other block, and there's at least one.
 
 **A plan**
-- It fails just when a name is unknown or repeated, or an event is refused. The event that it names
-  is the first refused one.
+- Given each block's crop, it fails just when a name is unknown or repeated, or an event is refused.
+  The event that it names is the first refused one.
 - A planting, or a survey of enough stems, dates a bare block's trees, and they keep that date until
   it's bare again. No block is expected to pass on or before its base day.
 - When a block is placed, its day isn't before the day asked for. By then its base day has come, it's
