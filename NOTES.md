@@ -1,7 +1,7 @@
 # Notes
 
 ## Open questions for the owner
-None.
+- The first day after closed months may lack room, or be in a year whose cut is used up. Moving a harvest there regardless would break rule 1, 13 or 16, so it waits on, for the earliest day outside the closed months that has both, and may get no day. Is that what you want?
 
 ## Rules that must always hold
 1. No harvest leaves a connected opening larger than its own day's limit, and none is refused for its size if it would fit.
@@ -17,9 +17,10 @@ None.
 11. When one set of rules gives way to the next, that opens no block, closes none and moves no due date.
 12. Harvests that `check` approves can be entered in the file, and no day's report is then refused.
 13. With passing surveys entered on the expected days, a plan's harvests can all be entered, and no day's report is refused.
-14. No block of a plan could have had an earlier day, given those placed before it.
+14. No block of a plan could have had an earlier day outside the closed months, given those placed before it.
 15. `check` approves, together, the harvests that a plan places on the day asked for.
 16. A plan places no harvest before its trees reach felling age, and none that takes its year over the yearly cut.
+17. A plan places no harvest in a closed month. One that's already entered keeps its day.
 
 ## Other rules
 - An opening of exactly the limit is allowed, and work that's done on its due date is on time.
@@ -45,4 +46,6 @@ None.
 - `planted` is ignored once the block has been cleared, even if it's dated after the clearing.
 - The yearly cut counts every harvest that the file has in that year, before or after the day asked for, and whether or not its block was named. Fires, losses and salvage don't count.
 - A plan has no horizon but the calendar's. A pass that would fall after the year 9999 isn't listed, and its block stays open. A day on which a harvest's deadline would fall after 9999 counts as having no room.
-- `plan` reports a wrong block name or a missing `growth` ahead of a refused event.
+- `plan` reports a wrong block name or a missing `growth` ahead of a refused event, and a bad `--closed-months` before it reads the file.
+- A closed month is written in digits alone, so `06` is June, and a space, a sign or a spare comma is refused.
+- If `--closed-months` is given more than once, its lists count as one.
