@@ -6,10 +6,16 @@ import ./growth { Crop }
 import ./land { Area, BlockId, Land }
 import ./regrowth { Survey }
 import ./schedule { Placed, Reason, Schedule }
+import ./season { ClosedMonths }
 import ./timeline { Timeline }
 
 // The blocks are placed as they're named. With none, all are, as they reach felling age.
-pub data Request { date: Date, blocks: List<Text> = [], yearly_ha: Area? = none }
+pub data Request {
+  date: Date,
+  blocks: List<Text> = [],
+  yearly_ha: Area? = none,
+  closed_months: ClosedMonths = [],
+}
 
 // Each list is by date, and then in the order that the forester listed the blocks.
 pub data Plan { date: Date, harvests: List<Harvest>, regrowth: List<Pass>, no_day: List<NoDay> }
@@ -65,7 +71,8 @@ pub fn of(
   }
 
   named = ids_of(land, request.blocks)
-  var schedule = Schedule(land, limit, history, crops, request.date, request.yearly_ha)
+  var schedule =
+    Schedule(land, limit, history, crops, request.date, request.yearly_ha, request.closed_months)
   entered = first_harvests_after(history, request.date)
   var outcomes = Map<BlockId, Placed?>()
   for id in if named.is_empty() { by_felling_age(schedule) } else { named } {

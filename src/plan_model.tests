@@ -1,7 +1,7 @@
 // Compares plans with a slow model, which tries every day in turn. It knows no forecast: it writes
 // out each trial as a history, and asks whether that would be accepted.
 import random
-import time { Date }
+import time { Date, Month }
 import ./estate { Event, RefusedEvent, replay }
 import ./growth { Crop, Growth }
 import ./land { Area, BlockId, Hectares, Land }
@@ -10,6 +10,7 @@ import ./plan { Harvest, NoDay, Pass, Plan, Request }
 import ./regrowth { Survey }
 import ./samples { day }
 import ./schedule { Reason }
+import ./season { ClosedMonths }
 import ./timeline { last_day }
 
 pub data Case { start: Model, history: List<Event>, crops: List<Crop>, request: Request }
@@ -100,15 +101,18 @@ fn Draft.obstacle(edit self, id: BlockId, outlook: Outlook, date: Date) -> Reaso
   (has_room, cut) = (@has_room(), @cut_in(date.year))
   _ = (@placed.pop(), @surveys.pop())
   if not has_room { return :room }
-  if @given.request.yearly_ha is some(most) and cut > most { :yearly_cut } else { none }
+  if @given.request.yearly_ha is some(most) and cut > most { return :yearly_cut }
+  if @given.request.closed_months.has(date.month) { :season } else { none }
 }
 
 fn Draft.place(edit self, id: BlockId, outlook: Outlook) -> Harvest? {
-  // Once every event, pass and change of rules is in an earlier year, one day is like the next.
+  // Once every event, pass and change of rules is in an earlier year, one open day is like the
+  // next.
   marks = (@given.history + @surveys).map(event => event.date)
     + @given.start.limit.earlier.value.map(period => period.until)
     + [outlook.base, outlook.of_age else outlook.base]
-  horizon = day("{(try marks.max()).year + 1}-01-01")
+  var horizon = day("{(try marks.max()).year + 1}-01-01")
+  while @given.request.closed_months.has(horizon.month) { horizon = days_after(horizon, 1) }
 
   block = @given.start.blocks[id]
   var reason: Reason? = none
@@ -208,9 +212,14 @@ pub fn random_case(edit rng: random.Rng) -> Case {
   Case { start, history, crops: start.blocks.map(_ => random_crop(edit rng)), request }
 }
 
-test "a plan is the one that trying every day gives, or has the same refusal" (seed: u64) {
-  var rng = random.new(seed)
-  given = random_case(edit rng)
+pub fn random_closed_months(edit rng: random.Rng) -> ClosedMonths {
+  var months: List<Month> = [1, 2, 3, 4, 5, 6, 7, 8, 9, 10, 11, 12]
+  rng.shuffle(edit months)
+  months.truncate(1 + rng.below(11))
+  months
+}
+
+fn expect_as_modeled(given: Case) {
   (map, limit) = (Land(given.start.blocks), given.start.limit)
   expected = given.expected_plan() catch refusal {
     expect plan.of(map, limit, given.history, given.crops, given.request) fails RefusedEvent(
@@ -220,4 +229,15 @@ test "a plan is the one that trying every day gives, or has the same refusal" (s
   }
 
   expect plan.of(map, limit, given.history, given.crops, given.request) == expected
+}
+
+test "a plan is the one that trying every day gives, or has the same refusal" (seed: u64) {
+  var rng = random.new(seed)
+  expect_as_modeled(random_case(edit rng))
+}
+
+test "a plan with closed months is the one that trying every day gives" (seed: u64) {
+  var rng = random.new(seed), given = random_case(edit rng)
+  given.request.closed_months = random_closed_months(edit rng)
+  expect_as_modeled(given)
 }

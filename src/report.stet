@@ -50,6 +50,7 @@ table reason_text(reason: Reason) -> Str {
   :trees      => "waits for its trees"
   :room       => "waits for room"
   :yearly_cut => "waits for the yearly cut"
+  :season     => "waits for the season"
   :entered    => "already entered"
 }
 

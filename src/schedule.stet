@@ -6,6 +6,7 @@ import ./estate { Event, RefusedEvent, are_allowed, by_date, is_first_refused }
 import ./forecast { Forecast, Instant, Spell, end_of, for_ever, start_of }
 import ./growth { Crop, Stand }
 import ./land { Area, BlockId, Land }
+import ./season { ClosedMonths, new_month_after }
 import ./timeline { Timeline, last_day }
 import ./yearly_cut { YearlyCut, new_year_after }
 
@@ -13,6 +14,7 @@ pub type Schedule {
   pub readonly land: Land,
   pub readonly limit: Timeline<Area>,
   pub readonly today: Date,
+  pub readonly closed_months: ClosedMonths,
   pub readonly stands: List<Stand>,  // Each block's, by its id, as the whole history leaves it.
   expected: Forecast,                // The placed harvests have to fit in this one,
   without_regrowth: Forecast,        // and the history's in this one.
@@ -22,7 +24,7 @@ pub type Schedule {
   claim @expected.is_for(@land) and @without_regrowth.is_for(@land)
 
 // Why a harvest isn't on the day before.
-pub type Reason = trees | room | yearly_cut | entered
+pub type Reason = trees | room | yearly_cut | season | entered
 
 // `passes_on` is when the block is expected to stand again.
 pub data Placed { date: Date, reason: Reason?, passes_on: Date? }
@@ -43,6 +45,7 @@ pub fn Schedule.new(
   crops: [Crop],
   today: Date,
   yearly_ha: Area?,
+  closed_months: ClosedMonths = [],
 ) -> Schedule fails RefusedEvent {
   require crops.size == land.blocks.size
 
@@ -53,6 +56,7 @@ pub fn Schedule.new(
 
   claim if succeeds {
     identical((result.land, result.limit, result.today), (land, limit, today))
+      and result.closed_months == closed_months
   }
 
   // Every harvest of the history counts toward its year's cut, and nothing else does.
@@ -97,7 +101,7 @@ pub fn Schedule.new(
     without_regrowth.add(id, spell)
   }
 
-  Schedule { land, limit, today, stands, expected, without_regrowth, cut }
+  Schedule { land, limit, today, closed_months, stands, expected, without_regrowth, cut }
 }
 
 // A block stands from the start of the day that it's expected to pass.
@@ -133,6 +137,7 @@ spec fn Schedule.could_fell(self, id: BlockId, day: Date) -> Bool {
     and @stands[id].has_trees_on(day)
     and @has_room(id, day)
     and @cut.has_left(day.year, @land.blocks[id].area)
+    and not @closed_months.has(day.month)
 }
 
 // Until a new standard brings its deadline in, felling a block later only has it open until later.
@@ -202,10 +207,13 @@ fn Schedule.earliest_day(self, id: BlockId) -> Date? {
       if skipped < day { not @could_fell(id, skipped) }
     }
 
-    if @cut.allows(day, @land.blocks[id].area) {
-      day = @lacks_room_until(id, day) else return day
-    } else {
+    // The day that it jumps to is tried afresh, since it may lack what an earlier one had.
+    if not @cut.allows(day, @land.blocks[id].area) {
       day = new_year_after(day)
+    } else if @closed_months.has(day.month) {
+      day = new_month_after(day)
+    } else {
+      day = @lacks_room_until(id, day) else return day
     }
   }
 
@@ -219,7 +227,8 @@ fn Schedule.reason_to_wait(self, id: BlockId, earliest: Date) -> Reason? {
   if earliest <= @today { return none }
   if earliest == @stands[id].ready_on() { return :trees }
   day_before = earliest.plus_days(-1) else panic("a day after today has one before it")
-  if @lacks_room_until(id, day_before) is none { :yearly_cut } else { :room }
+  if @lacks_room_until(id, day_before) is not none { return :room }
+  if @cut.allows(day_before, @land.blocks[id].area) { :season } else { :yearly_cut }
 }
 
 // Gives the block a harvest on the earliest day that it can have one, if there's any. Place each
@@ -229,6 +238,7 @@ pub fn Schedule.place(edit self, id: BlockId) -> Placed? {
 
   spec area = (old @land).blocks[id].area
   claim identical((@land, @limit, @today, @stands), old (@land, @limit, @today, @stands))
+  claim @closed_months == old @closed_months
 
   // No earlier day would have done, and no day at all if it finds none.
   claim every day: Date {

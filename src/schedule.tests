@@ -10,6 +10,7 @@ fn row_under(
   history: [Event],
   today: Str = "2027-01-07",
   yearly_ha: Area? = none,
+  closed_months: ClosedMonths = [],
 ) -> Schedule {
   listings = [block("A", 20, "B"), block("B", 20, "C"), block("C", 20)].map(one => Listing {
     ..one,
@@ -17,11 +18,16 @@ fn row_under(
   })
 
   crops = listings.map(_ => Crop { growth: radiata_growth })
-  Schedule(Land(listings), limit, history, crops, day(today), yearly_ha)
+  Schedule(Land(listings), limit, history, crops, day(today), yearly_ha, closed_months)
 }
 
-fn schedule_of(history: [Event], today: Str = "2027-01-07", yearly_ha: Area? = none) -> Schedule {
-  row_under(Timeline(50), Timeline(radiata), history, today, yearly_ha)
+fn schedule_of(
+  history: [Event],
+  today: Str = "2027-01-07",
+  yearly_ha: Area? = none,
+  closed_months: ClosedMonths = [],
+) -> Schedule {
+  row_under(Timeline(50), Timeline(radiata), history, today, yearly_ha, closed_months)
 }
 
 fn Schedule.outcome(edit self, name: Str) -> Text {
@@ -123,4 +129,64 @@ test "a year's harvests may be too large to add up" {
   map = Land([block("A", huge), block("B", 1)])
   var schedule = Schedule(map, Timeline(huge), history, crops, day("2027-01-07"), huge)
   expect schedule.outcome("B") == "2028-01-01 yearly_cut"
+}
+
+test "a harvest in a closed month moves to the first day of the next open one" {
+  (today, expected) = each(
+    ("2027-05-31", "2027-05-31"),
+    ("2027-06-01", "2027-09-01 season"),
+    ("2027-08-31", "2027-09-01 season"),
+    ("2027-09-01", "2027-09-01"),
+    ("2027-12-31", "2028-02-01 season"),
+  )
+  var schedule = schedule_of([], today, closed_months: [8, 6, 7, 12, 1])
+  expect schedule.outcome("A") == expected
+}
+
+test "the blocks placed after a moved harvest wait for its later regrowth" {
+  var schedule = schedule_of([], closed_months: [1, 2])
+  expect schedule.place(0)
+    == Placed { date: day("2027-03-01"), reason: :season, passes_on: day("2030-09-01") }
+  expect schedule.outcome("B") == "2027-03-01 season" and schedule.outcome("C") == "2030-09-01 room"
+}
+
+test "a harvest waits on if its room is gone when the season opens" {
+  history: List<Event> = [on("2027-02-01", "A", :fire), on("2027-02-01", "C", :fire)]
+  var any_month = schedule_of(history), burned = schedule_of(history, closed_months: [1, 2])
+  expect any_month.outcome("B") == "2027-01-07" and burned.outcome("B") == "2030-08-01 room"
+
+  former = Period<Area> { until: day("2027-01-31"), rule: 50 }
+  var lowered = row_under(Timeline<Area>(19, [former]), Timeline(radiata), [], closed_months: [1])
+  expect lowered.outcome("A") == "no day"
+}
+
+test "a harvest waits on if its later regrowth would spoil one that was placed first" {
+  history = [on("2030-07-07", "A", passing), on("2030-07-07", "C", passing)]
+  var schedule = schedule_of(history, closed_months: [1])
+  expect schedule.outcome("A") == "2030-07-07 trees" and schedule.outcome("C") == "2030-07-07 trees"
+  expect schedule.outcome("B") == "2034-02-01 season"
+}
+
+test "a harvest that's moved into a new year needs that year's cut" {
+  history: List<Event> = [on("2028-05-01", "C", :harvest)]
+  var schedule = schedule_of(history, "2027-12-10", yearly_ha: 20, closed_months: [12, 1])
+  expect schedule.outcome("A") == "2029-02-01 season"
+}
+
+test "the season is the reason only when the day before lacked nothing else" {
+  var young = schedule_of([on("2028-01-01", "A", passing)], closed_months: [12])
+  expect young.outcome("A") == "2028-01-01 trees"
+
+  former = Period<Area> { until: day("2027-12-31"), rule: 10 }
+  var raised = row_under(Timeline<Area>(20, [former]), Timeline(radiata), [], closed_months: [12])
+  expect raised.outcome("A") == "2028-01-01 room"
+
+  var full = schedule_of([on("2027-01-01", "C", :harvest)], yearly_ha: 20, closed_months: [12])
+  expect full.outcome("A") == "2028-01-01 yearly_cut"
+}
+
+test "a block has no day if the calendar ends before the season opens" {
+  quick = Timeline(Standard { ..radiata, replant_within_months: 1 })
+  var schedule = row_under(Timeline(50), quick, [], "9999-11-01", closed_months: [11, 12])
+  expect schedule.outcome("A") == "no day"
 }
