@@ -12,6 +12,7 @@ import ./land { Area }
 import ./plan { Plan, Request }
 import ./records
 import ./report
+import ./season { BadMonths, ClosedMonths }
 import ./standing
 
 // Says which of an estate's blocks are open ground, and which may be felled next.
@@ -32,13 +33,22 @@ data Format {
 }
 
 data PlanOptions {
-  yearly_ha: Area?,  // fell at most this many hectares in a calendar year
-  json: Bool,        // print JSON
+  yearly_ha: Area?,           // fell at most this many hectares in a calendar year
+  closed_months: List<Text>,  // fell nothing in these months, such as 6,7,8
+  json: Bool,                 // print JSON
 }
 
 Options is cli.Cli { on as "--on DATE", command as "COMMAND" }
 Format is cli.Cli
-PlanOptions is cli.Cli { yearly_ha as "--yearly-ha AREA" }
+
+PlanOptions is cli.Cli {
+  yearly_ha as "--yearly-ha AREA", closed_months as "--closed-months MONTHS"
+}
+
+// A second --closed-months adds to the first, so that no month is silently reopened.
+fn PlanOptions.closed(self) -> ClosedMonths {
+  if @closed_months.is_empty() { [] } else { season.parse(@closed_months.join(",")) }
+}
 
 fn local_today() -> Date { zone.local(system.time_zone()).to_local(Clock.now()).date }
 
@@ -152,7 +162,13 @@ fn run(options: Options) -> Text {
       report.approval(blocks, standing.of(trial, today))
     }
     :plan(file, blocks, wanted) => {
-      made = make_plan(file, Request { date: today, blocks, yearly_ha: wanted.yearly_ha })
+      made = make_plan(file, Request {
+        date: today,
+        blocks,
+        yearly_ha: wanted.yearly_ha,
+        closed_months: wanted.closed(),
+      })
+
       if wanted.json { json.pretty(json.encode(made)) + "\n" } else { report.felling_plan(made) }
     }
   }
@@ -170,6 +186,7 @@ fn main() -> u8 {
 
   options = cli.read<Options>("standing") catch e { return cli.report(e) }
   output = run(options) catch e {
+    if e is BadMonths(bad) { return complain(2, "--closed-months: {bad}") }
     return complain(if e is RefusedEvent(_) { 1 } else { 2 }, "{e}")
   }
 

@@ -6,9 +6,9 @@ import ./samples {
   entry, example_with, los_robles, survey_entry, with_earlier_rules, with_growth, with_planted,
 }
 
-fn expect_plan(file: Str, arguments: Str, expected: CommandResult) {
+fn expect_plan(file: Str, arguments: Str, expected: CommandResult, today: Str = "2027-01-07") {
   scenarios.run(command.main, autostart: false, () => {
-    expect run_command("plan - {arguments} --on 2027-01-07", input: file) == expected
+    expect run_command("plan - {arguments} --on {today}", input: file) == expected
   })
 }
 
@@ -223,5 +223,184 @@ test "the yearly cut has to be positive" with scenarios {
     ran = run_command("plan - --yearly-ha {area}", input: los_robles())
     expect ran.exit_code == 2 and ran.stdout == ""
     expect ran.stderr.contains("--yearly-ha") and ran.stderr.contains("more than 0")
+  })
+}
+
+const closed_winter = """
+  Felling plan from 2027-01-07
+
+  Harvests
+    2027-01-07  Estero  9.25 ha
+    2030-01-07  Cerro   22 ha, waits for room
+    2041-09-01  Loma    30 ha, waits for the season
+
+  Expected regrowth
+    2029-07-15  Ñirre
+    2030-01-07  Alto
+    2030-01-07  Bajo
+    2030-07-07  Estero
+    2033-07-07  Cerro
+    2045-03-01  Loma
+
+  No day found
+    Pampa  64 ha
+
+  """
+
+test "trees that reach felling age in a closed month wait for the season" with scenarios {
+  expect_plan(los_robles(), "Estero Cerro Loma Pampa --closed-months 6,7,8", CommandResult {
+    stdout: closed_winter,
+  })
+}
+
+const asked_in_winter = """
+  Felling plan from 2027-06-15
+
+  Harvests
+    2027-09-01  Estero  9.25 ha, waits for the season
+    2030-09-01  Cerro   22 ha, waits for the season
+
+  Expected regrowth
+    2029-07-15  Ñirre
+    2030-06-15  Alto
+    2030-06-15  Bajo
+    2031-03-01  Estero
+    2034-03-01  Cerro
+
+  No day found
+    none
+
+  """
+
+test "nothing is felled on a closed day asked for, however the months are listed" with scenarios {
+  months = each("8,6,7", "06,07,08", "6,7 --closed-months 8")
+  expect_plan(
+    los_robles(),
+    "Estero Cerro --closed-months {months}",
+    CommandResult { stdout: asked_in_winter },
+    today: "2027-06-15",
+  )
+}
+
+const season_as_json = `{"date":"2027-12-10","harvests":[`
+  + `{"date":"2028-03-01","block":"Estero","area_ha":9.2500,"reason":"season"},`
+  + `{"date":"2041-07-08","block":"Loma","area_ha":30.0000,"reason":"trees"}],"regrowth":[`
+  + `{"date":"2029-07-15","block":"Ñirre"},{"date":"2030-12-10","block":"Alto"},`
+  + `{"date":"2030-12-10","block":"Bajo"},{"date":"2031-09-01","block":"Estero"},`
+  + `{"date":"2045-01-08","block":"Loma"}],"no_day":[]}`
+
+test "closed months run over the new year, and passes still fall in them" with scenarios {
+  expect_plan(
+    los_robles(),
+    "Estero Loma --json --closed-months 12,1,2",
+    CommandResult { stdout: json.pretty(season_as_json) + "\n" },
+    today: "2027-12-10",
+  )
+}
+
+const closed_new_year = """
+  Felling plan from 2027-03-10
+
+  Harvests
+    2027-03-10  Estero  9.25 ha
+    2030-03-10  Cerro   22 ha, waits for room
+    2041-07-08  Loma    30 ha, waits for its trees
+    2048-07-15  Ñirre   12 ha, waits for its trees
+    2049-03-10  Alto    18.5 ha, waits for its trees
+    2050-03-01  Bajo    14 ha, waits for the season
+
+  Expected regrowth
+    2029-07-15  Ñirre
+    2030-03-10  Alto
+    2030-03-10  Bajo
+    2030-09-10  Estero
+    2033-09-10  Cerro
+    2045-01-08  Loma
+    2052-01-15  Ñirre
+    2052-09-10  Alto
+    2053-09-01  Bajo
+
+  No day found
+    Pampa  64 ha
+
+  """
+
+test "a harvest that waits for a new year's cut then waits for the season" with scenarios {
+  expect_plan(
+    los_robles(),
+    "--yearly-ha 30 --closed-months 1,2",
+    CommandResult { stdout: closed_new_year },
+    today: "2027-03-10",
+  )
+}
+
+const winter_plantings = """
+  "blocks": [
+    \{"name": "Alto", "area_ha": 18.5, "standard": "radiata", "neighbors": [],
+      "planted": "2005-05-31"},
+    \{"name": "Bajo", "area_ha": 14, "standard": "radiata", "neighbors": [],
+      "planted": "2004-07-01"},
+    \{"name": "Cerro", "area_ha": 22, "standard": "radiata", "neighbors": [],
+      "planted": "2005-09-01"},
+    \{"name": "Loma", "area_ha": 30, "standard": "radiata", "neighbors": ["Vega"],
+      "planted": "2005-06-01"},
+    \{"name": "Vega", "area_ha": 25, "standard": "radiata", "neighbors": [],
+      "planted": "2005-07-20"}
+  ],
+  "history": [\{"date": "2027-07-12", "block": "Bajo", "event": "harvest"}]}
+  """
+
+const entered_in_winter = """
+  Felling plan from 2027-01-07
+
+  Harvests
+    2027-05-31  Alto   18.5 ha, waits for its trees
+    2027-07-12  Bajo   14 ha, already entered
+    2027-09-01  Cerro  22 ha, waits for its trees
+    2027-09-01  Loma   30 ha, waits for the season
+    2031-03-01  Vega   25 ha, waits for room
+
+  Expected regrowth
+    2030-11-30  Alto
+    2031-01-12  Bajo
+    2031-03-01  Cerro
+    2031-03-01  Loma
+    2034-09-01  Vega
+
+  No day found
+    none
+
+  """
+
+test "an entered harvest keeps its closed day, and a moved one holds its neighbor" with scenarios {
+  (rules, _) = los_robles().cut_text(`"blocks":`)
+  expect_plan(rules + winter_plantings, "--closed-months 6,7,8", CommandResult {
+    stdout: entered_in_winter,
+  })
+}
+
+test "closed months have to be one to eleven different months' numbers" with scenarios {
+  (months, problem) = each(
+    ("", "no month is given"),
+    ("6,13", `"13" isn't a month's number, from 1 to 12`),
+    ("0", `"0" isn't a month's number, from 1 to 12`),
+    ("-6", `"-6" isn't a month's number, from 1 to 12`),
+    ("6-8", `"6-8" isn't a month's number, from 1 to 12`),
+    ("june", `"june" isn't a month's number, from 1 to 12`),
+    ("6, 7", `" 7" isn't a month's number, from 1 to 12`),
+    ("6,", `"" isn't a month's number, from 1 to 12`),
+    ("18446744073709551622", `"18446744073709551622" isn't a month's number, from 1 to 12`),
+    ("6,7,6", "month 6 is given twice"),
+    ("6,06", "month 6 is given twice"),
+    ("1,2,3,4,5,6,7,8,9,10,11,12", "at least one month has to stay open"),
+  )
+  expect_plan(los_robles(), "--closed-months '{months}'", bad_input("--closed-months: {problem}"))
+}
+
+test "only plan takes closed months" with scenarios {
+  arguments = each("report -", "check - Estero")
+  scenarios.run(command.main, autostart: false, () => {
+    expect run_command("{arguments} --closed-months 6", input: los_robles())
+      == bad_input("unknown option --closed-months (see --help)")
   })
 }

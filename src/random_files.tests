@@ -9,7 +9,7 @@ import ./land { Area, Listing }
 import ./main as command
 import ./model { Model, months_after, random_day, random_limit, random_model, random_standard }
 import ./plan { Plan }
-import ./plan_model { Case, random_case }
+import ./plan_model { Case, random_case, random_closed_months }
 import ./regrowth { Action, Meters, Standard, Survey }
 import ./report
 import ./samples { with_planted }
@@ -211,13 +211,17 @@ fn file_to_plan(given: Case) -> Text {
 }
 
 test "plan prints the model's plan, which check and report then accept" (seed: u64) with scenarios {
-  var rng = random.new(seed)
-  given = random_case(edit rng)
+  var rng = random.new(seed), given = random_case(edit rng), closed = ""
+  if each(false, true) {
+    given.request.closed_months = random_closed_months(edit rng)
+    closed = "--closed-months " + given.request.closed_months.map(month => "{month}").join(",")
+  }
+
   (file, today) = (file_to_plan(given), given.request.date)
   yearly = if given.request.yearly_ha is some(most) { "--yearly-ha {most}" } else { "" }
   scenarios.run(command.main, autostart: false, () => {
     ran = run_command(
-      "plan - {given.request.blocks.join(" ")} {yearly} --json --on {today}",
+      "plan - {given.request.blocks.join(" ")} {yearly} {closed} --json --on {today}",
       input: file,
     )
     expected = given.expected_plan() catch refused {

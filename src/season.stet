@@ -9,3 +9,33 @@ pub type ClosedMonths = List<Month> where it.size < 12 and Set.of(it).size == it
 pub fn new_month_after(day: Date) -> Date {
   Date.of(day.year, day.month + 1, 1) else Date.of(day.year + 1, 1, 1) else last_day
 }
+
+pub type BadMonths = empty | not_a_month(Text) | repeated(Month) | all_twelve
+
+BadMonths is Shown {
+  fn text(self) -> Text {
+    match self {
+      :empty => "no month is given"
+      :not_a_month(word) => "\"{word}\" isn't a month's number, from 1 to 12"
+      :repeated(month) => "month {month} is given twice"
+      :all_twelve => "at least one month has to stay open"
+    }
+  }
+}
+
+// Reads a list such as "6,7,8".
+pub fn parse(list: Str) -> ClosedMonths fails BadMonths {
+  if list.is_empty() { fail :empty }
+
+  var months = List<Month>()
+  for word in list.split(',') {
+    month = parse_month(word) else fail :not_a_month(word)
+    if months.has(month) { fail :repeated(month) }
+    months.push(month)
+  }
+
+  if months.size >= 12 { fail :all_twelve }
+  months
+}
+
+fn parse_month(word: Str) -> Month? { Month.of(try word.parse_digits(10)) }
