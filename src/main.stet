@@ -133,6 +133,11 @@ fn run(options: Options) -> Text {
   claim before try_felling(_, _, day) { options.on is none or options.on == day }
   claim before make_plan(_, request) { options.on is none or options.on == request.date }
 
+  // The plan is asked to keep out of the months that were read from --closed-months.
+  claim before make_plan(_, request) {
+    options.command is :plan(_, _, asked) and request.closed_months == asked.closed()
+  }
+
   // The lists are those of the loaded estate for `report`, and those of the trial for `check`.
   claim before standing.of(listed, day) {
     match options.command {

@@ -70,12 +70,24 @@ pub fn of(
       and are_allowed(land, limit, by_date(history + harvests(result.first_blocks(), request.date)))
   }
 
+  // No harvest is in a closed month, unless the history already has it on that day.
+  claim if succeeds {
+    every one in result.harvests { keeps_season(request, history, one.block, one.date) }
+  }
+
   named = ids_of(land, request.blocks)
   var schedule =
     Schedule(land, limit, history, crops, request.date, request.yearly_ha, request.closed_months)
   entered = first_harvests_after(history, request.date)
   var outcomes = Map<BlockId, Placed?>()
   for id in if named.is_empty() { by_felling_age(schedule) } else { named } {
+    invariant every done, outcome in outcomes {
+      0 <= done < land.blocks.size
+        and if outcome is some(placed) {
+          keeps_season(request, history, land.blocks[done].name, placed.date)
+        }
+    }
+
     outcomes[id] = if entered.get(land.blocks[id].name) is some(date) {
       Placed { date, reason: :entered, passes_on: none }
     } else {
@@ -86,6 +98,16 @@ pub fn of(
   plan = lists(schedule, outcomes)
   plan.verify(land, limit, history) catch e { panic("a plan can always be entered, but {e}") }
   plan
+}
+
+spec fn keeps_season(request: Request, history: [Event], block: Text, date: Date) -> Bool {
+  not request.closed_months.has(date.month) or has_harvest(history, block, date)
+}
+
+spec fn has_harvest(history: [Event], block: Text, date: Date) -> Bool {
+  any event in history {
+    event.action is :harvest and event.block == block and event.date == date
+  }
 }
 
 spec fn are_right(land: Land, names: [Text]) -> Bool {
@@ -116,6 +138,8 @@ fn by_felling_age(schedule: Schedule) -> List<BlockId> {
 }
 
 fn first_harvests_after(history: [Event], today: Date) -> Map<Text, Date> {
+  claim every block, date in result { has_harvest(history, block, date) }
+
   var firsts = Map<Text, Date>()
   for event in history {
     if event.action is :harvest and event.date > today {
@@ -126,8 +150,17 @@ fn first_harvests_after(history: [Event], today: Date) -> Map<Text, Date> {
   firsts
 }
 
+spec fn Harvest.is_among(self, land: Land, outcomes: Map<BlockId, Placed?>) -> Bool {
+  any id, block in land.blocks {
+    block.name == @block and outcomes.get(id) is some(some(placed)) and placed.date == @date
+  }
+}
+
 // `outcomes` has the blocks that were asked about, with none for those that have no day.
 fn lists(schedule: Schedule, outcomes: Map<BlockId, Placed?>) -> Plan {
+  claim result.date == schedule.today
+  claim every one in result.harvests { one.is_among(schedule.land, outcomes) }
+
   var plan = Plan { date: schedule.today, harvests: [], regrowth: [], no_day: [] }
   for id, one in schedule.land.blocks {
     (block, area_ha) = (one.name, one.area)

@@ -196,6 +196,7 @@ fn Schedule.earliest_day(self, id: BlockId) -> Date? {
     @stands[id].has_trees_on(day)
       and day < last_day
       and @cut.has_left(day.year, @land.blocks[id].area)
+      and not @closed_months.has(day.month)
   }
 
   var day = @stands[id].ready_on()
@@ -249,6 +250,8 @@ pub fn Schedule.place(edit self, id: BlockId) -> Placed? {
   claim if result is some(placed) {
     placed.date >= @today and @stands[id].has_trees_on(placed.date)
   }
+
+  claim if result is some(placed) { not @closed_months.has(placed.date.month) }
 
   // The harvest counts toward its own year, which stays within the yearly cut.
   claim @cut.most == old @cut.most and every year: Year {

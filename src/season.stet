@@ -3,7 +3,8 @@ import time { Date, Month }
 import ./timeline { last_day }
 
 // They're closed in every year, and can be in any order.
-pub type ClosedMonths = List<Month> where it.size < 12 and Set.of(it).size == it.size
+pub type ClosedMonths = List<Month>
+  where it.size < 12 and every at, month in it { not it[..at].has(month) }
 
 // The first day of the next month, or else the calendar's last day.
 pub fn new_month_after(day: Date) -> Date {
@@ -25,6 +26,12 @@ BadMonths is Shown {
 
 // Reads a list such as "6,7,8".
 pub fn parse(list: Str) -> ClosedMonths fails BadMonths {
+  // It closes just the months that are listed.
+  spec words = list.split(',').remaining()
+  claim if succeeds {
+    result.size == words.size and every at, month in result { words[at].parse_digits(10) == month }
+  }
+
   if list.is_empty() { fail :empty }
 
   var months = List<Month>()
