@@ -311,6 +311,7 @@ proof fn one_more_is_felled(land: Land, past: [Event], others: [Text], name: Tex
   spec after = before + [Event { date, block: name, action: :harvest }]
   claim covers_after(land, after) == covers_if_felled(land, past, others + [name], date)
 
+  // The two lists agree block by block.
   prove every id, block in land.blocks {
     cover_after(block, after) == covers_if_felled(land, past, others + [name], date)[id]
   }
@@ -334,6 +335,7 @@ proof fn one_more_fits(
   after = covers_if_felled(land, past, others + [name], date)
   openings.fits_with_less_open(land, before, after, limit.on(date))
   if others_fit and last_is_allowed and land.find(name) is some(id) {
+    // A block that was named earlier would be open, so its harvest wouldn't be allowed.
     prove not others.has(name)
     prove every other in 0..after.size { other == id or after[other] == before[other] }
     harvest_keeps_others_fitting(land, before, after, name, limit.on(date))
