@@ -41,6 +41,12 @@ plan $(awk 'BEGIN { for (i = 1999; i >= 0; i--) print "b" i }')
 plan --yearly-ha 1
 grep -q '^  4027-01-01 .* waits for the yearly cut$' out
 
+# With one open month, every harvest is in it, whether room or the yearly cut is what's scarce.
+for yearly in 2000 1; do
+  plan --yearly-ha $yearly --closed-months 1,2,3,4,5,6,7,8,9,10,12
+  test "$(grep -c '^  [0-9]*-11-.* 1 ha' out)" = 2000
+done
+
 # The whole estate is one opening.
 estate 2000 45 0
 plan
