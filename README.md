@@ -120,7 +120,7 @@ When a rule changes, put the new one at the top and move the old one to `earlier
   unknown standard in `growth`.
 
 ## Planning
-    plan FILE [BLOCKS...] [--on DATE] [--yearly-ha AREA] [--json]
+    plan FILE [BLOCKS...] [--on DATE] [--yearly-ha AREA] [--closed-months 6,7,8] [--json]
 
 A block's *base day* is the day asked for, or its last event's if that's later. Once it has been
 cleared, its trees date from the first planting, or survey of enough stems, since it was last bare.
@@ -140,6 +140,12 @@ the earliest day with all of these. Its reason is the first that failed on the d
 | `trees` | The base day has come, the block is standing, and its trees have reached felling age. Undated trees have |
 | `room` | Entered last that day, the harvest fits, and those already placed still do. A block stands from the start of the day that it's expected to pass. But the file's harvests have to fit even if no expected regrowth comes, so one that's entered far ahead can hold its neighbors until then |
 | `yearly_cut` | That calendar year's harvests, entered and placed, total at most `--yearly-ha` |
+| `season` | Its month isn't one of `--closed-months` |
+
+`--closed-months` takes one to eleven different months, as numbers from 1 to 12 in any order, and
+closes them in every year. A harvest that would fall in one moves to the first day of the next open
+month. If that day lacks room or yearly cut, it waits longer, and may get no day. Its regrowth counts
+from its new day. Entered harvests keep their days, and plantings and passes may fall in any month.
 
 When a block passes on the day that a neighbor is felled, list the survey first.
 
@@ -187,6 +193,8 @@ fn felling_days(file: [u8], today: Date) -> List<Date> {
   made.harvests.map(harvest => harvest.date)
 }
 ```
+To close months, add `closed_months: [6, 7, 8]` to the request. Its type rules out a repeated month,
+or all twelve. `season.parse("6,7,8")` reads a list that someone typed, or fails with what's wrong.
 
 | Module in src/ | Its job |
 |-|-|
@@ -198,6 +206,7 @@ fn felling_days(file: [u8], today: Date) -> List<Date> {
 | standing | The lists for one day |
 | growth | One block's trees: their date, their expected pass and their felling age |
 | forecast, yearly_cut | When each block will be open, and how much each year has left |
+| season | The closed months, and reading a list of them |
 | schedule | The earliest day for one block after another |
 | plan | `of` for a whole plan |
 | records, report | Reading the file, and writing the lists as text |
@@ -275,10 +284,12 @@ These are proved for every call that returns.
   expected to be standing, and its trees have reached felling age.
 - Each harvest, entered or placed, counts toward its own year's cut, and placing a block never takes
   a year over it.
-- No earlier day had trees, room and enough of the yearly cut, and no day at all if the block gets
-  none. Room here is judged by the schedule's forecast of when each block is open. That the forecast
-  follows the history and the harvests placed so far is only tested. So are the expected dates, and
-  that each block's base day and trees are worked out from just its own events.
+- No harvest of a plan is in a closed month, unless the history has that block's harvest on that day.
+- No earlier day outside the closed months had trees, room and enough of the yearly cut, and no such
+  day at all if the block gets none. Room here is judged by the schedule's forecast of when each
+  block is open. That the forecast follows the history and the harvests placed so far is only tested.
+  So are the expected dates, and that each block's base day and trees are worked out from just its
+  own events.
 
 Two rules are checked on every call, by the proved rules above, and the program would panic sooner
 than give a plan that broke one:
@@ -290,6 +301,8 @@ than give a plan that broke one:
 - `report`'s estate is the replay of the whole history that the reader returned. `check` only writes
   an approval for blocks that passed their trial together against that whole history.
 - `plan`'s answer is the library's plan for the whole history and the crops that the reader returned.
+- A list of months that's accepted closes just those that it names. Which lists are refused, and
+  that each `--closed-months` reaches that list, are only tested.
 - It uses the day given by `--on`. It works out the lists from that estate for `report`, and from the
   trial's outcome for `check`.
 - Once its arguments are read, `check` exits with 0 only if it approved just the named blocks.
@@ -309,8 +322,8 @@ rest is only tested:
 A slow, separate model checks the whole standing and each refusal on random estates of up to eight
 blocks, with up to four changes of rule: after each event, after a replay of a shuffled history,
 after a trial of several harvests, and through `report` and `check` from a random file. A second
-model plans such estates by trying every day in turn. The library's plan and the command's have to
-equal it.
+model plans such estates by trying every day in turn, with and without closed months. The library's
+plan and the command's have to equal it.
 
 It's proved that no input to the command can make an index or a sum in this project's code go out of
 range. That doesn't cover Stet's own libraries, running out of memory, or six checks at run time: that
@@ -322,7 +335,9 @@ A report on 200,000 blocks and 100,000 events took 0.2 s and 140 MB, or about 0.
 100,000 standards and as many earlier rules. `check` takes about as long.
 
 A plan of 2,000 blocks took under 0.1 s with openings of a few blocks, and up to 5 s with openings of
-hundreds and the blocks named in a random order. One of 200,000 blocks with small openings took 1 s.
+hundreds and the blocks named in a random order. One of 200,000 blocks in a row, with small openings,
+took 1 s. A square grid with scattered planting dates is slower: 2 s for 20,000 blocks, and 15 s for
+50,000. Closing three months changed little, and closing eleven took up to four times as long.
 
 The program is meant for estates where no opening holds thousands of blocks, though it doesn't refuse
 one. Each harvest walks the opening that it joins, so 100,000 harvests took 0.2 s in openings of about
