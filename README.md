@@ -232,11 +232,13 @@ These are proved for every call that returns.
 **One event,** by the limit and the standard of its own day
 - After a harvest, the connected open ground around the block is within the limit, with each block's
   area counted once.
-- The harvest of a standing block that fits is always accepted, and so is any fire or loss. The
-  exceptions are an event that's dated before one that's already recorded, and a deadline after the
-  year 9999. With the same exceptions, an open block takes any salvage, any planting, any survey of
-  too few stems, and any other survey that's dated after its latest clearing. A standing block takes
-  just the surveys that find a stem and reach the minimum height, and no planting or salvage.
+- An event is refused if it's dated before one that's already recorded, or would set a deadline after
+  the year 9999. Otherwise:
+  - The harvest of a standing block that fits is always accepted, and so is any fire or loss.
+  - An open block takes any salvage, any planting, any survey of too few stems, and any other survey
+    that's dated after its latest clearing.
+  - A standing block takes just the surveys that find a stem and reach the minimum height, and no
+    planting or salvage.
 - A harvest, a fire or a loss leaves its block open. A survey that reaches both minimums, dated after
   the latest clearing, closes it, and nothing else does.
 - A salvage, or a survey of a standing block, leaves the block just as it was.
@@ -278,21 +280,27 @@ These are proved for every call that returns.
 **A plan**
 - Given each block's crop, it fails just when a name is unknown or repeated, or an event is refused.
   The event that it names is the first refused one.
+- No harvest of a plan is in a closed month, unless the history has that block's harvest on that day.
+
+**The steps of a plan**
 - A planting, or a survey of enough stems, dates a bare block's trees, and they keep that date until
   it's bare again. No block is expected to pass on or before its base day.
 - When a block is placed, its day isn't before the day asked for. By then its base day has come, it's
   expected to be standing, and its trees have reached felling age.
 - Each harvest, entered or placed, counts toward its own year's cut, and placing a block never takes
   a year over it.
-- No harvest of a plan is in a closed month, unless the history has that block's harvest on that day.
-- No earlier day outside the closed months had trees, room and enough of the yearly cut, and no such
-  day at all if the block gets none. Room here is judged by the schedule's forecast of when each
-  block is open. That the forecast follows the history and the harvests placed so far is only tested.
-  So are the expected dates, and that each block's base day and trees are worked out from just its
-  own events.
+- No earlier day outside the closed months had trees, room and enough of the yearly cut. If the block
+  gets no day, none had.
 
-Two rules are checked on every call, by the proved rules above, and the program would panic sooner
-than give a plan that broke one:
+Those four are proved of each step, for the figures that it's given, and not of the finished plan.
+It's only tested that the steps are given the right figures:
+- the yearly cut that was asked for
+- each block's own growth, `planted` date and events
+- the expected dates of plantings and passes
+- the forecast of when each block is open, by which room is judged
+
+Two rules are checked on every call, against the finished plan. The program would panic sooner than
+give a plan that broke one:
 - With passing surveys on the expected days, the plan's harvests can all be entered, and no day's
   replay is refused.
 - `check` approves, together, the harvests of the day asked for.
@@ -306,16 +314,19 @@ than give a plan that broke one:
 - It uses the day given by `--on`. It works out the lists from that estate for `report`, and from the
   trial's outcome for `check`.
 - Once its arguments are read, `check` exits with 0 only if it approved just the named blocks.
+  Asking for help, with `-h` or `--help`, also exits with 0, and checks nothing.
 
 The proofs start from the decoded JSON, and stop at the lists, before they're printed. The
 rest is only tested:
 - reading the arguments, and finding today's date
+- that `plan` hands the named blocks and `--yearly-ha` to the library
 - reading and decoding the file, which other files the reader refuses, and that it adds no border
 - that the command prints the library's lists, the text and JSON themselves, and which failure has
   which exit code
 - that a replay or a trial passes on an event's reason for refusal unchanged, and how that's worded
 - that blocks are listed in the forester's order, as are tasks that are due on the same day
-- a plan's order of placing, its reasons, the entered harvests that it keeps, and its three lists
+- a plan's order of placing, its reasons, the entered harvests that it keeps, and its three lists,
+  including that no block is left out
 - that a plan passes its two checks, and that the harvests which they try are the ones it lists
 - the warning of a later fire, loss or survey
 
