@@ -78,3 +78,64 @@ standard and growth are those of Los Robles, and the day is 2027-01-07.
 - Grids of 2,000 to 50,000 blocks for `plan`, some with large burns or entered harvests, and one of
   200,000 for `report`.
 - A caller of the library that enters a plan and replays it, and records repeated and late events.
+
+## 2027-01-08, at 25e4a81
+No new bug: I saw no wrong answer and no panic. The code is as it was for the review above, so its
+slow plan is still open.
+
+### A second input for whoever fixes the slow plan
+Entered harvests also slow a plan of just 2,000 blocks, if openings can hold hundreds. This one took
+19 s, where README.md's longest time for that size is 5 s. It's still seconds, so I don't count it as
+another bug. Use the script above, with these lines before its `print`:
+
+```python
+import random
+r, w = random.Random(1), 45
+f["opening_limit_ha"] = 1800
+f["blocks"] = [{"name": f"b{i}", "area_ha": 2, "standard": "radiata",
+  "neighbors": [f"b{i-1}"] * (i % w > 0) + [f"b{i-w}"] * (i >= w)} for i in range(2000)]
+f["history"] = [{"date": f"{r.randint(2028, 2032)}-{r.randint(1, 12):02}-{r.randint(1, 28):02}",
+  "block": f"b{i}", "event": "harvest"} for i in r.sample(range(2000), 400)]
+```
+
+### For the owner to decide
+These break no written rule, but each could hurt a user. The first four err toward felling too much.
+A, B, the rules and the day are as above, and the numbers go on from that list.
+
+10. **Giving a block another standard rewrites its past.** A was felled on 2022-02-01, and failed its
+    survey of 2024 with 700 stems at 1.6 m. Give it a standard that asks for 600, as when it's to be
+    replanted with another species. It now "passed its survey on 2024-05-01", its overdue replanting
+    vanishes, and `check B` approves. Areas have no dates either: remeasuring Loma as 50.5 ha stops
+    `report` and `check` over its harvest of 2019. Should such changes be dated, as the rules' are?
+11. **What's entered ahead becomes fact once its day comes.** A is felled on 2027-01-07, and its
+    expected pass is entered for 2030-07-07, as point 6 would need. From that day the report says that
+    A passed, and `check B` approves with no warning, though nobody has measured it. Likewise, a
+    planned planting that was never done keeps its replanting off the overdue list.
+12. **A plan counts on a long-overdue survey passing tomorrow.** A was felled and planted in 2015, and
+    never surveyed. `plan B` gives 2027-01-08, and doesn't say that A's survey is ten years late.
+13. **Plans for different blocks know nothing of each other.** `plan A` and `plan B` each give
+    2027-01-07, and together they'd open 60 ha. README.md warns of this only for `report`'s list.
+14. **A stand that was thinned before any pass counts as bare ground.** A was felled and planted in
+    2003, and its first survey on file, in 2026, finds 450 stems at 28 m. It's told to "replant by
+    2005-02-01" and holds B back. Its own harvest is refused as "already open", and planned for 2049.
+15. **"No day found" gives no reason.** `--yearly-ha 1.000`, which is a thousand as Chileans write it,
+    is read as 1 ha. A and B get no day, and the plan doesn't show the yearly cut that it used.
+
+### What I tried
+- 300 random estates of 15 to 80 blocks, with three standards and up to five changes of rule. Each was
+  planned again about once a year for 30 years, with part of each plan entered, along with fires,
+  losses and failed surveys. Some ran through 2100, or into the calendar's last years. In those
+  9,000 plans:
+  - The printed `report` and `plan` said just what their JSON did, and `check`'s refusals for size gave
+    the report's area, limit and neighbors.
+  - Every plan could be entered, listed each block that was asked about once, and kept to the yearly
+    cut and the closed months.
+  - Shuffling the file's blocks, or dropping the last names, changed no named block's day or reason.
+- Block names that look like options, commands, numbers or lists, or that hold control characters.
+  Misspelled options, odd ways to write `--yearly-ha`, and nulls or wrong types in the file.
+- About 220 plans of 2,000 blocks, with large openings, burns and up to 1,000 entered harvests. None
+  took over 24 s. A block with 50,000 neighbors took under 1 s, and 50,000 blocks that are each over
+  the yearly cut took 2.4 s.
+- A caller of the library that saves a plan and a standing as JSON and reads them back, and that plans
+  again over an entered plan. `Schedule.place` gives a block the same harvest twice if it's called
+  twice, which its comment forbids and `plan.of` never does.
