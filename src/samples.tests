@@ -76,3 +76,27 @@ pub fn survey_entry(date: Str, block: Str, stems: Int, height: F64) -> Text {
 pub fn example_with(entries: [Text]) -> Text {
   los_robles().replace("\n  ]\n}", ", {entries.join(", ")}]}")
 }
+
+pub const eucalyptus_entry = `"eucalyptus": {"replant_within_months": 12, `
+  + `"survey_within_months": 6, "min_stems_per_ha": 600, "min_height_m": 1.5}`
+
+// A file with the example's rules and growth, and also a standard for eucalyptus.
+pub fn estate_of(blocks: [Text], history: [Text] = []) -> Text {
+  example = los_robles().replace(`"standards": {`, `"standards": {` + eucalyptus_entry + ",")
+  (rules, _) = example.cut_text(`"blocks":`)
+  "{rules}\"blocks\": [{blocks.join(", ")}], \"history\": [{history.join(", ")}]}"
+}
+
+// A block as the file has it. The neighbors' names have spaces between them.
+pub fn block_of(name: Str, area: Area, standard: Str, neighbors: Str = "") -> Text {
+  "\{\"name\": \"{name}\", \"area_ha\": {area}, \"standard\": \"{standard}\", "
+    + "\"neighbors\": [{neighbors.words().map(word => "\"{word}\"").join(", ")}]}"
+}
+
+// Each entry is a last day and a standard's name.
+pub fn with_earlier_standards(file: Str, name: Str, entries: [(Text, Text)]) -> Text {
+  list =
+    entries.map(((until, standard)) => "\{\"until\": \"{until}\", \"standard\": \"{standard}\"}")
+  named = "\"name\": \"{name}\""
+  file.replace(named, "{named}, \"earlier_standards\": [{list.join(", ")}]")
+}
