@@ -1,7 +1,7 @@
 // The map of an estate: its blocks, their areas and which of them touch. No event changes it.
 import unicode
 import ./regrowth { Standard }
-import ./timeline { Timeline }
+import ./timeline { Period, Timeline }
 
 part proofs/land
 
@@ -14,7 +14,13 @@ pub fn area_text(area: Hectares) -> Text { "{area.text().without_trailing_zeros(
 pub type BlockId = Int
 
 // A block as the forester describes it. It's enough for one of two neighbors to name the other.
-pub data Listing { name: Text, area: Area, standard: Timeline<Standard>, neighbors: List<Text> }
+pub data Listing {
+  name: Text,
+  area: Area,
+  standard: Timeline<Standard>,
+  neighbors: List<Text>,
+  earlier_standards: List<Period<Timeline<Standard>>> = [],  // In any order.
+}
 
 pub data Block { name: Text, area: Area, standard: Timeline<Standard> }
 

@@ -16,18 +16,23 @@ pub fn rule_on<T: Plain>(rules: Timeline<T>, date: Date) -> T {
   unexpired.min_by(period => period.until)?.rule else rules.latest
 }
 
+pub fn standard_on(block: Listing, date: Date) -> Standard {
+  unexpired = block.earlier_standards.filter(period => period.until >= date)
+  rule_on(unexpired.min_by(period => period.until)?.rule else block.standard, date)
+}
+
 pub fn is_clearing(event: Event) -> Bool { event.action is :harvest | :fire | :loss }
 
 pub fn leaves_trees(event: Event, block: Listing) -> Bool {
   event.action is :planting
     or (event.action is :survey(survey)
-      and survey.stems_per_ha >= rule_on(block.standard, event.date).min_stems_per_ha)
+      and survey.stems_per_ha >= standard_on(block, event.date).min_stems_per_ha)
 }
 
 fn finds_tall_trees(event: Event, block: Listing) -> Bool {
   event.action is :survey(survey)
     and survey.stems_per_ha > 0
-    and survey.height_m >= rule_on(block.standard, event.date).min_height_m
+    and survey.height_m >= standard_on(block, event.date).min_height_m
 }
 
 fn passes(event: Event, block: Listing) -> Bool {
@@ -112,18 +117,12 @@ pub fn Model.work(self, block: Listing) -> Work {
   if growth.is_empty() {
     return Work {
       job: :replant,
-      due: months_after(
-        spell[0].date,
-        rule_on(block.standard, spell[0].date).replant_within_months,
-      ),
+      due: months_after(spell[0].date, standard_on(block, spell[0].date).replant_within_months),
     }
   }
 
   since = growth.last_where(event => event.action is :survey(_))?.date else growth[0].date
-  Work {
-    job: :survey,
-    due: months_after(since, rule_on(block.standard, since).survey_within_months),
-  }
+  Work { job: :survey, due: months_after(since, standard_on(block, since).survey_within_months) }
 }
 
 pub fn Model.standing(self, date: Date) -> Standing {
@@ -183,6 +182,14 @@ pub fn random_model(edit rng: random.Rng, max_rule_changes: Int = 4) -> Model {
       standard: Timeline(if rng.below(2) == 0 { radiata } else { hasty }, earlier),
       neighbors: others.map(other => "B{other}"),
     })
+  }
+
+  // A block used to have other blocks' standards. It often changes on a day that the rules do.
+  standards = blocks.map(block => block.standard)
+  for edit block in blocks {
+    days = ends + List.filled_by(max_rule_changes, _ => random_day(edit rng))
+    block.earlier_standards = Set.of(days.filter(_ => rng.below(4) == 0))
+      .map(until => Period { until, rule: standards[rng.below(standards.size)] })
   }
 
   earlier_limits = ends.map(until => Period { until, rule: random_limit(edit rng) })

@@ -5,7 +5,9 @@ import time { Date, Month }
 import ./estate { Event, RefusedEvent, replay }
 import ./growth { Crop, Growth }
 import ./land { Area, BlockId, Hectares, Land }
-import ./model { Model, is_clearing, leaves_trees, months_after, random_day, random_model, rule_on }
+import ./model {
+  Model, is_clearing, leaves_trees, months_after, random_day, random_model, standard_on,
+}
 import ./plan { Harvest, NoDay, Pass, Plan, Request }
 import ./regrowth { Survey }
 import ./samples { day }
@@ -61,14 +63,14 @@ fn Case.outlook(self, whole: Model, id: BlockId) -> Outlook {
 data Draft { given: Case, land: Land, surveys: List<Event> = [], placed: List<Event> = [] }
 
 fn Draft.survey(self, id: BlockId, date: Date) -> Event {
-  standard = rule_on(@given.start.blocks[id].standard, date)
+  standard = standard_on(@given.start.blocks[id], date)
   found = Survey { stems_per_ha: standard.min_stems_per_ha, height_m: standard.min_height_m }
   Event { date, block: @given.start.blocks[id].name, action: :survey(found) }
 }
 
 fn Draft.fell(edit self, id: BlockId, date: Date) {
   (block, growth) = (@given.start.blocks[id], @given.crops[id].growth)
-  wait = min(growth.planting_after_months, rule_on(block.standard, date).replant_within_months)
+  wait = min(growth.planting_after_months, standard_on(block, date).replant_within_months)
   @placed.push(Event { date, block: block.name, action: :harvest })
   @surveys.push(@survey(id, months_after(months_after(date, wait), growth.regrowth_months)))
 }

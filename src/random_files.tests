@@ -7,14 +7,16 @@ import server/scenarios { CommandResult, run_command }
 import ./estate { Event }
 import ./land { Area, Listing }
 import ./main as command
-import ./model { Model, months_after, random_day, random_limit, random_model, random_standard }
+import ./model {
+  Model, months_after, random_day, random_limit, random_model, random_standard, standard_on,
+}
 import ./plan { Plan }
 import ./plan_model { Case, random_case, random_closed_months }
 import ./regrowth { Action, Meters, Standard, Survey }
 import ./report
 import ./samples { with_planted }
 import ./standing { Standing }
-import ./timeline { Timeline }
+import ./timeline { Period, Timeline }
 
 // Each block has a standard of its own, which shares its name.
 fn standard_entry(name: Str, standard: Standard) -> Text {
@@ -28,10 +30,16 @@ fn standard_entry(name: Str, standard: Standard) -> Text {
     """
 }
 
-fn block_entry(block: Listing) -> Text {
+fn block_entry(start: Model, block: Listing) -> Text {
+  earlier = block.earlier_standards.map(period => {
+    owner = start.blocks.first_where(other => other.standard == period.rule)
+      else panic("an earlier standard is some block's own")
+    "\{\"until\": \"{period.until}\", \"standard\": \"{owner.name}\"}"
+  })
+
   """
     \{"name": "{block.name}", "area_ha": {block.area}, "standard": "{block.name}",
-      "neighbors": {json.encode(block.neighbors)}}
+      "earlier_standards": [{earlier.join(",")}], "neighbors": {json.encode(block.neighbors)}}
     """
 }
 
@@ -77,7 +85,7 @@ fn file_for(start: Model, history: [Text], more_rules: [Text] = []) -> Text {
     \{
       {latest_rules(start)},
       "earlier_rules": [{(earlier_entries(start) + more_rules).join(",")}],
-      "blocks": [{start.blocks.map(block_entry).join(",")}],
+      "blocks": [{start.blocks.map(block => block_entry(start, block)).join(",")}],
       "history": [{history.join(",")}]
     }
     """
@@ -154,7 +162,7 @@ test "salvage, thinning and calling a fire a loss change no report" (seed: u64) 
   for block in start.blocks {
     thinned = Survey {
       stems_per_ha: 1 + 400 * rng.below(4),
-      height_m: block.standard.on(today).min_height_m + Meters.units(500 * rng.below(3)),
+      height_m: standard_on(block, today).min_height_m + Meters.units(500 * rng.below(3)),
     }
 
     is_open = expected.openings.any(opening => opening.blocks.has(block.name))
@@ -189,6 +197,33 @@ test "new rules open no block, close none and move no due date" (seed: u64) with
     after = reported_standing(file, next_day)
     expect before == now.standing(last_day)
     expect after.opening_limit_ha == changed.limit.latest and after.openings == before.openings
+    expect after.overdue + after.upcoming == before.overdue + before.upcoming
+  })
+}
+
+test "a new standard opens no block, closes none and moves no due date" (seed: u64) with scenarios {
+  var rng = random.new(seed)
+  start = random_model(edit rng)
+  last_day = random_day(edit rng)
+  next_day = last_day.plus_days(1) else panic("the test stays inside the calendar")
+  now = start.replayed(start.random_history(edit rng), last_day) catch _ { start }
+
+  // Each block takes the next one's standard, and keeps what it had so far in its list.
+  var changed = copy start
+  for id, block in start.blocks {
+    unexpired = block.earlier_standards.filter(period => period.until >= last_day)
+    outgoing = unexpired.min_by(period => period.until)?.rule else block.standard
+    changed.blocks[id].standard = start.blocks[(id + 1) % start.blocks.size].standard
+    changed.blocks[id].earlier_standards = block.earlier_standards.filter(
+      period => period.until < last_day
+    ) + [Period { until: last_day, rule: outgoing }]
+  }
+
+  file = file_for(changed, now.events.map(event_entry))
+  scenarios.run(command.main, autostart: false, () => {
+    before = reported_standing(file, last_day)
+    after = reported_standing(file, next_day)
+    expect before == now.standing(last_day) and after.openings == before.openings
     expect after.overdue + after.upcoming == before.overdue + before.upcoming
   })
 }
