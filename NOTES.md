@@ -14,7 +14,7 @@
 8. The map has every border that was listed, and no other.
 9. Every event up to the day asked for counts, once and in order of date. None is skipped.
 10. Several blocks are approved together just when the whole file, to its last event, would be accepted with their harvests entered last on that day. So they're standing, and all fit once felled.
-11. When one set of rules gives way to the next, that opens no block, closes none and moves no due date.
+11. When one set of rules, or a block's standard, gives way to the next, that opens no block, closes none and moves no due date.
 12. Harvests that `check` approves can be entered in the file, and no day's report is then refused.
 13. With passing surveys entered on the expected days, a plan's harvests can all be entered, and no day's report is refused.
 14. No block of a plan could have had an earlier day outside the closed months, given those placed before it.
@@ -42,6 +42,7 @@
 - A block that's larger than the limit is listed apart, and blames no neighbor.
 - A name has to be typed exactly as in its block's entry. A blank or repeated block name, an unknown neighbor or standard, and a block that names itself as a neighbor are refused.
 - Two blocks' names count as repeated if they differ only in extra spaces, in the kind of space, in invisible characters or in how an accent was typed. A different case or accent makes a different name.
+- An earlier standard's `until` may be still to come. A plan then takes deadlines and surveys from that standard, and growth from the block's own.
 - A standard has to ask for at least one stem a hectare, and allow at least a month for each job.
 - `planted` is ignored once the block has been cleared, even if it's dated after the clearing.
 - The yearly cut counts every harvest that the file has in that year, before or after the day asked for, and whether or not its block was named. Fires, losses and salvage don't count.

@@ -77,15 +77,15 @@ was lost, or 141 if it went to a pipe that was closed. A block with no day isn't
 
 ## The file
 Start from [examples/los-robles.json](examples/los-robles.json). Every field but `earlier_rules`,
-`growth` and `planted` is required.
+`growth`, `earlier_standards` and `planted` is required.
 
 | Field | What it holds |
 |-|-|
 | `opening_limit_ha` | The largest connected area that a harvest may leave open |
 | `standards` | By name: `replant_within_months`, `survey_within_months`, `min_stems_per_ha` and `min_height_m` |
 | `earlier_rules` | A list, in any order. Each has `until`, the last day that it applied, and `opening_limit_ha` and `standards`, written as above |
-| `growth` | By standard: `planting_after_months`, `regrowth_months` and `felling_age_months`, each at least 1. Only `plan` uses it, and needs it for every block's standard. Earlier rules don't affect it |
-| `blocks` | Each with `name`, `area_ha`, `standard` and `neighbors`. It's enough for one side of a border to name the other. `planted` dates its original trees |
+| `growth` | By standard: `planting_after_months`, `regrowth_months` and `felling_age_months`, each at least 1. Only `plan` uses it, and needs it for every block's own `standard`. Earlier rules don't affect it |
+| `blocks` | Each with `name`, `area_ha`, `standard` and `neighbors`. It's enough for one side of a border to name the other. `planted` dates its original trees, and `earlier_standards` lists the standards that it used to have |
 | `history` | Each with `date`, `block` and `event`, which is `harvest`, `fire`, `loss`, `salvage`, `planting` or `survey`. A survey adds `stems_per_ha` and `height_m` |
 
 Areas have up to four decimal places, and heights two. Every block starts out standing. Events are
@@ -118,6 +118,23 @@ When a rule changes, put the new one at the top and move the old one to `earlier
   shows and uses its own day's limit.
 - Two entries with the same `until`, or a standard that the top lacks, make a bad file. So does an
   unknown standard in `growth`.
+
+To give a block another standard, as when it's replanted with another species, put the new one in its
+`standard` and move the old one to its `earlier_standards`, with the last day that it applied. If you
+only change `standard`, the block's whole history is judged again by the new one.
+
+    "standard": "eucalyptus", "earlier_standards": [{"until": "2026-12-31", "standard": "radiata"}]
+
+- The list may be in any order. A block's standard on a day is that of its entry with the earliest
+  `until` on or after it, or else its own `standard`. That day's rules give the figures.
+- Each event, entered or planned, is judged by its own day's standard, which also gives any due date
+  that it sets. The change itself opens no block, closes none and moves no due date.
+- `growth` is taken, and needed, only for the block's own `standard`.
+- An unknown standard, or the same `until` twice in one block, makes a bad file. So keep a standard
+  at the top for as long as any block's list names it.
+
+Areas and borders have no dates. Changing one changes it for the whole history, so an old harvest may
+then be refused.
 
 ## Planning
     plan FILE [BLOCKS...] [--on DATE] [--yearly-ha AREA] [--closed-months 6,7,8] [--json]
@@ -180,6 +197,9 @@ fn held_back_by_felling_alto(today: Date) -> List<Text> {
 }
 ```
 
+For a block that has changed its standard, add `earlier_standards` to its Listing: a Period for each,
+whose `rule` is that standard's Timeline. A Block's `standard_on(day)` gives its figures for a day.
+
 A plan also takes each block's `growth.Crop`, in the land's order. Make them yourself, or read them:
 ```stet
 import time { Date }
@@ -200,7 +220,7 @@ or all twelve. `season.parse("6,7,8")` reads a list that someone typed, or fails
 |-|-|
 | regrowth | One block's cover and replanting duty, and how a survey is judged |
 | timeline | The limit or a standard as it has changed, and which applies on a day |
-| land | The blocks, their areas and their borders |
+| land | The blocks, with their areas, standards and borders |
 | openings | Joining open blocks into openings |
 | estate | `record` for one event, `replay` for a history, and `after_felling` to try harvests against a whole history, as `check` does |
 | standing | The lists for one day |
@@ -217,17 +237,18 @@ These are proved for every call that returns.
 **The file**
 - Once its JSON is decoded, each of its blocks, borders and events reaches the library unchanged,
   with the events in their order, unless the file is refused.
-- Each day's limit and standards are those that the file puts in force that day. Two entries with the
-  same `until` are refused.
-- Each block's crop has its own `planted` and its standard's growth. An unknown standard in `growth`
-  is refused.
+- Each day's limit, and each block's standard and its figures, are those that the file puts in force
+  that day. Two entries of one list with the same `until` are refused, and so is a block's unknown
+  standard, earlier or not.
+- Each block's crop has its `planted` and its own standard's growth. An unknown standard in
+  `growth` is refused.
 
 **The map**
-- It keeps each block's area and standard, has every listed border in both directions, and has no
+- It keeps each block's area and standards, has every listed border in both directions, and has no
   other border.
-- It's refused just when a name is blank or repeated, a neighbor is unknown or the block itself, or
-  the areas are too large to add up. Which other typings of a name count as repeating it is only
-  tested.
+- It's refused just when a name is blank or repeated, a neighbor is unknown or the block itself, two
+  of a block's standards end on one day, or the areas are too large to add up. Which other typings of
+  a name count as repeating it is only tested.
 
 **One event,** by the limit and the standard of its own day
 - After a harvest, the connected open ground around the block is within the limit, with each block's
@@ -256,8 +277,8 @@ These are proved for every call that returns.
   It fails just when one of them is refused, and names the first.
 - Afterward, a block is open just when it was cleared and no survey of a later day has passed it.
   Its deadline is counted from the earliest such clearing.
-- Two days with no event between them have the same open blocks and due dates, whatever rules changed.
-  Nor do those depend on the standard of any day but the events' own.
+- Two days with no event between them have the same open blocks and due dates, whatever rules or
+  blocks' standards changed. Nor do those depend on the standard of any day but the events' own.
 
 **Several harvests together**
 - They're approved just when every event of the history, later ones included, is accepted with them
@@ -331,10 +352,10 @@ rest is only tested:
 - the warning of a later fire, loss or survey
 
 A slow, separate model checks the whole standing and each refusal on random estates of up to eight
-blocks, with up to four changes of rule: after each event, after a replay of a shuffled history,
-after a trial of several harvests, and through `report` and `check` from a random file. A second
-model plans such estates by trying every day in turn, with and without closed months. The library's
-plan and the command's have to equal it.
+blocks that change their standards, with up to four changes of rule: after each event, after a replay
+of a shuffled history, after a trial of several harvests, and through `report` and `check` from a
+random file. A second model plans such estates by trying every day in turn, with and without closed
+months. The library's plan and the command's have to equal it.
 
 It's proved that no input to the command can make an index or a sum in this project's code go out of
 range. That doesn't cover Stet's own libraries, running out of memory, or six checks at run time: that

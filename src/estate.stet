@@ -56,7 +56,7 @@ pub fn Estate.has_event_after(self, date: Date) -> Bool {
 pub spec fn is_allowed(land: Land, limit: Timeline<Area>, covers: [Cover], event: Event) -> Bool {
   land.find(event.block) is some(id)
     and id < covers.size
-    and covers[id].allows(event.action, event.date, land.blocks[id].standard.on(event.date))
+    and covers[id].allows(event.action, event.date, land.blocks[id].standard_on(event.date))
     and (event.action is not :harvest or fits(land, covers, id, limit.on(event.date)))
 }
 
@@ -74,7 +74,7 @@ spec fn Refusal.is_true_of(self, estate: Estate, event: Event) -> Bool {
       estate.covers[id],
       event.action,
       event.date,
-      estate.land.blocks[id].standard.on(event.date),
+      estate.land.blocks[id].standard_on(event.date),
     )
   }
 }
@@ -88,7 +88,7 @@ pub fn Estate.record(edit self, event: Event) fails Refusal {
     @land.find(event.block) is some(id)
       and @covers == (old @covers).with_item_at(
         id,
-        (old @covers)[id].after(event.action, event.date, @land.blocks[id].standard.on(event.date)),
+        (old @covers)[id].after(event.action, event.date, @land.blocks[id].standard_on(event.date)),
       )
   }
 
@@ -103,7 +103,7 @@ pub fn Estate.record(edit self, event: Event) fails Refusal {
       == ((old @covers)[id] is :standing(_)
         and fits(@land, old @covers, id, @limit.on(event.date))
         and not (old @last_event_on is some(last) and event.date < last)
-        and event.date.plus_months(@land.blocks[id].standard.on(event.date).replant_within_months)
+        and event.date.plus_months(@land.blocks[id].standard_on(event.date).replant_within_months)
           is not none)
   }
 
@@ -118,7 +118,7 @@ pub fn Estate.record(edit self, event: Event) fails Refusal {
   id = @land.find(event.block) else fail :unknown_block
   if @has_event_after(event.date) { fail :out_of_order }
 
-  standard = @land.blocks[id].standard.on(event.date)
+  standard = @land.blocks[id].standard_on(event.date)
   cover = @covers[id].after(event.action, event.date, standard) catch e { fail :by_block(e) }
   if event.action is :harvest { @check_limit(id, @limit.on(event.date)) }
 
@@ -153,7 +153,7 @@ pub spec fn cover_after(block: Block, events: [Event]) -> Cover {
   last = events.last() else return :standing(none)
   before = cover_after(block, events[..events.size - 1])
   if last.block == block.name
-      and before.after(last.action, last.date, block.standard.on(last.date)) returns cover {
+      and before.after(last.action, last.date, block.standard_on(last.date)) returns cover {
     cover
   } else {
     before
@@ -180,7 +180,7 @@ pub spec fn awaits_regrowth(block: Block, events: [Event], clearing: Event) -> B
   clears(clearing, block) and not any later in events {
     later.block == block.name
       and later.date > clearing.date
-      and is_passing_survey(later.action, block.standard.on(later.date))
+      and is_passing_survey(later.action, block.standard_on(later.date))
   }
 }
 
@@ -188,7 +188,7 @@ pub spec fn awaits_regrowth(block: Block, events: [Event], clearing: Event) -> B
 pub spec fn is_first_deadline(block: Block, events: [Event], deadline: Date) -> Bool {
   any first in events {
     awaits_regrowth(block, events, first)
-      and first.date.plus_months(block.standard.on(first.date).replant_within_months) == deadline
+      and first.date.plus_months(block.standard_on(first.date).replant_within_months) == deadline
       and every other in events {
         if awaits_regrowth(block, events, other) { first.date <= other.date }
       }
@@ -329,7 +329,7 @@ pub proof fn only_events_change_covers(
 pub proof fn other_days_rules_are_ignored(block: Block, edited: Block, events: [Event]) {
   require edited.name == block.name
   require every event in events {
-    edited.standard.on(event.date) == block.standard.on(event.date)
+    edited.standard_on(event.date) == block.standard_on(event.date)
   }
 
   decreases events.size
@@ -350,7 +350,7 @@ pub spec fn covers_if_felled(land: Land, past: [Event], blocks: [Text], date: Da
   land.blocks.map(block => {
     before = cover_after(block, past)
     if blocks.has(block.name)
-        and before.after(:harvest, date, block.standard.on(date)) returns cover {
+        and before.after(:harvest, date, block.standard_on(date)) returns cover {
       cover
     } else {
       before
@@ -371,7 +371,7 @@ pub spec fn fit_together(
     land.find(name) is some(id)
       and 0 <= id < land.blocks.size
       and cover_after(land.blocks[id], past)
-        .allows(:harvest, date, land.blocks[id].standard.on(date))
+        .allows(:harvest, date, land.blocks[id].standard_on(date))
       and fits(land, covers_if_felled(land, past, blocks, date), id, limit)
   }
 }

@@ -1,7 +1,8 @@
 // The map of an estate: its blocks, their areas and which of them touch. No event changes it.
+import time { Date }
 import unicode
 import ./regrowth { Standard }
-import ./timeline { Period, Timeline }
+import ./timeline { Period, Timeline, last_day }
 
 part proofs/land
 
@@ -22,7 +23,21 @@ pub data Listing {
   earlier_standards: List<Period<Timeline<Standard>>> = [],  // In any order.
 }
 
-pub data Block { name: Text, area: Area, standard: Timeline<Standard> }
+// A block may change its standard, and a standard may change its figures. The two timelines aren't
+// merged, or every such block would need its own copy of all the earlier rules.
+pub data Block { name: Text, area: Area, standards: Timeline<Timeline<Standard>> }
+
+pub fn Block.standard_on(self, day: Date) -> Standard { @standards.on(day).on(day) }
+
+// The first day of the block's next standard or figures, or else the calendar's last day.
+pub fn Block.next_standard_change(self, day: Date) -> Date {
+  claim day == last_day or result > day
+  claim every later: Date {
+    if day <= later < result { @standard_on(later) == @standard_on(day) }
+  }
+
+  min(@standards.next_change(day), @standards.on(day).next_change(day))
+}
 
 pub type Land {
   pub readonly blocks: List<Block>,
@@ -60,6 +75,7 @@ pub type Problem =
   | repeated_block(Text)
   | unknown_neighbor(block: Text, neighbor: Text)
   | own_neighbor(Text)
+  | repeated_until(block: Text, until: Date)
   | too_much_land
 
 Problem is Shown {
@@ -69,6 +85,7 @@ Problem is Shown {
       :repeated_block(block) => "there are two blocks named {block}"
       :unknown_neighbor(block, neighbor) => "block {block} has an unknown neighbor, {neighbor}"
       :own_neighbor(block) => "block {block} is listed as its own neighbor"
+      :repeated_until(block, until) => "block {block} has two earlier standards until {until}"
       :too_much_land => "the blocks' areas are too large to add up"
     }
   }
@@ -78,21 +95,23 @@ pub fn Land.new(listings: [Listing]) -> Land fails Problem {
   // Each block keeps what it was listed with, and no border is lost.
   claim if succeeds {
     result.blocks.size == listings.size and every id, one in listings {
-      result.blocks[id] == Block { name: one.name, area: one.area, standard: one.standard }
-        and every name in one.neighbors {
-          result.find(name) is some(other) and result.neighbors[id].has(other)
-        }
+      one.describes(result.blocks[id]) and every name in one.neighbors {
+        result.find(name) is some(other) and result.neighbors[id].has(other)
+      }
     }
   }
 
   // No border is invented, which would refuse a harvest that fits.
   claim if succeeds { has_only_listed_borders(result.neighbors, listings) }
 
-  // A map is refused just for a blank or repeated name, a wrong neighbor or areas that overflow.
+  // A map is refused just for a blank or repeated name, a wrong neighbor, two standards of a block
+  // that end on one day, or areas that overflow.
   claim succeeds
     == (listings.all_distinct(one => as_read(one.name))
       and (every one in listings {
-        not one.name.is_blank() and names_other_blocks(one, listings)
+        not one.name.is_blank()
+          and names_other_blocks(one, listings)
+          and one.earlier_standards.all_distinct(period => period.until)
       })
       and listings.sum(one => one.area.units) <= Int.max_value())
 
@@ -105,8 +124,32 @@ pub fn Land.new(listings: [Listing]) -> Land fails Problem {
   }
 
   ids = ids_by_name(listings)
-  blocks = listings.map(one => Block { name: one.name, area: one.area, standard: one.standard })
+  blocks = to_blocks(listings)
   Land { blocks, neighbors: join_both_ways(listings, ids), ids }
+}
+
+spec fn Listing.describes(self, block: Block) -> Bool {
+  block.name == @name
+    and block.area == @area
+    and block.standards.follows(@standard, @earlier_standards)
+}
+
+fn to_blocks(listings: [Listing]) -> List<Block> fails Problem {
+  claim succeeds
+    == every one in listings { one.earlier_standards.all_distinct(period => period.until) }
+  claim if succeeds {
+    result.size == listings.size
+      and (every id, one in listings { one.describes(result[id]) })
+      and result.sum(block => block.area.units) == listings.sum(one => one.area.units)
+  }
+
+  listings.map(one => {
+    standards = Timeline(one.standard, one.earlier_standards) catch repeated {
+      fail Problem.repeated_until(one.name, repeated.until)
+    }
+
+    Block { name: one.name, area: one.area, standards }
+  })
 }
 
 // A name as a person reads it, however its accents and spaces were typed. Unlike

@@ -185,7 +185,7 @@ fn lists(schedule: Schedule, outcomes: Map<BlockId, Placed?>) -> Plan {
 pub fn Plan.entered_in(self, land: Land, history: [Event]) -> List<Event> {
   surveys = @regrowth.map(pass => {
     id = land.find(pass.block) else panic("a plan names only the land's blocks")
-    standard = land.blocks[id].standard.on(pass.date)
+    standard = land.blocks[id].standard_on(pass.date)
     least = Survey { stems_per_ha: standard.min_stems_per_ha, height_m: standard.min_height_m }
     Event { date: pass.date, block: pass.block, action: :survey(least) }
   })

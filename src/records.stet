@@ -3,9 +3,9 @@ import json { Json }
 import time { Date }
 import ./estate { Event }
 import ./growth { Crop, Growth }
-import ./land { Area, Land, Listing }
+import ./land { Area, Block, Land, Listing }
 import ./regrowth { Action, Meters, Standard, StemsPerHectare, Survey }
-import ./timeline { Period, RepeatedUntil, Timeline }
+import ./timeline { Period, RepeatedUntil, Timeline, is_in_force }
 
 pub data Records {
   land: Land,
@@ -71,7 +71,17 @@ File is Json
 data RulesEntry { until: Date, opening_limit_ha: Area, standards: Map<Text, Standard> }
 
 type Name = Text where not it.is_blank(), "can't be blank"
-data BlockEntry { name: Name, area_ha: Area, standard: Text, neighbors: List<Text>, planted: Date? }
+
+data BlockEntry {
+  name: Name,
+  area_ha: Area,
+  standard: Text,
+  earlier_standards: List<StandardEntry> = [],
+  neighbors: List<Text>,
+  planted: Date?,
+}
+
+data StandardEntry { until: Date, standard: Text }
 
 type EventEntry =
   | harvest(Dated)
@@ -109,6 +119,18 @@ spec fn standard_periods(entries: [RulesEntry], name: Text) -> [Period<Standard>
     .map(rule => Period { until: entry.until, rule }))
 }
 
+spec fn BlockEntry.standard_on(self, day: Date) -> Text {
+  unexpired = @earlier_standards.filter(entry => entry.until >= day)
+  unexpired.min_by(entry => entry.until)?.standard else @standard
+}
+
+// Says that the block has the standard which its entry gives for that day, with that day's figures.
+spec fn File.gives_standard(self, entry: BlockEntry, block: Block, day: Date) -> Bool {
+  name = entry.standard_on(day)
+  @standards.get(name) is some(latest)
+    and is_in_force(block.standard_on(day), day, latest, standard_periods(@earlier_rules, name))
+}
+
 spec fn File.describes(self, records: Records) -> Bool {
   @earlier_rules.all_distinct(entry => entry.until)
     and records.limit.follows(@opening_limit_ha, limit_periods(@earlier_rules))
@@ -123,8 +145,10 @@ spec fn File.describes(self, records: Records) -> Bool {
       block.name == entry.name
         and block.area == entry.area_ha
         and records.origins[id] == Origin { standard: entry.standard, planted: entry.planted }
-        and @standards.get(entry.standard) is some(latest)
-        and block.standard.follows(latest, standard_periods(@earlier_rules, entry.standard))
+        and @standards.has(entry.standard)
+        and (every earlier in entry.earlier_standards { @standards.has(earlier.standard) })
+        and entry.earlier_standards.all_distinct(earlier => earlier.until)
+        and (every day: Date { @gives_standard(entry, block, day) })
         and every name in entry.neighbors {
           records.land.find(name) is some(other) and records.land.neighbors[id].has(other)
         }
@@ -197,8 +221,28 @@ fn File.standard_timelines(self) -> Map<Text, Timeline<Standard>> {
 }
 
 fn BlockEntry.to_listing(self, standards: Map<Text, Timeline<Standard>>) -> Listing {
+  claim if succeeds {
+    (result.name, result.area, result.neighbors) == (@name, @area_ha, @neighbors)
+      and standards.has(@standard)
+      and every earlier in @earlier_standards { standards.has(earlier.standard) }
+  }
+
+  claim if succeeds and result.earlier_standards.all_distinct(period => period.until) {
+    @earlier_standards.all_distinct(earlier => earlier.until)
+      and every day: Date, rule: Timeline<Standard> {
+        if is_in_force(rule, day, result.standard, result.earlier_standards) {
+          standards.get(@standard_on(day)) is some(named) and identical(named, rule)
+        }
+      }
+  }
+
   standard = standards.get(@standard) else fail UnknownStandard.of_block(@name, @standard)
-  Listing { name: @name, area: @area_ha, standard, neighbors: @neighbors }
+  earlier_standards = @earlier_standards.map(entry => Period {
+    until: entry.until,
+    rule: standards.get(entry.standard) else fail UnknownStandard.of_block(@name, entry.standard),
+  })
+
+  Listing { name: @name, area: @area_ha, standard, neighbors: @neighbors, earlier_standards }
 }
 
 fn EventEntry.to_event(self) -> Event {

@@ -6,7 +6,7 @@ test "the example's blocks and each kind of event are read" {
   records = read(los_robles())
   expect records.limit == Timeline<Area>(50)
   expect records.land.blocks[3]
-    == land.Block { name: "Estero", area: 9.25, standard: Timeline(radiata) }
+    == land.Block { name: "Estero", area: 9.25, standards: Timeline(Timeline(radiata)) }
   expect records.land.names_of(records.land.neighbors[3].keys()) == ["Bajo", "Loma"]
   expect records.history[5..] == [
     on("2025-11-20", "Ñirre", :harvest),
@@ -78,9 +78,9 @@ test "a standard that's left out is as in the next rules, and not the previous o
     rules_until("2022-01-01", `"radiata": ` + laxer),
     rules_until("2021-01-01"),
   ]))
-  standard = records.land.blocks[0].standard
+  alto = records.land.blocks[0]
   years = [2020, 2021, 2022, 2023, 2024]
-  expect years.map(year => standard.on(day("{year}-01-01")).min_stems_per_ha)
+  expect years.map(year => alto.standard_on(day("{year}-01-01")).min_stems_per_ha)
     == [700, 700, 700, 900, 900]
 }
 

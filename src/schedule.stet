@@ -79,7 +79,7 @@ pub fn Schedule.new(
     }
 
     id = land.find(event.block) else panic("an accepted event names a block")
-    standard = land.blocks[id].standard.on(event.date)
+    standard = land.blocks[id].standard_on(event.date)
     stands[id] = stands[id].after(event.action, event.date, standard) catch _ {
       panic("an accepted event suits its block")
     }
@@ -114,7 +114,7 @@ fn Schedule.if_felled(self, id: BlockId, day: Date) -> Stand? {
   require 0 <= id < @stands.size
 
   standing = Stand(Crop { growth: @stands[id].growth }, day)
-  standing.after(:harvest, day, @land.blocks[id].standard.on(day)) catch _ { return none }
+  standing.after(:harvest, day, @land.blocks[id].standard_on(day)) catch _ { return none }
 }
 
 // Says that a harvest of the block could be entered last on that day, and would fit. So would the
@@ -143,7 +143,7 @@ spec fn Schedule.could_fell(self, id: BlockId, day: Date) -> Bool {
 // Until a new standard brings its deadline in, felling a block later only has it open until later.
 proof fn later_felling_ends_later(schedule: Schedule, id: BlockId, day: Date, later: Date) {
   require 0 <= id < schedule.stands.size
-  require day <= later < schedule.land.blocks[id].standard.next_change(day)
+  require day <= later < schedule.land.blocks[id].next_standard_change(day)
 
   claim if schedule.if_felled(id, later) is some(second) {
     schedule.if_felled(id, day) is some(first)
@@ -161,7 +161,7 @@ fn Schedule.lacks_room_until(self, id: BlockId, day: Date) -> Date? {
     }
   }
 
-  new_standard = @land.blocks[id].standard.next_change(day)
+  new_standard = @land.blocks[id].next_standard_change(day)
   prove every later: Date {
     if day <= later < new_standard and @if_felled(id, later) is some(second) {
       @if_felled(id, day) is some(first)

@@ -63,6 +63,18 @@ test "a shorter deadline can let a later harvest stand again in time" {
   expect schedule.outcome("B") == "2027-02-01 room"
 }
 
+test "so can the shorter deadline of a block's next standard" {
+  former = Period { until: day("2027-01-31"), rule: Timeline(radiata) }
+  hasty = Timeline(Standard { ..radiata, replant_within_months: 1 })
+  middle = Listing { ..block("B", 20, "A C"), standard: hasty, earlier_standards: [former] }
+  map = Land([block("A", 20), middle, block("C", 20)])
+  history = [on("2030-04-01", "A", passing), on("2030-04-01", "C", passing)]
+  crops = List.filled(3, Crop { growth: radiata_growth })
+  var schedule = Schedule(map, Timeline(50), history, crops, day("2027-01-07"), none)
+  expect schedule.outcome("A") == "2030-04-01 trees" and schedule.outcome("C") == "2030-04-01 trees"
+  expect schedule.outcome("B") == "2027-02-01 room"
+}
+
 test "a harvest in the history doesn't count on expected regrowth, but does on a survey" {
   history: List<Event> = [on("2020-01-01", "A", :fire), on("2060-01-01", "C", :harvest)]
   var hoping = schedule_of(history)

@@ -7,7 +7,7 @@ pub const last_day = Date { year: 9999, month: 12, day: 31 }
 // What a rule used to be. `until` is the last day that it applied.
 pub data Period<T> { until: Date, rule: T }
 
-pub type Timeline<T: Plain> {
+pub type Timeline<T: Copy + Owned> {
   pub readonly latest: T,
   // Every block of a standard has a copy of its timeline, so they share the list.
   pub readonly earlier: Frozen<List<Period<T>>>,
@@ -22,7 +22,12 @@ RepeatedUntil is Shown {
 
 // Says that `rule` is that of the period which ends soonest on or after the day, or else the
 // latest.
-spec fn is_in_force<T: Plain>(rule: T, day: Date, latest: T, earlier: [Period<T>]) -> Bool {
+pub spec fn is_in_force<T: Copy + Owned>(
+  rule: T,
+  day: Date,
+  latest: T,
+  earlier: [Period<T>],
+) -> Bool {
   (identical(rule, latest) and every period in earlier { period.until < day })
     or any period in earlier {
       identical(rule, period.rule)
@@ -32,12 +37,12 @@ spec fn is_in_force<T: Plain>(rule: T, day: Date, latest: T, earlier: [Period<T>
 }
 
 // Says that on every day, the timeline gives the rule that these put in force.
-pub spec fn Timeline.follows<T: Plain>(self, latest: T, earlier: [Period<T>]) -> Bool {
+pub spec fn Timeline.follows<T: Copy + Owned>(self, latest: T, earlier: [Period<T>]) -> Bool {
   every day: Date { is_in_force(@on(day), day, latest, earlier) }
 }
 
 // The earlier periods may be in any order.
-pub fn Timeline.new<T: Plain>(latest: T, earlier: [Period<T>] = []) -> Timeline<T>
+pub fn Timeline.new<T: Copy + Owned>(latest: T, earlier: [Period<T>] = []) -> Timeline<T>
     fails RepeatedUntil {
   claim succeeds == earlier.all_distinct(period => period.until)
   claim if succeeds { result.follows(latest, earlier) }
@@ -52,7 +57,7 @@ pub fn Timeline.new<T: Plain>(latest: T, earlier: [Period<T>] = []) -> Timeline<
   Timeline { latest, earlier: Frozen.of(periods) }
 }
 
-pub fn Timeline.on<T: Plain>(self, day: Date) -> T {
+pub fn Timeline.on<T: Copy + Owned>(self, day: Date) -> T {
   claim is_in_force(result, day, @latest, @earlier.value)
 
   periods = @earlier.value
@@ -60,7 +65,7 @@ pub fn Timeline.on<T: Plain>(self, day: Date) -> T {
 }
 
 // The first day of the next rule, or else the calendar's last day.
-pub fn Timeline.next_change<T: Plain>(self, day: Date) -> Date {
+pub fn Timeline.next_change<T: Copy + Owned>(self, day: Date) -> Date {
   claim day == last_day or result > day
   claim every later: Date {
     if day <= later < result { identical(@on(later), @on(day)) }

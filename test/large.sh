@@ -49,3 +49,15 @@ awk '/^"blocks"/ {
 "$PROGRAM" report changing.json --on 2027-01-07 > out
 grep -q 'limited to 2028 ha' out
 test "$(grep -c 'replant by 2021-01-' out)" = 100000
+
+# Nor may a block that has changed its standard, each on a day of its own.
+awk -F '"standard": "s"' 'NR == 1 {
+  t = "\"t\": {\"replant_within_months\": 1, \"survey_within_months\": 1,"
+  sub(/"s":/, t "\"min_stems_per_ha\": 1, \"min_height_m\": 1}, \"s\":")
+} NF == 2 {
+  printf "%s\"standard\": \"t\", \"earlier_standards\": [{\"standard\": \"s\",", $1
+  printf "\"until\": \"%d-%02d-%02d\"}]%s\n", 2021 + NR % 2000, 1 + NR % 11, 1 + NR % 27, $2
+  next
+} { print }' changing.json > replanted.json
+
+"$PROGRAM" report replanted.json --on 2027-01-07 | cmp - out

@@ -14,7 +14,7 @@ spec fn suit(block: Block, events: [Event]) -> Bool {
   every at, event in events {
     if event.block == block.name {
       cover_after(block, events[..at])
-        .allows(event.action, event.date, block.standard.on(event.date))
+        .allows(event.action, event.date, block.standard_on(event.date))
     }
   }
 }
@@ -22,7 +22,7 @@ spec fn suit(block: Block, events: [Event]) -> Bool {
 proof fn one_more_event(block: Block, events: [Event], before: Cover, event: Event, after: Cover) {
   require sums_up(before, block, events), every past in events { past.date <= event.date }
   require if event.block == block.name {
-    before.after(event.action, event.date, block.standard.on(event.date)) returns cover
+    before.after(event.action, event.date, block.standard_on(event.date)) returns cover
       and cover == after
   } else {
     after == before
