@@ -291,8 +291,11 @@ test "a fire that's mistyped as 2062 is named, and young trees may still be fell
   with_tool(() => {
     input =
       with_planted(example_with([entry("2062-02-03", "Loma", "fire")]), "Estero", "2024-07-01")
-    expect run_command("check - Estero --on 2027-01-07", input: input)
-      == CommandResult { stdout: estero_approved, stderr: warning("burning of Loma on 2062-02-03") }
+    expect run_command("check - Estero --on 2027-01-07", input: input) == CommandResult {
+      stdout: estero_approved,
+      stderr: warning("burning of Loma on 2062-02-03")
+        + "standing: counting Estero as forest, though it was planted on 2024-07-01\n",
+    }
   })
 }
 
