@@ -228,11 +228,12 @@ test "a new standard opens no block, closes none and moves no due date" (seed: u
   })
 }
 
-fn file_to_plan(given: Case) -> Text {
+fn file_to_plan(given: Case, without_growth: [Text] = []) -> Text {
   var file = file_for(given.start, given.history.map(event_entry)), entries = List<Text>()
   for id, crop in given.crops {
     name = given.start.blocks[id].name
     if crop.planted is some(date) { file = with_planted(file, name, date.text()) }
+    if without_growth.has(name) { continue }
     entries.push("""
       "{name}": \{
         "planting_after_months": {crop.growth.planting_after_months},
@@ -264,7 +265,8 @@ test "plan prints the model's plan, which check and report then accept" (seed: u
       return
     }
 
-    expect ran.exit_code == 0 and ran.stderr == warning(given.history, today)
+    expect ran.exit_code == 0
+      and ran.stderr == warning(given.history, today) + seedling_warnings(given)
     expect json.decode_strict<Plan>(ran.stdout) == expected
 
     first = expected.harvests.filter(one => one.reason is none).map(one => one.block)
@@ -285,6 +287,34 @@ test "plan prints the model's plan, which check and report then accept" (seed: u
     carried_out = file_for(given.start, entered.map(event_entry))
     expect run_command("report - --on 9999-12-31", input: carried_out).exit_code == 0
   })
+}
+
+test "a command names the seedlings last, and only if it succeeds" (seed: u64) with scenarios {
+  var rng = random.new(seed), given = random_case(edit rng)
+  without_growth = List.filled_by(rng.below(2), _ => given.start.random_name(edit rng))
+  arguments = each("report -", "check - {given.start.random_name(edit rng)}", "plan -")
+  file = file_to_plan(given, without_growth)
+  scenarios.run(command.main, autostart: false, () => {
+    ran = run_command("{arguments} --on {given.request.date}", input: file)
+    expected = if ran.exit_code == 0 { seedling_warnings(given, without_growth) } else { "" }
+    expect ran.stderr.ends_with(expected)
+    expect ran.stderr.count("as forest") == expected.count("as forest")
+  })
+}
+
+fn seedling_warnings(given: Case, without_growth: [Text] = []) -> Text {
+  var lines = ""
+  for id, crop in given.crops {
+    (name, today) = (given.start.blocks[id].name, given.request.date)
+    planted = crop.planted else continue
+    has_event = given.history.any(event => event.block == name and event.date <= today)
+    is_young = months_after(planted, crop.growth.regrowth_months) > today
+    if is_young and not has_event and not without_growth.has(name) {
+      lines.add("standing: counting {name} as forest, though it was planted on {planted}\n")
+    }
+  }
+
+  lines
 }
 
 fn reported_standing(file: Str, day: Date) -> Standing {
