@@ -29,6 +29,7 @@
 - A deadline that lands on a day that its month lacks is that month's last day. An event whose deadline would be after the year 9999 is refused.
 - `report` leaves out the events dated after its day, unchecked, and standard error says how many. `check` prints no such count.
 - `check` and `plan` take later events as they're written. When they succeed, standard error names the earliest fire, loss or survey after their day, and of several on one day the first listed.
+- The warning of seedlings also names a block whose `planted` is still to come, or whose regrowth would end after the year 9999, and one that `check` or `plan` is asked to fell.
 - A refused event stops the reports from its date on. It stops `check` for any day, unless the harvests that are asked about would make it acceptable, as they might a later planting. Both name the first one.
 - A survey that follows a harvest, a fire or a loss on the same day is refused if it finds enough stems, since those can't be regrowth. One that's listed before the clearing counts as usual, so if it passes, the clearing starts a new duty.
 - Natural regeneration counts: a survey is judged by what it measured, whether or not a planting was recorded. So enough stems of any height, even 0 m, turn an overdue replanting into an upcoming survey.

@@ -70,6 +70,16 @@ No day found
 `check` and `plan` take later events as they're written. When they succeed, standard error names the
 earliest fire, loss or survey after their day, since its date may be a slip.
 
+When any command succeeds, standard error ends with a line for each block that may only have
+seedlings, in the file's order:
+
+    standing: counting Alto as forest, though it was planted on 2026-07-01
+
+Such a block has no event up to the day asked for, and its `planted` plus `regrowth_months` is after
+that day. It still counts as standing, and holds no neighbor back. Without `planted`, or without
+`growth` for its standard, there's no warning. So when you start a file, enter each young block's
+clearing and planting in the history.
+
 Without `--on`, the day is today in the local time zone. `report` and `plan` print JSON with
 `--json`, and `-` as the file reads standard input. No command changes the file. The exit code is 1
 if a harvest or an event of the history is refused, 2 for a bad file or argument, and 3 if output
@@ -84,7 +94,7 @@ Start from [examples/los-robles.json](examples/los-robles.json). Every field but
 | `opening_limit_ha` | The largest connected area that a harvest may leave open |
 | `standards` | By name: `replant_within_months`, `survey_within_months`, `min_stems_per_ha` and `min_height_m` |
 | `earlier_rules` | A list, in any order. Each has `until`, the last day that it applied, and `opening_limit_ha` and `standards`, written as above |
-| `growth` | By standard: `planting_after_months`, `regrowth_months` and `felling_age_months`, each at least 1. Only `plan` uses it, and needs it for every block's own `standard`. Earlier rules don't affect it |
+| `growth` | By standard: `planting_after_months`, `regrowth_months` and `felling_age_months`, each at least 1. Only `plan` and the warning of seedlings use it. `plan` needs it for every block's own `standard`. Earlier rules don't affect it |
 | `blocks` | Each with `name`, `area_ha`, `standard` and `neighbors`. It's enough for one side of a border to name the other. `planted` dates its original trees, and `earlier_standards` lists the standards that it used to have |
 | `history` | Each with `date`, `block` and `event`, which is `harvest`, `fire`, `loss`, `salvage`, `planting` or `survey`. A survey adds `stems_per_ha` and `height_m` |
 
@@ -229,7 +239,7 @@ or all twelve. `season.parse("6,7,8")` reads a list that someone typed, or fails
 | season | The closed months, and reading a list of them |
 | schedule | The earliest day for one block after another |
 | plan | `of` for a whole plan |
-| records, report | Reading the file, and writing the lists as text |
+| records, report | Reading the file and finding its seedlings, and writing the lists as text |
 
 ## What's proved, and what's only tested
 These are proved for every call that returns.
@@ -349,7 +359,7 @@ rest is only tested:
 - a plan's order of placing, its reasons, the entered harvests that it keeps, and its three lists,
   including that no block is left out
 - that a plan passes its two checks, and that the harvests which they try are the ones it lists
-- the warning of a later fire, loss or survey
+- the warnings of seedlings, and of a later fire, loss or survey
 
 A slow, separate model checks the whole standing and each refusal on random estates of up to eight
 blocks that change their standards, with up to four changes of rule: after each event, after a replay

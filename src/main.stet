@@ -10,7 +10,7 @@ import zone
 import ./estate { Estate, Event, RefusedEvent }
 import ./land { Area }
 import ./plan { Plan, Request }
-import ./records
+import ./records { Seedlings }
 import ./report
 import ./season { BadMonths, ClosedMonths }
 import ./standing
@@ -74,7 +74,10 @@ fn load(file: cli.FileOrDash, today: Date) -> Estate {
     io.print_error("standing: leaving out {later.with_noun("event", "events")} dated after {today}")
   }
 
-  estate.replay(given.land, given.limit, given.history, today)
+  seedlings = given.seedlings(today)  // Asking afterward would cost a copy of the land.
+  replayed = estate.replay(given.land, given.limit, given.history, today)
+  warn_of_seedlings(seedlings)
+  replayed
 }
 
 fn try_felling(file: cli.FileOrDash, blocks: [Text], today: Date) -> Estate {
@@ -91,8 +94,10 @@ fn try_felling(file: cli.FileOrDash, blocks: [Text], today: Date) -> Estate {
   }
 
   given = read_file(file)
+  seedlings = given.seedlings(today)  // Asking afterward would cost a copy of the land.
   trial = estate.after_felling(given.land, given.limit, given.history, blocks, today)
   warn_of_unforeseeable(given.history, today)
+  warn_of_seedlings(seedlings)
   trial
 }
 
@@ -112,6 +117,7 @@ fn make_plan(file: cli.FileOrDash, request: Request) -> Plan {
   given = read_file(file)
   made = plan.of(given.land, given.limit, given.history, given.crops(), request)
   warn_of_unforeseeable(given.history, request.date)
+  warn_of_seedlings(given.seedlings(request.date))
   made
 }
 
@@ -119,6 +125,13 @@ fn warn_of_unforeseeable(history: [Event], today: Date) {
   event = estate.first_unforeseeable(history, today) else return
   what = "the {event.action.noun()} of {system.unquoted_line(event.block)} on {event.date}"
   io.print_error("standing: taking {what} as written, though it's after {today}")
+}
+
+fn warn_of_seedlings(blocks: [Seedlings]) {
+  for one in blocks {
+    block = system.unquoted_line(one.block)
+    io.print_error("standing: counting {block} as forest, though it was planted on {one.planted}")
+  }
 }
 
 // Returns what to print.
@@ -150,6 +163,9 @@ fn run(options: Options) -> Text {
       :plan(_, _, _) => false
     }
   }
+
+  // No command, nor one that's added later, answers without warning of seedlings.
+  claim if succeeds { warn_of_seedlings called }
 
   // `check` can't succeed except by approving.
   claim if succeeds and options.command is :check(_, asked) {

@@ -40,6 +40,29 @@ pub fn Records.crops(self) -> List<Crop> fails MissingGrowth {
   })
 }
 
+// A block that counts as standing only because it has no event yet.
+pub data Seedlings { block: Text, planted: Date }
+
+// The blocks whose original trees aren't expected to have regrown by that day, in the file's order.
+pub fn Records.seedlings(self, today: Date) -> List<Seedlings> {
+  require @origins.size == @land.blocks.size
+
+  var has_event = Set<Str>(), found = List<Seedlings>()
+  for event in @history {
+    if event.date <= today { _ = has_event.add(event.block) }
+  }
+
+  for id, origin in @origins {
+    planted = origin.planted else continue
+    growth = @growth.get(origin.standard) else continue
+    block = @land.blocks[id].name
+    is_grown = planted.plus_months(growth.regrowth_months) is some(grown) and grown <= today
+    if not is_grown and not has_event.has(block) { found.push(Seedlings { block, planted }) }
+  }
+
+  found
+}
+
 pub type UnknownStandard =
   | of_block(block: Text, standard: Text)
   | of_earlier_rules(until: Date, standard: Text)
