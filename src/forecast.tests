@@ -1,4 +1,6 @@
+import random
 import ./samples { block, day }
+import ./timeline { Period }
 
 // Four blocks of 10 ha in a row.
 fn row() -> Land {
@@ -52,4 +54,74 @@ test "a fire only counts against the harvests that follow it, even within a day"
   ])
   spoiled = forecast.last_spoiled(row(), Timeline(20), 0, Spell { from: year(2020) })
   expect (spoiled is not none) == is_spoiled
+}
+
+// Sixty blocks of 1 ha, each of which borders one or two of the few before it.
+fn random_land(edit rng: random.Rng) -> Land {
+  Land(List.filled_by(60, id => {
+    others = List.filled_by(1 + rng.below(2), _ => id - 1 - rng.below(6)).filter(one => one >= 0)
+    block("{id}", 1, others.map(one => "{one}").join(" "))
+  }))
+}
+
+fn random_instant(edit rng: random.Rng) -> Instant {
+  Instant { day: day("{2020 + rng.below(12)}-01-01"), turn: rng.below(3) - 1 }
+}
+
+fn random_spell(edit rng: random.Rng) -> Spell {
+  (one, other) = (random_instant(edit rng), random_instant(edit rng))
+  until = if one == other or rng.below(2) == 0 { for_ever } else { max(one, other) }
+  Spell { from: min(one, other), until }
+}
+
+// Tries every harvest of the forecast, and walks the whole of its opening.
+fn Forecast.last_over_limit(self, land: Land, limit: Timeline<Area>) -> Instant? {
+  var over = List<Instant>()
+  for id, own in @spells {
+    for at in own.filter(spell => spell.must_fit).map(spell => spell.from) {
+      var opening: List<BlockId> = [id], done = 0
+      while opening.get(done) is some(member) {
+        for other in land.neighbors[member] {
+          if @spells[other].any(spell => spell.from <= at < spell.until) {
+            opening.push_unique(other)
+          }
+        }
+
+        done += 1
+      }
+
+      if Hectares.units(10_000 * opening.size) > limit.on(at.day) { over.push(at) }
+    }
+  }
+
+  over.max()
+}
+
+// Spells are added for as long as they spoil nothing. Those that needn't fit grow into openings far
+// over the limit, and a block may be open several times.
+test "the last spoiled harvest is the one that trying them all gives" (seed: u64) {
+  var rng = random.new(seed)
+  map = random_land(edit rng)
+  limits: List<Area> = List.filled_by(3, _ => Hectares.units(10_000 * (2 + rng.below(6))))
+  limit = Timeline(limits[0], [
+    Period { until: day("2023-12-31"), rule: limits[1] },
+    Period { until: day("2028-01-01"), rule: limits[2] },
+  ])
+
+  var forecast = Forecast(map)
+  for _ in 0..120 {
+    (id, spell) = (rng.below(60), random_spell(edit rng))
+    var trial = copy forecast
+    trial.add(id, spell)
+    spoiled = trial.last_over_limit(map, limit)
+    expected = if spoiled == spell.from { none } else { spoiled }
+    expect forecast.last_spoiled(map, limit, id, spell) == expected
+
+    if spoiled is none and rng.below(3) == 0 {
+      trial = copy forecast
+      trial.add(id, Spell { ..spell, must_fit: true })
+    }
+
+    if trial.last_over_limit(map, limit) is none { forecast = trial }
+  }
 }
