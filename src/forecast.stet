@@ -21,7 +21,7 @@ pub const for_ever = end_of(last_day)
 pub data Spell { from: Instant, until: Instant = for_ever, must_fit: Bool = false }
 
 pub type Forecast {
-  spells: List<List<Spell>>,  // Each block's, by its id.
+  spells: List<List<Spell>>,  // Each block's, by its id, in the order that they start.
   last_to_fit: Instant,       // No spell that must fit starts after this.
 }
 
@@ -35,7 +35,7 @@ pub fn Forecast.is_for(self, land: Land) -> Bool { @spells.size == land.blocks.s
 pub fn Forecast.add(edit self, id: BlockId, spell: Spell) {
   require 0 <= id < @spells.size
 
-  @spells[id].push(spell)
+  @spells[id].insert(@spells[id].partition_point(other => other.from <= spell.from), spell)
   if spell.must_fit { @last_to_fit = max(@last_to_fit, spell.from) }
 }
 
@@ -114,7 +114,7 @@ spec fn Forecast.keeps_open(self, patch: Patch, ground: Ground) -> Bool {
 
 // Walks from `start` over the ground, and stops as soon as that's over the limit, so that a large
 // burn costs no more than a small one.
-fn Forecast.walk(self, land: Land, start: BlockId, ground: Ground, limit: Area?) -> Patch {
+fn Forecast.walk(self, land: Land, start: BlockId, ground: Ground, limit: Area) -> Patch {
   require @is_for(land), 0 <= start < land.blocks.size
 
   claim result.spreads_from(land, start) and @keeps_open(result, ground)
@@ -131,7 +131,7 @@ fn Forecast.walk(self, land: Land, start: BlockId, ground: Ground, limit: Area?)
       invariant every id: BlockId { seen.has(id) == patch.members.has(id) }
       invariant patch.spreads_from(land, start) and @keeps_open(patch, ground)
 
-      if limit is some(most) and patch.area > most { return patch }
+      if patch.area > limit { return patch }
       until = @open_until(neighbor, ground) else continue
       if seen.add(neighbor) {
         proof areas_add_up(land, patch.members + [neighbor])
@@ -184,6 +184,7 @@ pub fn Forecast.crowded_until(self, land: Land, id: BlockId, at: Instant, limit:
 }
 
 // The last harvest that has to fit, and that wouldn't if the block were open for this spell too.
+// They all have to fit without it.
 pub fn Forecast.last_spoiled(
   self,
   land: Land,
@@ -198,27 +199,126 @@ pub fn Forecast.last_spoiled(
   }
 
   if @last_to_fit <= extra.from { return none }
-
-  // No opening that the block joins can reach beyond the ground that's open at some time meanwhile.
   meanwhile = Ground { from: extra.from, to: min(extra.until, @last_to_fit), extra: id }
-  reach = @walk(land, id, meanwhile, none)
+  if @always_fits(land, limit, meanwhile) { return none }
 
-  var at_risk = List<(Instant, BlockId)>()
-  for felled in reach.members {
-    invariant every one in at_risk { extra.from < one.0 < extra.until and @must_fit(one.1, one.0) }
+  // The block can only spoil a harvest whose opening holds one of its neighbors.
+  var near = List<Felling>()
+  for neighbor in land.neighbors[id] {
+    invariant @must_all_fit(near)
 
-    for spell in @spells[felled] {
-      is_meanwhile = extra.from < spell.from < extra.until
-      if spell.must_fit and is_meanwhile and reach.area > limit.on(spell.from.day) {
-        at_risk.push((spell.from, felled))
-      }
+    var from = meanwhile.from
+    while from <= meanwhile.to and from.day < last_day {
+      invariant @must_all_fit(near)
+
+      from = @follow_opening(land, limit, neighbor, from, meanwhile.to, edit near)
     }
   }
 
-  at_risk.sort()
-  for (at, felled) in reverse at_risk {
-    if @over_until(land, felled, id, at, limit.on(at.day)) is not none { return at }
+  @last_over(land, limit, id, near.filter(one => extra.from < one.at < extra.until).sorted())
+}
+
+data Felling { at: Instant, block: BlockId }
+
+Felling is Ordered
+
+spec fn Forecast.must_all_fit(self, harvests: [Felling]) -> Bool {
+  every one in harvests { @must_fit(one.block, one.at) }
+}
+
+// Says that all of the ground that's connected to its extra block is within every limit of its
+// time.
+fn Forecast.always_fits(self, land: Land, limit: Timeline<Area>, ground: Ground) -> Bool {
+  require @is_for(land), 0 <= ground.extra < land.blocks.size
+
+  least = limit.least(ground.from.day, ground.to.day)
+  @walk(land, ground.extra, ground, least).area <= least
+}
+
+// A block that would be part of an opening from `from`, and would stand again at `until`.
+data Joining { from: Instant, until: Instant, block: BlockId }
+
+fn is_sooner(a: Joining, b: Joining) -> Bool { a.from < b.from }
+
+// The block's next time of being open, from that instant on.
+fn Forecast.joining(self, block: BlockId, from: Instant) -> Joining? {
+  require 0 <= block < @spells.size
+
+  spell = try @spells[block].first_where(one => from < one.until)
+  Joining { from: max(from, spell.from), until: spell.until, block }
+}
+
+// Follows the opening of `start` through time, taking blocks in the order that they join it, and
+// adds the harvests that may be in it to `found`. Returns the instant to carry on from.
+//
+// The ground that's open at one time or another can span the estate, so this mustn't walk it all.
+// It needn't, since an opening holds no harvest that has to fit for as long as it's over the limit.
+fn Forecast.follow_opening(
+  self,
+  land: Land,
+  limit: Timeline<Area>,
+  start: BlockId,
+  from: Instant,
+  to: Instant,
+  edit found: List<Felling>,
+) -> Instant {
+  require @is_for(land), 0 <= start < land.blocks.size
+
+  claim if @must_all_fit(old found) { @must_all_fit(found) }
+
+  var edge = Heap<Joining>(), seen = Set.of([start]), whole_until = for_ever, area: i128 = 0
+  edge.push(@joining(start, from) else return for_ever, is_sooner)
+  while edge.pop(is_sooner) is some(next) and next.from <= to {
+    invariant every one in edge.items() { 0 <= one.block < @spells.size }
+
+    (now, block) = (next.from, next.block)
+    for spell in @spells[block] {
+      if spell.must_fit and spell.from >= now { found.push(Felling { at: spell.from, block }) }
+    }
+
+    // The area includes any blocks that stand again by now, and then the next call starts afresh
+    // without them. Going on to twice the limit saves doing that for each block of a full opening.
+    area += land.blocks[block].area.units
+    whole_until = min(whole_until, next.until)
+    if area > 2 * i128(limit.on(now.day).units) {
+      over_until = min(whole_until, start_of(limit.next_change(now.day)))
+      return max(now, over_until)
+    }
+
+    for neighbor in land.neighbors[block] {
+      invariant every one in edge.items() { 0 <= one.block < @spells.size }
+
+      if seen.add(neighbor) and @joining(neighbor, now) is some(one) { edge.push(one, is_sooner) }
+    }
   }
 
-  none
+  for_ever
+}
+
+// The last of these harvests, which are in order, that would be over the limit with `extra` open
+// too. It halves the list, since one walk can often clear many of them.
+fn Forecast.last_over(
+  self,
+  land: Land,
+  limit: Timeline<Area>,
+  extra: BlockId,
+  harvests: [Felling],
+) -> Instant? {
+  require @is_for(land), 0 <= extra < land.blocks.size
+  proved require @must_all_fit(harvests), every one in harvests { one.at < for_ever }
+
+  claim if result is some(at) {
+    @is_spoiled(land, limit, extra, at) and any one in harvests { one.at == at }
+  }
+
+  (first, last) = (try harvests.first(), try harvests.last())
+  if first == last {
+    is_over = @over_until(land, last.block, extra, last.at, limit.on(last.at.day)) is not none
+    return if is_over { last.at } else { none }
+  }
+
+  if @always_fits(land, limit, Ground { from: first.at, to: last.at, extra }) { return none }
+  half = harvests.size / 2
+  @last_over(land, limit, extra, harvests[half..])
+    else @last_over(land, limit, extra, harvests[..half])
 }

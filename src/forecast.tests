@@ -56,6 +56,24 @@ test "a fire only counts against the harvests that follow it, even within a day"
   expect (spoiled is not none) == is_spoiled
 }
 
+// In each case block 1's opening is at first far over the limit, and later holds a harvest.
+test "a large burn doesn't hide a harvest that comes once it breaks up, or the limit rises" {
+  map = Land(List.filled_by(7, id => block("{id}", 10, if id < 6 { "{id + 1}" } else { "" })))
+  extra = Spell { from: year(2021) }
+  var regrown = Forecast(map), raised = Forecast(map)
+  for id in 1..=5 {
+    regrown.add(id, Spell { from: year(2020), until: if id == 1 { for_ever } else { year(2022) } })
+    raised.add(id, Spell { from: year(2020) })
+  }
+
+  regrown.add(2, Spell { from: year(2022), must_fit: true })
+  expect regrown.last_spoiled(map, Timeline(20), 0, extra) == year(2022)
+
+  raised.add(6, Spell { from: year(2022), must_fit: true })
+  limit = Timeline<Area>(60, [Period { until: day("2021-12-31"), rule: 20 }])
+  expect raised.last_spoiled(map, limit, 0, extra) == year(2022)
+}
+
 // Sixty blocks of 1 ha, each of which borders one or two of the few before it.
 fn random_land(edit rng: random.Rng) -> Land {
   Land(List.filled_by(60, id => {
@@ -108,7 +126,13 @@ test "the last spoiled harvest is the one that trying them all gives" (seed: u64
     Period { until: day("2028-01-01"), rule: limits[2] },
   ])
 
+  // Half of the estates start out burned nearly all over, and regrow block by block.
   var forecast = Forecast(map)
+  for id in 0..60 * rng.below(2) {
+    until = if rng.below(4) == 0 { for_ever } else { random_instant(edit rng) }
+    forecast.add(id, Spell { from: year(2019), until })
+  }
+
   for _ in 0..120 {
     (id, spell) = (rng.below(60), random_spell(edit rng))
     var trial = copy forecast

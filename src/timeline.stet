@@ -75,3 +75,14 @@ pub fn Timeline.next_change<T: Copy + Owned>(self, day: Date) -> Date {
   period = periods.get(periods.partition_point(period => period.until < day)) else return last_day
   period.until.plus_days(1) else last_day
 }
+
+// The least rule that applies on any day from `from` to `to`.
+pub fn Timeline.least<T: Copy + Owned + Ordered>(self, from: Date, to: Date) -> T {
+  var day = from, least = @on(from)
+  while day < last_day and @next_change(day) <= to {
+    day = @next_change(day)
+    least = min(least, @on(day))
+  }
+
+  least
+}

@@ -19,3 +19,10 @@ test "the next change is on the day after a period's last" {
   expect limit.next_change(day("2021-01-01")) == last_day
   expect Timeline(3).next_change(day("2021-01-01")) == last_day
 }
+
+test "the least rule of some days counts the first and the last of them, and no others" {
+  limit = Timeline(1, [until("2020-01-01", 2), until("2020-12-31", 3)])
+  expect limit.least(day("2020-01-02"), day("2020-12-31")) == 3
+  expect limit.least(day("2020-01-01"), day("2020-12-31")) == 2
+  expect limit.least(day("2020-01-02"), each(day("2021-01-01"), last_day)) == 1
+}
