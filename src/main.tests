@@ -360,6 +360,29 @@ test "a file or an argument that can't be read exits with 2" with scenarios {
   })
 }
 
+test "a second --on or --yearly-ha is refused, even an equal one" with scenarios {
+  (arguments, option) = each(
+    ("plan estate.json --yearly-ha 10 --yearly-ha 100 --on 2027-01-07", "--yearly-ha"),
+    ("plan estate.json --yearly-ha 10 Loma --yearly-ha=10", "--yearly-ha"),
+    ("check estate.json Estero --on 2020-01-07 --on 2027-01-07", "--on"),
+    ("report estate.json --on 2027-01-07 --on 2027-01-07", "--on"),
+    ("--on 2027-01-07 report estate.json --on 2027-01-07", "--on"),
+    ("--on 2027-01-07 --on=2028-01-07 plan estate.json", "--on"),
+  )
+  with_tool(() => {
+    expect run_command(arguments)
+      == CommandResult { exit_code: 2, stderr: "standing: {option} was given twice (see --help)\n" }
+  })
+}
+
+test "a second --json changes nothing" with scenarios {
+  arguments = each("report", "plan") + " estate.json --on 2027-01-07 --json"
+  with_tool(() => {
+    expect run_command("{arguments} --json")
+      == CommandResult { stdout: run_command(arguments).stdout }
+  })
+}
+
 test "a block's name can't add a line to the report or control the terminal" with scenarios {
   with_tool(() => {
     input = los_robles().replace("Pampa", `P\n\u001b`)
