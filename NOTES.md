@@ -50,4 +50,4 @@
 - A plan has no horizon but the calendar's. A pass that would fall after the year 9999 isn't listed, and its block stays open. A day on which a harvest's deadline would fall after 9999 counts as having no room.
 - `plan` reports a wrong block name or a missing `growth` ahead of a refused event, and a bad `--closed-months` before it reads the file.
 - A closed month is written in digits alone, so `06` is June, and a space, a sign or a spare comma is refused.
-- If `--closed-months` is given more than once, its lists count as one.
+- If `--closed-months` is given more than once, its lists count as one, so no month may be in two of them. `--json` may be repeated.

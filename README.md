@@ -83,7 +83,9 @@ clearing and planting in the history.
 Without `--on`, the day is today in the local time zone. `report` and `plan` print JSON with
 `--json`, and `-` as the file reads standard input. No command changes the file. The exit code is 1
 if a harvest or an event of the history is refused, 2 for a bad file or argument, and 3 if output
-was lost, or 141 if it went to a pipe that was closed. A block with no day isn't a failure.
+was lost, or 141 if it went to a pipe that was closed. A block with no day isn't a failure. A second
+`--on` or `--yearly-ha` is a bad argument, even if it's equal, but a second `--closed-months` adds to
+the first.
 
 ## The file
 Start from [examples/los-robles.json](examples/los-robles.json). Every field but `earlier_rules`,

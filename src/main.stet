@@ -205,7 +205,7 @@ fn main() -> u8 {
     after cli.read<Options> returned given { run(given) returned _ }
   }
 
-  options = cli.read<Options>("standing") catch e { return cli.report(e) }
+  options = cli.read<Options>("standing", reject_repeats: true) catch e { return cli.report(e) }
   output = run(options) catch e {
     if e is BadMonths(bad) { return complain(2, "--closed-months: {bad}") }
     return complain(if e is RefusedEvent(_) { 1 } else { 2 }, "{e}")
