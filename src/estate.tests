@@ -80,7 +80,7 @@ test "an event after the day isn't checked, and of two refused ones the earlier 
   expect replay(row(), Timeline(50), history, day("2021-01-01")) fails refused
     and "{refused}"
       == "the planting of A on 2020-01-01 is refused: the block isn't open, so a "
-        + "harvest or a fire may be missing before this"
+        + "harvest, a fire or a loss may be missing before this"
 }
 
 test "a harvest can't be recorded before the estate's last event, but it can be tried" {

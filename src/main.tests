@@ -128,7 +128,21 @@ test "a standing block refuses salvage" with scenarios {
     expect run_command("report - --on 2027-01-07", input: input) == CommandResult {
       exit_code: 1,
       stderr: "standing: the salvage of Cerro on 2026-12-01 is refused: the block isn't open, so a "
-        + "harvest or a fire may be missing before this\n",
+        + "harvest, a fire or a loss may be missing before this\n",
+    }
+  })
+}
+
+test "a survey on the day of a loss is refused in words that include losses" with scenarios {
+  with_tool(() => {
+    input = example_with([
+      entry("2026-12-01", "Cerro", "loss"),
+      survey_entry("2026-12-01", "Cerro", 950, 28),
+    ])
+    expect run_command("report - --on 2027-01-07", input: input) == CommandResult {
+      exit_code: 1,
+      stderr: "standing: the survey of Cerro on 2026-12-01 is refused: a survey on the day of a "
+        + "harvest, a fire or a loss can't show regrowth\n",
     }
   })
 }
