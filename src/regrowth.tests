@@ -74,6 +74,14 @@ test "a standing block takes a survey of tall trees, but no other, and no planti
   expect cover.after(action, day("2020-01-01"), radiata) fails :not_open
 }
 
+test "the refusals that speak of clearings name every action that opens a block" (action: Action) {
+  cover = Cover.standing(none).after(action, day("2020-03-10"), radiata) catch _ { return }
+  if not cover.is_open() { return }
+
+  kind = "{action}".trim_prefix(":")
+  expect each(Refusal.not_open, Refusal.too_soon).message.contains("a {kind}")
+}
+
 test "salvage isn't a clearing, so a survey may pass on its day" {
   expect felled_then([("2023-05-01", :salvage), ("2023-05-01", passing)])
     == :standing(day("2023-05-01"))
