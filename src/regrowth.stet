@@ -48,8 +48,8 @@ pub type Stage = bare | growing(survey_by: Date)
 
 pub table Refusal   | message: Str {
   already_open      | "the block is already open"
-  not_open          | "the block isn't open, so a harvest or a fire may be missing before this"
-  too_soon          | "a survey on the day of a harvest or a fire can't show regrowth"
+  not_open          | "the block isn't open, so a harvest, a fire or a loss may be missing before this"
+  too_soon          | "a survey on the day of a harvest, a fire or a loss can't show regrowth"
   past_the_calendar | "its deadline would fall after the year 9999"
 }
 
