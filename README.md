@@ -367,7 +367,8 @@ A slow, separate model checks the whole standing and each refusal on random esta
 blocks that change their standards, with up to four changes of rule: after each event, after a replay
 of a shuffled history, after a trial of several harvests, and through `report` and `check` from a
 random file. A second model plans such estates by trying every day in turn, with and without closed
-months. The library's plan and the command's have to equal it.
+months. The library's plan and the command's have to equal it. On 60 blocks, a plan's search for the
+harvests that a block would spoil is also compared with trying them all.
 
 It's proved that no input to the command can make an index or a sum in this project's code go out of
 range. That doesn't cover Stet's own libraries, running out of memory, or six checks at run time: that
@@ -375,13 +376,25 @@ each open block is in an opening, and five in planning, of which one tries the f
 caller of the library has to meet each function's `require`. For example, `standing.of` panics if
 it's asked about a day before the estate's last event.
 
-A report on 200,000 blocks and 100,000 events took 0.2 s and 140 MB, or about 0.4 s with
-100,000 standards and as many earlier rules. `check` takes about as long.
+A report on 200,000 blocks and 100,000 events took 0.4 s and 155 MB, or 0.6 s and 195 MB with 5,000
+earlier rules and an earlier standard for every block. `check` takes about as long.
 
-A plan of 2,000 blocks took under 0.1 s with openings of a few blocks, and up to 5 s with openings of
-hundreds and the blocks named in a random order. One of 200,000 blocks in a row, with small openings,
-took 1 s. A square grid with scattered planting dates is slower: 2 s for 20,000 blocks, and 15 s for
-50,000. Closing three months changed little, and closing eleven took up to four times as long.
+A plan's time grows with the number of blocks and the size of their openings. These are square grids,
+with harvests entered on random days over five years:
+
+| Blocks | Blocks in a full opening | Harvests entered | Time |
+|-|-|-|-|
+| 2,000 | 8 | 400 | under 0.1 s |
+| 2,000 | 300 or 900 | none or 400 | up to 3 s |
+| 40,000 | 8 | none or 1 | 0.3 s |
+| 40,000 | 8 | 2,000 or 10,000 | under 1 s |
+| 40,000 | 50 | 2,000 | 3 s |
+| 40,000 | 900 | none | 4 s |
+| 40,000 | 900 | 1 or 2,000 | 20 to 45 s |
+
+With small openings, 50,000 blocks with scattered planting dates took 1 s, and 200,000 in a row 2 s.
+Closed months or a yearly cut changed little. One block with 10,000 neighbors and a harvest entered
+among them took 6 s.
 
 The program is meant for estates where no opening holds thousands of blocks, though it doesn't refuse
 one. Each harvest walks the opening that it joins, so 100,000 harvests took 0.2 s in openings of about
