@@ -1,7 +1,7 @@
 # Notes
 
 ## Open questions for the owner
-- The first day after closed months may lack room, or be in a year whose cut is used up. Moving a harvest there regardless would break rule 1, 13 or 16, so it waits on, for the earliest day outside the closed months that has both, and may get no day. Is that what you want?
+None.
 
 ## Rules that must always hold
 1. No harvest leaves a connected opening larger than its own day's limit, and none is refused for its size if it would fit.

@@ -113,6 +113,10 @@ taken by date, and within a day as they're listed.
 | A salvage | Nothing. Any open block takes it, however large its opening, and a standing block refuses it |
 | A survey of a standing block, thinned or not | Nothing. It's refused unless it finds at least one stem a hectare and reaches `min_height_m` |
 
+A recount can't undo a pass, since the block is standing by then. If a passing survey was wrong,
+correct that survey. And whatever is entered ahead counts as done once its day comes, with no warning,
+so move or remove any harvest, planting or survey that didn't happen as entered.
+
 Use `loss` when a block's trees are gone and it was neither a fire nor a harvest within the limit:
 windthrow, disease, a landslide, or a felling that did break the limit. It does just what a fire
 does. Don't use it for a felling that's still to come, since the limit wouldn't be checked. Use
@@ -173,8 +177,12 @@ the earliest day with all of these. Its reason is the first that failed on the d
 
 `--closed-months` takes one to eleven different months, as numbers from 1 to 12 in any order, and
 closes them in every year. A harvest that would fall in one moves to the first day of the next open
-month. If that day lacks room or yearly cut, it waits longer, and may get no day. Its regrowth counts
-from its new day. Entered harvests keep their days, and plantings and passes may fall in any month.
+month. If that day lacks room or yearly cut, it waits for the earliest open day with both, and may get
+no day. Its regrowth counts from its new day. Entered harvests keep their days, and plantings and
+passes may fall in any month.
+
+Separate plans know nothing of each other, so their harvests may not fit together. Name all the blocks
+in one plan, or enter the first plan's harvests before you make the next.
 
 When a block passes on the day that a neighbor is felled, list the survey first.
 
