@@ -397,7 +397,7 @@ with harvests entered on random days over five years:
 | 40,000 | 8 | none or 1 | 0.3 s |
 | 40,000 | 8 | 2,000 or 10,000 | under 1 s |
 | 40,000 | 50 | 2,000 | 3 s |
-| 40,000 | 900 | none | 4 s |
+| 40,000 | 900 | none | 3 s |
 | 40,000 | 900 | 1 or 2,000 | 20 to 45 s |
 
 With small openings, 50,000 blocks with scattered planting dates took 1 s, and 200,000 in a row 2 s.

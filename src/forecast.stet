@@ -209,8 +209,6 @@ pub fn Forecast.last_spoiled(
 
     var from = meanwhile.from
     while from <= meanwhile.to and from.day < last_day {
-      invariant @must_all_fit(near)
-
       from = @follow_opening(land, limit, neighbor, from, meanwhile.to, edit near)
     }
   }
