@@ -1,16 +1,10 @@
 // Runs the real main on files in which a block has changed its standard.
-import server/scenarios { CommandResult, run_command }
-import ./main as command
+import server/scenarios
 import ./samples {
   block_of, entry, estate_of, eucalyptus_entry, survey_entry, with_earlier_rules,
   with_earlier_standards,
 }
-
-fn expect_run(file: Str, arguments: Str, expected: CommandResult) {
-  scenarios.run(command.main, autostart: false, () => {
-    expect run_command("{arguments} --on 2027-01-07", input: file) == expected
-  })
-}
+import ./tool { bad_input, printing, refusal, run_on }
 
 // The survey has too few stems for radiata, and enough for eucalyptus.
 fn sparse_planting(block: Str) -> List<Text> {
@@ -27,11 +21,10 @@ fn alto_after(earlier: [(Text, Text)], bajo_standard: Str = "radiata") -> Text {
 }
 
 test "a survey that failed stays failed when its block gets a laxer standard" with scenarios {
-  expect_run(alto_after([("2026-12-31", "radiata")]), "check - Bajo", CommandResult {
-    exit_code: 1,
-    stderr: "standing: the harvest of Bajo on 2027-01-07 is refused: with Alto it would make an "
-      + "opening of 60 ha, and the limit is 50 ha\n",
-  })
+  expect run_on(alto_after([("2026-12-31", "radiata")]), "check - Bajo") == refusal(
+    "the harvest of Bajo on 2027-01-07 is refused: with Alto it would make an "
+      + "opening of 60 ha, and the limit is 50 ha"
+  )
 }
 
 const report_after_changes = """
@@ -87,7 +80,7 @@ test "an event has its own day's standard, with that day's figures" with scenari
   file = with_earlier_rules(file, [
     `{"until": "2025-12-31", "opening_limit_ha": 50, "standards": {` + slower + "}}",
   ])
-  expect_run(file, "report -", CommandResult { stdout: report_after_changes })
+  expect run_on(file, "report -") == printing(report_after_changes)
 }
 
 const eucalyptus_plan = """
@@ -112,7 +105,7 @@ test "a plan takes and needs only the growth of a block's own standard" with sce
     .replace(`"radiata": {"planting`, `"eucalyptus": {"planting`)
     .replace(": 36,", ": 18,")
     .replace(": 264", ": 144")
-  expect_run(file, "plan -", CommandResult { stdout: eucalyptus_plan })
+  expect run_on(file, "plan -") == printing(eucalyptus_plan)
 }
 
 test "an unknown standard, or two that end on one day, make a bad file" with scenarios {
@@ -122,8 +115,5 @@ test "an unknown standard, or two that end on one day, make a bad file" with sce
     ("oregon", "an unknown standard, oregon"),
   )
   file = alto_after([("2026-12-31", "radiata"), ("2020-12-31", "radiata"), ("2026-12-31", second)])
-  expect_run(file, "report -", CommandResult {
-    exit_code: 2,
-    stderr: "standing: block Alto has {problem}\n",
-  })
+  expect run_on(file, "report -") == bad_input("block Alto has {problem}")
 }

@@ -1,13 +1,12 @@
-// These tests run the real main on a simulated machine.
+// Runs `report` and `check` on variants of the example, and tries the arguments of every command.
 import tasks
-import server/scenarios { CommandResult, run_command, start_command }
+import server/scenarios { start_command }
 import ./samples {
   day, entry, example_with, los_robles, survey_entry, with_earlier_rules, with_planted,
 }
-
-fn with_tool(scene: fn()) {
-  example = los_robles()
-  scenarios.run(main, autostart: false, files: [("estate.json", example.bytes)], scene)
+import ./tool {
+  bad_input, left_out_warning, printing, refusal, run_as_typed, run_on, seedlings_warning,
+  unforeseeable_warning, with_tool,
 }
 
 const example_report = """
@@ -37,114 +36,88 @@ const example_report = """
   """
 
 test "the example's report, from a file or from standard input" with scenarios {
-  with_tool(() => {
-    expected = CommandResult { stdout: example_report }
-    expect run_command("report estate.json --on 2027-01-07") == expected
-    expect run_command("--on 2027-01-07 report -", input: los_robles()) == expected
-  })
+  expected = printing(example_report)
+  expect run_on(los_robles(), "report estate.json") == expected
+  expect run_as_typed(los_robles(), "--on 2027-01-07 report -") == expected
 }
 
 test "a report for an earlier day says what it left out" with scenarios {
-  with_tool(() => {
-    ran = run_command("report estate.json --on 2023-01-01")
-    expect ran.exit_code == 0 and ran.stdout.contains("Openings\n  none\n")
-    expect ran.stderr == "standing: leaving out 6 events dated after 2023-01-01\n"
-  })
+  ran = run_on(los_robles(), "report estate.json", day("2023-01-01"))
+  expect ran.exit_code == 0 and ran.stdout.contains("Openings\n  none\n")
+  expect ran.stderr == left_out_warning("6 events", day("2023-01-01"))
 }
 
 test "the day is today in the local time zone, unless one is given" with scenarios {
-  with_tool(() => {
-    // At any moment, the dates in these two zones differ.
-    for (setting, offset) in [("WEST12", -12h), ("EAST-12", 12h)] {
-      today = time.date(Clock.now() + offset)
-      expect run_command("TZ={setting} report estate.json").stdout
-        .starts_with("Standing on {today},")
-    }
-  })
+  // At any moment, the dates in these two zones differ.
+  for (setting, offset) in [("WEST12", -12h), ("EAST-12", 12h)] {
+    today = time.date(Clock.now() + offset)
+    expect run_as_typed(los_robles(), "TZ={setting} report estate.json").stdout
+      .starts_with("Standing on {today},")
+  }
 }
 
 test "the report as JSON" with scenarios {
-  with_tool(() => {
-    printed = run_command("report estate.json --json --on 2027-01-07").stdout
-    compact = printed.replace("\n", "").replace(" ", "")
-    expect compact
-      == `{"date":"2027-01-07","opening_limit_ha":50.0000,"openings":[`
-        + `{"blocks":["Alto","Bajo"],"area_ha":32.5000},{"blocks":["Ñirre"],"area_ha":12.0000}],`
-        + `"overdue":[{"block":"Alto","work":{"job":"replant","due":"2026-03-10"}}],`
-        + `"upcoming":[{"block":"Ñirre","work":{"job":"survey","due":"2027-07-15"}},`
-        + `{"block":"Bajo","work":{"job":"replant","due":"2028-02-03"}}],`
-        + `"may_fell":[{"block":"Estero","opening_ha":41.7500},`
-        + `{"block":"Loma","opening_ha":30.0000,"regrown_on":"2022-05-16"}],`
-        + `"held_back":[{"block":"Cerro","opening_ha":66.5000,`
-        + `"open_neighbors":["Alto","Bajo","Ñirre"]}],`
-        + `"too_large":[{"block":"Pampa","area_ha":64.0000}]}`
-    expect report.text(json.decode_strict<standing.Standing>(printed)) == example_report
-  })
+  printed = run_on(los_robles(), "report estate.json --json").stdout
+  compact = printed.replace("\n", "").replace(" ", "")
+  expect compact
+    == `{"date":"2027-01-07","opening_limit_ha":50.0000,"openings":[`
+      + `{"blocks":["Alto","Bajo"],"area_ha":32.5000},{"blocks":["Ñirre"],"area_ha":12.0000}],`
+      + `"overdue":[{"block":"Alto","work":{"job":"replant","due":"2026-03-10"}}],`
+      + `"upcoming":[{"block":"Ñirre","work":{"job":"survey","due":"2027-07-15"}},`
+      + `{"block":"Bajo","work":{"job":"replant","due":"2028-02-03"}}],`
+      + `"may_fell":[{"block":"Estero","opening_ha":41.7500},`
+      + `{"block":"Loma","opening_ha":30.0000,"regrown_on":"2022-05-16"}],`
+      + `"held_back":[{"block":"Cerro","opening_ha":66.5000,`
+      + `"open_neighbors":["Alto","Bajo","Ñirre"]}],`
+      + `"too_large":[{"block":"Pampa","area_ha":64.0000}]}`
+  expect report.text(json.decode_strict<standing.Standing>(printed)) == example_report
 }
 
 test "a history with a harvest over the limit gives no report" with scenarios {
-  with_tool(() => {
-    input = los_robles().replace(`"opening_limit_ha": 50`, `"opening_limit_ha": 29.5`)
-    expect run_command("report - --on 2027-01-07", input: input) == CommandResult {
-      exit_code: 1,
-      stderr: "standing: the harvest of Loma on 2019-02-11 is refused: it would make an opening of "
-        + "30 ha, and the limit is 29.5 ha\n",
-    }
-  })
+  input = los_robles().replace(`"opening_limit_ha": 50`, `"opening_limit_ha": 29.5`)
+  expect run_on(input, "report -") == refusal(
+    "the harvest of Loma on 2019-02-11 is refused: it would make an opening of "
+      + "30 ha, and the limit is 29.5 ha"
+  )
 }
 
 test "a count of the losses on the day of a fire doesn't stop the report" with scenarios {
-  with_tool(() => {
-    losses = `"date": "2026-02-03", "block": "Bajo", "stems_per_ha": 0, "height_m": 0`
-    input = los_robles().replace(`"fire"}`, `"fire"}, {"event": "survey", ` + losses + "}")
-    expect run_command("report - --on 2027-01-07", input: input)
-      == CommandResult { stdout: example_report }
-  })
+  losses = `"date": "2026-02-03", "block": "Bajo", "stems_per_ha": 0, "height_m": 0`
+  input = los_robles().replace(`"fire"}`, `"fire"}, {"event": "survey", ` + losses + "}")
+  expect run_on(input, "report -") == printing(example_report)
 }
 
 test "a thinned block's survey leaves the report as it was" with scenarios {
-  with_tool(() => {
-    input = example_with([survey_entry("2026-12-01", "Loma", 600, 12)])
-    expect run_command("report - --on 2027-01-07", input: input)
-      == CommandResult { stdout: example_report }
-  })
+  input = example_with([survey_entry("2026-12-01", "Loma", 600, 12)])
+  expect run_on(input, "report -") == printing(example_report)
 }
 
 test "salvage changes nothing, whether the block is bare or planted" with scenarios {
-  with_tool(() => {
-    input = example_with([
-      survey_entry("2026-12-01", "Loma", 600, 12),
-      entry("2026-04-01", "Bajo", "salvage"),
-      entry("2026-09-01", "Ñirre", "salvage"),
-    ])
-    expect run_command("report - --on 2027-01-07", input: input)
-      == CommandResult { stdout: example_report }
-  })
+  input = example_with([
+    survey_entry("2026-12-01", "Loma", 600, 12),
+    entry("2026-04-01", "Bajo", "salvage"),
+    entry("2026-09-01", "Ñirre", "salvage"),
+  ])
+  expect run_on(input, "report -") == printing(example_report)
 }
 
 test "a standing block refuses salvage" with scenarios {
-  with_tool(() => {
-    input = example_with([entry("2026-12-01", "Cerro", "salvage")])
-    expect run_command("report - --on 2027-01-07", input: input) == CommandResult {
-      exit_code: 1,
-      stderr: "standing: the salvage of Cerro on 2026-12-01 is refused: the block isn't open, so a "
-        + "harvest, a fire or a loss may be missing before this\n",
-    }
-  })
+  input = example_with([entry("2026-12-01", "Cerro", "salvage")])
+  expect run_on(input, "report -") == refusal(
+    "the salvage of Cerro on 2026-12-01 is refused: the block isn't open, so a "
+      + "harvest, a fire or a loss may be missing before this"
+  )
 }
 
 test "a survey on the day of a loss is refused in words that include losses" with scenarios {
-  with_tool(() => {
-    input = example_with([
-      entry("2026-12-01", "Cerro", "loss"),
-      survey_entry("2026-12-01", "Cerro", 950, 28),
-    ])
-    expect run_command("report - --on 2027-01-07", input: input) == CommandResult {
-      exit_code: 1,
-      stderr: "standing: the survey of Cerro on 2026-12-01 is refused: a survey on the day of a "
-        + "harvest, a fire or a loss can't show regrowth\n",
-    }
-  })
+  input = example_with([
+    entry("2026-12-01", "Cerro", "loss"),
+    survey_entry("2026-12-01", "Cerro", 950, 28),
+  ])
+  expect run_on(input, "report -") == refusal(
+    "the survey of Cerro on 2026-12-01 is refused: a survey on the day of a "
+      + "harvest, a fire or a loss can't show regrowth"
+  )
 }
 
 const report_after_losses = """
@@ -176,15 +149,12 @@ const report_after_losses = """
   """
 
 test "a loss opens a block over the limit, and fails a planting" with scenarios {
-  with_tool(() => {
-    input = example_with([
-      entry("2026-08-31", "Pampa", "loss"),
-      entry("2026-08-31", "Pampa", "salvage"),
-      entry("2026-08-31", "Ñirre", "loss"),
-    ])
-    expect run_command("report - --on 2027-01-07", input: input)
-      == CommandResult { stdout: report_after_losses }
-  })
+  input = example_with([
+    entry("2026-08-31", "Pampa", "loss"),
+    entry("2026-08-31", "Pampa", "salvage"),
+    entry("2026-08-31", "Ñirre", "loss"),
+  ])
+  expect run_on(input, "report -") == printing(report_after_losses)
 }
 
 const report_under_stricter_rules = """
@@ -223,28 +193,22 @@ test "stricter rules leave alone what was done under the earlier ones" with scen
       + `"min_stems_per_ha": 900, "min_height_m": 1.5}}}`,
     `{"until": "2022-05-16", "opening_limit_ha": 50, "standards": {}}`,
   ])
-  with_tool(() => {
-    expect run_command("report - --on 2027-01-07", input: input)
-      == CommandResult { stdout: report_under_stricter_rules }
-  })
+  expect run_on(input, "report -") == printing(report_under_stricter_rules)
 }
 
 test "check uses an earlier limit through its last day, and no longer" with scenarios {
   input = with_earlier_rules(los_robles(), [
     `{"until": "2027-01-07", "opening_limit_ha": 70, "standards": {}}`,
   ])
-  with_tool(() => {
-    expect run_command("check - Cerro --on 2027-01-07", input: input) == CommandResult {
-      stdout: "Cerro may be felled on 2027-01-07\n\nOpenings afterward\n"
-        + "  66.5 ha  Alto, Bajo, Cerro, Ñirre\n",
-    }
+  expect run_on(input, "check - Cerro") == printing(
+    "Cerro may be felled on 2027-01-07\n\nOpenings afterward\n"
+      + "  66.5 ha  Alto, Bajo, Cerro, Ñirre\n"
+  )
 
-    expect run_command("check - Cerro --on 2027-01-08", input: input) == CommandResult {
-      exit_code: 1,
-      stderr: "standing: the harvest of Cerro on 2027-01-08 is refused: with Alto, Bajo, Ñirre it "
-        + "would make an opening of 66.5 ha, and the limit is 50 ha\n",
-    }
-  })
+  expect run_on(input, "check - Cerro", day("2027-01-08")) == refusal(
+    "the harvest of Cerro on 2027-01-08 is refused: with Alto, Bajo, Ñirre it "
+      + "would make an opening of 66.5 ha, and the limit is 50 ha"
+  )
 }
 
 test "two sets of rules that end on one day make a bad file" with scenarios {
@@ -252,126 +216,87 @@ test "two sets of rules that end on one day make a bad file" with scenarios {
     `{"until": "2020-12-31", "opening_limit_ha": 70, "standards": {}}`,
     `{"until": "2020-12-31", "opening_limit_ha": 60, "standards": {}}`,
   ])
-  with_tool(() => {
-    expect run_command("report - --on 2027-01-07", input: input) == CommandResult {
-      exit_code: 2,
-      stderr: "standing: two sets of earlier rules apply until 2020-12-31\n",
-    }
-  })
+  expect run_on(input, "report -") == bad_input("two sets of earlier rules apply until 2020-12-31")
 }
 
 const estero_approved = "Estero may be felled on 2027-01-07\n\nOpenings afterward\n"
   + "  41.75 ha  Alto, Bajo, Estero\n  12 ha     Ñirre\n"
 
 test "check shows the openings that a harvest would leave" with scenarios {
-  with_tool(() => {
-    expect run_command("check estate.json Estero --on 2027-01-07")
-      == CommandResult { stdout: estero_approved }
-  })
+  expect run_on(los_robles(), "check estate.json Estero") == printing(estero_approved)
 }
 
 test "check refuses a harvest that would spoil a planned one" with scenarios {
-  with_tool(() => {
-    input = example_with([entry("2027-02-01", "Loma", "harvest")])
-    expect run_command("check - Estero --on 2027-01-07", input: input) == CommandResult {
-      exit_code: 1,
-      stderr: "standing: the harvest of Loma on 2027-02-01 is refused: with Estero it would make an "
-        + "opening of 71.75 ha, and the limit is 50 ha\n",
-    }
+  input = example_with([entry("2027-02-01", "Loma", "harvest")])
+  expect run_on(input, "check - Estero") == refusal(
+    "the harvest of Loma on 2027-02-01 is refused: with Estero it would make an "
+      + "opening of 71.75 ha, and the limit is 50 ha"
+  )
 
-    expect run_command("report - --on 2027-01-07", input: input) == CommandResult {
-      stdout: example_report,
-      stderr: "standing: leaving out 1 event dated after 2027-01-07\n",
-    }
-  })
+  expect run_on(input, "report -") == printing(example_report, left_out_warning("1 event"))
 }
 
 test "check approves if a survey makes room in time, and shows its own day" with scenarios {
-  with_tool(() => {
-    input = example_with([
-      entry("2027-02-01", "Loma", "harvest"),
-      survey_entry("2027-01-20", "Bajo", 1000, 1.5),
-    ])
-    expect run_command("check - Estero --on 2027-01-07", input: input)
-      == CommandResult { stdout: estero_approved, stderr: warning("survey of Bajo on 2027-01-20") }
-  })
-}
-
-fn warning(event: Str) -> Text {
-  "standing: taking the {event} as written, though it's after 2027-01-07\n"
+  input = example_with([
+    entry("2027-02-01", "Loma", "harvest"),
+    survey_entry("2027-01-20", "Bajo", 1000, 1.5),
+  ])
+  expect run_on(input, "check - Estero")
+    == printing(estero_approved, unforeseeable_warning("survey of Bajo on 2027-01-20"))
 }
 
 test "a fire that's mistyped as 2062 is named, and young trees may still be felled" with scenarios {
-  with_tool(() => {
-    input =
-      with_planted(example_with([entry("2062-02-03", "Loma", "fire")]), "Estero", "2024-07-01")
-    expect run_command("check - Estero --on 2027-01-07", input: input) == CommandResult {
-      stdout: estero_approved,
-      stderr: warning("burning of Loma on 2062-02-03")
-        + "standing: counting Estero as forest, though it was planted on 2024-07-01\n",
-    }
-  })
+  input = with_planted(example_with([entry("2062-02-03", "Loma", "fire")]), "Estero", "2024-07-01")
+  expect run_on(input, "check - Estero") == printing(
+    estero_approved,
+    unforeseeable_warning("burning of Loma on 2062-02-03")
+      + seedlings_warning("Estero", "2024-07-01"),
+  )
 }
 
 test "an approval names the earliest fire, loss or survey that's still to come" with scenarios {
-  with_tool(() => {
-    input = example_with([
-      entry("2062-02-04", "Alto", "fire"),
-      entry("2062-02-03", "Pampa", "loss"),
-      entry("2062-02-03", "Loma", "fire"),
-      entry("2027-02-01", "Bajo", "planting"),
-      survey_entry("2027-01-07", "Loma", 600, 12),
-    ])
-    expect run_command("check - Estero --on 2027-01-07", input: input)
-      == CommandResult { stdout: estero_approved, stderr: warning("loss of Pampa on 2062-02-03") }
-    expect not run_command("check - Cerro --on 2027-01-07", input: input).stderr.contains("2062")
-  })
+  input = example_with([
+    entry("2062-02-04", "Alto", "fire"),
+    entry("2062-02-03", "Pampa", "loss"),
+    entry("2062-02-03", "Loma", "fire"),
+    entry("2027-02-01", "Bajo", "planting"),
+    survey_entry("2027-01-07", "Loma", 600, 12),
+  ])
+  expect run_on(input, "check - Estero")
+    == printing(estero_approved, unforeseeable_warning("loss of Pampa on 2062-02-03"))
+  expect not run_on(input, "check - Cerro").stderr.contains("2062")
 }
 
 test "check names a later event that's refused anyway, unless the harvest mends it" with scenarios {
-  with_tool(() => {
-    input = example_with([entry("9999-12-31", "Estero", "salvage")])
-    ran = run_command("check - Loma --on 2027-01-07", input: input)
-    expect ran.exit_code == 1 and ran.stdout == ""
-    expect ran.stderr.starts_with("standing: the salvage of Estero on 9999-12-31 is refused")
-    expect run_command("check - Estero --on 2027-01-07", input: input)
-      == CommandResult { stdout: estero_approved }
-  })
+  input = example_with([entry("9999-12-31", "Estero", "salvage")])
+  ran = run_on(input, "check - Loma")
+  expect ran.exit_code == 1 and ran.stdout == ""
+  expect ran.stderr.starts_with("standing: the salvage of Estero on 9999-12-31 is refused")
+  expect run_on(input, "check - Estero") == printing(estero_approved)
 }
 
 test "check refuses two blocks that only fit one at a time" with scenarios {
-  with_tool(() => {
-    expect run_command("check estate.json Estero Loma --on 2027-01-07") == CommandResult {
-      exit_code: 1,
-      stderr: "standing: the harvest of Loma on 2027-01-07 is refused: with Estero it would make an "
-        + "opening of 71.75 ha, and the limit is 50 ha\n",
-    }
-  })
+  expect run_on(los_robles(), "check estate.json Estero Loma") == refusal(
+    "the harvest of Loma on 2027-01-07 is refused: with Estero it would make an "
+      + "opening of 71.75 ha, and the limit is 50 ha"
+  )
 }
 
 test "check refuses a block that's unknown, open or named twice" with scenarios {
   (blocks, reason) =
     each(("Lomo", "no such block"), ("Alto", "already open"), ("Loma Loma", "already open"))
-  with_tool(() => {
-    ran = run_command("check estate.json {blocks} --on 2027-01-07")
-    expect ran.exit_code == 1 and ran.stdout == "" and ran.stderr.ends_with("{reason}\n")
-  })
+  ran = run_on(los_robles(), "check estate.json {blocks}")
+  expect ran.exit_code == 1 and ran.stdout == "" and ran.stderr.ends_with("{reason}\n")
 }
 
 test "a file or an argument that can't be read exits with 2" with scenarios {
-  with_tool(() => {
-    expect run_command("report x")
-      == CommandResult { exit_code: 2, stderr: "standing: \"x\": no such file or folder\n" }
-    expect run_command("report -", input: los_robles().replace(`["Loma"]`, `["Lomo"]`))
-      == CommandResult {
-        exit_code: 2,
-        stderr: "standing: block Estero has an unknown neighbor, Lomo\n",
-      }
+  expect run_as_typed(los_robles(), "report x") == bad_input("\"x\": no such file or folder")
+  expect run_as_typed(los_robles().replace(`["Loma"]`, `["Lomo"]`), "report -")
+    == bad_input("block Estero has an unknown neighbor, Lomo")
 
-    expect run_command("check estate.json").exit_code == 2
-    expect run_command("report -", input: "").exit_code == 2
-    expect run_command("report estate.json --on 2027-02-30").exit_code == 2
-  })
+  expect run_as_typed(los_robles(), "check estate.json").exit_code == 2
+  expect run_as_typed("", "report -").exit_code == 2
+  expect run_as_typed(los_robles(), "report estate.json --on 2027-02-30").exit_code == 2
 }
 
 test "a second --on or --yearly-ha is refused, even an equal one" with scenarios {
@@ -383,25 +308,18 @@ test "a second --on or --yearly-ha is refused, even an equal one" with scenarios
     ("--on 2027-01-07 report estate.json --on 2027-01-07", "--on"),
     ("--on 2027-01-07 --on=2028-01-07 plan estate.json", "--on"),
   )
-  with_tool(() => {
-    expect run_command(arguments)
-      == CommandResult { exit_code: 2, stderr: "standing: {option} was given twice (see --help)\n" }
-  })
+  expect run_as_typed(los_robles(), arguments) == bad_input("{option} was given twice (see --help)")
 }
 
 test "a second --json changes nothing" with scenarios {
   arguments = each("report", "plan") + " estate.json --on 2027-01-07 --json"
-  with_tool(() => {
-    expect run_command("{arguments} --json")
-      == CommandResult { stdout: run_command(arguments).stdout }
-  })
+  expect run_as_typed(los_robles(), "{arguments} --json")
+    == printing(run_as_typed(los_robles(), arguments).stdout)
 }
 
 test "a block's name can't add a line to the report or control the terminal" with scenarios {
-  with_tool(() => {
-    input = los_robles().replace("Pampa", `P\n\u001b`)
-    expect run_command("report - --on 2027-01-07", input: input).stdout.ends_with("  P��  64 ha\n")
-  })
+  input = los_robles().replace("Pampa", `P\n\u001b`)
+  expect run_on(input, "report -").stdout.ends_with("  P��  64 ha\n")
 }
 
 // Changes one byte of the example, or truncates it there.
@@ -422,7 +340,7 @@ test "damaged input neither hangs nor panics" (position: u16, new_byte: u8?) {
 }
 
 test "a reader that goes away ends the tool with 141" with scenarios {
-  with_tool(() => {
+  with_tool(los_robles(), () => {
     process = start_command("report estate.json --on 2027-01-07")
     process.close_output()
     expect process.wait_for_exit(1m) == 141

@@ -1,15 +1,11 @@
 // Runs the real main's `plan` on variants of the example.
 import json
-import server/scenarios { CommandResult, run_command }
-import ./main as command
+import server/scenarios
 import ./samples {
-  entry, example_with, los_robles, survey_entry, with_earlier_rules, with_growth, with_planted,
+  day, entry, example_with, los_robles, survey_entry, with_earlier_rules, with_growth, with_planted,
 }
-
-fn expect_plan(file: Str, arguments: Str, expected: CommandResult, today: Str = "2027-01-07") {
-  scenarios.run(command.main, autostart: false, () => {
-    expect run_command("plan - {arguments} --on {today}", input: file) == expected
-  })
+import ./tool {
+  bad_input, printing, refusal, run_as_typed, run_on, unforeseeable_warning, warnings_of,
 }
 
 const named_blocks = """
@@ -34,7 +30,7 @@ const named_blocks = """
   """
 
 test "named blocks are placed, and every open block's pass is listed" with scenarios {
-  expect_plan(los_robles(), "Estero Cerro Loma Pampa", CommandResult { stdout: named_blocks })
+  expect run_on(los_robles(), "plan - Estero Cerro Loma Pampa") == printing(named_blocks)
 }
 
 const whole_estate = """
@@ -68,7 +64,7 @@ test "with no names, the whole estate is placed within the yearly cut" with scen
   var file = with_planted(los_robles(), "Cerro", "2003-07-01")
   file = with_planted(file, "Estero", "2004-06-30")
   file = with_planted(file, "Pampa", "2001-08-01")
-  expect_plan(file, "--yearly-ha 30", CommandResult { stdout: whole_estate })
+  expect run_on(file, "plan - --yearly-ha 30") == printing(whole_estate)
 }
 
 const placed_first = """
@@ -94,11 +90,10 @@ test "a block that fits today waits, if it would spoil one that was placed first
     entry("2026-08-31", "Bajo", "planting"),
     survey_entry("2026-12-01", "Alto", 950, 1.6),
   ])
-  expect_plan(
+  expect run_on(
     with_planted(file.replace(": 50", ": 40"), "Cerro", "2007-03-31"),
-    "Cerro Estero",
-    CommandResult { stdout: placed_first },
-  )
+    "plan - Cerro Estero",
+  ) == printing(placed_first)
 }
 
 const already_entered = """
@@ -123,7 +118,7 @@ const already_entered = """
 test "an entered harvest is kept, and has to fit with no expected regrowth" with scenarios {
   file =
     example_with([entry("2033-02-01", "Loma", "harvest"), entry("2033-03-01", "Loma", "salvage")])
-  expect_plan(file, "Estero Loma", CommandResult { stdout: already_entered })
+  expect run_on(file, "plan - Estero Loma") == printing(already_entered)
 }
 
 const plan_as_json = `{"date":"2027-01-07","harvests":[`
@@ -141,11 +136,10 @@ test "a large block is felled while the limit is higher, and the plan is JSON" w
     `{"until": "2027-12-31", "opening_limit_ha": 50, "standards": {}}`,
     `{"until": "2028-12-31", "opening_limit_ha": 65, "standards": {}}`,
   ])
-  expect_plan(
+  expect run_on(
     with_planted(file, "Estero", "2005-09-15"),
-    "Pampa Estero Vega Cerro --yearly-ha 64 --json",
-    CommandResult { stdout: json.pretty(plan_as_json) + "\n" },
-  )
+    "plan - Pampa Estero Vega Cerro --yearly-ha 64 --json",
+  ) == printing(json.pretty(plan_as_json) + "\n")
 }
 
 const quick_regrowth = """
@@ -172,58 +166,44 @@ test "trees are expected by the deadline, and pass no sooner than their survey" 
     survey_entry("2026-11-30", "Ñirre", 1000, 0.2),
     survey_entry("2026-06-01", "Bajo", 2000, 0.1),
   ])
-  expect_plan(file.replace(": 6,", ": 40,").replace(": 36,", ": 9,"), "Cerro Bajo", CommandResult {
-    stdout: quick_regrowth,
-  })
+  expect run_on(file.replace(": 6,", ": 40,").replace(": 36,", ": 9,"), "plan - Cerro Bajo")
+    == printing(quick_regrowth)
 }
 
 test "a plan names a fire that's still to come, on one line" with scenarios {
   file = example_with([entry("2062-02-03", "Pampa", "fire")]).replace("Pampa", `La Ñ\n`)
-  scenarios.run(command.main, autostart: false, () => {
-    ran = run_command("plan - --on 2027-01-07", input: file)
-    expect ran.exit_code == 0
-    expect ran.stderr
-      == `standing: taking the burning of La Ñ\x0a on 2062-02-03 as written, `
-        + "though it's after 2027-01-07\n"
-  })
+  expect warnings_of(run_on(file, "plan -"))
+    == unforeseeable_warning(`burning of La Ñ\x0a on 2062-02-03`)
 }
 
 test "a refused event stops the plan, whenever it's dated" with scenarios {
   file = example_with([entry("2063-01-01", "Nada", "fire"), entry("2062-01-01", "Alto", "harvest")])
-  expect_plan(file, "Estero", CommandResult {
-    exit_code: 1,
-    stderr: "standing: the harvest of Alto on 2062-01-01 is refused: the block is already open\n",
-  })
-}
-
-fn bad_input(message: Str) -> CommandResult {
-  CommandResult { exit_code: 2, stderr: "standing: {message}\n" }
+  expect run_on(file, "plan - Estero")
+    == refusal("the harvest of Alto on 2062-01-01 is refused: the block is already open")
 }
 
 test "a plan needs the growth of every block's standard, named or not" with scenarios {
   needs = "a plan needs the file to give growth for the standard"
-  expect_plan(with_growth(none), "Estero", bad_input("{needs} radiata"))
+  expect run_on(with_growth(none), "plan - Estero") == bad_input("{needs} radiata")
 
   oregon = `"oregon": {"replant_within_months": 24, "survey_within_months": 12, `
     + `"min_stems_per_ha": 900, "min_height_m": 1.5}, `
   file = los_robles()
     .replace(`"standards": {`, `"standards": {` + oregon)
     .replace(`64, "standard": "radiata"`, `64, "standard": "oregon"`)
-  expect_plan(file, "Estero", bad_input("{needs} oregon"))
+  expect run_on(file, "plan - Estero") == bad_input("{needs} oregon")
 }
 
 test "an unknown or repeated block is a bad argument" with scenarios {
-  expect_plan(los_robles(), "Loma Lomo", bad_input("there's no block named Lomo"))
-  expect_plan(los_robles(), "Loma Alto Loma", bad_input("block Loma is named twice"))
+  expect run_on(los_robles(), "plan - Loma Lomo") == bad_input("there's no block named Lomo")
+  expect run_on(los_robles(), "plan - Loma Alto Loma") == bad_input("block Loma is named twice")
 }
 
 test "the yearly cut has to be positive" with scenarios {
   area = each("0", "-5")
-  scenarios.run(command.main, autostart: false, () => {
-    ran = run_command("plan - --yearly-ha {area}", input: los_robles())
-    expect ran.exit_code == 2 and ran.stdout == ""
-    expect ran.stderr.contains("--yearly-ha") and ran.stderr.contains("more than 0")
-  })
+  ran = run_as_typed(los_robles(), "plan - --yearly-ha {area}")
+  expect ran.exit_code == 2 and ran.stdout == ""
+  expect ran.stderr.contains("--yearly-ha") and ran.stderr.contains("more than 0")
 }
 
 const closed_winter = """
@@ -248,9 +228,8 @@ const closed_winter = """
   """
 
 test "trees that reach felling age in a closed month wait for the season" with scenarios {
-  expect_plan(los_robles(), "Estero Cerro Loma Pampa --closed-months 6,7,8", CommandResult {
-    stdout: closed_winter,
-  })
+  expect run_on(los_robles(), "plan - Estero Cerro Loma Pampa --closed-months 6,7,8")
+    == printing(closed_winter)
 }
 
 const asked_in_winter = """
@@ -274,12 +253,8 @@ const asked_in_winter = """
 
 test "nothing is felled on a closed day asked for, however the months are listed" with scenarios {
   months = each("8,6,7", "06,07,08", "6,7 --closed-months 8")
-  expect_plan(
-    los_robles(),
-    "Estero Cerro --closed-months {months}",
-    CommandResult { stdout: asked_in_winter },
-    today: "2027-06-15",
-  )
+  expect run_on(los_robles(), "plan - Estero Cerro --closed-months {months}", day("2027-06-15"))
+    == printing(asked_in_winter)
 }
 
 const season_as_json = `{"date":"2027-12-10","harvests":[`
@@ -290,12 +265,8 @@ const season_as_json = `{"date":"2027-12-10","harvests":[`
   + `{"date":"2045-01-08","block":"Loma"}],"no_day":[]}`
 
 test "closed months run over the new year, and passes still fall in them" with scenarios {
-  expect_plan(
-    los_robles(),
-    "Estero Loma --json --closed-months 12,1,2",
-    CommandResult { stdout: json.pretty(season_as_json) + "\n" },
-    today: "2027-12-10",
-  )
+  expect run_on(los_robles(), "plan - Estero Loma --json --closed-months 12,1,2", day("2027-12-10"))
+    == printing(json.pretty(season_as_json) + "\n")
 }
 
 const closed_new_year = """
@@ -326,12 +297,8 @@ const closed_new_year = """
   """
 
 test "a harvest that waits for a new year's cut then waits for the season" with scenarios {
-  expect_plan(
-    los_robles(),
-    "--yearly-ha 30 --closed-months 1,2",
-    CommandResult { stdout: closed_new_year },
-    today: "2027-03-10",
-  )
+  expect run_on(los_robles(), "plan - --yearly-ha 30 --closed-months 1,2", day("2027-03-10"))
+    == printing(closed_new_year)
 }
 
 const winter_plantings = """
@@ -374,9 +341,8 @@ const entered_in_winter = """
 
 test "an entered harvest keeps its closed day, and a moved one holds its neighbor" with scenarios {
   (rules, _) = los_robles().cut_text(`"blocks":`)
-  expect_plan(rules + winter_plantings, "--closed-months 6,7,8", CommandResult {
-    stdout: entered_in_winter,
-  })
+  expect run_on(rules + winter_plantings, "plan - --closed-months 6,7,8")
+    == printing(entered_in_winter)
 }
 
 test "closed months have to be one to eleven different months' numbers" with scenarios {
@@ -394,13 +360,12 @@ test "closed months have to be one to eleven different months' numbers" with sce
     ("6,06", "month 6 is given twice"),
     ("1,2,3,4,5,6,7,8,9,10,11,12", "at least one month has to stay open"),
   )
-  expect_plan(los_robles(), "--closed-months '{months}'", bad_input("--closed-months: {problem}"))
+  expect run_on(los_robles(), "plan - --closed-months '{months}'")
+    == bad_input("--closed-months: {problem}")
 }
 
 test "only plan takes closed months" with scenarios {
   arguments = each("report -", "check - Estero")
-  scenarios.run(command.main, autostart: false, () => {
-    expect run_command("{arguments} --closed-months 6", input: los_robles())
-      == bad_input("unknown option --closed-months (see --help)")
-  })
+  expect run_as_typed(los_robles(), "{arguments} --closed-months 6")
+    == bad_input("unknown option --closed-months (see --help)")
 }

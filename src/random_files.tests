@@ -3,10 +3,9 @@
 import json
 import random
 import time { Date }
-import server/scenarios { CommandResult, run_command }
+import server/scenarios { CommandResult }
 import ./estate { Event }
 import ./land { Area, Listing }
-import ./main as command
 import ./model {
   Model, months_after, random_day, random_limit, random_model, random_standard, standard_on,
 }
@@ -16,7 +15,8 @@ import ./regrowth { Action, Meters, Standard, Survey }
 import ./report
 import ./samples { with_planted }
 import ./standing { Standing }
-import ./timeline { Period, Timeline }
+import ./timeline { Period, Timeline, last_day }
+import ./tool { printing, run_on, seedlings_warning, unforeseeable_warning, warnings_of }
 
 // Each block has a standard of its own, which shares its name.
 fn standard_entry(name: Str, standard: Standard) -> Text {
@@ -91,36 +91,34 @@ fn file_for(start: Model, history: [Text], more_rules: [Text] = []) -> Text {
     """
 }
 
-test "both commands agree with the model on a random file" (seed: u64) with scenarios {
+test "report and check agree with the model on a random file" (seed: u64) with scenarios {
   var rng = random.new(seed)
   start = random_model(edit rng)
   history = start.random_history(edit rng)
   today = random_day(edit rng)
   chosen = List.filled_by(1 + rng.below(2), _ => start.random_name(edit rng))
   file = file_for(start, history.map(event_entry))
-  scenarios.run(command.main, autostart: false, () => {
-    reported = run_command("report - --json --on {today}", input: file)
-    checked = run_command("check - {chosen.join(" ")} --on {today}", input: file)
-    now = start.replayed(history, today) catch refused {
-      expect is_refusal(reported, "{refused}") and is_refusal(checked, "{refused}")
-      return
-    }
+  reported = run_on(file, "report - --json", today)
+  checked = run_on(file, "check - {chosen.join(" ")}", today)
+  now = start.replayed(history, today) catch refused {
+    expect is_refusal(reported, "{refused}") and is_refusal(checked, "{refused}")
+    return
+  }
 
-    expect reported.exit_code == 0
-    expect json.decode_strict<Standing>(reported.stdout) == now.standing(today)
+  expect reported.exit_code == 0
+  expect json.decode_strict<Standing>(reported.stdout) == now.standing(today)
 
-    harvests = chosen.map(block => Event { date: today, block, action: :harvest })
-    _ = start.replayed(history + harvests, Date { year: 9999, month: 12, day: 31 }) catch refused {
-      expect is_refusal(checked, "{refused}")
-      return
-    }
+  harvests = chosen.map(block => Event { date: today, block, action: :harvest })
+  _ = start.replayed(history + harvests, last_day) catch refused {
+    expect is_refusal(checked, "{refused}")
+    return
+  }
 
-    after = now.replayed(harvests, today)
-    expect checked == CommandResult {
-      stdout: report.approval(chosen, after.standing(today)),
-      stderr: warning(history, today),
-    }
-  })
+  after = now.replayed(harvests, today)
+  expect checked == printing(
+    report.approval(chosen, after.standing(today)),
+    expected_unforeseeable(history, today),
+  )
 }
 
 test "check approves just the harvests that leave every day its report" (seed: u64) with scenarios {
@@ -129,27 +127,25 @@ test "check approves just the harvests that leave every day its report" (seed: u
   today = random_day(edit rng)
 
   // Nearly any harvest would spoil years of plans, so these only reach a few months ahead.
-  last_day = months_after(today, 1 + rng.below(4))
-  history = start.random_history(edit rng).filter(event => event.date <= last_day)
+  horizon = months_after(today, 1 + rng.below(4))
+  history = start.random_history(edit rng).filter(event => event.date <= horizon)
   chosen = List.filled_by(1 + rng.below(2), _ => start.random_name(edit rng))
   entered = history + chosen.map(block => Event { date: today, block, action: :harvest })
   before = file_for(start, history.map(event_entry))
   after = file_for(start, entered.map(event_entry))
-  scenarios.run(command.main, autostart: false, () => {
-    checked = run_command("check - {chosen.join(" ")} --on {today}", input: before)
-    for month in -1..=5 {
-      reported = run_command("report - --on {months_after(today, month)}", input: after)
-      if reported.exit_code != 0 {
-        expect checked.exit_code == 1
-        expect checked.stderr.lines().last() == reported.stderr.lines().last()
-        return
-      }
+  checked = run_on(before, "check - {chosen.join(" ")}", today)
+  for month in -1..=5 {
+    reported = run_on(after, "report -", months_after(today, month))
+    if reported.exit_code != 0 {
+      expect checked.exit_code == 1
+      expect checked.stderr.lines().last() == reported.stderr.lines().last()
+      return
     }
+  }
 
-    felled = start.replayed(entered, today).standing(today)
-    expect checked
-      == CommandResult { stdout: report.approval(chosen, felled), stderr: warning(history, today) }
-  })
+  felled = start.replayed(entered, today).standing(today)
+  expect checked
+    == printing(report.approval(chosen, felled), expected_unforeseeable(history, today))
 }
 
 test "salvage, thinning and calling a fire a loss change no report" (seed: u64) with scenarios {
@@ -170,18 +166,16 @@ test "salvage, thinning and calling a fire a loss change no report" (seed: u64) 
     entries.push(event_entry(Event { date: today, block: block.name, action }))
   }
 
-  scenarios.run(command.main, autostart: false, () => {
-    reported = run_command("report - --on {today}", input: file_for(start, entries))
-    expect reported == CommandResult { stdout: report.text(expected) }
-  })
+  reported = run_on(file_for(start, entries), "report -", today)
+  expect reported == printing(report.text(expected))
 }
 
 test "new rules open no block, close none and move no due date" (seed: u64) with scenarios {
   var rng = random.new(seed)
   start = random_model(edit rng, max_rule_changes: 0)
-  last_day = random_day(edit rng)
-  next_day = last_day.plus_days(1) else panic("the test stays inside the calendar")
-  now = start.replayed(start.random_history(edit rng), last_day) catch _ { start }
+  until = random_day(edit rng)
+  next_day = until.plus_days(1) else panic("the test stays inside the calendar")
+  now = start.replayed(start.random_history(edit rng), until) catch _ { start }
   changed = Model {
     blocks: start.blocks.map(block => Listing {
       ..block,
@@ -190,42 +184,38 @@ test "new rules open no block, close none and move no due date" (seed: u64) with
     limit: Timeline(random_limit(edit rng)),
   }
 
-  former = rules_entry(last_day, latest_rules(start))
+  former = rules_entry(until, latest_rules(start))
   file = file_for(changed, now.events.map(event_entry), [former])
-  scenarios.run(command.main, autostart: false, () => {
-    before = reported_standing(file, last_day)
-    after = reported_standing(file, next_day)
-    expect before == now.standing(last_day)
-    expect after.opening_limit_ha == changed.limit.latest and after.openings == before.openings
-    expect after.overdue + after.upcoming == before.overdue + before.upcoming
-  })
+  before = reported_standing(file, until)
+  after = reported_standing(file, next_day)
+  expect before == now.standing(until)
+  expect after.opening_limit_ha == changed.limit.latest and after.openings == before.openings
+  expect after.overdue + after.upcoming == before.overdue + before.upcoming
 }
 
 test "a new standard opens no block, closes none and moves no due date" (seed: u64) with scenarios {
   var rng = random.new(seed)
   start = random_model(edit rng)
-  last_day = random_day(edit rng)
-  next_day = last_day.plus_days(1) else panic("the test stays inside the calendar")
-  now = start.replayed(start.random_history(edit rng), last_day) catch _ { start }
+  until = random_day(edit rng)
+  next_day = until.plus_days(1) else panic("the test stays inside the calendar")
+  now = start.replayed(start.random_history(edit rng), until) catch _ { start }
 
   // Each block takes the next one's standard, and keeps what it had so far in its list.
   var changed = copy start
   for id, block in start.blocks {
-    unexpired = block.earlier_standards.filter(period => period.until >= last_day)
+    unexpired = block.earlier_standards.filter(period => period.until >= until)
     outgoing = unexpired.min_by(period => period.until)?.rule else block.standard
     changed.blocks[id].standard = start.blocks[(id + 1) % start.blocks.size].standard
     changed.blocks[id].earlier_standards = block.earlier_standards.filter(
-      period => period.until < last_day
-    ) + [Period { until: last_day, rule: outgoing }]
+      period => period.until < until
+    ) + [Period { until, rule: outgoing }]
   }
 
   file = file_for(changed, now.events.map(event_entry))
-  scenarios.run(command.main, autostart: false, () => {
-    before = reported_standing(file, last_day)
-    after = reported_standing(file, next_day)
-    expect before == now.standing(last_day) and after.openings == before.openings
-    expect after.overdue + after.upcoming == before.overdue + before.upcoming
-  })
+  before = reported_standing(file, until)
+  after = reported_standing(file, next_day)
+  expect before == now.standing(until) and after.openings == before.openings
+  expect after.overdue + after.upcoming == before.overdue + before.upcoming
 }
 
 fn file_to_plan(given: Case, without_growth: [Text] = []) -> Text {
@@ -255,38 +245,33 @@ test "plan prints the model's plan, which check and report then accept" (seed: u
 
   (file, today) = (file_to_plan(given), given.request.date)
   yearly = if given.request.yearly_ha is some(most) { "--yearly-ha {most}" } else { "" }
-  scenarios.run(command.main, autostart: false, () => {
-    ran = run_command(
-      "plan - {given.request.blocks.join(" ")} {yearly} {closed} --json --on {today}",
-      input: file,
-    )
-    expected = given.expected_plan() catch refused {
-      expect is_refusal(ran, "{refused}") and ran.stderr.lines().size == 1
-      return
-    }
+  ran = run_on(file, "plan - {given.request.blocks.join(" ")} {yearly} {closed} --json", today)
+  expected = given.expected_plan() catch refused {
+    expect is_refusal(ran, "{refused}") and ran.stderr.lines().size == 1
+    return
+  }
 
-    expect ran.exit_code == 0
-      and ran.stderr == warning(given.history, today) + seedling_warnings(given)
-    expect json.decode_strict<Plan>(ran.stdout) == expected
+  expect warnings_of(ran)
+    == expected_unforeseeable(given.history, today) + expected_seedlings(given)
+  expect json.decode_strict<Plan>(ran.stdout) == expected
 
-    first = expected.harvests.filter(one => one.reason is none).map(one => one.block)
-    if not first.is_empty() {
-      expect run_command("check - {first.join(" ")} --on {today}", input: file).exit_code == 0
-    }
+  first = expected.harvests.filter(one => one.reason is none).map(one => one.block)
+  if not first.is_empty() {
+    expect run_on(file, "check - {first.join(" ")}", today).exit_code == 0
+  }
 
-    ample = Survey { stems_per_ha: 2000, height_m: 3 }
-    entered = expected.regrowth.map(one => Event {
-      date: one.date,
-      block: one.block,
-      action: :survey(ample),
-    })
-      + given.history
-      + expected.harvests
-        .filter(one => one.reason != :entered)
-        .map(one => Event { date: one.date, block: one.block, action: :harvest })
-    carried_out = file_for(given.start, entered.map(event_entry))
-    expect run_command("report - --on 9999-12-31", input: carried_out).exit_code == 0
+  ample = Survey { stems_per_ha: 2000, height_m: 3 }
+  entered = expected.regrowth.map(one => Event {
+    date: one.date,
+    block: one.block,
+    action: :survey(ample),
   })
+    + given.history
+    + expected.harvests
+      .filter(one => one.reason != :entered)
+      .map(one => Event { date: one.date, block: one.block, action: :harvest })
+  carried_out = file_for(given.start, entered.map(event_entry))
+  expect run_on(carried_out, "report -", last_day).exit_code == 0
 }
 
 test "a command names the seedlings last, and only if it succeeds" (seed: u64) with scenarios {
@@ -294,15 +279,13 @@ test "a command names the seedlings last, and only if it succeeds" (seed: u64) w
   without_growth = List.filled_by(rng.below(2), _ => given.start.random_name(edit rng))
   arguments = each("report -", "check - {given.start.random_name(edit rng)}", "plan -")
   file = file_to_plan(given, without_growth)
-  scenarios.run(command.main, autostart: false, () => {
-    ran = run_command("{arguments} --on {given.request.date}", input: file)
-    expected = if ran.exit_code == 0 { seedling_warnings(given, without_growth) } else { "" }
-    expect ran.stderr.ends_with(expected)
-    expect ran.stderr.count("as forest") == expected.count("as forest")
-  })
+  ran = run_on(file, "{arguments}", given.request.date)
+  expected = if ran.exit_code == 0 { expected_seedlings(given, without_growth) } else { "" }
+  expect ran.stderr.ends_with(expected)
+  expect ran.stderr.count("as forest") == expected.count("as forest")
 }
 
-fn seedling_warnings(given: Case, without_growth: [Text] = []) -> Text {
+fn expected_seedlings(given: Case, without_growth: [Text] = []) -> Text {
   var lines = ""
   for id, crop in given.crops {
     (name, today) = (given.start.blocks[id].name, given.request.date)
@@ -310,7 +293,7 @@ fn seedling_warnings(given: Case, without_growth: [Text] = []) -> Text {
     has_event = given.history.any(event => event.block == name and event.date <= today)
     is_young = months_after(planted, crop.growth.regrowth_months) > today
     if is_young and not has_event and not without_growth.has(name) {
-      lines.add("standing: counting {name} as forest, though it was planted on {planted}\n")
+      lines.add(seedlings_warning(name, planted.text()))
     }
   }
 
@@ -318,16 +301,15 @@ fn seedling_warnings(given: Case, without_growth: [Text] = []) -> Text {
 }
 
 fn reported_standing(file: Str, day: Date) -> Standing {
-  reported = run_command("report - --json --on {day}", input: file)
+  reported = run_on(file, "report - --json", day)
   expect reported.exit_code == 0
   json.decode_strict<Standing>(reported.stdout)
 }
 
-fn warning(history: [Event], today: Date) -> Text {
+fn expected_unforeseeable(history: [Event], today: Date) -> Text {
   for event in history.sorted_by(event => event.date) {
     if event.date <= today or event.action is :harvest | :planting | :salvage { continue }
-    return "standing: taking the {event.action.noun()} of {event.block} on {event.date} as "
-      + "written, though it's after {today}\n"
+    return unforeseeable_warning("{event.action.noun()} of {event.block} on {event.date}", today)
   }
 
   ""
