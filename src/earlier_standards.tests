@@ -1,27 +1,31 @@
 // Runs the real main on files in which a block has changed its standard.
 import server/scenarios
-import ./samples {
-  block_of, entry, estate_of, eucalyptus_entry, survey_entry, with_earlier_rules,
-  with_earlier_standards,
-}
+import ./estate { Event }
+import ./estate_file { BlockEntry, EstateFile, RulesEntry, StandardEntry, estate_of }
+import ./growth { Growth }
+import ./regrowth { Standard }
+import ./samples { day, eucalyptus, on, survey_of }
 import ./tool { bad_input, printing, refusal, run_on }
 
 // The survey has too few stems for radiata, and enough for eucalyptus.
-fn sparse_planting(block: Str) -> List<Text> {
+fn sparse_planting(block: Str) -> List<Event> {
   [
-    entry("2022-02-01", block, "harvest"),
-    entry("2022-07-01", block, "planting"),
-    survey_entry("2024-05-01", block, 700, 1.6),
+    on("2022-02-01", block, :harvest),
+    on("2022-07-01", block, :planting),
+    on("2024-05-01", block, survey_of(700, 1.6)),
   ]
 }
 
-fn alto_after(earlier: [(Text, Text)], bajo_standard: Str = "radiata") -> Text {
-  blocks = [block_of("Alto", 30, "eucalyptus", "Bajo"), block_of("Bajo", 30, bajo_standard)]
-  with_earlier_standards(estate_of(blocks, sparse_planting("Alto")), "Alto", earlier)
+fn until(date: Str, standard: Str) -> StandardEntry { StandardEntry { until: day(date), standard } }
+
+fn alto_after(earlier_standards: [StandardEntry]) -> EstateFile {
+  alto = BlockEntry { name: "Alto", area_ha: 30, standard: "eucalyptus", earlier_standards }
+  bajo = BlockEntry { name: "Bajo", area_ha: 30, neighbors: ["Alto"] }
+  estate_of([alto, bajo], sparse_planting("Alto"))
 }
 
 test "a survey that failed stays failed when its block gets a laxer standard" with scenarios {
-  expect run_on(alto_after([("2026-12-31", "radiata")]), "check - Bajo") == refusal(
+  expect run_on(alto_after([until("2026-12-31", "radiata")]), "check - Bajo") == refusal(
     "the harvest of Bajo on 2027-01-07 is refused: with Alto it would make an "
       + "opening of 60 ha, and the limit is 50 ha"
   )
@@ -55,31 +59,29 @@ const report_after_changes = """
 
 // Alto was surveyed on the last day of its old standard, and Cerro on the first day of its new one.
 test "an event has its own day's standard, with that day's figures" with scenarios {
-  blocks = [
-    block_of("Alto", 30, "eucalyptus", "Bajo"),
-    block_of("Bajo", 30, "radiata"),
-    block_of("Cerro", 10, "eucalyptus"),
-    block_of("Loma", 12, "radiata"),
-    block_of("Vega", 8, "eucalyptus"),
+  var file = alto_after([until("2024-05-01", "radiata")])
+  file.blocks += [
+    BlockEntry { name: "Cerro", area_ha: 10, standard: "eucalyptus" },
+    BlockEntry { name: "Loma", area_ha: 12, standard: "radiata" },
+    BlockEntry { name: "Vega", area_ha: 8, standard: "eucalyptus" },
   ]
 
-  var file = estate_of(
-    blocks,
-    sparse_planting("Alto") + sparse_planting("Cerro") + [
-      entry("2025-10-15", "Loma", "harvest"),
-      entry("2026-02-01", "Vega", "fire"),
-      entry("2026-08-31", "Vega", "planting"),
-    ],
-  )
-  file = with_earlier_standards(file, "Alto", [("2024-05-01", "radiata")])
-  file = with_earlier_standards(file, "Cerro", [("2024-04-30", "radiata")])
-  file =
-    with_earlier_standards(file, "Loma", [("2026-06-30", "eucalyptus"), ("2020-12-31", "radiata")])
-  file = with_earlier_standards(file, "Vega", [("2026-06-30", "radiata")])
-  slower = eucalyptus_entry.replace(": 12", ": 18")
-  file = with_earlier_rules(file, [
-    `{"until": "2025-12-31", "opening_limit_ha": 50, "standards": {` + slower + "}}",
+  file.block("Cerro").earlier_standards = [until("2024-04-30", "radiata")]
+  file.block("Loma").earlier_standards = [
+    until("2026-06-30", "eucalyptus"),
+    until("2020-12-31", "radiata"),
+  ]
+  file.block("Vega").earlier_standards = [until("2026-06-30", "radiata")]
+  file.enter(sparse_planting("Cerro"))
+  file.enter([
+    on("2025-10-15", "Loma", :harvest),
+    on("2026-02-01", "Vega", :fire),
+    on("2026-08-31", "Vega", :planting),
   ])
+
+  standards: Map<Text, Standard> =
+    Map.of_pairs([("eucalyptus", Standard { ..eucalyptus, replant_within_months: 18 })])
+  file.earlier_rules = [RulesEntry { until: day("2025-12-31"), opening_limit_ha: 50, standards }]
   expect run_on(file, "report -") == printing(report_after_changes)
 }
 
@@ -101,10 +103,10 @@ const eucalyptus_plan = """
   """
 
 test "a plan takes and needs only the growth of a block's own standard" with scenarios {
-  file = alto_after([("2026-12-31", "radiata")], bajo_standard: "eucalyptus")
-    .replace(`"radiata": {"planting`, `"eucalyptus": {"planting`)
-    .replace(": 36,", ": 18,")
-    .replace(": 264", ": 144")
+  var file = alto_after([until("2026-12-31", "radiata")])
+  file.block("Bajo").standard = "eucalyptus"
+  quick = Growth { planting_after_months: 6, regrowth_months: 18, felling_age_months: 144 }
+  file.growth = Map.of_pairs([("eucalyptus", quick)])
   expect run_on(file, "plan -") == printing(eucalyptus_plan)
 }
 
@@ -114,6 +116,10 @@ test "an unknown standard, or two that end on one day, make a bad file" with sce
     ("radiata", "two earlier standards until 2026-12-31"),
     ("oregon", "an unknown standard, oregon"),
   )
-  file = alto_after([("2026-12-31", "radiata"), ("2020-12-31", "radiata"), ("2026-12-31", second)])
+  file = alto_after([
+    until("2026-12-31", "radiata"),
+    until("2020-12-31", "radiata"),
+    until("2026-12-31", second),
+  ])
   expect run_on(file, "report -") == bad_input("block Alto has {problem}")
 }

@@ -1,9 +1,9 @@
 // Runs `report` and `check` on variants of the example, and tries the arguments of every command.
 import tasks
 import server/scenarios { start_command }
-import ./samples {
-  day, entry, example_with, los_robles, survey_entry, with_earlier_rules, with_planted,
-}
+import ./estate_file { RulesEntry, example, example_text, example_without }
+import ./regrowth { Standard }
+import ./samples { day, on, radiata, survey_of }
 import ./tool {
   bad_input, left_out_warning, printing, refusal, run_as_typed, run_on, seedlings_warning,
   unforeseeable_warning, with_tool,
@@ -37,12 +37,12 @@ const example_report = """
 
 test "the example's report, from a file or from standard input" with scenarios {
   expected = printing(example_report)
-  expect run_on(los_robles(), "report estate.json") == expected
-  expect run_as_typed(los_robles(), "--on 2027-01-07 report -") == expected
+  expect run_as_typed(example_text(), "report estate.json --on 2027-01-07") == expected
+  expect run_as_typed(example_text(), "--on 2027-01-07 report -") == expected
 }
 
 test "a report for an earlier day says what it left out" with scenarios {
-  ran = run_on(los_robles(), "report estate.json", day("2023-01-01"))
+  ran = run_on(example(), "report estate.json", day("2023-01-01"))
   expect ran.exit_code == 0 and ran.stdout.contains("Openings\n  none\n")
   expect ran.stderr == left_out_warning("6 events", day("2023-01-01"))
 }
@@ -51,13 +51,13 @@ test "the day is today in the local time zone, unless one is given" with scenari
   // At any moment, the dates in these two zones differ.
   for (setting, offset) in [("WEST12", -12h), ("EAST-12", 12h)] {
     today = time.date(Clock.now() + offset)
-    expect run_as_typed(los_robles(), "TZ={setting} report estate.json").stdout
+    expect run_as_typed(example_text(), "TZ={setting} report estate.json").stdout
       .starts_with("Standing on {today},")
   }
 }
 
 test "the report as JSON" with scenarios {
-  printed = run_on(los_robles(), "report estate.json --json").stdout
+  printed = run_on(example(), "report estate.json --json").stdout
   compact = printed.replace("\n", "").replace(" ", "")
   expect compact
     == `{"date":"2027-01-07","opening_limit_ha":50.0000,"openings":[`
@@ -74,47 +74,44 @@ test "the report as JSON" with scenarios {
 }
 
 test "a history with a harvest over the limit gives no report" with scenarios {
-  input = los_robles().replace(`"opening_limit_ha": 50`, `"opening_limit_ha": 29.5`)
-  expect run_on(input, "report -") == refusal(
+  var file = example()
+  file.opening_limit_ha = 29.5
+  expect run_on(file, "report -") == refusal(
     "the harvest of Loma on 2019-02-11 is refused: it would make an opening of "
       + "30 ha, and the limit is 29.5 ha"
   )
 }
 
 test "a count of the losses on the day of a fire doesn't stop the report" with scenarios {
-  losses = `"date": "2026-02-03", "block": "Bajo", "stems_per_ha": 0, "height_m": 0`
-  input = los_robles().replace(`"fire"}`, `"fire"}, {"event": "survey", ` + losses + "}")
-  expect run_on(input, "report -") == printing(example_report)
+  file = example([on("2026-02-03", "Bajo", survey_of(0, 0))])
+  expect run_on(file, "report -") == printing(example_report)
 }
 
 test "a thinned block's survey leaves the report as it was" with scenarios {
-  input = example_with([survey_entry("2026-12-01", "Loma", 600, 12)])
-  expect run_on(input, "report -") == printing(example_report)
+  file = example([on("2026-12-01", "Loma", survey_of(600, 12))])
+  expect run_on(file, "report -") == printing(example_report)
 }
 
 test "salvage changes nothing, whether the block is bare or planted" with scenarios {
-  input = example_with([
-    survey_entry("2026-12-01", "Loma", 600, 12),
-    entry("2026-04-01", "Bajo", "salvage"),
-    entry("2026-09-01", "Ñirre", "salvage"),
+  file = example([
+    on("2026-12-01", "Loma", survey_of(600, 12)),
+    on("2026-04-01", "Bajo", :salvage),
+    on("2026-09-01", "Ñirre", :salvage),
   ])
-  expect run_on(input, "report -") == printing(example_report)
+  expect run_on(file, "report -") == printing(example_report)
 }
 
 test "a standing block refuses salvage" with scenarios {
-  input = example_with([entry("2026-12-01", "Cerro", "salvage")])
-  expect run_on(input, "report -") == refusal(
+  file = example([on("2026-12-01", "Cerro", :salvage)])
+  expect run_on(file, "report -") == refusal(
     "the salvage of Cerro on 2026-12-01 is refused: the block isn't open, so a "
       + "harvest, a fire or a loss may be missing before this"
   )
 }
 
 test "a survey on the day of a loss is refused in words that include losses" with scenarios {
-  input = example_with([
-    entry("2026-12-01", "Cerro", "loss"),
-    survey_entry("2026-12-01", "Cerro", 950, 28),
-  ])
-  expect run_on(input, "report -") == refusal(
+  file = example([on("2026-12-01", "Cerro", :loss), on("2026-12-01", "Cerro", survey_of(950, 28))])
+  expect run_on(file, "report -") == refusal(
     "the survey of Cerro on 2026-12-01 is refused: a survey on the day of a "
       + "harvest, a fire or a loss can't show regrowth"
   )
@@ -149,12 +146,12 @@ const report_after_losses = """
   """
 
 test "a loss opens a block over the limit, and fails a planting" with scenarios {
-  input = example_with([
-    entry("2026-08-31", "Pampa", "loss"),
-    entry("2026-08-31", "Pampa", "salvage"),
-    entry("2026-08-31", "Ñirre", "loss"),
+  file = example([
+    on("2026-08-31", "Pampa", :loss),
+    on("2026-08-31", "Pampa", :salvage),
+    on("2026-08-31", "Ñirre", :loss),
   ])
-  expect run_on(input, "report -") == printing(report_after_losses)
+  expect run_on(file, "report -") == printing(report_after_losses)
 }
 
 const report_under_stricter_rules = """
@@ -186,68 +183,78 @@ const report_under_stricter_rules = """
 
 // Loma passed on the last day of the oldest rules, and Bajo burned on the first day of the newest.
 test "stricter rules leave alone what was done under the earlier ones" with scenarios {
-  stricter = los_robles().replace(": 50", ": 25").replace(": 24", ": 6").replace("900", "1200")
-  input = with_earlier_rules(stricter, [
-    `{"until": "2026-02-02", "opening_limit_ha": 20, "standards": {"radiata": {`
-      + `"replant_within_months": 24, "survey_within_months": 12, `
-      + `"min_stems_per_ha": 900, "min_height_m": 1.5}}}`,
-    `{"until": "2022-05-16", "opening_limit_ha": 50, "standards": {}}`,
-  ])
-  expect run_on(input, "report -") == printing(report_under_stricter_rules)
+  var file = example()
+  file.earlier_rules = [
+    RulesEntry { until: day("2026-02-02"), opening_limit_ha: 20, standards: file.standards },
+    RulesEntry { until: day("2022-05-16"), opening_limit_ha: 50 },
+  ]
+  file.opening_limit_ha = 25
+  file.standards["radiata"] = Standard {
+    ..radiata,
+    replant_within_months: 6,
+    min_stems_per_ha: 1200,
+  }
+
+  expect run_on(file, "report -") == printing(report_under_stricter_rules)
 }
 
 test "check uses an earlier limit through its last day, and no longer" with scenarios {
-  input = with_earlier_rules(los_robles(), [
-    `{"until": "2027-01-07", "opening_limit_ha": 70, "standards": {}}`,
-  ])
-  expect run_on(input, "check - Cerro") == printing(
+  var file = example()
+  file.earlier_rules = [RulesEntry { until: day("2027-01-07"), opening_limit_ha: 70 }]
+  expect run_on(file, "check - Cerro") == printing(
     "Cerro may be felled on 2027-01-07\n\nOpenings afterward\n"
       + "  66.5 ha  Alto, Bajo, Cerro, Ñirre\n"
   )
 
-  expect run_on(input, "check - Cerro", day("2027-01-08")) == refusal(
+  expect run_on(file, "check - Cerro", day("2027-01-08")) == refusal(
     "the harvest of Cerro on 2027-01-08 is refused: with Alto, Bajo, Ñirre it "
       + "would make an opening of 66.5 ha, and the limit is 50 ha"
   )
 }
 
 test "two sets of rules that end on one day make a bad file" with scenarios {
-  input = with_earlier_rules(los_robles(), [
-    `{"until": "2020-12-31", "opening_limit_ha": 70, "standards": {}}`,
-    `{"until": "2020-12-31", "opening_limit_ha": 60, "standards": {}}`,
-  ])
-  expect run_on(input, "report -") == bad_input("two sets of earlier rules apply until 2020-12-31")
+  var file = example()
+  file.earlier_rules = [
+    RulesEntry { until: day("2020-12-31"), opening_limit_ha: 70 },
+    RulesEntry { until: day("2020-12-31"), opening_limit_ha: 60 },
+  ]
+  expect run_on(file, "report -") == bad_input("two sets of earlier rules apply until 2020-12-31")
 }
 
 const estero_approved = "Estero may be felled on 2027-01-07\n\nOpenings afterward\n"
   + "  41.75 ha  Alto, Bajo, Estero\n  12 ha     Ñirre\n"
 
 test "check shows the openings that a harvest would leave" with scenarios {
-  expect run_on(los_robles(), "check estate.json Estero") == printing(estero_approved)
+  expect run_on(example(), "check estate.json Estero") == printing(estero_approved)
+}
+
+test "report and check take a file with no growth" with scenarios {
+  (arguments, expected) = each(("report -", example_report), ("check - Estero", estero_approved))
+  expect run_as_typed(example_without("growth"), "{arguments} --on 2027-01-07")
+    == printing(expected)
 }
 
 test "check refuses a harvest that would spoil a planned one" with scenarios {
-  input = example_with([entry("2027-02-01", "Loma", "harvest")])
-  expect run_on(input, "check - Estero") == refusal(
+  file = example([on("2027-02-01", "Loma", :harvest)])
+  expect run_on(file, "check - Estero") == refusal(
     "the harvest of Loma on 2027-02-01 is refused: with Estero it would make an "
       + "opening of 71.75 ha, and the limit is 50 ha"
   )
 
-  expect run_on(input, "report -") == printing(example_report, left_out_warning("1 event"))
+  expect run_on(file, "report -") == printing(example_report, left_out_warning("1 event"))
 }
 
 test "check approves if a survey makes room in time, and shows its own day" with scenarios {
-  input = example_with([
-    entry("2027-02-01", "Loma", "harvest"),
-    survey_entry("2027-01-20", "Bajo", 1000, 1.5),
-  ])
-  expect run_on(input, "check - Estero")
+  file =
+    example([on("2027-02-01", "Loma", :harvest), on("2027-01-20", "Bajo", survey_of(1000, 1.5))])
+  expect run_on(file, "check - Estero")
     == printing(estero_approved, unforeseeable_warning("survey of Bajo on 2027-01-20"))
 }
 
 test "a fire that's mistyped as 2062 is named, and young trees may still be felled" with scenarios {
-  input = with_planted(example_with([entry("2062-02-03", "Loma", "fire")]), "Estero", "2024-07-01")
-  expect run_on(input, "check - Estero") == printing(
+  var file = example([on("2062-02-03", "Loma", :fire)])
+  file.block("Estero").planted = day("2024-07-01")
+  expect run_on(file, "check - Estero") == printing(
     estero_approved,
     unforeseeable_warning("burning of Loma on 2062-02-03")
       + seedlings_warning("Estero", "2024-07-01"),
@@ -255,28 +262,28 @@ test "a fire that's mistyped as 2062 is named, and young trees may still be fell
 }
 
 test "an approval names the earliest fire, loss or survey that's still to come" with scenarios {
-  input = example_with([
-    entry("2062-02-04", "Alto", "fire"),
-    entry("2062-02-03", "Pampa", "loss"),
-    entry("2062-02-03", "Loma", "fire"),
-    entry("2027-02-01", "Bajo", "planting"),
-    survey_entry("2027-01-07", "Loma", 600, 12),
+  file = example([
+    on("2062-02-04", "Alto", :fire),
+    on("2062-02-03", "Pampa", :loss),
+    on("2062-02-03", "Loma", :fire),
+    on("2027-02-01", "Bajo", :planting),
+    on("2027-01-07", "Loma", survey_of(600, 12)),
   ])
-  expect run_on(input, "check - Estero")
+  expect run_on(file, "check - Estero")
     == printing(estero_approved, unforeseeable_warning("loss of Pampa on 2062-02-03"))
-  expect not run_on(input, "check - Cerro").stderr.contains("2062")
+  expect not run_on(file, "check - Cerro").stderr.contains("2062")
 }
 
 test "check names a later event that's refused anyway, unless the harvest mends it" with scenarios {
-  input = example_with([entry("9999-12-31", "Estero", "salvage")])
-  ran = run_on(input, "check - Loma")
+  file = example([on("9999-12-31", "Estero", :salvage)])
+  ran = run_on(file, "check - Loma")
   expect ran.exit_code == 1 and ran.stdout == ""
   expect ran.stderr.starts_with("standing: the salvage of Estero on 9999-12-31 is refused")
-  expect run_on(input, "check - Estero") == printing(estero_approved)
+  expect run_on(file, "check - Estero") == printing(estero_approved)
 }
 
 test "check refuses two blocks that only fit one at a time" with scenarios {
-  expect run_on(los_robles(), "check estate.json Estero Loma") == refusal(
+  expect run_on(example(), "check estate.json Estero Loma") == refusal(
     "the harvest of Loma on 2027-01-07 is refused: with Estero it would make an "
       + "opening of 71.75 ha, and the limit is 50 ha"
   )
@@ -285,18 +292,20 @@ test "check refuses two blocks that only fit one at a time" with scenarios {
 test "check refuses a block that's unknown, open or named twice" with scenarios {
   (blocks, reason) =
     each(("Lomo", "no such block"), ("Alto", "already open"), ("Loma Loma", "already open"))
-  ran = run_on(los_robles(), "check estate.json {blocks}")
+  ran = run_on(example(), "check estate.json {blocks}")
   expect ran.exit_code == 1 and ran.stdout == "" and ran.stderr.ends_with("{reason}\n")
 }
 
 test "a file or an argument that can't be read exits with 2" with scenarios {
-  expect run_as_typed(los_robles(), "report x") == bad_input("\"x\": no such file or folder")
-  expect run_as_typed(los_robles().replace(`["Loma"]`, `["Lomo"]`), "report -")
-    == bad_input("block Estero has an unknown neighbor, Lomo")
+  expect run_as_typed(example_text(), "report x") == bad_input("\"x\": no such file or folder")
 
-  expect run_as_typed(los_robles(), "check estate.json").exit_code == 2
+  var file = example()
+  file.block("Estero").neighbors = ["Lomo"]
+  expect run_on(file, "report -") == bad_input("block Estero has an unknown neighbor, Lomo")
+
+  expect run_as_typed(example_text(), "check estate.json").exit_code == 2
   expect run_as_typed("", "report -").exit_code == 2
-  expect run_as_typed(los_robles(), "report estate.json --on 2027-02-30").exit_code == 2
+  expect run_as_typed(example_text(), "report estate.json --on 2027-02-30").exit_code == 2
 }
 
 test "a second --on or --yearly-ha is refused, even an equal one" with scenarios {
@@ -308,23 +317,25 @@ test "a second --on or --yearly-ha is refused, even an equal one" with scenarios
     ("--on 2027-01-07 report estate.json --on 2027-01-07", "--on"),
     ("--on 2027-01-07 --on=2028-01-07 plan estate.json", "--on"),
   )
-  expect run_as_typed(los_robles(), arguments) == bad_input("{option} was given twice (see --help)")
+  expect run_as_typed(example_text(), arguments)
+    == bad_input("{option} was given twice (see --help)")
 }
 
 test "a second --json changes nothing" with scenarios {
   arguments = each("report", "plan") + " estate.json --on 2027-01-07 --json"
-  expect run_as_typed(los_robles(), "{arguments} --json")
-    == printing(run_as_typed(los_robles(), arguments).stdout)
+  expect run_as_typed(example_text(), "{arguments} --json")
+    == printing(run_as_typed(example_text(), arguments).stdout)
 }
 
 test "a block's name can't add a line to the report or control the terminal" with scenarios {
-  input = los_robles().replace("Pampa", `P\n\u001b`)
-  expect run_on(input, "report -").stdout.ends_with("  P��  64 ha\n")
+  var file = example()
+  file.rename_block("Pampa", "P\n\u{1b}")
+  expect run_on(file, "report -").stdout.ends_with("  P��  64 ha\n")
 }
 
 // Changes one byte of the example, or truncates it there.
 test "damaged input neither hangs nor panics" (position: u16, new_byte: u8?) {
-  var input = los_robles().into_bytes()
+  var input = example_text().into_bytes()
   index = Int(position) % input.size
   if new_byte is some(byte) { input[index] = byte } else { input.truncate(index) }
   today = day("2027-01-07")
@@ -340,7 +351,7 @@ test "damaged input neither hangs nor panics" (position: u16, new_byte: u8?) {
 }
 
 test "a reader that goes away ends the tool with 141" with scenarios {
-  with_tool(los_robles(), () => {
+  with_tool(example_text(), () => {
     process = start_command("report estate.json --on 2027-01-07")
     process.close_output()
     expect process.wait_for_exit(1m) == 141

@@ -1,9 +1,9 @@
 // Runs the real main's `plan` on variants of the example.
 import json
 import server/scenarios
-import ./samples {
-  day, entry, example_with, los_robles, survey_entry, with_earlier_rules, with_growth, with_planted,
-}
+import ./estate_file { BlockEntry, RulesEntry, estate_of, example, example_text, example_without }
+import ./growth { Growth }
+import ./samples { day, on, radiata, radiata_growth, survey_of }
 import ./tool {
   bad_input, printing, refusal, run_as_typed, run_on, unforeseeable_warning, warnings_of,
 }
@@ -30,7 +30,7 @@ const named_blocks = """
   """
 
 test "named blocks are placed, and every open block's pass is listed" with scenarios {
-  expect run_on(los_robles(), "plan - Estero Cerro Loma Pampa") == printing(named_blocks)
+  expect run_on(example(), "plan - Estero Cerro Loma Pampa") == printing(named_blocks)
 }
 
 const whole_estate = """
@@ -61,9 +61,10 @@ const whole_estate = """
   """
 
 test "with no names, the whole estate is placed within the yearly cut" with scenarios {
-  var file = with_planted(los_robles(), "Cerro", "2003-07-01")
-  file = with_planted(file, "Estero", "2004-06-30")
-  file = with_planted(file, "Pampa", "2001-08-01")
+  var file = example()
+  file.block("Cerro").planted = day("2003-07-01")
+  file.block("Estero").planted = day("2004-06-30")
+  file.block("Pampa").planted = day("2001-08-01")
   expect run_on(file, "plan - --yearly-ha 30") == printing(whole_estate)
 }
 
@@ -86,14 +87,11 @@ const placed_first = """
   """
 
 test "a block that fits today waits, if it would spoil one that was placed first" with scenarios {
-  file = example_with([
-    entry("2026-08-31", "Bajo", "planting"),
-    survey_entry("2026-12-01", "Alto", 950, 1.6),
-  ])
-  expect run_on(
-    with_planted(file.replace(": 50", ": 40"), "Cerro", "2007-03-31"),
-    "plan - Cerro Estero",
-  ) == printing(placed_first)
+  var file =
+    example([on("2026-08-31", "Bajo", :planting), on("2026-12-01", "Alto", survey_of(950, 1.6))])
+  file.opening_limit_ha = 40
+  file.block("Cerro").planted = day("2007-03-31")
+  expect run_on(file, "plan - Cerro Estero") == printing(placed_first)
 }
 
 const already_entered = """
@@ -116,8 +114,7 @@ const already_entered = """
   """
 
 test "an entered harvest is kept, and has to fit with no expected regrowth" with scenarios {
-  file =
-    example_with([entry("2033-02-01", "Loma", "harvest"), entry("2033-03-01", "Loma", "salvage")])
+  file = example([on("2033-02-01", "Loma", :harvest), on("2033-03-01", "Loma", :salvage)])
   expect run_on(file, "plan - Estero Loma") == printing(already_entered)
 }
 
@@ -131,15 +128,15 @@ const plan_as_json = `{"date":"2027-01-07","harvests":[`
   + `"no_day":[{"block":"Vega","area_ha":64.5000}]}`
 
 test "a large block is felled while the limit is higher, and the plan is JSON" with scenarios {
-  vega = `{"name": "Vega", "area_ha": 64.5, "standard": "radiata", "neighbors": []}`
-  file = with_earlier_rules(los_robles().replace("[]}\n", "[]}, {vega}\n"), [
-    `{"until": "2027-12-31", "opening_limit_ha": 50, "standards": {}}`,
-    `{"until": "2028-12-31", "opening_limit_ha": 65, "standards": {}}`,
-  ])
-  expect run_on(
-    with_planted(file, "Estero", "2005-09-15"),
-    "plan - Pampa Estero Vega Cerro --yearly-ha 64 --json",
-  ) == printing(json.pretty(plan_as_json) + "\n")
+  var file = example()
+  file.blocks.push(BlockEntry { name: "Vega", area_ha: 64.5 })
+  file.block("Estero").planted = day("2005-09-15")
+  file.earlier_rules = [
+    RulesEntry { until: day("2027-12-31"), opening_limit_ha: 50 },
+    RulesEntry { until: day("2028-12-31"), opening_limit_ha: 65 },
+  ]
+  expect run_on(file, "plan - Pampa Estero Vega Cerro --yearly-ha 64 --json")
+    == printing(json.pretty(plan_as_json) + "\n")
 }
 
 const quick_regrowth = """
@@ -162,46 +159,51 @@ const quick_regrowth = """
   """
 
 test "trees are expected by the deadline, and pass no sooner than their survey" with scenarios {
-  file = example_with([
-    survey_entry("2026-11-30", "Ñirre", 1000, 0.2),
-    survey_entry("2026-06-01", "Bajo", 2000, 0.1),
+  var file = example([
+    on("2026-11-30", "Ñirre", survey_of(1000, 0.2)),
+    on("2026-06-01", "Bajo", survey_of(2000, 0.1)),
   ])
-  expect run_on(file.replace(": 6,", ": 40,").replace(": 36,", ": 9,"), "plan - Cerro Bajo")
-    == printing(quick_regrowth)
+  file.growth["radiata"] = Growth {
+    ..radiata_growth,
+    planting_after_months: 40,
+    regrowth_months: 9,
+  }
+
+  expect run_on(file, "plan - Cerro Bajo") == printing(quick_regrowth)
 }
 
 test "a plan names a fire that's still to come, on one line" with scenarios {
-  file = example_with([entry("2062-02-03", "Pampa", "fire")]).replace("Pampa", `La Ñ\n`)
+  var file = example([on("2062-02-03", "Pampa", :fire)])
+  file.rename_block("Pampa", "La Ñ\n")
   expect warnings_of(run_on(file, "plan -"))
     == unforeseeable_warning(`burning of La Ñ\x0a on 2062-02-03`)
 }
 
 test "a refused event stops the plan, whenever it's dated" with scenarios {
-  file = example_with([entry("2063-01-01", "Nada", "fire"), entry("2062-01-01", "Alto", "harvest")])
+  file = example([on("2063-01-01", "Nada", :fire), on("2062-01-01", "Alto", :harvest)])
   expect run_on(file, "plan - Estero")
     == refusal("the harvest of Alto on 2062-01-01 is refused: the block is already open")
 }
 
 test "a plan needs the growth of every block's standard, named or not" with scenarios {
   needs = "a plan needs the file to give growth for the standard"
-  expect run_on(with_growth(none), "plan - Estero") == bad_input("{needs} radiata")
+  expect run_as_typed(example_without("growth"), "plan - Estero --on 2027-01-07")
+    == bad_input("{needs} radiata")
 
-  oregon = `"oregon": {"replant_within_months": 24, "survey_within_months": 12, `
-    + `"min_stems_per_ha": 900, "min_height_m": 1.5}, `
-  file = los_robles()
-    .replace(`"standards": {`, `"standards": {` + oregon)
-    .replace(`64, "standard": "radiata"`, `64, "standard": "oregon"`)
+  var file = example()
+  file.standards["oregon"] = radiata
+  file.block("Pampa").standard = "oregon"
   expect run_on(file, "plan - Estero") == bad_input("{needs} oregon")
 }
 
 test "an unknown or repeated block is a bad argument" with scenarios {
-  expect run_on(los_robles(), "plan - Loma Lomo") == bad_input("there's no block named Lomo")
-  expect run_on(los_robles(), "plan - Loma Alto Loma") == bad_input("block Loma is named twice")
+  expect run_on(example(), "plan - Loma Lomo") == bad_input("there's no block named Lomo")
+  expect run_on(example(), "plan - Loma Alto Loma") == bad_input("block Loma is named twice")
 }
 
 test "the yearly cut has to be positive" with scenarios {
   area = each("0", "-5")
-  ran = run_as_typed(los_robles(), "plan - --yearly-ha {area}")
+  ran = run_as_typed(example_text(), "plan - --yearly-ha {area}")
   expect ran.exit_code == 2 and ran.stdout == ""
   expect ran.stderr.contains("--yearly-ha") and ran.stderr.contains("more than 0")
 }
@@ -228,7 +230,7 @@ const closed_winter = """
   """
 
 test "trees that reach felling age in a closed month wait for the season" with scenarios {
-  expect run_on(los_robles(), "plan - Estero Cerro Loma Pampa --closed-months 6,7,8")
+  expect run_on(example(), "plan - Estero Cerro Loma Pampa --closed-months 6,7,8")
     == printing(closed_winter)
 }
 
@@ -253,7 +255,7 @@ const asked_in_winter = """
 
 test "nothing is felled on a closed day asked for, however the months are listed" with scenarios {
   months = each("8,6,7", "06,07,08", "6,7 --closed-months 8")
-  expect run_on(los_robles(), "plan - Estero Cerro --closed-months {months}", day("2027-06-15"))
+  expect run_on(example(), "plan - Estero Cerro --closed-months {months}", day("2027-06-15"))
     == printing(asked_in_winter)
 }
 
@@ -265,7 +267,7 @@ const season_as_json = `{"date":"2027-12-10","harvests":[`
   + `{"date":"2045-01-08","block":"Loma"}],"no_day":[]}`
 
 test "closed months run over the new year, and passes still fall in them" with scenarios {
-  expect run_on(los_robles(), "plan - Estero Loma --json --closed-months 12,1,2", day("2027-12-10"))
+  expect run_on(example(), "plan - Estero Loma --json --closed-months 12,1,2", day("2027-12-10"))
     == printing(json.pretty(season_as_json) + "\n")
 }
 
@@ -297,25 +299,9 @@ const closed_new_year = """
   """
 
 test "a harvest that waits for a new year's cut then waits for the season" with scenarios {
-  expect run_on(los_robles(), "plan - --yearly-ha 30 --closed-months 1,2", day("2027-03-10"))
+  expect run_on(example(), "plan - --yearly-ha 30 --closed-months 1,2", day("2027-03-10"))
     == printing(closed_new_year)
 }
-
-const winter_plantings = """
-  "blocks": [
-    \{"name": "Alto", "area_ha": 18.5, "standard": "radiata", "neighbors": [],
-      "planted": "2005-05-31"},
-    \{"name": "Bajo", "area_ha": 14, "standard": "radiata", "neighbors": [],
-      "planted": "2004-07-01"},
-    \{"name": "Cerro", "area_ha": 22, "standard": "radiata", "neighbors": [],
-      "planted": "2005-09-01"},
-    \{"name": "Loma", "area_ha": 30, "standard": "radiata", "neighbors": ["Vega"],
-      "planted": "2005-06-01"},
-    \{"name": "Vega", "area_ha": 25, "standard": "radiata", "neighbors": [],
-      "planted": "2005-07-20"}
-  ],
-  "history": [\{"date": "2027-07-12", "block": "Bajo", "event": "harvest"}]}
-  """
 
 const entered_in_winter = """
   Felling plan from 2027-01-07
@@ -340,9 +326,16 @@ const entered_in_winter = """
   """
 
 test "an entered harvest keeps its closed day, and a moved one holds its neighbor" with scenarios {
-  (rules, _) = los_robles().cut_text(`"blocks":`)
-  expect run_on(rules + winter_plantings, "plan - --closed-months 6,7,8")
-    == printing(entered_in_winter)
+  blocks = [
+    BlockEntry { name: "Alto", area_ha: 18.5, planted: day("2005-05-31") },
+    BlockEntry { name: "Bajo", area_ha: 14, planted: day("2004-07-01") },
+    BlockEntry { name: "Cerro", area_ha: 22, planted: day("2005-09-01") },
+    BlockEntry { name: "Loma", area_ha: 30, neighbors: ["Vega"], planted: day("2005-06-01") },
+    BlockEntry { name: "Vega", area_ha: 25, planted: day("2005-07-20") },
+  ]
+
+  file = estate_of(blocks, [on("2027-07-12", "Bajo", :harvest)])
+  expect run_on(file, "plan - --closed-months 6,7,8") == printing(entered_in_winter)
 }
 
 test "closed months have to be one to eleven different months' numbers" with scenarios {
@@ -360,12 +353,12 @@ test "closed months have to be one to eleven different months' numbers" with sce
     ("6,06", "month 6 is given twice"),
     ("1,2,3,4,5,6,7,8,9,10,11,12", "at least one month has to stay open"),
   )
-  expect run_on(los_robles(), "plan - --closed-months '{months}'")
+  expect run_on(example(), "plan - --closed-months '{months}'")
     == bad_input("--closed-months: {problem}")
 }
 
 test "only plan takes closed months" with scenarios {
   arguments = each("report -", "check - Estero")
-  expect run_as_typed(los_robles(), "{arguments} --closed-months 6")
+  expect run_as_typed(example_text(), "{arguments} --closed-months 6")
     == bad_input("unknown option --closed-months (see --help)")
 }

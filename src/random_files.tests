@@ -5,7 +5,8 @@ import random
 import time { Date }
 import server/scenarios { CommandResult }
 import ./estate { Event }
-import ./land { Area, Listing }
+import ./estate_file { BlockEntry, EstateFile, RulesEntry, StandardEntry, event_entry }
+import ./land { Listing }
 import ./model {
   Model, months_after, random_day, random_limit, random_model, random_standard, standard_on,
 }
@@ -13,82 +14,53 @@ import ./plan { Plan }
 import ./plan_model { Case, random_case, random_closed_months }
 import ./regrowth { Action, Meters, Standard, Survey }
 import ./report
-import ./samples { with_planted }
 import ./standing { Standing }
 import ./timeline { Period, Timeline, last_day }
 import ./tool { printing, run_on, seedlings_warning, unforeseeable_warning, warnings_of }
 
 // Each block has a standard of its own, which shares its name.
-fn standard_entry(name: Str, standard: Standard) -> Text {
-  """
-    "{name}": \{
-      "replant_within_months": {standard.replant_within_months},
-      "survey_within_months": {standard.survey_within_months},
-      "min_stems_per_ha": {standard.min_stems_per_ha},
-      "min_height_m": {standard.min_height_m}
-    }
-    """
-}
-
-fn block_entry(start: Model, block: Listing) -> Text {
-  earlier = block.earlier_standards.map(period => {
-    owner = start.blocks.first_where(other => other.standard == period.rule)
-      else panic("an earlier standard is some block's own")
-    "\{\"until\": \"{period.until}\", \"standard\": \"{owner.name}\"}"
+fn block_entries(start: Model) -> List<BlockEntry> {
+  start.blocks.map(block => BlockEntry {
+    name: block.name,
+    area_ha: block.area,
+    standard: block.name,
+    earlier_standards: block.earlier_standards.map(period => {
+      owner = start.blocks.first_where(other => other.standard == period.rule)
+        else panic("an earlier standard is some block's own")
+      StandardEntry { until: period.until, standard: owner.name }
+    }),
+    neighbors: block.neighbors,
   })
-
-  """
-    \{"name": "{block.name}", "area_ha": {block.area}, "standard": "{block.name}",
-      "earlier_standards": [{earlier.join(",")}], "neighbors": {json.encode(block.neighbors)}}
-    """
 }
 
-fn event_entry(event: Event) -> Text {
-  kind = match event.action {
-    :harvest => `"harvest"`
-    :fire => `"fire"`
-    :loss => `"loss"`
-    :salvage => `"salvage"`
-    :planting => `"planting"`
-    :survey(found) =>
-      "\"survey\", \"stems_per_ha\": {found.stems_per_ha}, \"height_m\": {found.height_m}"
-  }
-
-  "\{\"date\": \"{event.date}\", \"block\": \"{event.block}\", \"event\": {kind}}"
+fn latest_standards(start: Model) -> Map<Text, Standard> {
+  Map.of(start.blocks.reversed(), block => (block.name, block.standard.latest))
 }
-
-fn rules_fields(limit: Area, standards: [Text]) -> Text {
-  "\"opening_limit_ha\": {limit}, \"standards\": \{{standards.join(",")}}"
-}
-
-fn latest_rules(start: Model) -> Text {
-  standards = start.blocks.reversed().map(one => standard_entry(one.name, one.standard.latest))
-  rules_fields(start.limit.latest, standards)
-}
-
-fn rules_entry(until: Date, fields: Str) -> Text { "\{\"until\": \"{until}\", {fields}}" }
 
 // They aren't in order of date, and each leaves out the standards that didn't change at its end.
-fn earlier_entries(start: Model) -> List<Text> {
+fn earlier_rules(start: Model) -> List<RulesEntry> {
   start.limit.earlier.value.sorted_by(limit => limit.until.month).map(limit => {
     standards = start.blocks.filter_map(block => {
       ended = block.standard.earlier.value.first_where(period => period.until == limit.until)
-      ended.map(period => standard_entry(block.name, period.rule))
+      ended.map(period => (block.name, period.rule))
     })
 
-    rules_entry(limit.until, rules_fields(limit.rule, standards))
+    RulesEntry {
+      until: limit.until,
+      opening_limit_ha: limit.rule,
+      standards: Map.of_pairs(standards),
+    }
   })
 }
 
-fn file_for(start: Model, history: [Text], more_rules: [Text] = []) -> Text {
-  """
-    \{
-      {latest_rules(start)},
-      "earlier_rules": [{(earlier_entries(start) + more_rules).join(",")}],
-      "blocks": [{start.blocks.map(block => block_entry(start, block)).join(",")}],
-      "history": [{history.join(",")}]
-    }
-    """
+fn file_for(start: Model, history: [Event]) -> EstateFile {
+  EstateFile {
+    opening_limit_ha: start.limit.latest,
+    standards: latest_standards(start),
+    earlier_rules: earlier_rules(start),
+    blocks: block_entries(start),
+    history: history.map(event_entry),
+  }
 }
 
 test "report and check agree with the model on a random file" (seed: u64) with scenarios {
@@ -97,7 +69,7 @@ test "report and check agree with the model on a random file" (seed: u64) with s
   history = start.random_history(edit rng)
   today = random_day(edit rng)
   chosen = List.filled_by(1 + rng.below(2), _ => start.random_name(edit rng))
-  file = file_for(start, history.map(event_entry))
+  file = file_for(start, history)
   reported = run_on(file, "report - --json", today)
   checked = run_on(file, "check - {chosen.join(" ")}", today)
   now = start.replayed(history, today) catch refused {
@@ -131,8 +103,8 @@ test "check approves just the harvests that leave every day its report" (seed: u
   history = start.random_history(edit rng).filter(event => event.date <= horizon)
   chosen = List.filled_by(1 + rng.below(2), _ => start.random_name(edit rng))
   entered = history + chosen.map(block => Event { date: today, block, action: :harvest })
-  before = file_for(start, history.map(event_entry))
-  after = file_for(start, entered.map(event_entry))
+  before = file_for(start, history)
+  after = file_for(start, entered)
   checked = run_on(before, "check - {chosen.join(" ")}", today)
   for month in -1..=5 {
     reported = run_on(after, "report -", months_after(today, month))
@@ -154,7 +126,11 @@ test "salvage, thinning and calling a fire a loss change no report" (seed: u64) 
   today = random_day(edit rng)
   now = start.replayed(start.random_history(edit rng), today) catch _ { start }
   expected = now.standing(today)
-  var entries = now.events.map(event => event_entry(event).replace("fire", "loss"))
+  var history = now.events.map(event => Event {
+    ..event,
+    action: if event.action is :fire { :loss } else { event.action },
+  })
+
   for block in start.blocks {
     thinned = Survey {
       stems_per_ha: 1 + 400 * rng.below(4),
@@ -163,10 +139,10 @@ test "salvage, thinning and calling a fire a loss change no report" (seed: u64) 
 
     is_open = expected.openings.any(opening => opening.blocks.has(block.name))
     action: Action = if is_open { :salvage } else { :survey(thinned) }
-    entries.push(event_entry(Event { date: today, block: block.name, action }))
+    history.push(Event { date: today, block: block.name, action })
   }
 
-  reported = run_on(file_for(start, entries), "report -", today)
+  reported = run_on(file_for(start, history), "report -", today)
   expect reported == printing(report.text(expected))
 }
 
@@ -184,8 +160,10 @@ test "new rules open no block, close none and move no due date" (seed: u64) with
     limit: Timeline(random_limit(edit rng)),
   }
 
-  former = rules_entry(until, latest_rules(start))
-  file = file_for(changed, now.events.map(event_entry), [former])
+  var file = file_for(changed, now.events)
+  file.earlier_rules = [
+    RulesEntry { until, opening_limit_ha: start.limit.latest, standards: latest_standards(start) },
+  ]
   before = reported_standing(file, until)
   after = reported_standing(file, next_day)
   expect before == now.standing(until)
@@ -211,29 +189,22 @@ test "a new standard opens no block, closes none and moves no due date" (seed: u
     ) + [Period { until, rule: outgoing }]
   }
 
-  file = file_for(changed, now.events.map(event_entry))
+  file = file_for(changed, now.events)
   before = reported_standing(file, until)
   after = reported_standing(file, next_day)
   expect before == now.standing(until) and after.openings == before.openings
   expect after.overdue + after.upcoming == before.overdue + before.upcoming
 }
 
-fn file_to_plan(given: Case, without_growth: [Text] = []) -> Text {
-  var file = file_for(given.start, given.history.map(event_entry)), entries = List<Text>()
+fn file_to_plan(given: Case, without_growth: [Text] = []) -> EstateFile {
+  var file = file_for(given.start, given.history)
   for id, crop in given.crops {
     name = given.start.blocks[id].name
-    if crop.planted is some(date) { file = with_planted(file, name, date.text()) }
-    if without_growth.has(name) { continue }
-    entries.push("""
-      "{name}": \{
-        "planting_after_months": {crop.growth.planting_after_months},
-        "regrowth_months": {crop.growth.regrowth_months},
-        "felling_age_months": {crop.growth.felling_age_months}
-      }
-      """)
+    file.block(name).planted = crop.planted
+    if not without_growth.has(name) { file.growth[name] = crop.growth }
   }
 
-  file.replace(`"blocks":`, "\"growth\": \{{entries.join(",")}}, \"blocks\":")
+  file
 }
 
 test "plan prints the model's plan, which check and report then accept" (seed: u64) with scenarios {
@@ -270,7 +241,7 @@ test "plan prints the model's plan, which check and report then accept" (seed: u
     + expected.harvests
       .filter(one => one.reason != :entered)
       .map(one => Event { date: one.date, block: one.block, action: :harvest })
-  carried_out = file_for(given.start, entered.map(event_entry))
+  carried_out = file_for(given.start, entered)
   expect run_on(carried_out, "report -", last_day).exit_code == 0
 }
 
@@ -300,7 +271,7 @@ fn expected_seedlings(given: Case, without_growth: [Text] = []) -> Text {
   lines
 }
 
-fn reported_standing(file: Str, day: Date) -> Standing {
+fn reported_standing(file: EstateFile, day: Date) -> Standing {
   reported = run_on(file, "report - --json", day)
   expect reported.exit_code == 0
   json.decode_strict<Standing>(reported.stdout)

@@ -1,11 +1,12 @@
 // The examples of the library in README.md.
 import time { Date }
 import ./estate { Estate, Event }
+import ./estate_file { example_text }
 import ./land { Area, Land, Listing }
 import ./plan { Request }
 import ./records
 import ./regrowth { Standard }
-import ./samples { day, los_robles }
+import ./samples { day }
 import ./standing
 import ./timeline { Period, Timeline }
 
@@ -40,5 +41,5 @@ fn felling_days(file: [u8], today: Date) -> List<Date> {
 }
 
 test "the README's plan" {
-  expect felling_days(los_robles(), day("2027-01-07")) == [day("2027-01-07"), day("2030-01-07")]
+  expect felling_days(example_text(), day("2027-01-07")) == [day("2027-01-07"), day("2030-01-07")]
 }

@@ -1,6 +1,7 @@
 // Runs the real main on a simulated machine, and words what the tests expect of it.
 import time { Date }
 import server/scenarios { CommandResult, run_command }
+import ./estate_file { EstateFile }
 import ./main as command
 
 const usual_day = Date { year: 2027, month: 1, day: 7 }
@@ -19,8 +20,8 @@ pub fn run_as_typed(file: Str, arguments: Str) -> CommandResult {
 }
 
 // Adds --on to the arguments.
-pub fn run_on(file: Str, arguments: Str, today: Date = usual_day) -> CommandResult {
-  run_as_typed(file, "{arguments} --on {today}")
+pub fn run_on(file: EstateFile, arguments: Str, today: Date = usual_day) -> CommandResult {
+  run_as_typed(file.written(), "{arguments} --on {today}")
 }
 
 pub fn printing(stdout: Str, stderr: Str = "") -> CommandResult { CommandResult { stdout, stderr } }
