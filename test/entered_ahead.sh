@@ -3,6 +3,8 @@
 # has room depends only on the openings beside it, so with small openings each plan has to be quick.
 set -eu
 
+writer=$(cat "$(dirname "$0")/estate.awk")
+
 # A plan takes a second or two. If each block's search crossed the estate, it would take minutes.
 ulimit -t 45
 
@@ -10,30 +12,24 @@ ulimit -t 45
 # harvest entered within five years, and a fire. No two of those events are in neighboring blocks.
 # The first block's harvest is always entered, for 2031.
 plan() {
-  awk -v seed="$1" -v width="$2" -v limit="$3" -v dated="$4" -v entered="$5" -v burned="$6" '
+  awk -v seed="$1" -v width="$2" -v limit="$3" -v dated="$4" -v entered="$5" -v burned="$6" "$writer"'
   function below(n) { seed = seed * 16807 % 2147483647; return seed % n }
-  function date(year) { return sprintf("%d-%02d-%02d", year + below(5), 1 + below(12), 1 + below(28)) }
+  function random_date(year) { return date(year + below(5), 1 + below(12), 1 + below(28)) }
   BEGIN {
-    printf "{\"opening_limit_ha\": %d, \"standards\": {\"s\": {\"replant_within_months\": 24,", limit
-    print "\"survey_within_months\": 12, \"min_stems_per_ha\": 900, \"min_height_m\": 1.5}},"
-    print "\"growth\": {\"s\": {\"planting_after_months\": 6, \"regrowth_months\": 36,"
-    print "\"felling_age_months\": 264}}, \"blocks\": ["
+    rules(limit)
+    start_list("blocks")
     for (i = 0; i < 40000; i++) {
-      left = (i % width ? "\"b" (i - 1) "\"" : "")
-      above = (i >= width ? (left ? ", " : "") "\"b" (i - width) "\"" : "")
-      printf "%s{\"name\": \"b%d\", \"area_ha\": 15, \"standard\": \"s\",", (i ? "," : ""), i
-      if (below(100) < dated) printf "\"planted\": \"%s\",", date(2006)
-      printf "\"neighbors\": [%s%s]}\n", left, above
+      grid_block(i, width, 0, 15, below(100) < dated ? random_date(2006) : "")
     }
-    event = "{\"date\": \"%s\", \"block\": \"b%d\", \"event\": \"%s\"}\n"
-    printf "], \"history\": [" event, "2031-01-15", 0, "harvest"
+    start_list("history")
+    event(date(2031, 1, 15), "b0", "harvest")
     for (i = 1; i < 40000; i++) {
       if ((i % width + int(i / width)) % 2) continue
       lot = below(50)
-      if (lot < entered) printf "," event, date(2028), i, "harvest"
-      else if (lot < entered + burned) printf "," event, date(2022), i, "fire"
+      if (lot < entered) event(random_date(2028), "b" i, "harvest")
+      else if (lot < entered + burned) event(random_date(2022), "b" i, "fire")
     }
-    print "]}"
+    finish()
   }' > estate.json
 
   echo "plan $*"

@@ -1,24 +1,44 @@
 #!/bin/sh
-# Runs both commands on 200,000 blocks of one hectare. Half of them burn in one long strip, and each
-# of the others borders it, so walking the burn once for each neighbor would take far too long.
+# Runs `report` and `check` on 200,000 blocks of one hectare. Half of them burn in one long strip, and
+# each of the others borders it, so walking the burn once for each neighbor would take far too long.
 set -eu
 
-awk 'BEGIN {
-  count = 100000
-  print "{\"opening_limit_ha\": 100001, \"standards\": {\"s\": {\"replant_within_months\": 24,"
-  print "\"survey_within_months\": 12, \"min_stems_per_ha\": 900, \"min_height_m\": 1.5}},"
-  block = "%s{\"name\": \"%s\", \"area_ha\": 1, \"standard\": \"s\", \"neighbors\": [\"%s\"]}\n"
-  print "\"blocks\": ["
-  for (i = 0; i < count; i++) {
-    printf block, (i ? "," : ""), "strip" i, "strip" (i + 1) % count
-    printf block, ",", "side" i, "strip" i
-  }
-  event = "%s{\"date\": \"2020-01-%02d\", \"block\": \"strip%d\", \"event\": \"fire\"}\n"
-  print "], \"history\": ["
-  for (i = 0; i < count; i++) printf event, (i ? "," : ""), 1 + i % 31, i
-  print "]}"
-}' > estate.json
+writer=$(cat "$(dirname "$0")/estate.awk")
 
+# Takes how many years have rules of their own, from the year 0, and whether each block changes its
+# standard after the fires.
+estate() {
+  awk -v years="$1" -v changes_standard="$2" "$writer"'
+  function hectare(name, neighbor,    until) {
+    if (changes_standard) {
+      changes++
+      until = date(2021 + changes % 2000, 1 + changes % 11, 1 + changes % 27)
+      block(name, 1, "hasty", neighbor,
+        ", \"earlier_standards\": [{\"standard\": \"radiata\", \"until\": " until "}]")
+    } else {
+      block(name, 1, "radiata", neighbor)
+    }
+  }
+  BEGIN {
+    count = 100000
+    rules(count + 1)
+    start_list("earlier_rules")
+    for (i = 0; i < years; i++) {
+      entry("\"until\": " date(i, 12, 31) ", \"opening_limit_ha\": " (i + 1) \
+        ", \"standards\": {" standard("radiata", i == 2020 ? 12 : 36) "}")
+    }
+    start_list("blocks")
+    for (i = 0; i < count; i++) {
+      hectare("strip" i, "strip" (i + 1) % count)
+      hectare("side" i, "strip" i)
+    }
+    start_list("history")
+    for (i = 0; i < count; i++) event(date(2020, 1, 1 + i % 31), "strip" i, "fire")
+    finish()
+  }' > estate.json
+}
+
+estate 0 0
 "$PROGRAM" report estate.json --on 2027-01-07 > out
 test "$(grep -c 'would make an opening of 100001 ha$' out)" = 100000
 test "$(grep -c 'replant by 2022-01-' out)" = 100000
@@ -36,28 +56,11 @@ grep -q 'with strip50000 it would make an opening of 100002 ha' err
 grep -q '^  1 ha  side0$' out
 
 # With 5,000 earlier rules, no block may get its own copy of them.
-awk '/^"blocks"/ {
-  print "\"earlier_rules\": ["
-  for (i = 0; i < 5000; i++) {
-    printf "%s{\"until\": \"%04d-12-31\", \"opening_limit_ha\": %d,", (i ? "," : ""), i, i + 1
-    printf "\"standards\": {\"s\": {\"replant_within_months\": %d,", (i == 2020 ? 12 : 36)
-    print "\"survey_within_months\": 12, \"min_stems_per_ha\": 900, \"min_height_m\": 1.5}}}"
-  }
-  print "],"
-} { print }' estate.json > changing.json
-
-"$PROGRAM" report changing.json --on 2027-01-07 > out
+estate 5000 0
+"$PROGRAM" report estate.json --on 2027-01-07 > out
 grep -q 'limited to 2028 ha' out
 test "$(grep -c 'replant by 2021-01-' out)" = 100000
 
 # Nor may a block that has changed its standard, each on a day of its own.
-awk -F '"standard": "s"' 'NR == 1 {
-  t = "\"t\": {\"replant_within_months\": 1, \"survey_within_months\": 1,"
-  sub(/"s":/, t "\"min_stems_per_ha\": 1, \"min_height_m\": 1}, \"s\":")
-} NF == 2 {
-  printf "%s\"standard\": \"t\", \"earlier_standards\": [{\"standard\": \"s\",", $1
-  printf "\"until\": \"%d-%02d-%02d\"}]%s\n", 2021 + NR % 2000, 1 + NR % 11, 1 + NR % 27, $2
-  next
-} { print }' changing.json > replanted.json
-
-"$PROGRAM" report replanted.json --on 2027-01-07 | cmp - out
+estate 5000 1
+"$PROGRAM" report estate.json --on 2027-01-07 | cmp - out

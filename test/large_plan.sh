@@ -2,24 +2,21 @@
 # Plans 2,000 blocks of one hectare, in the shapes that give the search the most to do.
 set -eu
 
+writer=$(cat "$(dirname "$0")/estate.awk")
+
 # Takes the limit, the map's width and how many harvests are entered. Each block borders the one
 # before it, and the one a row above. The trees reach felling age in a scattered order.
 estate() {
-  awk -v limit="$1" -v width="$2" -v entered="$3" 'BEGIN {
-    printf "{\"opening_limit_ha\": %d, \"standards\": {\"s\": {\"replant_within_months\": 24,", limit
-    print "\"survey_within_months\": 12, \"min_stems_per_ha\": 900, \"min_height_m\": 1.5}},"
-    print "\"growth\": {\"s\": {\"planting_after_months\": 6, \"regrowth_months\": 36,"
-    print "\"felling_age_months\": 264}}, \"blocks\": ["
+  awk -v limit="$1" -v width="$2" -v entered="$3" "$writer"'
+  BEGIN {
+    rules(limit)
+    start_list("blocks")
     for (i = 0; i < 2000; i++) {
-      neighbors = (i ? "\"b" (i - 1) "\"" : "") (i >= width ? ", \"b" (i - width) "\"" : "")
-      printf "%s{\"name\": \"b%d\", \"area_ha\": 1, \"standard\": \"s\",", (i ? "," : ""), i
-      printf "\"planted\": \"%d-%02d-%02d\",", 2006 + i % 5, 1 + i * 7 % 12, 1 + i * 11 % 23
-      printf "\"neighbors\": [%s]}\n", neighbors
+      grid_block(i, width, 1, 1, date(2006 + i % 5, 1 + i * 7 % 12, 1 + i * 11 % 23))
     }
-    print "], \"history\": ["
-    event = "%s{\"date\": \"%d-%02d-01\", \"block\": \"b%d\", \"event\": \"harvest\"}\n"
-    for (i = 0; i < entered; i++) printf event, (i ? "," : ""), 2030 + i % 23, 1 + i % 12, i
-    print "]}"
+    start_list("history")
+    for (i = 0; i < entered; i++) event(date(2030 + i % 23, 1 + i % 12, 1), "b" i, "harvest")
+    finish()
   }' > estate.json
 }
 
