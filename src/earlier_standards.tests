@@ -123,3 +123,16 @@ test "an unknown standard, or two that end on one day, make a bad file" with sce
   ])
   expect run_on(file, "report -") == bad_input("block Alto has {problem}")
 }
+
+test "a repeated until is reported after a wrong name, and before a wrong border" with scenarios {
+  var file = alto_after([until("2026-12-31", "radiata"), until("2026-12-31", "radiata")])
+  file.block("Alto").neighbors = ["Nada"]
+  expect run_on(file, "report -")
+    == bad_input("block Alto has two earlier standards until 2026-12-31")
+
+  file.blocks.push(BlockEntry { name: "Bajo", area_ha: 1 })
+  expect run_on(file, "report -") == bad_input("there are two blocks named Bajo")
+
+  file.block("Bajo").standard = "oregon"
+  expect run_on(file, "report -") == bad_input("block Bajo has an unknown standard, oregon")
+}

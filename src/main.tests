@@ -1,7 +1,7 @@
 // Runs `report` and `check` on variants of the example, and tries the arguments of every command.
 import tasks
-import server/scenarios { start_command }
-import ./estate_file { RulesEntry, example, example_text, example_without }
+import server/scenarios { CommandResult, start_command }
+import ./estate_file { BlockEntry, RulesEntry, estate_of, example, example_text, example_without }
 import ./regrowth { Standard }
 import ./samples { day, on, radiata, survey_of }
 import ./tool {
@@ -57,20 +57,19 @@ test "the day is today in the local time zone, unless one is given" with scenari
 }
 
 test "the report as JSON" with scenarios {
-  printed = run_on(example(), "report estate.json --json").stdout
-  compact = printed.replace("\n", "").replace(" ", "")
-  expect compact
-    == `{"date":"2027-01-07","opening_limit_ha":50.0000,"openings":[`
-      + `{"blocks":["Alto","Bajo"],"area_ha":32.5000},{"blocks":["Ñirre"],"area_ha":12.0000}],`
-      + `"overdue":[{"block":"Alto","work":{"job":"replant","due":"2026-03-10"}}],`
-      + `"upcoming":[{"block":"Ñirre","work":{"job":"survey","due":"2027-07-15"}},`
-      + `{"block":"Bajo","work":{"job":"replant","due":"2028-02-03"}}],`
-      + `"may_fell":[{"block":"Estero","opening_ha":41.7500},`
-      + `{"block":"Loma","opening_ha":30.0000,"regrown_on":"2022-05-16"}],`
-      + `"held_back":[{"block":"Cerro","opening_ha":66.5000,`
-      + `"open_neighbors":["Alto","Bajo","Ñirre"]}],`
-      + `"too_large":[{"block":"Pampa","area_ha":64.0000}]}`
-  expect report.text(json.decode_strict<standing.Standing>(printed)) == example_report
+  compact = `{"date":"2027-01-07","opening_limit_ha":50.0000,"openings":[`
+    + `{"blocks":["Alto","Bajo"],"area_ha":32.5000},{"blocks":["Ñirre"],"area_ha":12.0000}],`
+    + `"overdue":[{"block":"Alto","work":{"job":"replant","due":"2026-03-10"}}],`
+    + `"upcoming":[{"block":"Ñirre","work":{"job":"survey","due":"2027-07-15"}},`
+    + `{"block":"Bajo","work":{"job":"replant","due":"2028-02-03"}}],`
+    + `"may_fell":[{"block":"Estero","opening_ha":41.7500},`
+    + `{"block":"Loma","opening_ha":30.0000,"regrown_on":"2022-05-16"}],`
+    + `"held_back":[{"block":"Cerro","opening_ha":66.5000,`
+    + `"open_neighbors":["Alto","Bajo","Ñirre"]}],`
+    + `"too_large":[{"block":"Pampa","area_ha":64.0000}]}`
+  ran = run_on(example(), "report estate.json --json")
+  expect ran == printing(json.pretty(compact) + "\n")
+  expect report.text(json.decode_strict<standing.Standing>(ran.stdout)) == example_report
 }
 
 test "a history with a harvest over the limit gives no report" with scenarios {
@@ -80,6 +79,13 @@ test "a history with a harvest over the limit gives no report" with scenarios {
     "the harvest of Loma on 2019-02-11 is refused: it would make an opening of "
       + "30 ha, and the limit is 29.5 ha"
   )
+}
+
+test "a report that's refused still says what it left out" with scenarios {
+  file = example([on("2026-12-01", "Alto", :harvest), on("2028-01-01", "Loma", :fire)])
+  refused = refusal("the harvest of Alto on 2026-12-01 is refused: the block is already open")
+  expect run_on(file, "report -")
+    == CommandResult { ..refused, stderr: left_out_warning("1 event") + refused.stderr }
 }
 
 test "a count of the losses on the day of a fire doesn't stop the report" with scenarios {
@@ -152,6 +158,48 @@ test "a loss opens a block over the limit, and fails a planting" with scenarios 
     on("2026-08-31", "Ñirre", :loss),
   ])
   expect run_on(file, "report -") == printing(report_after_losses)
+}
+
+const report_on_the_deadline = """
+  Standing on 2026-02-28, with openings limited to 50 ha
+
+  Openings
+    30 ha  Alto
+
+  Overdue work
+    none
+
+  Upcoming work
+    Alto  replant by 2026-02-28
+
+  May be felled, each on its own
+    none
+
+  Held back
+    Bajo  would make an opening of 60 ha, held by Alto
+
+  Too large to fell whole
+    none
+
+  """
+
+test "two failed plantings leave a leap day's deadline where it was" with scenarios {
+  blocks = [
+    BlockEntry { name: "Alto", area_ha: 30, neighbors: ["Bajo"] },
+    BlockEntry { name: "Bajo", area_ha: 30 },
+  ]
+
+  file = estate_of(blocks, [
+    on("2024-02-29", "Alto", :harvest),
+    on("2024-07-01", "Alto", :planting),
+    on("2025-05-01", "Alto", survey_of(899, 1.5)),
+    on("2025-07-01", "Alto", :planting),
+    on("2026-01-20", "Alto", :fire),
+    on("2026-07-01", "Alto", :planting),
+  ])
+  today = day("2026-02-28")
+  expect run_on(file, "report estate.json", today)
+    == printing(report_on_the_deadline, left_out_warning("1 event", today))
 }
 
 const report_under_stricter_rules = """
@@ -289,6 +337,23 @@ test "check refuses two blocks that only fit one at a time" with scenarios {
   )
 }
 
+test "check approves an opening of just the limit, and not a square meter more" with scenarios {
+  file = estate_of([
+    BlockEntry { name: "Alto", area_ha: 20, neighbors: ["Bajo", "Cerro"] },
+    BlockEntry { name: "Bajo", area_ha: 20, neighbors: ["Cerro"] },
+    BlockEntry { name: "Cerro", area_ha: 10, neighbors: ["Vega"] },
+    BlockEntry { name: "Vega", area_ha: 0.0001 },
+  ])
+  expect run_on(file, "check - Cerro Alto Bajo") == printing(
+    "Cerro, Alto, Bajo may be felled on 2027-01-07\n\n"
+      + "Openings afterward\n  50 ha  Alto, Bajo, Cerro\n"
+  )
+  expect run_on(file, "check estate.json Cerro Alto Bajo Vega") == refusal(
+    "the harvest of Vega on 2027-01-07 is refused: with Cerro it would make an opening of "
+      + "50.0001 ha, and the limit is 50 ha"
+  )
+}
+
 test "check refuses a block that's unknown, open or named twice" with scenarios {
   (blocks, reason) =
     each(("Lomo", "no such block"), ("Alto", "already open"), ("Loma Loma", "already open"))
@@ -306,6 +371,11 @@ test "a file or an argument that can't be read exits with 2" with scenarios {
   expect run_as_typed(example_text(), "check estate.json").exit_code == 2
   expect run_as_typed("", "report -").exit_code == 2
   expect run_as_typed(example_text(), "report estate.json --on 2027-02-30").exit_code == 2
+}
+
+test "two names that differ only in a space make a bad file" with scenarios {
+  file = estate_of(["La Vega", "La  Vega"].map(name => BlockEntry { name, area_ha: 30 }))
+  expect run_on(file, "report estate.json") == bad_input("there are two blocks named La  Vega")
 }
 
 test "a second --on or --yearly-ha is refused, even an equal one" with scenarios {

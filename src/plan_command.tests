@@ -118,6 +118,39 @@ test "an entered harvest is kept, and has to fit with no expected regrowth" with
   expect run_on(file, "plan - Estero Loma") == printing(already_entered)
 }
 
+const beside_a_burn = """
+  Felling plan from 2027-01-07
+
+  Harvests
+    2031-01-15  Alto   10 ha, waits for room
+    2031-01-15  Cerro  10 ha, already entered
+
+  Expected regrowth
+    2030-01-07  Bajo
+    2034-07-15  Alto
+    2034-07-15  Cerro
+
+  No day found
+    none
+
+  """
+
+test "a block waits for a harvest that's entered where a large burn has regrown" with scenarios {
+  row: List<Text> = ["Alto", "Bajo", "Cerro", "Estero", "Loma", "Pampa", "Vega"]
+  blocks = List.filled_by(row.size, at => BlockEntry {
+    name: row[at],
+    area_ha: 10,
+    neighbors: row[at + 1..].first_items(1),
+  })
+
+  var file = estate_of(blocks, row[1..].map(name => on("2026-02-03", name, :fire)))
+  file.enter(row[2..].map(name => on("2029-06-01", name, survey_of(1000, 1.6))))
+  file.enter([on("2031-01-15", "Cerro", :harvest)])
+  file.opening_limit_ha = 20
+  expect run_on(file, "plan estate.json Alto Cerro")
+    == printing(beside_a_burn, unforeseeable_warning("survey of Cerro on 2029-06-01"))
+}
+
 const plan_as_json = `{"date":"2027-01-07","harvests":[`
   + `{"date":"2027-09-15","block":"Estero","area_ha":9.2500,"reason":"trees"},`
   + `{"date":"2028-01-01","block":"Pampa","area_ha":64.0000,"reason":"room"},`
@@ -198,7 +231,8 @@ test "a plan needs the growth of every block's standard, named or not" with scen
 
 test "an unknown or repeated block is a bad argument" with scenarios {
   expect run_on(example(), "plan - Loma Lomo") == bad_input("there's no block named Lomo")
-  expect run_on(example(), "plan - Loma Alto Loma") == bad_input("block Loma is named twice")
+  between = each("Alto", "Estero")
+  expect run_on(example(), "plan - Loma {between} Loma") == bad_input("block Loma is named twice")
 }
 
 test "the yearly cut has to be positive" with scenarios {
@@ -355,6 +389,11 @@ test "closed months have to be one to eleven different months' numbers" with sce
   )
   expect run_on(example(), "plan - --closed-months '{months}'")
     == bad_input("--closed-months: {problem}")
+}
+
+test "bad closed months are reported before the file is read" with scenarios {
+  expect run_on(example(), "plan missing.json --closed-months 6 --closed-months 6")
+    == bad_input("--closed-months: month 6 is given twice")
 }
 
 test "only plan takes closed months" with scenarios {

@@ -19,6 +19,27 @@ test "check approves a harvest beside seedlings, and names them" with scenarios 
   )
 }
 
+const plan_beside_seedlings = """
+  Felling plan from 2027-01-07
+
+  Harvests
+    2027-03-01  Bajo  30 ha, waits for the season
+    2048-07-01  Alto  30 ha, waits for its trees
+
+  Expected regrowth
+    2030-09-01  Bajo
+    2052-01-01  Alto
+
+  No day found
+    none
+
+  """
+
+test "plan places a harvest beside seedlings, and names them" with scenarios {
+  expect run_on(alto_planted("2026-07-01"), "plan estate.json --closed-months 2 --closed-months 01")
+    == printing(plan_beside_seedlings, seedlings_warning("Alto", "2026-07-01"))
+}
+
 test "every command names them until their months of regrowth are up" with scenarios {
   arguments = each("report -", "report - --json", "check - Alto", "plan -", "plan - Bajo --json")
   for planted in ["2024-01-08", "2027-07-01", "9999-12-31"] {
