@@ -2,11 +2,13 @@
 //
 // No harvest can be entered on the calendar's last day, so here that day stands for never.
 import time { Date, Year }
+import ./crowding { crowded_until, fits }
 import ./estate { Event, RefusedEvent, are_allowed, by_date, is_first_refused }
 import ./forecast { Forecast, Instant, Spell, end_of, for_ever, start_of }
 import ./growth { Crop, Stand }
 import ./land { Area, BlockId, Land }
 import ./season { ClosedMonths, new_month_after }
+import ./spoiling { is_spoiled, last_spoiled }
 import ./timeline { Timeline, last_day }
 import ./yearly_cut { YearlyCut, new_year_after }
 
@@ -122,12 +124,12 @@ fn Schedule.if_felled(self, id: BlockId, day: Date) -> Stand? {
 spec fn Schedule.has_room(self, id: BlockId, day: Date) -> Bool {
   0 <= id < @stands.size
     and @if_felled(id, day) is some(felled)
-    and @expected.fits(@land, id, end_of(day), @limit.on(day))
+    and fits(@expected, @land, id, id, end_of(day), @limit.on(day))
     and every at: Instant {
       if at > end_of(day) {
-        not @without_regrowth.is_spoiled(@land, @limit, id, at)
+        not is_spoiled(@without_regrowth, @land, @limit, id, at)
           and not (at < stands_at(felled.passes_on())
-            and @expected.is_spoiled(@land, @limit, id, at))
+            and is_spoiled(@expected, @land, @limit, id, at))
       }
     }
 }
@@ -173,16 +175,16 @@ fn Schedule.lacks_room_until(self, id: BlockId, day: Date) -> Date? {
 
   felled = @if_felled(id, day) else return new_standard
   from = end_of(day)
-  if @expected.crowded_until(@land, id, from, @limit.on(day)) is some(until) {
+  if crowded_until(@expected, @land, id, id, from, @limit.on(day)) is some(until) {
     return min(until.day, @limit.next_change(day))
   }
 
   spell = Spell { from, until: stands_at(felled.passes_on()) }
-  if @expected.last_spoiled(@land, @limit, id, spell) is some(placed) {
+  if last_spoiled(@expected, @land, @limit, id, spell) is some(placed) {
     return min(placed.day, new_standard)
   }
 
-  @without_regrowth.last_spoiled(@land, @limit, id, Spell { from })?.day
+  last_spoiled(@without_regrowth, @land, @limit, id, Spell { from })?.day
 }
 
 fn Schedule.earliest_day(self, id: BlockId) -> Date? {

@@ -1,31 +1,8 @@
 import random
+import ./land { Hectares }
+import ./sample_forecasts { row, with_spells, year }
 import ./samples { block, day }
 import ./timeline { Period }
-
-// Four blocks of 10 ha in a row.
-fn row() -> Land {
-  Land([block("A", 10, "B"), block("B", 10, "C"), block("C", 10, "D"), block("D", 10)])
-}
-
-fn year(number: Int) -> Instant { end_of(day("{number}-01-01")) }
-
-fn with_spells(spells: [(BlockId, Spell)]) -> Forecast {
-  var forecast = Forecast(row())
-  for (id, spell) in spells { forecast.add(id, spell) }
-  forecast
-}
-
-test "a block is crowded until some of the open ground that it would join stands again" {
-  forecast = with_spells([
-    (1, Spell { from: year(2020), until: year(2025) }),
-    (2, Spell { from: year(2021), until: year(2023) }),
-  ])
-  expect forecast.crowded_until(row(), 0, year(2020), 20) is none
-  expect forecast.crowded_until(row(), 0, year(2021), 20) == year(2023)
-  expect forecast.crowded_until(row(), 0, year(2023), 20) is none
-  expect forecast.crowded_until(row(), 0, year(2023), 19) == year(2025)
-  expect forecast.crowded_until(row(), 0, year(2030), 9) == for_ever
-}
 
 test "a block spoils the harvests that it would join while it's open" {
   forecast = with_spells([
@@ -39,8 +16,8 @@ test "a block spoils the harvests that it would join while it's open" {
     (2022, 2024, 20, none),
     (2021, 2030, 30, none),
   ] {
-    extra = Spell { from: year(from), until: year(until) }
-    expect forecast.last_spoiled(row(), Timeline<Area>(Hectares.units(10_000 * limit)), 1, extra)
+    spell = Spell { from: year(from), until: year(until) }
+    expect last_spoiled(forecast, row(), Timeline<Area>(Hectares.units(10_000 * limit)), 1, spell)
       == expected
   }
 }
@@ -52,14 +29,14 @@ test "a fire only counts against the harvests that follow it, even within a day"
     (1, Spell { from: harvest, must_fit: true }),
     (2, Spell { from: Instant { ..harvest, turn: fire_turn } }),
   ])
-  spoiled = forecast.last_spoiled(row(), Timeline(20), 0, Spell { from: year(2020) })
+  spoiled = last_spoiled(forecast, row(), Timeline(20), 0, Spell { from: year(2020) })
   expect (spoiled is not none) == is_spoiled
 }
 
 // In each case block 1's opening is at first far over the limit, and later holds a harvest.
 test "a large burn doesn't hide a harvest that comes once it breaks up, or the limit rises" {
   map = Land(List.filled_by(7, id => block("{id}", 10, if id < 6 { "{id + 1}" } else { "" })))
-  extra = Spell { from: year(2021) }
+  spell = Spell { from: year(2021) }
   var regrown = Forecast(map), raised = Forecast(map)
   for id in 1..=5 {
     regrown.add(id, Spell { from: year(2020), until: if id == 1 { for_ever } else { year(2022) } })
@@ -67,11 +44,11 @@ test "a large burn doesn't hide a harvest that comes once it breaks up, or the l
   }
 
   regrown.add(2, Spell { from: year(2022), must_fit: true })
-  expect regrown.last_spoiled(map, Timeline(20), 0, extra) == year(2022)
+  expect last_spoiled(regrown, map, Timeline(20), 0, spell) == year(2022)
 
   raised.add(6, Spell { from: year(2022), must_fit: true })
   limit = Timeline<Area>(60, [Period { until: day("2021-12-31"), rule: 20 }])
-  expect raised.last_spoiled(map, limit, 0, extra) == year(2022)
+  expect last_spoiled(raised, map, limit, 0, spell) == year(2022)
 }
 
 // Sixty blocks of 1 ha, each of which borders one or two of the few before it.
@@ -93,14 +70,14 @@ fn random_spell(edit rng: random.Rng) -> Spell {
 }
 
 // Tries every harvest of the forecast, and walks the whole of its opening.
-fn Forecast.last_over_limit(self, land: Land, limit: Timeline<Area>) -> Instant? {
+fn last_over_limit(forecast: Forecast, land: Land, limit: Timeline<Area>) -> Instant? {
   var over = List<Instant>()
-  for id, own in @spells {
+  for id, own in forecast.spells {
     for at in own.filter(spell => spell.must_fit).map(spell => spell.from) {
       var opening: List<BlockId> = [id], done = 0
       while opening.get(done) is some(member) {
         for other in land.neighbors[member] {
-          if @spells[other].any(spell => spell.from <= at < spell.until) {
+          if forecast.spells[other].any(spell => spell.from <= at < spell.until) {
             opening.push_unique(other)
           }
         }
@@ -137,15 +114,15 @@ test "the last spoiled harvest is the one that trying them all gives" (seed: u64
     (id, spell) = (rng.below(60), random_spell(edit rng))
     var trial = copy forecast
     trial.add(id, spell)
-    spoiled = trial.last_over_limit(map, limit)
+    spoiled = last_over_limit(trial, map, limit)
     expected = if spoiled == spell.from { none } else { spoiled }
-    expect forecast.last_spoiled(map, limit, id, spell) == expected
+    expect last_spoiled(forecast, map, limit, id, spell) == expected
 
     if spoiled is none and rng.below(3) == 0 {
       trial = copy forecast
       trial.add(id, Spell { ..spell, must_fit: true })
     }
 
-    if trial.last_over_limit(map, limit) is none { forecast = trial }
+    if last_over_limit(trial, map, limit) is none { forecast = trial }
   }
 }
