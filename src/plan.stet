@@ -5,7 +5,7 @@ import ./estate { Event, RefusedEvent, are_allowed, by_date, harvests, is_first_
 import ./growth { Crop }
 import ./land { Area, BlockId, Land }
 import ./regrowth { Survey }
-import ./schedule { Placed, Reason, Schedule }
+import ./schedule { Placed, Schedule, Wait }
 import ./season { ClosedMonths }
 import ./timeline { Timeline }
 
@@ -24,6 +24,16 @@ pub Plan is Json
 
 // There's no reason for a harvest that's placed on the day asked for.
 pub data Harvest { date: Date, block: Text, area_ha: Area, reason: Reason? }
+
+// Why a harvest has its day. It waited for one of four things, or the history already has it.
+pub type Reason = trees | room | yearly_cut | season | entered
+
+table reason_for(wait: Wait) -> Reason {
+  :trees      => :trees
+  :room       => :room
+  :yearly_cut => :yearly_cut
+  :season     => :season
+}
 
 // The day that an open block is expected to pass its survey.
 pub data Pass { date: Date, block: Text }
@@ -79,25 +89,38 @@ pub fn of(
   var schedule =
     Schedule(land, limit, history, crops, request.date, request.yearly_ha, request.closed_months)
   entered = first_harvests_after(history, request.date)
-  var outcomes = Map<BlockId, Placed?>()
+  var outcomes = Map<BlockId, Outcome>()
   for id in if named.is_empty() { by_felling_age(schedule) } else { named } {
     invariant every done, outcome in outcomes {
       0 <= done < land.blocks.size
-        and if outcome is some(placed) {
-          keeps_season(request, history, land.blocks[done].name, placed.date)
+        and if outcome.harvest_date() is some(date) {
+          keeps_season(request, history, land.blocks[done].name, date)
         }
     }
 
     outcomes[id] = if entered.get(land.blocks[id].name) is some(date) {
-      Placed { date, reason: :entered, passes_on: none }
+      :entered(date)
+    } else if schedule.place(id) is some(placed) {
+      :placed(placed)
     } else {
-      schedule.place(id)
+      :no_day
     }
   }
 
   plan = lists(schedule, outcomes)
   plan.verify(land, limit, history) catch e { panic("a plan can always be entered, but {e}") }
   plan
+}
+
+// What became of a block that was asked about.
+type Outcome = entered(Date) | placed(Placed) | no_day
+
+spec fn Outcome.harvest_date(self) -> Date? {
+  match self {
+    :entered(date) => date
+    :placed(placed) => placed.date
+    :no_day => none
+  }
 }
 
 spec fn keeps_season(request: Request, history: [Event], block: Text, date: Date) -> Bool {
@@ -150,14 +173,14 @@ fn first_harvests_after(history: [Event], today: Date) -> Map<Text, Date> {
   firsts
 }
 
-spec fn Harvest.is_among(self, land: Land, outcomes: Map<BlockId, Placed?>) -> Bool {
+spec fn Harvest.is_among(self, land: Land, outcomes: Map<BlockId, Outcome>) -> Bool {
   any id, block in land.blocks {
-    block.name == @block and outcomes.get(id) is some(some(placed)) and placed.date == @date
+    block.name == @block and outcomes.get(id) is some(outcome) and outcome.harvest_date() == @date
   }
 }
 
-// `outcomes` has the blocks that were asked about, with none for those that have no day.
-fn lists(schedule: Schedule, outcomes: Map<BlockId, Placed?>) -> Plan {
+// Every open block's pass is listed, whether or not it was asked about.
+fn lists(schedule: Schedule, outcomes: Map<BlockId, Outcome>) -> Plan {
   claim result.date == schedule.today
   claim every one in result.harvests { one.is_among(schedule.land, outcomes) }
 
@@ -167,11 +190,14 @@ fn lists(schedule: Schedule, outcomes: Map<BlockId, Placed?>) -> Plan {
     if schedule.stands[id].passes_on() is some(date) { plan.regrowth.push(Pass { date, block }) }
 
     outcome = outcomes.get(id) else continue
-    if outcome is some(placed) {
-      plan.harvests.push(Harvest { date: placed.date, block, area_ha, reason: placed.reason })
-      if placed.passes_on is some(date) { plan.regrowth.push(Pass { date, block }) }
-    } else {
-      plan.no_day.push(NoDay { block, area_ha })
+    match outcome {
+      :entered(date) => plan.harvests.push(Harvest { date, block, area_ha, reason: :entered })
+      :placed(placed) => {
+        reason = placed.waits_for.map(reason_for)
+        plan.harvests.push(Harvest { date: placed.date, block, area_ha, reason })
+        if placed.passes_on is some(date) { plan.regrowth.push(Pass { date, block }) }
+      }
+      :no_day => plan.no_day.push(NoDay { block, area_ha })
     }
   }
 

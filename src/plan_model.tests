@@ -8,10 +8,9 @@ import ./land { Area, BlockId, Hectares, Land }
 import ./model {
   Model, is_clearing, leaves_trees, months_after, random_day, random_model, standard_on,
 }
-import ./plan { Harvest, NoDay, Pass, Plan, Request }
+import ./plan { Harvest, NoDay, Pass, Plan, Reason, Request }
 import ./regrowth { Survey }
 import ./samples { day }
-import ./schedule { Reason }
 import ./season { ClosedMonths }
 import ./timeline { last_day }
 

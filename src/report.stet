@@ -2,8 +2,7 @@
 import printf
 import unicode
 import ./land { area_text }
-import ./plan { Plan }
-import ./schedule { Reason }
+import ./plan { Plan, Reason }
 import ./standing { Opening, Standing, Task }
 
 pub fn text(standing: Standing) -> Text {

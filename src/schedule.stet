@@ -25,11 +25,11 @@ pub type Schedule {
   claim @stands.size == @land.blocks.size and every stand in @stands { stand.base_day >= @today }
   claim @expected.is_for(@land) and @without_regrowth.is_for(@land)
 
-// Why a harvest isn't on the day before.
-pub type Reason = trees | room | yearly_cut | season | entered
+// What a harvest waits for, which is what the day before it lacks.
+pub type Wait = trees | room | yearly_cut | season
 
 // `passes_on` is when the block is expected to stand again.
-pub data Placed { date: Date, reason: Reason?, passes_on: Date? }
+pub data Placed { date: Date, waits_for: Wait?, passes_on: Date? }
 
 // The square meters that these events fell in that year.
 spec fn harvested_in(land: Land, events: [Event], year: Year) -> Int {
@@ -224,7 +224,7 @@ fn Schedule.earliest_day(self, id: BlockId) -> Date? {
 }
 
 // The first condition that fails on the day before the block's earliest.
-fn Schedule.reason_to_wait(self, id: BlockId, earliest: Date) -> Reason? {
+fn Schedule.reason_to_wait(self, id: BlockId, earliest: Date) -> Wait? {
   require 0 <= id < @stands.size
 
   if earliest <= @today { return none }
@@ -266,10 +266,10 @@ pub fn Schedule.place(edit self, id: BlockId) -> Placed? {
   }
 
   date = try @earliest_day(id)
-  reason = @reason_to_wait(id, date)
+  waits_for = @reason_to_wait(id, date)
   passes_on = @if_felled(id, date)?.passes_on()
   @expected.add(id, Spell { from: end_of(date), until: stands_at(passes_on), must_fit: true })
   @without_regrowth.add(id, Spell { from: end_of(date) })
   @cut.add(date, @land.blocks[id].area)
-  Placed { date, reason, passes_on }
+  Placed { date, waits_for, passes_on }
 }

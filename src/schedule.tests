@@ -32,14 +32,14 @@ fn schedule_of(
 
 fn Schedule.outcome(edit self, name: Str) -> Text {
   placed = @place(@land.find(name) else panic("the test names a block")) else return "no day"
-  if placed.reason is some(reason) { "{placed.date} {reason.name}" } else { "{placed.date}" }
+  if placed.waits_for is some(wait) { "{placed.date} {wait.name}" } else { "{placed.date}" }
 }
 
 test "a block waits until the day that its neighbors are expected to pass" {
   var schedule = schedule_of([])
   expect schedule.outcome("A") == "2027-01-07" and schedule.outcome("C") == "2027-01-07"
   expect schedule.place(1)
-    == Placed { date: day("2030-07-07"), reason: :room, passes_on: day("2034-01-07") }
+    == Placed { date: day("2030-07-07"), waits_for: :room, passes_on: day("2034-01-07") }
 }
 
 test "a block waits for its base day, and an open one for its new trees" {
@@ -95,7 +95,7 @@ test "a block that's over the limit waits for a larger one, or has no day" {
 
 test "the calendar ends before a pass, and then before a deadline" {
   var late = schedule_of([], today: "9997-12-31")
-  expect late.place(0) == Placed { date: day("9997-12-31"), reason: none, passes_on: none }
+  expect late.place(0) == Placed { date: day("9997-12-31"), waits_for: none, passes_on: none }
   expect late.outcome("B") == "9997-12-31" and late.outcome("C") == "no day"
 
   var later = schedule_of([], today: each("9998-01-01", "9999-12-31"))
@@ -158,7 +158,7 @@ test "a harvest in a closed month moves to the first day of the next open one" {
 test "the blocks placed after a moved harvest wait for its later regrowth" {
   var schedule = schedule_of([], closed_months: [1, 2])
   expect schedule.place(0)
-    == Placed { date: day("2027-03-01"), reason: :season, passes_on: day("2030-09-01") }
+    == Placed { date: day("2027-03-01"), waits_for: :season, passes_on: day("2030-09-01") }
   expect schedule.outcome("B") == "2027-03-01 season" and schedule.outcome("C") == "2030-09-01 room"
 }
 
