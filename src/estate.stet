@@ -308,6 +308,23 @@ pub fn replay(take land: Land, limit: Timeline<Area>, history: [Event], today: D
   estate
 }
 
+// Tries every event of the history, however late it is.
+pub fn check_history(land: Land, limit: Timeline<Area>, history: [Event]) fails RefusedEvent {
+  claim succeeds == are_allowed(land, limit, by_date(history))
+  claim if fails refused {
+    is_first_refused(land, limit, by_date(history), refused.event)
+  }
+
+  // Then no day's replay is refused.
+  claim if succeeds {
+    every day: Date { are_allowed(land, limit, by_date(up_to(history, day))) }
+  }
+
+  var estate = Estate(land, limit)
+  estate.catch_up(in_order(history), 0)
+  proof each_day_is_allowed(land, limit, history)
+}
+
 // Between events, no block opens or closes and no due date moves, whatever rules come and go.
 pub proof fn only_events_change_covers(
   land: Land,

@@ -239,6 +239,6 @@ fn Plan.verify(self, land: Land, limit: Timeline<Area>, history: [Event]) fails 
     are_allowed(land, limit, by_date(history + harvests(@first_blocks(), @date)))
   }
 
-  _ = estate.after_felling(land, limit, @entered_in(land, history), [], @date)
+  estate.check_history(land, limit, @entered_in(land, history))
   _ = estate.after_felling(land, limit, history, @first_blocks(), @date)
 }

@@ -10,7 +10,7 @@ import ./land { Area, BlockId, Land }
 import ./season { ClosedMonths, new_month_after }
 import ./spoiling { is_spoiled, last_spoiled }
 import ./timeline { Timeline, last_day }
-import ./yearly_cut { YearlyCut, new_year_after }
+import ./yearly_cut { YearlyCut, harvested_in, new_year_after }
 
 pub type Schedule {
   pub readonly land: Land,
@@ -30,14 +30,6 @@ pub type Wait = trees | room | yearly_cut | season
 
 // `passes_on` is when the block is expected to stand again.
 pub data Placed { date: Date, waits_for: Wait?, passes_on: Date? }
-
-// The square meters that these events fell in that year.
-spec fn harvested_in(land: Land, events: [Event], year: Year) -> Int {
-  events.sum(event => {
-    is_counted = event.action is :harvest and event.date.year == year
-    if is_counted and land.find(event.block) is some(id) { land.blocks[id].area.units } else { 0 }
-  })
-}
 
 // Starts from the whole history, which has to be accepted. `crops` has each block's, by its id.
 pub fn Schedule.new(
@@ -68,17 +60,32 @@ pub fn Schedule.new(
     }
   }
 
-  prove estate.up_to(history, last_day) == history
-  _ = estate.replay(land, limit, history, last_day)
+  estate.check_history(land, limit, history)
 
-  var stands = crops.map(crop => Stand(crop, today)), unended = Map<BlockId, Spell>()
-  var expected = Forecast(land), without_regrowth = Forecast(land), cut = YearlyCut(yearly_ha)
   events = estate.in_order(history)
+  (stands, without_regrowth) = follow_history(land, crops, events, today)
+  expected = with_expected_regrowth(land, without_regrowth, stands)
+  cut = YearlyCut.after(land, events, yearly_ha)
+  Schedule { land, limit, today, closed_months, stands, expected, without_regrowth, cut }
+}
+
+// Takes accepted events, in order. Returns each block as they leave it, and when they have it open,
+// apart from the spells that have ended by today.
+fn follow_history(
+  land: Land,
+  crops: [Crop],
+  events: [Event],
+  today: Date,
+) -> (List<Stand>, Forecast) {
+  require crops.size == land.blocks.size
+
+  claim result.0.size == crops.size and every stand in result.0 { stand.base_day >= today }
+  claim result.1.is_for(land)
+
+  var stands = crops.map(crop => Stand(crop, today))
+  var entered = Forecast(land), unended = Map<BlockId, Spell>()
   for turn, event in events {
     invariant every stand in stands { stand.base_day >= today }
-    invariant cut.most == yearly_ha and every year: Year {
-      cut.felled_in(year) == harvested_in(land, events[..turn], year)
-    }
 
     id = land.find(event.block) else panic("an accepted event names a block")
     standard = land.blocks[id].standard_on(event.date)
@@ -86,24 +93,37 @@ pub fn Schedule.new(
       panic("an accepted event suits its block")
     }
 
-    if event.action is :harvest { cut.add(event.date, land.blocks[id].area) }
-
     now = Instant { day: event.date, turn }
     if stands[id].cover.is_open() {
       _ = unended.get_or_insert(id, Spell { from: now, must_fit: event.action is :harvest })
     } else if unended.swap_remove(id) is some(spell) and event.date > today {
-      expected.add(id, Spell { from: spell.from, until: now })
-      without_regrowth.add(id, Spell { ..spell, until: now })
+      entered.add(id, Spell { ..spell, until: now })
     }
   }
 
-  for id, stand in stands {
-    spell = unended.get(id) else continue
-    expected.add(id, Spell { from: spell.from, until: stands_at(stand.passes_on()) })
-    without_regrowth.add(id, spell)
+  for id in 0..stands.size {
+    if unended.get(id) is some(spell) { entered.add(id, spell) }
   }
 
-  Schedule { land, limit, today, closed_months, stands, expected, without_regrowth, cut }
+  (stands, entered)
+}
+
+// The history's spells, with each that it leaves open ended on the day of its expected pass. None
+// of them must fit, since the history's harvests are held to the stricter forecast.
+fn with_expected_regrowth(land: Land, entered: Forecast, stands: [Stand]) -> Forecast {
+  require entered.is_for(land), stands.size == land.blocks.size
+
+  claim result.is_for(land)
+
+  var expected = Forecast(land)
+  for id, stand in stands {
+    for spell in entered.spells[id] {
+      until = if spell.until == for_ever { stands_at(stand.passes_on()) } else { spell.until }
+      expected.add(id, Spell { from: spell.from, until })
+    }
+  }
+
+  expected
 }
 
 // A block stands from the start of the day that it's expected to pass.

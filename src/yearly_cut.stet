@@ -1,6 +1,7 @@
 // How much more may be felled in each calendar year.
 import time { Date, Year }
-import ./land { Area, Hectares }
+import ./estate { Event }
+import ./land { Area, Hectares, Land }
 import ./timeline { last_day }
 
 pub type YearlyCut {
@@ -25,6 +26,33 @@ pub fn YearlyCut.new(most: Area?) -> YearlyCut {
   claim result.most == most and every year: Year { result.felled_in(year) == 0 }
 
   YearlyCut { most, left: Map() }
+}
+
+// The square meters that these events fell in that year.
+pub spec fn harvested_in(land: Land, events: [Event], year: Year) -> Int {
+  events.sum(event => {
+    is_counted = event.action is :harvest and event.date.year == year
+    if is_counted and land.find(event.block) is some(id) { land.blocks[id].area.units } else { 0 }
+  })
+}
+
+// Counts every harvest among the events, and nothing else.
+pub fn YearlyCut.after(land: Land, events: [Event], most: Area?) -> YearlyCut {
+  claim result.most == most
+    and every year: Year { result.felled_in(year) == harvested_in(land, events, year) }
+
+  var cut = YearlyCut(most)
+  for at, event in events {
+    invariant cut.most == most and every year: Year {
+      cut.felled_in(year) == harvested_in(land, events[..at], year)
+    }
+
+    if event.action is :harvest and land.find(event.block) is some(id) {
+      cut.add(event.date, land.blocks[id].area)
+    }
+  }
+
+  cut
 }
 
 // Counts a harvest. The history's may be over the yearly cut, and then nothing is left of it.
