@@ -1,9 +1,10 @@
 // Whether a harvest would be over the limit, by a forecast. Throughout, `candidate` is the block
 // that's being placed, which counts as open whatever the forecast says.
-import ./forecast { Forecast, Instant, for_ever }
+import ./forecast { Forecast, Instant, Spell }
 import ./land { Area, BlockId, Hectares, Land, areas_add_up, square_meters }
 import ./openings { touches }
 import ./regrowth { Cover, Duty }
+import ./someday { is_before, is_no_later, sooner }
 import ./timeline { first_day, last_day }
 
 // Each block's cover at that instant. Only being open matters.
@@ -28,26 +29,31 @@ pub spec fn fits(
   openings.fits(land, covers_at(forecast, candidate, at), felled, limit)
 }
 
-// If a harvest of `felled` at that instant would be over the limit, returns a later instant before
-// which it still would be. `felled` may be the candidate itself.
-pub fn crowded_until(
+// Whether a harvest has room at some day or instant. If not, it has none before `until` either,
+// though it may still have none then.
+pub type Room<T: Plain> = enough | lacking(until: T?)
+
+// The room for a harvest of `felled`, which may be the candidate itself.
+pub fn room_at(
   forecast: Forecast,
   land: Land,
   candidate: BlockId,
   felled: BlockId,
   at: Instant,
   limit: Area,
-) -> Instant? {
+) -> Room<Instant> {
   require forecast.is_for(land), 0 <= felled < land.blocks.size
 
-  claim if result is some(until) {
-    (until > at or until == for_ever) and every later: Instant {
-      if at <= later < until { not fits(forecast, land, candidate, felled, later, limit) }
+  claim if result is :lacking(until) {
+    is_before(at, until) and every later: Instant {
+      if at <= later and is_before(later, until) {
+        not fits(forecast, land, candidate, felled, later, limit)
+      }
     }
   }
 
   patch = walk(forecast, land, felled, Ground { from: at, to: at, candidate }, limit)
-  if patch.area > limit { patch.until } else { none }
+  if patch.area > limit { :lacking(patch.until) } else { :enough }
 }
 
 // The candidate, and the blocks that are open at some instant from `from` to `to`.
@@ -60,26 +66,27 @@ pub fn Ground.is_within(self, forecast: Forecast, land: Land, limit: Area) -> Bo
   walk(forecast, land, @candidate, self, limit).area <= limit
 }
 
-// If the block is part of this ground, returns when it stands again.
-fn Ground.open_until(self, forecast: Forecast, id: BlockId) -> Instant? {
+// The spell that makes the block part of this ground, if it is.
+fn Ground.spell_of(self, forecast: Forecast, id: BlockId) -> Spell? {
   require 0 <= id < forecast.spells.size
 
-  claim if result is some(until) {
-    (until > @from or until == for_ever) and @stays_open(forecast, id, until)
+  claim if result is some(spell) {
+    is_before(@from, spell.until) and @stays_open(forecast, id, spell.until)
   }
 
-  if id == @candidate { return for_ever }
-  forecast.spells[id].first_where(spell => spell.from <= @to and @from < spell.until)?.until
+  if id == @candidate { return Spell { from: @from } }
+  forecast.spells[id].first_where(spell => spell.from <= @to and is_before(@from, spell.until))
 }
 
-spec fn Ground.stays_open(self, forecast: Forecast, id: BlockId, until: Instant) -> Bool {
+spec fn Ground.stays_open(self, forecast: Forecast, id: BlockId, until: Instant?) -> Bool {
   id == @candidate
-    or (0 <= id < forecast.spells.size
-      and any spell in forecast.spells[id] { spell.from <= @to and until <= spell.until })
+    or (0 <= id < forecast.spells.size and any spell in forecast.spells[id] {
+      spell.from <= @to and is_no_later(until, spell.until)
+    })
 }
 
 // Some connected ground. It can't break up before `until`.
-data Patch { members: List<BlockId>, area: Hectares, until: Instant }
+data Patch { members: List<BlockId>, area: Hectares, until: Instant? }
 
 spec fn Patch.spreads_from(self, land: Land, start: BlockId) -> Bool {
   @members.size > 0
@@ -93,7 +100,7 @@ spec fn Patch.spreads_from(self, land: Land, start: BlockId) -> Bool {
 }
 
 spec fn Patch.stays_whole(self, forecast: Forecast, ground: Ground) -> Bool {
-  (@until > ground.from or @until == for_ever)
+  is_before(ground.from, @until)
     and every at in 1..@members.size { ground.stays_open(forecast, @members[at], @until) }
 }
 
@@ -104,7 +111,7 @@ fn walk(forecast: Forecast, land: Land, start: BlockId, ground: Ground, limit: A
 
   claim result.spreads_from(land, start) and result.stays_whole(forecast, ground)
 
-  var patch = Patch { members: [start], area: land.blocks[start].area, until: for_ever }
+  var patch = Patch { members: [start], area: land.blocks[start].area, until: none }
   var seen = Set.of([start]), done = 0
   while done < patch.members.size {
     invariant every id: BlockId { seen.has(id) == patch.members.has(id) }
@@ -117,12 +124,12 @@ fn walk(forecast: Forecast, land: Land, start: BlockId, ground: Ground, limit: A
       invariant patch.spreads_from(land, start) and patch.stays_whole(forecast, ground)
 
       if patch.area > limit { return patch }
-      until = ground.open_until(forecast, neighbor) else continue
+      spell = ground.spell_of(forecast, neighbor) else continue
       if seen.add(neighbor) {
         proof areas_add_up(land, patch.members + [neighbor])
         patch.members.push(neighbor)
         patch.area += land.blocks[neighbor].area
-        patch.until = min(patch.until, until)
+        patch.until = sooner(patch.until, spell.until)
       }
     }
 

@@ -1,7 +1,7 @@
 // When each block will be open.
 import time { Date }
 import ./land { BlockId, Land }
-import ./timeline { last_day }
+import ./someday { is_before }
 
 // A point within a day. An event's turn is its position in the ordered history, since a harvest is
 // judged before the events that follow it that day.
@@ -12,11 +12,10 @@ pub Instant is Ordered
 pub fn start_of(day: Date) -> Instant { Instant { day, turn: -1 } }
 pub fn end_of(day: Date) -> Instant { Instant { day, turn: Int.max_value() } }
 
-pub const for_ever = end_of(last_day)
-
-// A block is open from `from`, and stands again at `until`. If `must_fit`, the spell starts with a
-// harvest that has to stay within the limit. Only those are called the forecast's harvests.
-pub data Spell { from: Instant, until: Instant = for_ever, must_fit: Bool = false }
+// A block is open from `from`, and stands again at `until`, if ever. If `must_fit`, the spell
+// starts with a harvest that has to stay within the limit. Only those are called the forecast's
+// harvests.
+pub data Spell { from: Instant, until: Instant? = none, must_fit: Bool = false }
 
 pub type Forecast {
   pub readonly spells: List<List<Spell>>,  // Each block's, by its id, in the order that they start.
@@ -40,7 +39,8 @@ pub fn Forecast.add(edit self, id: BlockId, spell: Spell) {
 }
 
 pub spec fn Forecast.is_open_at(self, id: BlockId, at: Instant) -> Bool {
-  0 <= id < @spells.size and any spell in @spells[id] { spell.from <= at < spell.until }
+  0 <= id < @spells.size
+    and any spell in @spells[id] { spell.from <= at and is_before(at, spell.until) }
 }
 
 pub spec fn Forecast.has_harvest(self, id: BlockId, at: Instant) -> Bool {

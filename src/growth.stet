@@ -1,7 +1,7 @@
 // How old a block's trees are, and when they're expected to regrow and to reach felling age.
 import time { Date }
 import ./regrowth { Action, Cover, Duty, Months, Standard, leaves_trees }
-import ./timeline { first_day, last_day }
+import ./timeline { first_day }
 
 // What the forester expects of a standard's trees. Only a plan heeds it.
 pub data Growth {
@@ -82,11 +82,10 @@ pub fn Stand.passes_on(self) -> Date? {
   }
 }
 
-// When its trees reach felling age, which undated trees always have. No harvest can be entered on
-// the calendar's last day, so here that stands for never.
-pub fn Stand.of_age_on(self) -> Date {
+// When its trees reach felling age, which undated trees always have.
+pub fn Stand.of_age_on(self) -> Date? {
   trees = @trees_date() else return first_day
-  trees.plus_months(@growth.felling_age_months) else last_day
+  trees.plus_months(@growth.felling_age_months)
 }
 
 // Says that the base day has come, the block is standing, and its trees have reached felling age.
@@ -98,12 +97,12 @@ pub spec fn Stand.has_trees_on(self, day: Date) -> Bool {
     }
 }
 
-// The first day that it has trees to fell, or else the calendar's last day.
-pub fn Stand.ready_on(self) -> Date {
+// The first day that it has trees to fell.
+pub fn Stand.ready_on(self) -> Date? {
   claim every day: Date {
-    if day < last_day { @has_trees_on(day) == (result <= day) }
+    @has_trees_on(day) == (result is some(ready) and ready <= day)
   }
 
-  stands_on = if @cover.is_open() { @passes_on() else last_day } else { @base_day }
-  max(stands_on, @of_age_on())
+  stands_on = if @cover.is_open() { try @passes_on() } else { @base_day }
+  max(stands_on, try @of_age_on())
 }

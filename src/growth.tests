@@ -16,7 +16,7 @@ test "the original trees keep their date, and wait only for the base day" {
 test "undated trees have reached any felling age" {
   growth = Growth { ..radiata_growth, felling_age_months: Int.max_value() }
   expect Stand(Crop { growth }, day("2027-01-07")).ready_on() == day("2027-01-07")
-  expect stand_after([], growth).ready_on() == last_day
+  expect stand_after([], growth).ready_on() is none
 }
 
 test "later trees date from the first sign of them since the block was last bare" {
@@ -63,5 +63,5 @@ test "trees of felling age wait for their block to pass, which may be never" {
   expect stand_after([("2020-01-01", :fire)], quick).ready_on() == day("2030-01-07")
 
   late = stand_after([("9997-01-01", :fire)], quick)
-  expect late.passes_on() is none and late.ready_on() == last_day
+  expect late.passes_on() is none and late.ready_on() is none
 }

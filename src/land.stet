@@ -2,7 +2,8 @@
 import time { Date }
 import unicode
 import ./regrowth { Standard }
-import ./timeline { Period, Timeline, last_day }
+import ./someday { is_before, sooner }
+import ./timeline { Period, Timeline }
 
 part proofs/land
 
@@ -29,14 +30,14 @@ pub data Block { name: Text, area: Area, standards: Timeline<Timeline<Standard>>
 
 pub fn Block.standard_on(self, day: Date) -> Standard { @standards.on(day).on(day) }
 
-// The first day of the block's next standard or figures, or else the calendar's last day.
-pub fn Block.next_standard_change(self, day: Date) -> Date {
-  claim day == last_day or result > day
+// The first day of the block's next standard or figures, if either changes again.
+pub fn Block.next_standard_change(self, day: Date) -> Date? {
+  claim is_before(day, result)
   claim every later: Date {
-    if day <= later < result { @standard_on(later) == @standard_on(day) }
+    if day <= later and is_before(later, result) { @standard_on(later) == @standard_on(day) }
   }
 
-  min(@standards.next_change(day), @standards.on(day).next_change(day))
+  sooner(@standards.next_change(day), @standards.on(day).next_change(day))
 }
 
 pub type Land {

@@ -7,7 +7,7 @@ import ./land { Area, BlockId, Land }
 import ./regrowth { Survey }
 import ./schedule { Placed, Schedule, Wait }
 import ./season { ClosedMonths }
-import ./timeline { Timeline }
+import ./timeline { Timeline, first_day }
 
 // The blocks are placed as they're named. With none, all are, as they reach felling age.
 pub data Request {
@@ -157,7 +157,10 @@ fn ids_of(land: Land, names: [Text]) -> List<BlockId> fails WrongName {
 }
 
 fn by_felling_age(schedule: Schedule) -> List<BlockId> {
-  List.filled_by(schedule.stands.size, id => id).sorted_by(id => schedule.stands[id].of_age_on())
+  List.filled_by(schedule.stands.size, id => id).sorted_by(id => {
+    of_age = schedule.stands[id].of_age_on()
+    (of_age is none, of_age else first_day)  // Those that never reach it go last.
+  })
 }
 
 fn first_harvests_after(history: [Event], today: Date) -> Map<Text, Date> {

@@ -1,15 +1,14 @@
 // Places harvests one at a time, each on the earliest day that those before it have left.
-//
-// No harvest can be entered on the calendar's last day, so here that day stands for never.
 import time { Date, Year }
-import ./crowding { crowded_until, fits }
+import ./crowding { Room, fits, room_at }
 import ./estate { Event, RefusedEvent, are_allowed, by_date, is_first_refused }
-import ./forecast { Forecast, Instant, Spell, end_of, for_ever, start_of }
+import ./forecast { Forecast, Instant, Spell, end_of, start_of }
 import ./growth { Crop, Stand }
 import ./land { Area, BlockId, Land }
 import ./season { ClosedMonths, new_month_after }
+import ./someday { is_before, is_no_later, sooner }
 import ./spoiling { is_spoiled, last_spoiled }
-import ./timeline { Timeline, last_day }
+import ./timeline { Timeline }
 import ./yearly_cut { YearlyCut, harvested_in, new_year_after }
 
 pub type Schedule {
@@ -118,7 +117,7 @@ fn with_expected_regrowth(land: Land, entered: Forecast, stands: [Stand]) -> For
   var expected = Forecast(land)
   for id, stand in stands {
     for spell in entered.spells[id] {
-      until = if spell.until == for_ever { stands_at(stand.passes_on()) } else { spell.until }
+      until = spell.until else stands_at(stand.passes_on())
       expected.add(id, Spell { from: spell.from, until })
     }
   }
@@ -127,9 +126,7 @@ fn with_expected_regrowth(land: Land, entered: Forecast, stands: [Stand]) -> For
 }
 
 // A block stands from the start of the day that it's expected to pass.
-fn stands_at(passes_on: Date?) -> Instant {
-  if passes_on is some(day) { start_of(day) } else { for_ever }
-}
+fn stands_at(passes_on: Date?) -> Instant? { passes_on.map(start_of) }
 
 // The block after a harvest on that day, or none if its deadline would be after the year 9999.
 fn Schedule.if_felled(self, id: BlockId, day: Date) -> Stand? {
@@ -148,7 +145,7 @@ spec fn Schedule.has_room(self, id: BlockId, day: Date) -> Bool {
     and every at: Instant {
       if at > end_of(day) {
         not is_spoiled(@without_regrowth, @land, @limit, id, at)
-          and not (at < stands_at(felled.passes_on())
+          and not (is_before(at, stands_at(felled.passes_on()))
             and is_spoiled(@expected, @land, @limit, id, at))
       }
     }
@@ -165,46 +162,50 @@ spec fn Schedule.could_fell(self, id: BlockId, day: Date) -> Bool {
 // Until a new standard brings its deadline in, felling a block later only has it open until later.
 proof fn later_felling_ends_later(schedule: Schedule, id: BlockId, day: Date, later: Date) {
   require 0 <= id < schedule.stands.size
-  require day <= later < schedule.land.blocks[id].next_standard_change(day)
+  require day <= later, is_before(later, schedule.land.blocks[id].next_standard_change(day))
 
   claim if schedule.if_felled(id, later) is some(second) {
     schedule.if_felled(id, day) is some(first)
-      and stands_at(first.passes_on()) <= stands_at(second.passes_on())
+      and is_no_later(stands_at(first.passes_on()), stands_at(second.passes_on()))
   }
 }
 
-// If the block has no room on that day, returns the next day that's worth trying.
-fn Schedule.lacks_room_until(self, id: BlockId, day: Date) -> Date? {
+fn Schedule.room_on(self, id: BlockId, day: Date) -> Room<Date> {
   require 0 <= id < @stands.size
 
-  claim if result is some(next) and day < last_day {
-    next > day and every skipped: Date {
-      if day <= skipped < next { not @has_room(id, skipped) }
+  claim if result is :lacking(until) {
+    is_before(day, until) and every skipped: Date {
+      if day <= skipped and is_before(skipped, until) { not @has_room(id, skipped) }
     }
   }
+
+  claim if result is :enough { @if_felled(id, day) is not none }
 
   new_standard = @land.blocks[id].next_standard_change(day)
   prove every later: Date {
-    if day <= later < new_standard and @if_felled(id, later) is some(second) {
+    if day <= later and is_before(later, new_standard) and @if_felled(id, later) is some(second) {
       @if_felled(id, day) is some(first)
-        and stands_at(first.passes_on()) <= stands_at(second.passes_on())
+        and is_no_later(stands_at(first.passes_on()), stands_at(second.passes_on()))
     }
   } by {
-    if day <= later < new_standard { later_felling_ends_later(self, id, day, later) }
+    if day <= later and is_before(later, new_standard) {
+      later_felling_ends_later(self, id, day, later)
+    }
   }
 
-  felled = @if_felled(id, day) else return new_standard
+  felled = @if_felled(id, day) else return :lacking(new_standard)
   from = end_of(day)
-  if crowded_until(@expected, @land, id, id, from, @limit.on(day)) is some(until) {
-    return min(until.day, @limit.next_change(day))
+  if room_at(@expected, @land, id, id, from, @limit.on(day)) is :lacking(until) {
+    return :lacking(sooner(until?.day, @limit.next_change(day)))
   }
 
   spell = Spell { from, until: stands_at(felled.passes_on()) }
   if last_spoiled(@expected, @land, @limit, id, spell) is some(placed) {
-    return min(placed.day, new_standard)
+    return :lacking(sooner(some(placed.day), new_standard))
   }
 
-  last_spoiled(@without_regrowth, @land, @limit, id, Spell { from })?.day
+  entered = last_spoiled(@without_regrowth, @land, @limit, id, Spell { from }) else return :enough
+  :lacking(entered.day)
 }
 
 fn Schedule.earliest_day(self, id: BlockId) -> Date? {
@@ -216,14 +217,14 @@ fn Schedule.earliest_day(self, id: BlockId) -> Date? {
 
   claim if result is some(day) {
     @stands[id].has_trees_on(day)
-      and day < last_day
+      and @if_felled(id, day) is not none
       and @cut.has_left(day.year, @land.blocks[id].area)
       and not @closed_months.has(day.month)
   }
 
-  var day = @stands[id].ready_on()
-  while day < last_day {
-    invariant day >= @stands[id].ready_on()
+  var day = try @stands[id].ready_on()
+  loop {
+    invariant @stands[id].has_trees_on(day)
 
     // However far it jumps, it leaves no day behind that would do.
     invariant every skipped: Date {
@@ -232,15 +233,15 @@ fn Schedule.earliest_day(self, id: BlockId) -> Date? {
 
     // The day that it jumps to is tried afresh, since it may lack what an earlier one had.
     if not @cut.allows(day, @land.blocks[id].area) {
-      day = new_year_after(day)
+      day = try new_year_after(day)
     } else if @closed_months.has(day.month) {
-      day = new_month_after(day)
+      day = try new_month_after(day)
+    } else if @room_on(id, day) is :lacking(until) {
+      day = try until
     } else {
-      day = @lacks_room_until(id, day) else return day
+      return day
     }
   }
-
-  none
 }
 
 // The first condition that fails on the day before the block's earliest.
@@ -250,7 +251,7 @@ fn Schedule.reason_to_wait(self, id: BlockId, earliest: Date) -> Wait? {
   if earliest <= @today { return none }
   if earliest == @stands[id].ready_on() { return :trees }
   day_before = earliest.plus_days(-1) else panic("a day after today has one before it")
-  if @lacks_room_until(id, day_before) is not none { return :room }
+  if @room_on(id, day_before) is :lacking(_) { return :room }
   if @cut.allows(day_before, @land.blocks[id].area) { :season } else { :yearly_cut }
 }
 

@@ -10,10 +10,11 @@
 // 3. `last_crowded` tries each of them exactly, latest first, unless step 1 clears it.
 //
 // It's proved that the harvest which is found is spoiled. That none is missed is only tested.
-import ./crowding { Ground, crowded_until, fits }
-import ./forecast { Forecast, Instant, Spell, for_ever, start_of }
+import ./crowding { Ground, fits, room_at }
+import ./forecast { Forecast, Instant, Spell, start_of }
 import ./land { Area, BlockId, Land }
-import ./timeline { Timeline, last_day }
+import ./someday { is_before, sooner }
+import ./timeline { Timeline }
 
 // Says that the forecast has a harvest at that instant, which wouldn't fit with the candidate open.
 pub spec fn is_spoiled(
@@ -41,14 +42,16 @@ pub fn last_spoiled(
   require forecast.is_for(land), 0 <= candidate < land.blocks.size
 
   claim if result is some(at) {
-    spell.from < at < spell.until and is_spoiled(forecast, land, limit, candidate, at)
+    spell.from < at
+      and is_before(at, spell.until)
+      and is_spoiled(forecast, land, limit, candidate, at)
   }
 
   last_harvest = try forecast.last_harvest
   if last_harvest <= spell.from { return none }
 
   search = Search { forecast, land, limit, candidate }
-  to = min(spell.until, last_harvest)
+  to = min(spell.until else last_harvest, last_harvest)
   if search.always_fits(spell.from, to) { return none }
 
   var near = List<Felling>()
@@ -58,7 +61,8 @@ pub fn last_spoiled(
     search.gather_harvests(neighbor, spell.from, to, edit near)
   }
 
-  search.last_crowded(near.filter(one => spell.from < one.at < spell.until).sorted())
+  meanwhile = near.filter(one => spell.from < one.at and is_before(one.at, spell.until))
+  search.last_crowded(meanwhile.sorted())
 }
 
 type Search {
@@ -103,13 +107,17 @@ fn Search.gather_harvests(
   // This ends because each round resumes later than the last, and only where a spell starts or
   // ends, or the limit changes.
   var resume_at = from
-  while resume_at <= to and resume_at.day < last_day {
-    resume_at = @follow_opening(start, resume_at, to, edit found)
+  while resume_at <= to {
+    resume_at = @follow_opening(start, resume_at, to, edit found) else return
   }
 }
 
 // A block that would be part of an opening from `from`, and would stand again at `until`.
-data Joining { from: Instant, until: Instant, block: BlockId }
+data Joining { from: Instant, until: Instant?, block: BlockId }
+
+spec fn Joining.is_since(self, start: Instant) -> Bool {
+  start <= @from and is_before(start, @until)
+}
 
 fn joins_sooner(a: Joining, b: Joining) -> Bool { a.from < b.from }
 
@@ -117,7 +125,7 @@ fn joins_sooner(a: Joining, b: Joining) -> Bool { a.from < b.from }
 fn Search.joining(self, block: BlockId, from: Instant) -> Joining? {
   require 0 <= block < @land.blocks.size
 
-  spell = try @forecast.spells[block].first_where(one => from < one.until)
+  spell = try @forecast.spells[block].first_where(one => is_before(from, one.until))
   Joining { from: max(from, spell.from), until: spell.until, block }
 }
 
@@ -137,16 +145,21 @@ fn Search.follow_opening(
   from: Instant,
   to: Instant,
   edit found: List<Felling>,
-) -> Instant {
+) -> Instant? {
   require 0 <= start < @land.blocks.size
 
   claim if are_harvests(@forecast, old found) { are_harvests(@forecast, found) }
+  claim is_before(from, result)
 
   var edge = Heap<Joining>(), seen = Set.of([start])
-  var taken: WideSquareMeters = 0, whole_until = for_ever
-  edge.push(@joining(start, from) else return for_ever, joins_sooner)
+  var taken: WideSquareMeters = 0, whole_until: Instant? = none
+  edge.push(@joining(start, from) else return none, joins_sooner)
   while edge.pop(joins_sooner) is some(next) and next.from <= to {
-    invariant every one in edge.items() { 0 <= one.block < @land.blocks.size }
+    invariant every one in edge.items() {
+      0 <= one.block < @land.blocks.size and one.is_since(from)
+    }
+
+    invariant is_before(from, whole_until)
 
     (now, block) = (next.from, next.block)
     for spell in @forecast.spells[block] {
@@ -154,18 +167,20 @@ fn Search.follow_opening(
     }
 
     taken += @land.blocks[block].area.units
-    whole_until = min(whole_until, next.until)
+    whole_until = sooner(whole_until, next.until)
     if taken > 2 * WideSquareMeters(@limit.on(now.day).units) {
       // Some of these blocks stand again by now, so start afresh without them.
-      if whole_until <= now { return now }
+      if not is_before(now, whole_until) { return now }
 
       // They're one opening, and it's over the limit. Every harvest fits, so none is in it until it
       // breaks up or the limit changes.
-      return min(whole_until, start_of(@limit.next_change(now.day)))
+      return sooner(whole_until, @limit.next_change(now.day).map(start_of))
     }
 
     for neighbor in @land.neighbors[block] {
-      invariant every one in edge.items() { 0 <= one.block < @land.blocks.size }
+      invariant every one in edge.items() {
+        0 <= one.block < @land.blocks.size and one.is_since(from)
+      }
 
       if seen.add(neighbor) and @joining(neighbor, now) is some(one) {
         edge.push(one, joins_sooner)
@@ -173,13 +188,13 @@ fn Search.follow_opening(
     }
   }
 
-  for_ever
+  none
 }
 
 // The last of these harvests, which are in order, that would be over the limit. It halves the list,
 // since one walk can often clear many of them.
 fn Search.last_crowded(self, harvests: [Felling]) -> Instant? {
-  proved require are_harvests(@forecast, harvests), every one in harvests { one.at < for_ever }
+  proved require are_harvests(@forecast, harvests)
 
   claim if result is some(at) {
     is_spoiled(@forecast, @land, @limit, @candidate, at) and any one in harvests { one.at == at }
@@ -187,8 +202,8 @@ fn Search.last_crowded(self, harvests: [Felling]) -> Instant? {
 
   (first, last) = (try harvests.first(), try harvests.last())
   if first == last {
-    until = crowded_until(@forecast, @land, @candidate, last.block, last.at, @limit.on(last.at.day))
-    return if until is none { none } else { last.at }
+    room = room_at(@forecast, @land, @candidate, last.block, last.at, @limit.on(last.at.day))
+    return if room is :enough { none } else { last.at }
   }
 
   if @always_fits(first.at, last.at) { return none }

@@ -39,7 +39,7 @@ test "a large burn doesn't hide a harvest that comes once it breaks up, or the l
   spell = Spell { from: year(2021) }
   var regrown = Forecast(map), raised = Forecast(map)
   for id in 1..=5 {
-    regrown.add(id, Spell { from: year(2020), until: if id == 1 { for_ever } else { year(2022) } })
+    regrown.add(id, Spell { from: year(2020), until: if id == 1 { none } else { year(2022) } })
     raised.add(id, Spell { from: year(2020) })
   }
 
@@ -65,8 +65,12 @@ fn random_instant(edit rng: random.Rng) -> Instant {
 
 fn random_spell(edit rng: random.Rng) -> Spell {
   (one, other) = (random_instant(edit rng), random_instant(edit rng))
-  until = if one == other or rng.below(2) == 0 { for_ever } else { max(one, other) }
+  until: Instant? = if one == other or rng.below(2) == 0 { none } else { max(one, other) }
   Spell { from: min(one, other), until }
+}
+
+fn includes(spell: Spell, at: Instant) -> Bool {
+  spell.from <= at and not (spell.until is some(until) and until <= at)
 }
 
 // Tries every harvest of the forecast, and walks the whole of its opening.
@@ -77,9 +81,7 @@ fn last_over_limit(forecast: Forecast, land: Land, limit: Timeline<Area>) -> Ins
       var opening: List<BlockId> = [id], done = 0
       while opening.get(done) is some(member) {
         for other in land.neighbors[member] {
-          if forecast.spells[other].any(spell => spell.from <= at < spell.until) {
-            opening.push_unique(other)
-          }
+          if forecast.spells[other].any(spell => includes(spell, at)) { opening.push_unique(other) }
         }
 
         done += 1
@@ -106,7 +108,7 @@ test "the last spoiled harvest is the one that trying them all gives" (seed: u64
   // Half of the estates start out burned nearly all over, and regrow block by block.
   var forecast = Forecast(map)
   for id in 0..60 * rng.below(2) {
-    until = if rng.below(4) == 0 { for_ever } else { random_instant(edit rng) }
+    until: Instant? = if rng.below(4) == 0 { none } else { random_instant(edit rng) }
     forecast.add(id, Spell { from: year(2019), until })
   }
 

@@ -1,5 +1,6 @@
 // A rule that may have changed over the years, such as the limit on openings or one standard.
 import time { Date }
+import ./someday { is_before }
 
 pub const first_day = Date { year: 0, month: 1, day: 1 }
 pub const last_day = Date { year: 9999, month: 12, day: 31 }
@@ -64,23 +65,23 @@ pub fn Timeline.on<T: Copy + Owned>(self, day: Date) -> T {
   periods.get(periods.partition_point(period => period.until < day))?.rule else @latest
 }
 
-// The first day of the next rule, or else the calendar's last day.
-pub fn Timeline.next_change<T: Copy + Owned>(self, day: Date) -> Date {
-  claim day == last_day or result > day
+// The first day of the next rule, if there's one.
+pub fn Timeline.next_change<T: Copy + Owned>(self, day: Date) -> Date? {
+  claim is_before(day, result)
   claim every later: Date {
-    if day <= later < result { identical(@on(later), @on(day)) }
+    if day <= later and is_before(later, result) { identical(@on(later), @on(day)) }
   }
 
   periods = @earlier.value
-  period = periods.get(periods.partition_point(period => period.until < day)) else return last_day
-  period.until.plus_days(1) else last_day
+  period = try periods.get(periods.partition_point(period => period.until < day))
+  period.until.plus_days(1)
 }
 
 // The least rule that applies on any day from `from` to `to`.
 pub fn Timeline.least<T: Copy + Owned + Ordered>(self, from: Date, to: Date) -> T {
   var day = from, least = @on(from)
-  while day < last_day and @next_change(day) <= to {
-    day = @next_change(day)
+  while @next_change(day) is some(next) and next <= to {
+    day = next
     least = min(least, @on(day))
   }
 

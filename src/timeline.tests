@@ -16,8 +16,8 @@ test "two periods can't end on one day, even if they agree" {
 test "the next change is on the day after a period's last" {
   limit = Timeline(3, [until("2020-12-31", 1), until("9999-12-31", 2)])
   expect limit.next_change(day(each("2020-01-01", "2020-12-31"))) == day("2021-01-01")
-  expect limit.next_change(day("2021-01-01")) == last_day
-  expect Timeline(3).next_change(day("2021-01-01")) == last_day
+  expect limit.next_change(day("2021-01-01")) is none
+  expect Timeline(3).next_change(day("2021-01-01")) is none
 }
 
 test "the least rule of some days counts the first and the last of them, and no others" {

@@ -2,7 +2,6 @@
 import time { Date, Year }
 import ./estate { Event }
 import ./land { Area, Hectares, Land }
-import ./timeline { last_day }
 
 pub type YearlyCut {
   pub readonly most: Area?,    // None if any area may be felled.
@@ -78,5 +77,5 @@ pub fn YearlyCut.allows(self, day: Date, area: Area) -> Bool {
   area <= (@left.get(day.year) else most)
 }
 
-// The next 1 January, or else the calendar's last day.
-pub fn new_year_after(day: Date) -> Date { Date.of(day.year + 1, 1, 1) else last_day }
+// The next 1 January, if the calendar has one.
+pub fn new_year_after(day: Date) -> Date? { Date.of(day.year + 1, 1, 1) }
