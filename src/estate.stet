@@ -464,18 +464,3 @@ pub fn after_felling(
   proof felled_blocks_fit(felled, past, blocks, date)
   felled
 }
-
-// The earliest fire, loss or survey after the day. A harvest or a planting can be planned, but
-// these can't be known ahead of time, so their dates may be slips.
-pub fn first_unforeseeable(history: [Event], day: Date) -> Event? {
-  spec suspects =
-    history.filter(event => event.date > day and event.action is :fire | :loss | :survey(_))
-  claim (result is none) == suspects.is_empty()
-  claim if result is some(first) {
-    suspects.has(first) and every other in suspects { first.date <= other.date }
-  }
-
-  history
-    .filter(event => event.date > day and event.action is :fire | :loss | :survey(_))
-    .min_by(event => event.date)
-}

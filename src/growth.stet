@@ -3,7 +3,8 @@ import time { Date }
 import ./regrowth { Action, Cover, Duty, Months, Standard, leaves_trees }
 import ./timeline { first_day }
 
-// What the forester expects of a standard's trees. Only a plan heeds it.
+// What the forester expects of a standard's trees. A plan and the warning of seedlings use it, but
+// no event is judged by it.
 pub data Growth {
   planting_after_months: Months,
   regrowth_months: Months,

@@ -7,13 +7,15 @@ import json
 import system
 import time { Date }
 import zone
-import ./estate { Estate, Event, RefusedEvent }
-import ./land { Area }
+import ./estate { Event, RefusedEvent }
+import ./land { Area, Land }
 import ./plan { Plan, Request }
-import ./records { Seedlings }
+import ./records { Records }
 import ./report
 import ./season { BadMonths, ClosedMonths }
 import ./standing
+import ./timeline { Timeline }
+import ./warnings { Warning }
 
 // Says which of an estate's blocks are open ground, and which may be felled next.
 data Options {
@@ -45,154 +47,134 @@ PlanOptions is cli.Cli {
   yearly_ha as "--yearly-ha AREA", closed_months as "--closed-months MONTHS"
 }
 
+fn Command.file(self) -> cli.FileOrDash {
+  match self {
+    :report(file, _) | :check(file, _) | :plan(file, _, _) => file
+  }
+}
+
 // A second --closed-months adds to the first, so that no month is silently reopened.
-fn PlanOptions.closed(self) -> ClosedMonths {
-  if @closed_months.is_empty() { [] } else { season.parse(@closed_months.join(",")) }
+fn Command.closed_months(self) -> ClosedMonths {
+  :plan(_, _, wanted) = self else return []
+  if wanted.closed_months.is_empty() { [] } else { season.parse(wanted.closed_months.join(",")) }
 }
 
 fn local_today() -> Date { zone.local(system.time_zone()).to_local(Clock.now()).date }
 
-fn read_file(file: cli.FileOrDash) -> records.Records {
+fn read_file(file: cli.FileOrDash) -> Records {
   records.read(io.reader_or_stdin(file.path()).read_all())
 }
 
-fn load(file: cli.FileOrDash, today: Date) -> Estate {
-  // The estate is the replay of the file's whole history, on the file's land and with its limit.
-  claim if succeeds {
-    any records.read(_) returned given {
-      any estate.replay(land, limit, history, day) returned replayed {
-        identical((land, limit, day), (given.land, given.limit, today))
-          and history == given.history
-          and identical(result, replayed)
-      }
-    }
-  }
-
-  given = read_file(file)
-  later = given.history.count(event => event.date > today)
-  if later > 0 {
-    io.print_error("standing: leaving out {later.with_noun("event", "events")} dated after {today}")
-  }
-
-  seedlings = given.seedlings(today)  // Asking afterward would cost a copy of the land.
-  replayed = estate.replay(given.land, given.limit, given.history, today)
-  warn_of_seedlings(seedlings)
-  replayed
+fn warn(found: [Warning]) {
+  for one in found { io.print_error("standing: {report.warning(one)}") }
 }
 
-fn try_felling(file: cli.FileOrDash, blocks: [Text], today: Date) -> Estate {
-  // Just those blocks are tried, against the file's whole history, on its land and with its limit.
-  claim if succeeds {
-    any records.read(_) returned given {
-      any estate.after_felling(land, limit, history, tried, day) returned trial {
-        identical((land, limit, day), (given.land, given.limit, today))
-          and history == given.history
-          and tried == blocks
-          and identical(result, trial)
-      }
-    }
-  }
+fn json_text<T: json.Json>(value: T) -> Text { json.pretty(json.encode(value)) + "\n" }
 
-  given = read_file(file)
-  seedlings = given.seedlings(today)  // Asking afterward would cost a copy of the land.
-  trial = estate.after_felling(given.land, given.limit, given.history, blocks, today)
-  warn_of_unforeseeable(given.history, today)
-  warn_of_seedlings(seedlings)
-  trial
+fn plan_text(made: Plan, as_json: Bool) -> Text {
+  if as_json { json_text(made) } else { report.felling_plan(made) }
 }
 
-fn make_plan(file: cli.FileOrDash, request: Request) -> Plan {
-  // The plan is for that request, and for the file's whole history, land, limit and crops.
-  claim if succeeds {
-    any records.read(_) returned given {
-      any plan.of(land, limit, history, crops, asked) returned made {
-        identical((land, limit, asked), (given.land, given.limit, request))
-          and history == given.history
-          and crops == given.crops()
-          and identical(result, made)
-      }
-    }
-  }
-
-  given = read_file(file)
-  made = plan.of(given.land, given.limit, given.history, given.crops(), request)
-  warn_of_unforeseeable(given.history, request.date)
-  warn_of_seedlings(given.seedlings(request.date))
-  made
+spec fn is_whole_file(given: Records, land: Land, limit: Timeline<Area>, history: [Event]) -> Bool {
+  identical((land, limit), (given.land, given.limit)) and history == given.history
 }
 
-fn warn_of_unforeseeable(history: [Event], today: Date) {
-  event = estate.first_unforeseeable(history, today) else return
-  what = "the {event.action.noun()} of {system.unquoted_line(event.block)} on {event.date}"
-  io.print_error("standing: taking {what} as written, though it's after {today}")
-}
-
-fn warn_of_seedlings(blocks: [Seedlings]) {
-  for one in blocks {
-    block = system.unquoted_line(one.block)
-    io.print_error("standing: counting {block} as forest, though it was planted on {one.planted}")
-  }
-}
-
-// Returns what to print.
-fn run(options: Options) -> Text {
-  // Nothing is approved unless just those blocks passed their trial.
-  claim before report.approval(approved, after) {
-    any try_felling(_, tried, day) returned _ { tried == approved and after.date == day }
-  }
-
-  // It answers for the day that was asked about.
-  claim before load(_, day) { options.on is none or options.on == day }
-  claim before try_felling(_, _, day) { options.on is none or options.on == day }
-  claim before make_plan(_, request) { options.on is none or options.on == request.date }
-
-  // The plan is asked to keep out of the months that were read from --closed-months.
-  claim before make_plan(_, request) {
-    options.command is :plan(_, _, asked) and request.closed_months == asked.closed()
-  }
-
-  // The lists are those of the loaded estate for `report`, and those of the trial for `check`.
+// Returns what to print. It takes the records, so that the estate needs no copy of their land.
+fn answer(command: Command, take given: Records, today: Date, closed_months: ClosedMonths) -> Text {
+  // The lists are those of the file's replay for `report`, and those of its trial for `check`.
   claim before standing.of(listed, day) {
-    match options.command {
-      :report(_, _) => any load(_, date) returned loaded {
-        identical((date, loaded), (day, listed))
+    day == today and match command {
+      :report(_, _) => any estate.replay(land, limit, history, date) returned replayed {
+        is_whole_file(old given, land, limit, history)
+          and identical((date, replayed), (today, listed))
       }
-      :check(_, asked) => any try_felling(_, tried, date) returned trial {
-        identical((date, trial), (day, listed)) and tried == asked
+      :check(_, asked) => any estate.after_felling(
+        land, limit, history, tried, date,
+      ) returned trial {
+        is_whole_file(old given, land, limit, history)
+          and identical((date, trial), (today, listed))
+          and tried == asked
       }
       :plan(_, _, _) => false
     }
   }
 
-  // No command, nor one that's added later, answers without warning of seedlings.
-  claim if succeeds { warn_of_seedlings called }
+  // Nothing is approved unless just those blocks passed their trial.
+  claim before report.approval(approved, after) {
+    any estate.after_felling(land, limit, history, tried, day) returned _ {
+      is_whole_file(old given, land, limit, history)
+        and tried == approved
+        and (after.date, day) == (today, today)
+    }
+  }
 
   // `check` can't succeed except by approving.
-  claim if succeeds and options.command is :check(_, asked) {
+  claim if succeeds and command is :check(_, asked) {
     any report.approval(approved, _) returned text { approved == asked and result == text }
   }
 
-  today = options.on else local_today()
-  match options.command {
-    :report(file, format) => {
-      found = standing.of(load(file, today), today)
-      if format.json { json.pretty(json.encode(found)) + "\n" } else { report.text(found) }
-    }
-    :check(file, blocks) => {
-      trial = try_felling(file, blocks, today)
-      report.approval(blocks, standing.of(trial, today))
-    }
-    :plan(file, blocks, wanted) => {
-      made = make_plan(file, Request {
-        date: today,
-        blocks,
-        yearly_ha: wanted.yearly_ha,
-        closed_months: wanted.closed(),
-      })
-
-      if wanted.json { json.pretty(json.encode(made)) + "\n" } else { report.felling_plan(made) }
+  // The plan is the library's, for the file and its crops, that day and those closed months.
+  claim before plan_text(shown, _) {
+    any plan.of(land, limit, history, crops, request) returned made {
+      is_whole_file(old given, land, limit, history)
+        and crops == (old given).crops()
+        and (request.date, request.closed_months) == (today, closed_months)
+        and identical(shown, made)
     }
   }
+
+  match command {
+    :report(_, format) => {
+      found = standing.of(estate.replay(given.land, given.limit, given.history, today), today)
+      if format.json { json_text(found) } else { report.text(found) }
+    }
+    :check(_, blocks) => {
+      trial = estate.after_felling(given.land, given.limit, given.history, blocks, today)
+      report.approval(blocks, standing.of(trial, today))
+    }
+    :plan(_, blocks, wanted) => {
+      request = Request { date: today, blocks, yearly_ha: wanted.yearly_ha, closed_months }
+      made = plan.of(given.land, given.limit, given.history, given.crops(), request)
+      plan_text(made, wanted.json)
+    }
+  }
+}
+
+// Every command reads its file and gives its warnings here.
+fn run(options: Options) -> Text {
+  // It answers what was asked, from what was read, and returns nothing but that answer.
+  claim before answer(command, given, day, closed_months) {
+    identical(command, options.command)
+      and (options.on is none or options.on == day)
+      and closed_months == options.command.closed_months()
+      and any records.read(_) returned whole { identical(given, whole) }
+  }
+
+  claim if succeeds {
+    any answer returned text { result == text }
+  }
+
+  // No command, nor one that's added later, answers without warning of seedlings.
+  claim if succeeds {
+    any warnings.seedlings returned found {
+      any warn(shown) returned _ {
+        every one in found { shown.has(one) }
+      }
+    }
+  }
+
+  today = options.on else local_today()
+  closed_months = options.command.closed_months()  // A bad list is reported ahead of a bad file.
+  given = read_file(options.command.file())
+  cautions = match options.command {
+    :report(_, _) => warnings.up_to_day(given, today)
+    :check(_, _) | :plan(_, _, _) => warnings.of_whole_history(given, today)
+  }
+
+  warn(cautions.up_front)
+  text = answer(options.command, given, today, closed_months)
+  warn(cautions.on_success)
+  text
 }
 
 fn complain(exit_code: u8, message: Str) -> u8 {

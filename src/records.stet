@@ -15,7 +15,8 @@ pub data Records {
   origins: List<Origin>,      // Each block's, by its id.
 }
 
-pub data Origin { standard: Text, planted: Date? }
+// What a block's entry says of its trees. `standard` names its own, which gives their growth.
+pub data Origin { block: Text, standard: Text, planted: Date? }
 
 pub data MissingGrowth { standard: Text }
 
@@ -38,29 +39,6 @@ pub fn Records.crops(self) -> List<Crop> fails MissingGrowth {
     growth: @growth.get(origin.standard) else fail MissingGrowth { standard: origin.standard },
     planted: origin.planted,
   })
-}
-
-// A block that counts as standing only because it has no event yet.
-pub data Seedlings { block: Text, planted: Date }
-
-// The blocks whose original trees aren't expected to have regrown by that day, in the file's order.
-pub fn Records.seedlings(self, today: Date) -> List<Seedlings> {
-  require @origins.size == @land.blocks.size
-
-  var has_event = Set<Str>(), found = List<Seedlings>()
-  for event in @history {
-    if event.date <= today { _ = has_event.add(event.block) }
-  }
-
-  for id, origin in @origins {
-    planted = origin.planted else continue
-    growth = @growth.get(origin.standard) else continue
-    block = @land.blocks[id].name
-    is_grown = planted.plus_months(growth.regrowth_months) is some(grown) and grown <= today
-    if not is_grown and not has_event.has(block) { found.push(Seedlings { block, planted }) }
-  }
-
-  found
 }
 
 pub type UnknownStandard =
@@ -167,7 +145,8 @@ spec fn File.describes(self, records: Records) -> Bool {
       block = records.land.blocks[id]
       block.name == entry.name
         and block.area == entry.area_ha
-        and records.origins[id] == Origin { standard: entry.standard, planted: entry.planted }
+        and records.origins[id]
+          == Origin { block: entry.name, standard: entry.standard, planted: entry.planted }
         and @standards.has(entry.standard)
         and (every earlier in entry.earlier_standards { @standards.has(earlier.standard) })
         and entry.earlier_standards.all_distinct(earlier => earlier.until)
@@ -190,7 +169,12 @@ pub fn read(source: [u8]) -> Records
   standards = file.standard_timelines()
   listings = file.blocks.map(block => block.to_listing(standards))
   history = file.history.map(entry => entry.to_event())
-  origins = file.blocks.map(block => Origin { standard: block.standard, planted: block.planted })
+  origins = file.blocks.map(entry => Origin {
+    block: entry.name,
+    standard: entry.standard,
+    planted: entry.planted,
+  })
+
   for name, _ in file.growth {
     if not file.standards.has(name) { fail UnknownStandard.of_growth(name) }
   }

@@ -1,9 +1,11 @@
-// Writes a standing or a plan as tables, for a person to read.
+// Writes the commands' answers and warnings, for a person to read.
 import printf
+import system
 import unicode
 import ./land { area_text }
 import ./plan { Plan, Reason }
 import ./standing { Opening, Standing, Task }
+import ./warnings { Warning }
 
 pub fn text(standing: Standing) -> Text {
   var out =
@@ -51,6 +53,20 @@ table reason_text(reason: Reason) -> Str {
   :yearly_cut => "waits for the yearly cut"
   :season     => "waits for the season"
   :entered    => "already entered"
+}
+
+// It's one line, whatever a block's name holds.
+pub fn warning(about: Warning) -> Text {
+  match about {
+    :left_out(events, today) =>
+      "leaving out {events.with_noun("event", "events")} dated after {today}"
+    :unforeseeable(event, today) => {
+      what = "the {event.action.noun()} of {system.unquoted_line(event.block)} on {event.date}"
+      "taking {what} as written, though it's after {today}"
+    }
+    :seedlings(block, planted) =>
+      "counting {system.unquoted_line(block)} as forest, though it was planted on {planted}"
+  }
 }
 
 fn opening_row(opening: Opening) -> List<Text> {
