@@ -2,8 +2,7 @@
 import time { Date }
 import unicode
 import ./regrowth { Standard }
-import ./someday { is_before, sooner }
-import ./timeline { Period, Timeline }
+import ./standard_choice { StandardChoice }
 
 part proofs/land
 
@@ -16,29 +15,11 @@ pub fn area_text(area: Hectares) -> Text { "{area.text().without_trailing_zeros(
 pub type BlockId = Int
 
 // A block as the forester describes it. It's enough for one of two neighbors to name the other.
-pub data Listing {
-  name: Text,
-  area: Area,
-  standard: Timeline<Standard>,
-  neighbors: List<Text>,
-  earlier_standards: List<Period<Timeline<Standard>>> = [],  // In any order.
-}
+pub data Listing { name: Text, area: Area, standard: StandardChoice, neighbors: List<Text> }
 
-// A block may change its standard, and a standard may change its figures. The two timelines aren't
-// merged, or every such block would need its own copy of all the earlier rules.
-pub data Block { name: Text, area: Area, standards: Timeline<Timeline<Standard>> }
+pub data Block { name: Text, area: Area, standard: StandardChoice }
 
-pub fn Block.standard_on(self, day: Date) -> Standard { @standards.on(day).on(day) }
-
-// The first day of the block's next standard or figures, if either changes again.
-pub fn Block.next_standard_change(self, day: Date) -> Date? {
-  claim is_before(day, result)
-  claim every later: Date {
-    if day <= later and is_before(later, result) { @standard_on(later) == @standard_on(day) }
-  }
-
-  sooner(@standards.next_change(day), @standards.on(day).next_change(day))
-}
+pub fn Block.standard_on(self, day: Date) -> Standard { @standard.figures_on(day) }
 
 pub type Land {
   pub readonly blocks: List<Block>,
@@ -112,7 +93,7 @@ pub fn Land.new(listings: [Listing]) -> Land fails Problem {
       and (every one in listings {
         not one.name.is_blank()
           and names_other_blocks(one, listings)
-          and one.earlier_standards.all_distinct(period => period.until)
+          and one.standard.earlier.all_distinct(period => period.until)
       })
       and listings.sum(one => one.area.units) <= Int.max_value())
 
@@ -130,14 +111,12 @@ pub fn Land.new(listings: [Listing]) -> Land fails Problem {
 }
 
 spec fn Listing.describes(self, block: Block) -> Bool {
-  block.name == @name
-    and block.area == @area
-    and block.standards.follows(@standard, @earlier_standards)
+  block.name == @name and block.area == @area and identical(block.standard, @standard)
 }
 
 fn to_blocks(listings: [Listing]) -> List<Block> fails Problem {
   claim succeeds
-    == every one in listings { one.earlier_standards.all_distinct(period => period.until) }
+    == every one in listings { one.standard.earlier.all_distinct(period => period.until) }
   claim if succeeds {
     result.size == listings.size
       and (every id, one in listings { one.describes(result[id]) })
@@ -145,11 +124,8 @@ fn to_blocks(listings: [Listing]) -> List<Block> fails Problem {
   }
 
   listings.map(one => {
-    standards = Timeline(one.standard, one.earlier_standards) catch repeated {
-      fail Problem.repeated_until(one.name, repeated.until)
-    }
-
-    Block { name: one.name, area: one.area, standards }
+    if one.standard.repeated_until() is some(until) { fail Problem.repeated_until(one.name, until) }
+    Block { name: one.name, area: one.area, standard: one.standard }
   })
 }
 

@@ -6,6 +6,7 @@ import ./estate { Estate, Event, Refusal, RefusedEvent, after_felling, replay }
 import ./land { Area, Hectares, Land, Listing }
 import ./regrowth { Action, Meters, Standard, Work }
 import ./samples { day, no_stems, passing, radiata, too_short, too_sparse }
+import ./standard_choice { StandardChoice }
 import ./standing { Fellable, HeldBack, Opening, Standing, Task, TooLarge }
 import ./timeline { Period, Timeline }
 
@@ -17,8 +18,8 @@ pub fn rule_on<T: Plain>(rules: Timeline<T>, date: Date) -> T {
 }
 
 pub fn standard_on(block: Listing, date: Date) -> Standard {
-  unexpired = block.earlier_standards.filter(period => period.until >= date)
-  rule_on(unexpired.min_by(period => period.until)?.rule else block.standard, date)
+  unexpired = block.standard.earlier.filter(period => period.until >= date)
+  rule_on(unexpired.min_by(period => period.until)?.rule else block.standard.own, date)
 }
 
 pub fn is_clearing(event: Event) -> Bool { event.action is :harvest | :fire | :loss }
@@ -179,17 +180,18 @@ pub fn random_model(edit rng: random.Rng, max_rule_changes: Int = 4) -> Model {
     blocks.push(Listing {
       name: "B{id}",
       area: Hectares.units(10_000 * (1 + rng.below(5))),
-      standard: Timeline(if rng.below(2) == 0 { radiata } else { hasty }, earlier),
+      standard: StandardChoice(Timeline([radiata, hasty][rng.below(2)], earlier)),
       neighbors: others.map(other => "B{other}"),
     })
   }
 
   // A block used to have other blocks' standards. It often changes on a day that the rules do.
-  standards = blocks.map(block => block.standard)
+  standards = blocks.map(block => block.standard.own)
   for edit block in blocks {
     days = ends + List.filled_by(max_rule_changes, _ => random_day(edit rng))
-    block.earlier_standards = Set.of(days.filter(_ => rng.below(4) == 0))
+    earlier = Set.of(days.filter(_ => rng.below(4) == 0))
       .map(until => Period { until, rule: standards[rng.below(standards.size)] })
+    block.standard = StandardChoice(block.standard.own, earlier)
   }
 
   earlier_limits = ends.map(until => Period { until, rule: random_limit(edit rng) })

@@ -14,18 +14,19 @@ import ./plan { Plan }
 import ./plan_model { Case, random_case, random_closed_months }
 import ./regrowth { Action, Meters, Standard, Survey }
 import ./report
+import ./standard_choice { StandardChoice }
 import ./standing { Standing }
 import ./timeline { Period, Timeline, last_day }
 import ./tool { printing, run_on, seedlings_warning, unforeseeable_warning, warnings_of }
 
-// Each block has a standard of its own, which shares its name.
+// Each block has a standard of its own, which shares its name. Its earlier ones aren't in order.
 fn block_entries(start: Model) -> List<BlockEntry> {
   start.blocks.map(block => BlockEntry {
     name: block.name,
     area_ha: block.area,
     standard: block.name,
-    earlier_standards: block.earlier_standards.map(period => {
-      owner = start.blocks.first_where(other => other.standard == period.rule)
+    earlier_standards: block.standard.earlier.sorted_by(one => one.until.month).map(period => {
+      owner = start.blocks.first_where(other => other.standard.own == period.rule)
         else panic("an earlier standard is some block's own")
       StandardEntry { until: period.until, standard: owner.name }
     }),
@@ -34,14 +35,14 @@ fn block_entries(start: Model) -> List<BlockEntry> {
 }
 
 fn latest_standards(start: Model) -> Map<Text, Standard> {
-  Map.of(start.blocks.reversed(), block => (block.name, block.standard.latest))
+  Map.of(start.blocks.reversed(), block => (block.name, block.standard.own.latest))
 }
 
 // They aren't in order of date, and each leaves out the standards that didn't change at its end.
 fn earlier_rules(start: Model) -> List<RulesEntry> {
   start.limit.earlier.value.sorted_by(limit => limit.until.month).map(limit => {
     standards = start.blocks.filter_map(block => {
-      ended = block.standard.earlier.value.first_where(period => period.until == limit.until)
+      ended = block.standard.own.earlier.value.first_where(period => period.until == limit.until)
       ended.map(period => (block.name, period.rule))
     })
 
@@ -155,7 +156,7 @@ test "new rules open no block, close none and move no due date" (seed: u64) with
   changed = Model {
     blocks: start.blocks.map(block => Listing {
       ..block,
-      standard: Timeline(random_standard(edit rng)),
+      standard: StandardChoice(Timeline(random_standard(edit rng))),
     }),
     limit: Timeline(random_limit(edit rng)),
   }
@@ -181,12 +182,13 @@ test "a new standard opens no block, closes none and moves no due date" (seed: u
   // Each block takes the next one's standard, and keeps what it had so far in its list.
   var changed = copy start
   for id, block in start.blocks {
-    unexpired = block.earlier_standards.filter(period => period.until >= until)
-    outgoing = unexpired.min_by(period => period.until)?.rule else block.standard
-    changed.blocks[id].standard = start.blocks[(id + 1) % start.blocks.size].standard
-    changed.blocks[id].earlier_standards = block.earlier_standards.filter(
-      period => period.until < until
-    ) + [Period { until, rule: outgoing }]
+    unexpired = block.standard.earlier.filter(period => period.until >= until)
+    outgoing = unexpired.min_by(period => period.until)?.rule else block.standard.own
+    changed.blocks[id].standard = StandardChoice(
+      start.blocks[(id + 1) % start.blocks.size].standard.own,
+      block.standard.earlier.filter(period => period.until < until)
+        + [Period { until, rule: outgoing }],
+    )
   }
 
   file = file_for(changed, now.events)

@@ -7,11 +7,12 @@ import ./plan { Request }
 import ./records
 import ./regrowth { Standard }
 import ./samples { day }
+import ./standard_choice { StandardChoice }
 import ./standing
 import ./timeline { Period, Timeline }
 
 fn held_back_by_felling_alto(today: Date) -> List<Text> {
-  standard = Timeline(Standard {
+  radiata = Timeline(Standard {
     replant_within_months: 24,
     survey_within_months: 12,
     min_stems_per_ha: 900,
@@ -22,6 +23,7 @@ fn held_back_by_felling_alto(today: Date) -> List<Text> {
   former = Period<Area> { until: Date { year: 2020, month: 12, day: 31 }, rule: 70 }
   limit = Timeline<Area>(50, [former])
 
+  standard = StandardChoice(radiata)
   alto = Listing { name: "Alto", area: 30, standard, neighbors: ["Bajo"] }
   bajo = Listing { name: "Bajo", area: 25, standard, neighbors: [] }
   var pines = Estate(Land([alto, bajo]), limit)

@@ -5,7 +5,8 @@ import ./estate { Event }
 import ./growth { Crop, Growth }
 import ./land { Area, Block, Land, Listing }
 import ./regrowth { Action, Meters, Standard, StemsPerHectare, Survey }
-import ./timeline { Period, RepeatedUntil, Timeline, is_in_force }
+import ./standard_choice { Editions, StandardChoice }
+import ./timeline { Period, Timeline, is_in_force }
 
 pub data Records {
   land: Land,
@@ -55,6 +56,12 @@ UnknownStandard is Shown {
       :of_growth(standard) => "growth is given for an unknown standard, {standard}"
     }
   }
+}
+
+pub data RepeatedRules { until: Date }
+
+RepeatedRules is Shown {
+  fn text(self) -> Text { "two sets of earlier rules apply until {@until}" }
 }
 
 // The history and the borders have no default, since forgetting one would hide open ground.
@@ -158,7 +165,7 @@ spec fn File.describes(self, records: Records) -> Bool {
 }
 
 pub fn read(source: [u8]) -> Records
-    fails json.Error | UnknownStandard | RepeatedUntil | land.Problem {
+    fails json.Error | UnknownStandard | RepeatedRules | land.Problem {
   // No rule, block, border or event is lost or changed on its way to the library.
   claim if succeeds {
     any json.decode_strict<File>(_, _, _) returned decoded { decoded.describes(result) }
@@ -166,7 +173,7 @@ pub fn read(source: [u8]) -> Records
 
   file = json.decode_strict<File>(source)
   limit = file.limit_timeline()
-  standards = file.standard_timelines()
+  standards = file.editions_by_name()
   listings = file.blocks.map(block => block.to_listing(standards))
   history = file.history.map(entry => entry.to_event())
   origins = file.blocks.map(entry => Origin {
@@ -184,6 +191,11 @@ pub fn read(source: [u8]) -> Records
   Records { land: Land(listings), limit, history, growth, origins }
 }
 
+fn rules_timeline<T: Copy + Owned>(latest: T, earlier: [Period<T>]) -> Timeline<T>
+    fails RepeatedRules {
+  Timeline(latest, earlier) catch repeated { fail RepeatedRules { until: repeated.until } }
+}
+
 fn File.limit_timeline(self) -> Timeline<Area> {
   claim succeeds == @earlier_rules.all_distinct(entry => entry.until)
   claim if succeeds {
@@ -191,10 +203,10 @@ fn File.limit_timeline(self) -> Timeline<Area> {
   }
 
   earlier = @earlier_rules.map(entry => Period { until: entry.until, rule: entry.opening_limit_ha })
-  Timeline(@opening_limit_ha, earlier)
+  rules_timeline(@opening_limit_ha, earlier)
 }
 
-fn File.standard_timelines(self) -> Map<Text, Timeline<Standard>> {
+fn File.editions_by_name(self) -> Map<Text, Editions> {
   claim if succeeds {
     every name, standard in result {
       @standards.get(name) is some(latest)
@@ -219,37 +231,40 @@ fn File.standard_timelines(self) -> Map<Text, Timeline<Standard>> {
     }
   }
 
-  var timelines = Map<Text, Timeline<Standard>>()
+  var editions = Map<Text, Editions>()
   for name, latest in @standards {
-    timelines[name] = Timeline(latest, earlier.get(name) else [])
+    editions[name] = rules_timeline(latest, earlier.get(name) else [])
   }
 
-  timelines
+  editions
 }
 
-fn BlockEntry.to_listing(self, standards: Map<Text, Timeline<Standard>>) -> Listing {
+fn BlockEntry.to_listing(self, standards: Map<Text, Editions>) -> Listing {
   claim if succeeds {
     (result.name, result.area, result.neighbors) == (@name, @area_ha, @neighbors)
       and standards.has(@standard)
       and every earlier in @earlier_standards { standards.has(earlier.standard) }
   }
 
-  claim if succeeds and result.earlier_standards.all_distinct(period => period.until) {
-    @earlier_standards.all_distinct(earlier => earlier.until)
-      and every day: Date, rule: Timeline<Standard> {
-        if is_in_force(rule, day, result.standard, result.earlier_standards) {
-          standards.get(@standard_on(day)) is some(named) and identical(named, rule)
-        }
-      }
+  claim if succeeds and result.standard.earlier.all_distinct(period => period.until) {
+    @earlier_standards.all_distinct(earlier => earlier.until) and every day: Date {
+      standards.get(@standard_on(day)) is some(named)
+        and identical(named, result.standard.chosen_on(day))
+    }
   }
 
-  standard = standards.get(@standard) else fail UnknownStandard.of_block(@name, @standard)
-  earlier_standards = @earlier_standards.map(entry => Period {
+  own = standards.get(@standard) else fail UnknownStandard.of_block(@name, @standard)
+  periods = @earlier_standards.map(entry => Period {
     until: entry.until,
     rule: standards.get(entry.standard) else fail UnknownStandard.of_block(@name, entry.standard),
   })
 
-  Listing { name: @name, area: @area_ha, standard, neighbors: @neighbors, earlier_standards }
+  Listing {
+    name: @name,
+    area: @area_ha,
+    standard: StandardChoice(own, periods),
+    neighbors: @neighbors,
+  }
 }
 
 fn EventEntry.to_event(self) -> Event {

@@ -5,7 +5,7 @@ test "the example's blocks and each kind of event are read" {
   records = read(example_text())
   expect records.limit == Timeline<Area>(50)
   expect records.land.blocks[3]
-    == land.Block { name: "Estero", area: 9.25, standards: Timeline(Timeline(radiata)) }
+    == land.Block { name: "Estero", area: 9.25, standard: StandardChoice(Timeline(radiata)) }
   expect records.land.names_of(records.land.neighbors[3].keys()) == ["Bajo", "Loma"]
   expect records.history[5..] == [
     on("2025-11-20", "Ñirre", :harvest),

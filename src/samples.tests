@@ -4,6 +4,7 @@ import ./estate { Event }
 import ./growth { Growth }
 import ./land { Area, Listing }
 import ./regrowth { Action, Meters, Standard, StemsPerHectare, Survey }
+import ./standard_choice { StandardChoice }
 import ./timeline { Timeline }
 
 pub const radiata = Standard {
@@ -44,7 +45,7 @@ pub fn block(name: Str, area: Area, neighbors: Str = "") -> Listing {
   Listing {
     name,
     area,
-    standard: Timeline(radiata),
+    standard: StandardChoice(Timeline(radiata)),
     neighbors: neighbors.words().map(word => "{word}"),
   }
 }

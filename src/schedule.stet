@@ -162,7 +162,7 @@ spec fn Schedule.could_fell(self, id: BlockId, day: Date) -> Bool {
 // Until a new standard brings its deadline in, felling a block later only has it open until later.
 proof fn later_felling_ends_later(schedule: Schedule, id: BlockId, day: Date, later: Date) {
   require 0 <= id < schedule.stands.size
-  require day <= later, is_before(later, schedule.land.blocks[id].next_standard_change(day))
+  require day <= later, is_before(later, schedule.land.blocks[id].standard.next_change(day))
 
   claim if schedule.if_felled(id, later) is some(second) {
     schedule.if_felled(id, day) is some(first)
@@ -181,7 +181,7 @@ fn Schedule.room_on(self, id: BlockId, day: Date) -> Room<Date> {
 
   claim if result is :enough { @if_felled(id, day) is not none }
 
-  new_standard = @land.blocks[id].next_standard_change(day)
+  new_standard = @land.blocks[id].standard.next_change(day)
   prove every later: Date {
     if day <= later and is_before(later, new_standard) and @if_felled(id, later) is some(second) {
       @if_felled(id, day) is some(first)

@@ -1,12 +1,13 @@
 import ./land { Listing }
 import ./regrowth { Standard }
 import ./samples { block, day, on, passing, radiata, radiata_growth }
+import ./standard_choice { Editions, StandardChoice }
 import ./timeline { Period }
 
 // Three blocks in a row, of which any two fit in 50 ha.
 fn row_under(
   limit: Timeline<Area>,
-  standard: Timeline<Standard>,
+  standard: Editions,
   history: [Event],
   today: Str = "2027-01-07",
   yearly_ha: Area? = none,
@@ -14,7 +15,7 @@ fn row_under(
 ) -> Schedule {
   listings = [block("A", 20, "B"), block("B", 20, "C"), block("C", 20)].map(one => Listing {
     ..one,
-    standard,
+    standard: StandardChoice(standard),
   })
 
   crops = listings.map(_ => Crop { growth: radiata_growth })
@@ -66,7 +67,7 @@ test "a shorter deadline can let a later harvest stand again in time" {
 test "so can the shorter deadline of a block's next standard" {
   former = Period { until: day("2027-01-31"), rule: Timeline(radiata) }
   hasty = Timeline(Standard { ..radiata, replant_within_months: 1 })
-  middle = Listing { ..block("B", 20, "A C"), standard: hasty, earlier_standards: [former] }
+  middle = Listing { ..block("B", 20, "A C"), standard: StandardChoice(hasty, [former]) }
   map = Land([block("A", 20), middle, block("C", 20)])
   history = [on("2030-04-01", "A", passing), on("2030-04-01", "C", passing)]
   crops = List.filled(3, Crop { growth: radiata_growth })

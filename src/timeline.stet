@@ -8,6 +8,23 @@ pub const last_day = Date { year: 9999, month: 12, day: 31 }
 // What a rule used to be. `until` is the last day that it applied.
 pub data Period<T> { until: Date, rule: T }
 
+// Of periods that are in order, the one that applies on that day. It's none once all have ended.
+pub fn period_on<T>(periods: [Period<T>], day: Date) -> read Period<T>? {
+  periods.get(periods.partition_point(period => period.until < day))
+}
+
+pub fn first_repeated_until<T>(periods: [Period<T>]) -> Date? {
+  proved require periods.sorted((a, b) => a.until < b.until)
+
+  claim (result is none) == periods.strictly_sorted((a, b) => a.until < b.until)
+
+  for at in 1..periods.size {
+    if periods[at - 1].until == periods[at].until { return periods[at].until }
+  }
+
+  none
+}
+
 pub type Timeline<T: Copy + Owned> {
   pub readonly latest: T,
   // Every block of a standard has a copy of its timeline, so they share the list.
@@ -18,7 +35,7 @@ pub type Timeline<T: Copy + Owned> {
 pub data RepeatedUntil { until: Date }
 
 RepeatedUntil is Shown {
-  fn text(self) -> Text { "two sets of earlier rules apply until {@until}" }
+  fn text(self) -> Text { "two periods end on {@until}" }
 }
 
 // Says that `rule` is that of the period which ends soonest on or after the day, or else the
@@ -49,20 +66,14 @@ pub fn Timeline.new<T: Copy + Owned>(latest: T, earlier: [Period<T>] = []) -> Ti
   claim if succeeds { result.follows(latest, earlier) }
 
   periods = earlier.sorted_by(period => period.until)
-  for at in 1..periods.size {
-    if periods[at - 1].until == periods[at].until {
-      fail RepeatedUntil { until: periods[at].until }
-    }
-  }
-
+  if first_repeated_until(periods) is some(until) { fail RepeatedUntil { until } }
   Timeline { latest, earlier: Frozen.of(periods) }
 }
 
 pub fn Timeline.on<T: Copy + Owned>(self, day: Date) -> T {
   claim is_in_force(result, day, @latest, @earlier.value)
 
-  periods = @earlier.value
-  periods.get(periods.partition_point(period => period.until < day))?.rule else @latest
+  period_on(@earlier.value, day)?.rule else @latest
 }
 
 // The first day of the next rule, if there's one.
@@ -72,9 +83,7 @@ pub fn Timeline.next_change<T: Copy + Owned>(self, day: Date) -> Date? {
     if day <= later and is_before(later, result) { identical(@on(later), @on(day)) }
   }
 
-  periods = @earlier.value
-  period = try periods.get(periods.partition_point(period => period.until < day))
-  period.until.plus_days(1)
+  period_on(@earlier.value, day)?.until.plus_days(1)
 }
 
 // The least rule that applies on any day from `from` to `to`.
