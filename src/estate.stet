@@ -97,17 +97,7 @@ pub fn Estate.record(edit self, event: Event) fails Refusal {
     fits(@land, @covers, id, @limit.on(event.date))
   }
 
-  // A standing block that fits is always felled, if the date is in order and leaves a deadline.
-  claim if event.action is :harvest and @land.find(event.block) is some(id) {
-    succeeds
-      == ((old @covers)[id] is :standing(_)
-        and fits(@land, old @covers, id, @limit.on(event.date))
-        and not (old @last_event_on is some(last) and event.date < last)
-        and event.date.plus_months(@land.blocks[id].standard_on(event.date).replant_within_months)
-          is not none)
-  }
-
-  // Nor is any other event refused without cause. A fire, above all, isn't held to the limit.
+  // No event is refused without cause. A fire, above all, isn't held to the limit.
   claim succeeds
     == (is_allowed(@land, @limit, old @covers, event)
       and not (old self).has_event_after(event.date))

@@ -106,33 +106,10 @@ pub spec fn Refusal.is_true_of(
 
 // Returns the block's cover after the action. The limit on openings is the estate's to apply.
 pub fn Cover.after(self, action: Action, date: Date, standard: Standard) -> Cover fails Refusal {
-  // A harvest, a fire or a loss leaves the block open, and nothing else opens it.
-  claim if succeeds and action is :harvest | :fire | :loss {
-    result is :open(duty) and duty.stage is :bare
-  }
-
-  claim if succeeds and self is :standing(_) and action is :salvage | :planting | :survey(_) {
-    result == self
-  }
-
-  claim if succeeds and result is :open(duty) {
-    if action is :harvest | :fire | :loss {
-      duty.cleared_on == date
-    } else {
-      self is :open(earlier) and duty.cleared_on == earlier.cleared_on
-    }
-  }
-
-  // An open block is closed by a passing survey from after its clearing, and by nothing else.
-  claim if self is :open(duty) {
-    (succeeds and result is :standing(_))
-      == (is_passing_survey(action, standard) and date > duty.cleared_on)
-  }
-
-  // Whatever the standard, ground with no trees on it never comes to count as forest.
-  claim if succeeds and action is :survey(survey) and survey.stems_per_ha == 0 {
-    result is :open(duty) and duty.stage is :bare
-  }
+  // 1. What's accepted
+  // It's refused just when it doesn't suit the block, and the reason is true.
+  claim succeeds == @allows(action, date, standard)
+  claim if fails reason { reason.is_true_of(self, action, date, standard) }
 
   // News that an open block has lost its trees is never turned away, whenever it comes.
   claim if self is :open(_) and action is not :harvest and not leaves_trees(action, standard) {
@@ -144,8 +121,41 @@ pub fn Cover.after(self, action: Action, date: Date, standard: Standard) -> Cove
     succeeds == (survey.stems_per_ha > 0 and survey.height_m >= standard.min_height_m)
   }
 
+  // 2. What opens and closes the block
+  // A harvest, a fire or a loss leaves the block open, and nothing else opens it.
+  claim if succeeds and action is :harvest | :fire | :loss {
+    result is :open(duty) and duty.stage is :bare
+  }
+
+  claim if succeeds and self is :standing(_) and action is :salvage | :planting | :survey(_) {
+    result == self
+  }
+
+  // An open block is closed by a passing survey from after its clearing, and by nothing else.
+  claim if self is :open(duty) {
+    (succeeds and result is :standing(_))
+      == (is_passing_survey(action, standard) and date > duty.cleared_on)
+  }
+
+  claim if succeeds and self is :open(_) and result is :standing(regrown_on) { regrown_on == date }
+
+  // Whatever the standard, ground with no trees on it never comes to count as forest.
+  claim if succeeds and action is :survey(survey) and survey.stems_per_ha == 0 {
+    result is :open(duty) and duty.stage is :bare
+  }
+
   // Salvage neither frees a neighbor nor buys time.
   claim if succeeds and action is :salvage { result == self }
+
+  // 3. An open block's dates
+  // It keeps the day of its latest clearing.
+  claim if succeeds and result is :open(duty) {
+    if action is :harvest | :fire | :loss {
+      duty.cleared_on == date
+    } else {
+      self is :open(earlier) and duty.cleared_on == earlier.cleared_on
+    }
+  }
 
   // The deadline is set when the block opens, and never moves.
   claim if succeeds and result is :open(duty) {
@@ -165,10 +175,6 @@ pub fn Cover.after(self, action: Action, date: Date, standard: Standard) -> Cove
       duty.stage is :bare
     }
   }
-
-  claim if succeeds and self is :open(_) and result is :standing(regrown_on) { regrown_on == date }
-  claim succeeds == @allows(action, date, standard)
-  claim if fails reason { reason.is_true_of(self, action, date, standard) }
 
   if self is :open(duty) { return duty.after(action, date, standard) }
 

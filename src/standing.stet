@@ -116,17 +116,7 @@ pub fn of(estate: Estate, today: Date) -> Standing {
   claim every one in result.openings { one.is_true_of(estate) }
   claim has_each_open_block_once(result.openings, estate)
 
-  // No block lies bare past its deadline without being listed.
-  claim every id, block in estate.land.blocks {
-    if estate.covers[id] is :open(duty) and duty.stage is :bare and today > duty.replant_by {
-      result.overdue.has(Task {
-        block: block.name,
-        work: Work { job: :replant, due: duty.replant_by },
-      })
-    }
-  }
-
-  // Nor does any other open block drop out of sight. Each has one task, and no other block has any.
+  // No open block drops out of sight. Each has one task, and no other block has any.
   claim every id, block in estate.land.blocks {
     if estate.covers[id] is :open(duty) {
       result.overdue.has(task_for(block.name, duty))
