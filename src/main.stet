@@ -81,6 +81,8 @@ spec fn is_whole_file(given: Records, land: Land, limit: Timeline<Area>, history
 
 // Returns what to print. It takes the records, so that the estate needs no copy of their land.
 fn answer(command: Command, take given: Records, today: Date, closed_months: ClosedMonths) -> Text {
+  proved require given.origins.size == given.land.blocks.size  // A plan needs each block's crop.
+
   // The lists are those of the file's replay for `report`, and those of its trial for `check`.
   claim before standing.of(listed, day) {
     day == today and match command {

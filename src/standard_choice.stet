@@ -50,6 +50,15 @@ pub fn StandardChoice.next_change(self, day: Date) -> Date? {
     if day <= later and is_before(later, result) { @figures_on(later) == @figures_on(day) }
   }
 
-  next_standard = period_on(@earlier, day)?.until.plus_days(1)
-  sooner(next_standard, @chosen_on(day).next_change(day))
+  sooner(@next_choice(day), @chosen_on(day).next_change(day))
+}
+
+// The first day of the block's next standard, if there's one.
+fn StandardChoice.next_choice(self, day: Date) -> Date? {
+  claim is_before(day, result)
+  claim every later: Date {
+    if day <= later and is_before(later, result) { identical(@chosen_on(later), @chosen_on(day)) }
+  }
+
+  period_on(@earlier, day)?.until.plus_days(1)
 }
