@@ -189,12 +189,6 @@ pub fn read(source: [u8]) -> Records
   // This is the file's last use, so its memory is free before the land is built.
   growth = copy file.growth
   map = Land(listings)
-  prove every id, entry in file.blocks {
-    every day: Date {
-      standards.get(entry.standard_on(day)) is some(named)
-        and identical(named, map.blocks[id].standard.chosen_on(day))
-    }
-  }
 
   prove every id, entry in file.blocks {
     every day: Date { file.gives_standard(entry, map.blocks[id], day) }

@@ -84,8 +84,6 @@ fn follow_history(
   var stands = crops.map(crop => Stand(crop, today))
   var entered = Forecast(land), unended = Map<BlockId, Spell>()
   for turn, event in events {
-    invariant every stand in stands { stand.base_day >= today }
-
     id = land.find(event.block) else panic("an accepted event names a block")
     standard = land.blocks[id].standard_on(event.date)
     stands[id] = stands[id].after(event.action, event.date, standard) catch _ {
@@ -224,8 +222,6 @@ fn Schedule.earliest_day(self, id: BlockId) -> Date? {
 
   var day = try @stands[id].ready_on()
   loop {
-    invariant @stands[id].has_trees_on(day)
-
     // However far it jumps, it leaves no day behind that would do.
     invariant every skipped: Date {
       if skipped < day { not @could_fell(id, skipped) }

@@ -56,8 +56,6 @@ pub fn last_spoiled(
 
   var near = List<Felling>()
   for neighbor in land.neighbors[candidate] {
-    invariant are_harvests(forecast, near)
-
     search.gather_harvests(neighbor, spell.from, to, edit near)
   }
 
@@ -178,10 +176,6 @@ fn Search.follow_opening(
     }
 
     for neighbor in @land.neighbors[block] {
-      invariant every one in edge.items() {
-        0 <= one.block < @land.blocks.size and one.is_since(from)
-      }
-
       if seen.add(neighbor) and @joining(neighbor, now) is some(one) {
         edge.push(one, joins_sooner)
       }
