@@ -1,13 +1,18 @@
 # Harvest and Regrowth Standing
 
-A library, with a small command, for a pine estate that limits how much connected land may lie bare.
-It folds a history of harvests, fires and other losses, plantings and surveys into the estate's
-openings, its overdue work, the blocks that may be felled and the neighbors that hold back the
-others. It also plans when each block can be felled.
+A pine estate limits how much connected land may lie bare at once. This program tells its forester
+which blocks may be felled now, what replanting is overdue, and when each block's turn will come. It's
+a Stet library with a small command.
 
-## The command
-`stet build` writes it to tmp/main.
+You keep one JSON file with the estate's blocks, its rules and its history of harvests, fires,
+plantings and surveys. A block is *open* from the day that it loses its trees until a survey finds
+that enough have regrown, and otherwise it's *standing*. Open blocks that border each other make an
+*opening*, and a harvest is refused if its opening would be over the limit.
 
+## Getting started
+Build the command, and ask for a report on the sample estate:
+
+    stet build
     tmp/main report examples/los-robles.json --on 2027-01-07
 
 ```text
@@ -34,17 +39,15 @@ Held back
 Too large to fell whole
   Pampa  64 ha
 ```
-Blocks that may each be felled may not fit together. `check` tries several at once, and refuses
-these two, which would open 71.75 ha:
+Ask `check` before you fell. A report judges each block on its own and leaves out later events, so it
+may offer blocks that don't fit together, or one whose harvest would spoil a planned one.
 
     tmp/main check examples/los-robles.json Estero Loma --on 2027-01-07
 
-`check` approves just when the whole file, to its last event, would be accepted with those harvests
-entered last on that day. Otherwise it names the first refused event, even one that would be refused
-anyway. `report` leaves later events out, so it may offer a block whose harvest would spoil a planned
-one. Ask `check` before you fell.
-
-`plan` gives each block the earliest day that it can be felled, as "Planning" below explains:
+```text
+standing: the harvest of Loma on 2027-01-07 is refused: with Estero it would make an opening of 71.75 ha, and the limit is 50 ha
+```
+`plan` gives each block the earliest day that it can be felled:
 
     tmp/main plan examples/los-robles.json Estero Cerro Loma Pampa --on 2027-01-07
 
@@ -67,25 +70,6 @@ Expected regrowth
 No day found
   Pampa  64 ha
 ```
-`check` and `plan` take later events as they're written. When they succeed, standard error names the
-earliest fire, loss or survey after their day, since its date may be a slip.
-
-When any command succeeds, standard error ends with a line for each block that may only have
-seedlings, in the file's order:
-
-    standing: counting Alto as forest, though it was planted on 2026-07-01
-
-Such a block has no event up to the day asked for, and its `planted` plus `regrowth_months` is after
-that day. It still counts as standing, and holds no neighbor back. Without `planted`, or without
-`growth` for its standard, there's no warning. So when you start a file, enter each young block's
-clearing and planting in the history.
-
-Without `--on`, the day is today in the local time zone. `report` and `plan` print JSON with
-`--json`, and `-` as the file reads standard input. No command changes the file. The exit code is 1
-if a harvest or an event of the history is refused, 2 for a bad file or argument, and 3 if output
-was lost, or 141 if it went to a pipe that was closed. A block with no day isn't a failure. A second
-`--on` or `--yearly-ha` is a bad argument, even if it's equal, but a second `--closed-months` adds to
-the first.
 
 ## The file
 Start from [examples/los-robles.json](examples/los-robles.json). Every field but `earlier_rules`,
@@ -100,8 +84,11 @@ Start from [examples/los-robles.json](examples/los-robles.json). Every field but
 | `blocks` | Each with `name`, `area_ha`, `standard` and `neighbors`. It's enough for one side of a border to name the other. `planted` dates its original trees, and `earlier_standards` lists the standards that it used to have |
 | `history` | Each with `date`, `block` and `event`, which is `harvest`, `fire`, `loss`, `salvage`, `planting` or `survey`. A survey adds `stems_per_ha` and `height_m` |
 
-Areas have up to four decimal places, and heights two. Every block starts out standing. Events are
-taken by date, and within a day as they're listed.
+Areas have up to four decimal places, and heights two.
+
+### The history
+Every block starts out standing, so when you start a file, enter each young block's clearing and
+planting. Events are taken by date, and within a day as they're listed.
 
 | Event | What it does |
 |-|-|
@@ -122,6 +109,7 @@ windthrow, disease, a landslide, or a felling that did break the limit. It does 
 does. Don't use it for a felling that's still to come, since the limit wouldn't be checked. Use
 `salvage` for taking the timber out afterward, since a `harvest` of an open block is refused.
 
+### Changing a rule or a standard
 When a rule changes, put the new one at the top and move the old one to `earlier_rules`:
 
     "earlier_rules": [{"until": "2020-12-31", "opening_limit_ha": 70, "standards": {}}]
@@ -152,9 +140,24 @@ only change `standard`, the block's whole history is judged again by the new one
 Areas and borders have no dates. Changing one changes it for the whole history, so an old harvest may
 then be refused.
 
-## Planning
-    plan FILE [BLOCKS...] [--on DATE] [--yearly-ha AREA] [--closed-months 6,7,8] [--json]
+## The commands
+    tmp/main report FILE [--on DATE] [--json]
+    tmp/main check FILE BLOCKS... [--on DATE]
+    tmp/main plan FILE [BLOCKS...] [--on DATE] [--yearly-ha AREA] [--closed-months 6,7,8] [--json]
 
+Without `--on`, the day is today in the local time zone. A file of `-` is read from standard input. No
+command changes the file. A second `--on` or `--yearly-ha` is a bad argument, even if it's equal, but a
+second `--closed-months` adds to the first.
+
+The exit code is 1 if a harvest or an event of the history is refused, and 2 for a bad file or
+argument. It's 3 if output was lost, or 141 if it went to a pipe that was closed.
+
+### Checking
+`check` approves just when the whole file, to its last event, would be accepted with those harvests
+entered last on that day. Otherwise it names the first refused event, even one that would be refused
+anyway. It doesn't ask how old the trees are, since only `plan` heeds the felling age.
+
+### Planning
 A block's *base day* is the day asked for, or its last event's if that's later. Once it has been
 cleared, its trees date from the first planting, or survey of enough stems, since it was last bare.
 Each block that the file leaves open, or that the plan fells, is expected to pass a survey:
@@ -166,7 +169,8 @@ Each block that the file leaves open, or that the plan fells, is expected to pas
 Blocks are placed one at a time, as they're named. With no names, all are, in the order that they
 reach felling age: undated trees first, and ties in the file's order. A block with harvests entered
 after the day asked for keeps the first, whose reason is `entered`. Any other gets one harvest, on
-the earliest day with all of these. Its reason is the first that failed on the day before.
+the earliest day with all of these. Its reason is the first that failed on the day before. A block
+that gets no day is listed, and isn't a failure.
 
 | Reason | What the day needs |
 |-|-|
@@ -186,19 +190,32 @@ in one plan, or enter the first plan's harvests before you make the next.
 
 When a block passes on the day that a neighbor is felled, list the survey first.
 
+### Warnings
+Three warnings go to standard error, in this order. None of them changes the answer.
+- `report` says how many events it left out for being after its day. It doesn't check them.
+- `check` and `plan` take later events as they're written. When they succeed, they name the earliest
+  fire, loss or survey after their day, since its date may be a slip. Of several on one day, they name
+  the first listed.
+- Any command that succeeds names each block that may only have seedlings, in the file's order. Such
+  a block has no event up to the day asked for, and its `planted` plus `regrowth_months` is after that
+  day. It still counts as standing, and holds no neighbor back. Without `planted`, or without `growth`
+  for its standard, there's no warning.
+
 [NOTES.md](NOTES.md) has the finer rules.
 
 ## The library
+A Stet program can build an estate and record events without any file:
 ```stet
 import time { Date }
 import ./estate { Estate, Event }
 import ./land { Area, Land, Listing }
 import ./regrowth { Standard }
+import ./standard_choice { StandardChoice }
 import ./standing
 import ./timeline { Period, Timeline }
 
 fn held_back_by_felling_alto(today: Date) -> List<Text> {
-  standard = Timeline(Standard {
+  radiata = Timeline(Standard {
     replant_within_months: 24,
     survey_within_months: 12,
     min_stems_per_ha: 900,
@@ -209,6 +226,7 @@ fn held_back_by_felling_alto(today: Date) -> List<Text> {
   former = Period<Area> { until: Date { year: 2020, month: 12, day: 31 }, rule: 70 }
   limit = Timeline<Area>(50, [former])
 
+  standard = StandardChoice(radiata)
   alto = Listing { name: "Alto", area: 30, standard, neighbors: ["Bajo"] }
   bajo = Listing { name: "Bajo", area: 25, standard, neighbors: [] }
   var pines = Estate(Land([alto, bajo]), limit)
@@ -217,8 +235,9 @@ fn held_back_by_felling_alto(today: Date) -> List<Text> {
 }
 ```
 
-For a block that has changed its standard, add `earlier_standards` to its Listing: a Period for each,
-whose `rule` is that standard's Timeline. A Block's `standard_on(day)` gives its figures for a day.
+A standard's Timeline holds its figures as they've changed, and a block's StandardChoice says which
+standard it has. For a block that used to have others, write `StandardChoice(own, earlier)`, with a
+Period for each. A Block's `standard_on(day)` gives its figures for a day.
 
 A plan also takes each block's `growth.Crop`, in the land's order. Make them yourself, or read them:
 ```stet
@@ -239,151 +258,77 @@ or all twelve. `season.parse("6,7,8")` reads a list that someone typed, or fails
 | Module in src/ | Its job |
 |-|-|
 | regrowth | One block's cover and replanting duty, and how a survey is judged |
-| timeline | The limit or a standard as it has changed, and which applies on a day |
+| timeline, standard_choice | The rules and a block's standard as they've changed, and which apply on a day |
+| someday | Comparing times that may never come |
 | land | The blocks, with their areas, standards and borders |
 | openings | Joining open blocks into openings |
-| estate | `record` for one event, `replay` for a history, and `after_felling` to try harvests against a whole history, as `check` does |
+| estate | `record` for one event, `replay` up to a day, `check_history` for every day, and `after_felling` to try harvests, as `check` does |
 | standing | The lists for one day |
 | growth | One block's trees: their date, their expected pass and their felling age |
-| forecast, yearly_cut | When each block will be open, and how much each year has left |
-| season | The closed months, and reading a list of them |
+| forecast | When each block will be open |
+| crowding, spoiling | Whether a harvest has room in a forecast, and whether it would spoil a later one |
+| yearly_cut, season | How much each year has left, and the closed months |
 | schedule | The earliest day for one block after another |
 | plan | `of` for a whole plan |
-| records, report | Reading the file and finding its seedlings, and writing the lists as text |
+| records, warnings | Reading the file, and finding what to warn of |
+| report | Wording the answers and the warnings |
+| main | The command |
 
 ## What's proved, and what's only tested
-These are proved for every call that returns.
+`stet prove` checks the proofs, and `stet test --scripts` runs the tests. The proofs start from the
+file's decoded JSON, and stop at the answer before it's printed. They cover every call that returns.
 
-**The file**
-- Once its JSON is decoded, each of its blocks, borders and events reaches the library unchanged,
-  with the events in their order, unless the file is refused.
-- Each day's limit, and each block's standard and its figures, are those that the file puts in force
-  that day. Two entries of one list with the same `until` are refused, and so is a block's unknown
-  standard, earlier or not.
-- Each block's crop has its `planted` and its own standard's growth. An unknown standard in
-  `growth` is refused.
+### Proved
+- **The file.** Its blocks, borders, growth and events reach the library unchanged, and each day has
+  the limit and the standards that the file puts in force. Each command answers from all of that, for
+  the day given by `--on`.
+- **The limit.** No harvest leaves an opening over its day's limit, with each block counted once. None
+  is refused for its size if it would fit.
+- **Regrowth.** A harvest, a fire or a loss leaves its block open, and only a passing survey of a later
+  day closes it. Its replanting deadline never moves. A change of rules or of standard opens no block,
+  closes none and moves no due date.
+- **The history.** Every event up to the day asked for counts, once and in order, and the first that's
+  refused is the one that's named. A refused event changes nothing, and the library finds a true
+  reason for it. An accepted one changes only its own block.
+- **A report.** Each opening is whole and has the right area. Each open block has the one task that it
+  owes, which is overdue just when its date has passed. Each standing block is listed once, in the
+  right list and with the right area. One that's held back names just its open neighbors.
+- **A check.** Harvests are approved just when the whole history would be accepted with them entered.
+  Apart from showing help, `check` exits with 0 only if it approved just the named blocks.
+- **A plan.** Given each block's growth, it's refused just for an unknown or repeated name, or a refused
+  event. It places no harvest in a closed month.
+- **Each step of a plan,** for the figures that the step is given. A block is never placed in the past,
+  before its trees are ready, or over the yearly cut. No earlier day would have done, nor any day if
+  it gets none.
 
-**The map**
-- It keeps each block's area and standards, has every listed border in both directions, and has no
-  other border.
-- It's refused just when a name is blank or repeated, a neighbor is unknown or the block itself, two
-  of a block's standards end on one day, or the areas are too large to add up. Which other typings of
-  a name count as repeating it is only tested.
+It's also proved that no input to the command can take an index or a sum in this project's code out of
+range. That doesn't cover Stet's own libraries, running out of memory, or six deliberate checks at run
+time. A caller of the library has to meet each function's `require`. For example, `standing.of` panics
+if it's asked about a day before the estate's last event.
 
-**One event,** by the limit and the standard of its own day
-- After a harvest, the connected open ground around the block is within the limit, with each block's
-  area counted once.
-- An event is refused if it's dated before one that's already recorded, or would set a deadline after
-  the year 9999. Otherwise:
-  - The harvest of a standing block that fits is always accepted, and so is any fire or loss.
-  - An open block takes any salvage, any planting, any survey of too few stems, and any other survey
-    that's dated after its latest clearing.
-  - A standing block takes just the surveys that find a stem and reach the minimum height, and no
-    planting or salvage.
-- A harvest, a fire or a loss leaves its block open. A survey that reaches both minimums, dated after
-  the latest clearing, closes it, and nothing else does.
-- A salvage, or a survey of a standing block, leaves the block just as it was.
-- The replanting deadline is the standard's number of months after the block opened, and never
-  moves while the block is open.
-- In an open block, a planting of bare ground or a survey of enough short trees sets the date of the
-  next survey, and planting again doesn't put it off. A fire, a loss or too few stems leaves the
-  block bare.
-- The reason for a refusal is true. One for size has the right area and limit, and names just the
-  block's open neighbors.
-- A refused event changes nothing, and an accepted one changes no block but its own.
-
-**A history**
-- A replay takes every event up to its day, once, by date and then as listed, and takes no later one.
-  It fails just when one of them is refused, and names the first.
-- Afterward, a block is open just when it was cleared and no survey of a later day has passed it.
-  Its deadline is counted from the earliest such clearing.
-- Two days with no event between them have the same open blocks and due dates, whatever rules or
-  blocks' standards changed. Nor do those depend on the standard of any day but the events' own.
-
-**Several harvests together**
-- They're approved just when every event of the history, later ones included, is accepted with them
-  entered last on their day. Otherwise the first refused event is named.
-- Once approved harvests are entered, no day's replay is refused.
-- Each approved block is a different standing one, and its opening fits with all of them felled. If
-  the history is sound and has no later event, that's enough, whatever order they're named in, unless
-  a deadline would be after the year 9999.
-- The estate that's returned is that day's, with those blocks felled and no other changed.
-
-**The lists for a day,** by that day's limit
-- Each opening is whole, holds no standing block and has the right area. Each open block is in just
-  one of them.
-- Each open block has one task, the planting or survey that it owes, and no other block has any. A
-  task is overdue just when its date has passed, and the earliest due comes first.
-- Each standing block is listed once: as one that may be felled if it fits, as too large if it's over
-  the limit by itself, and otherwise as held back. The area that's given for it is right.
-- A block that's held back names all its open neighbors and no other block, and there's at least one.
-
-**A plan**
-- Given each block's crop, it fails just when a name is unknown or repeated, or an event is refused.
-  The event that it names is the first refused one.
-- No harvest of a plan is in a closed month, unless the history has that block's harvest on that day.
-
-**The steps of a plan**
-- A planting, or a survey of enough stems, dates a bare block's trees, and they keep that date until
-  it's bare again. No block is expected to pass on or before its base day.
-- When a block is placed, its day isn't before the day asked for. By then its base day has come, it's
-  expected to be standing, and its trees have reached felling age.
-- Each harvest, entered or placed, counts toward its own year's cut, and placing a block never takes
-  a year over it.
-- No earlier day outside the closed months had trees, room and enough of the yearly cut. If the block
-  gets no day, none had.
-
-Those four are proved of each step, for the figures that it's given, and not of the finished plan.
-It's only tested that the steps are given the right figures:
-- the yearly cut that was asked for
-- each block's own growth, `planted` date and events
-- the expected dates of plantings and passes
-- the forecast of when each block is open, by which room is judged
-
-Two rules are checked on every call, against the finished plan. The program would panic sooner than
-give a plan that broke one:
+### Checked on every call
+The program would panic sooner than give a plan that broke either of these rules:
 - With passing surveys on the expected days, the plan's harvests can all be entered, and no day's
-  replay is refused.
+  report is refused.
 - `check` approves, together, the harvests of the day asked for.
 
-**The command**
-- `report`'s estate is the replay of the whole history that the reader returned. `check` only writes
-  an approval for blocks that passed their trial together against that whole history.
-- `plan`'s answer is the library's plan for the whole history and the crops that the reader returned.
-- A list of months that's accepted closes just those that it names. Which lists are refused, and
-  that each `--closed-months` reaches that list, are only tested.
-- It uses the day given by `--on`. It works out the lists from that estate for `report`, and from the
-  trial's outcome for `check`.
-- Once its arguments are read, `check` exits with 0 only if it approved just the named blocks.
-  Asking for help, with `-h` or `--help`, also exits with 0, and checks nothing.
+### Only tested
+- Tests alone show that a plan passes those two checks, and that its steps are given the right figures:
+  each block's trees and expected pass, the forecast of when it's open, and the yearly cut. The same
+  goes for its order of placing, its reasons, the entered harvests that it keeps and its three lists.
+- Reading the arguments and today's date is only tested, as is handing a plan its named blocks, its
+  `--yearly-ha` and every list of closed months.
+- Decoding the file is only tested, as are most of the reader's refusals, that it adds no border, and
+  which typings of a name count as the same.
+- So are the warnings, the printed text and JSON, the order of blocks in a list, the passing on and
+  wording of a refusal's reason, and which failure has which exit code.
 
-The proofs start from the decoded JSON, and stop at the lists, before they're printed. The
-rest is only tested:
-- reading the arguments, and finding today's date
-- that `plan` hands the named blocks and `--yearly-ha` to the library
-- reading and decoding the file, which other files the reader refuses, and that it adds no border
-- that the command prints the library's lists, the text and JSON themselves, and which failure has
-  which exit code
-- that a replay or a trial passes on an event's reason for refusal unchanged, and how that's worded
-- that blocks are listed in the forester's order, as are tasks that are due on the same day
-- a plan's order of placing, its reasons, the entered harvests that it keeps, and its three lists,
-  including that no block is left out
-- that a plan passes its two checks, and that the harvests which they try are the ones it lists
-- the warnings of seedlings, and of a later fire, loss or survey
+Besides examples, the tests compare the library and all three commands with two slow, separate models,
+on random estates of up to eight blocks whose rules and standards change. One model works every answer
+out from the events, and the other plans by trying each day in turn. On 60 blocks, the search for the
+harvests that a block would spoil is compared with trying them all.
 
-A slow, separate model checks the whole standing and each refusal on random estates of up to eight
-blocks that change their standards, with up to four changes of rule: after each event, after a replay
-of a shuffled history, after a trial of several harvests, and through `report` and `check` from a
-random file. A second model plans such estates by trying every day in turn, with and without closed
-months. The library's plan and the command's have to equal it. On 60 blocks, a plan's search for the
-harvests that a block would spoil is also compared with trying them all.
-
-It's proved that no input to the command can make an index or a sum in this project's code go out of
-range. That doesn't cover Stet's own libraries, running out of memory, or six checks at run time: that
-each open block is in an opening, and five in planning, of which one tries the finished plan. A
-caller of the library has to meet each function's `require`. For example, `standing.of` panics if
-it's asked about a day before the estate's last event.
-
+## Limits and timings
 A report on 200,000 blocks and 100,000 events took 0.4 s and 155 MB, or 0.6 s and 195 MB with 5,000
 earlier rules and an earlier standard for every block. `check` takes about as long.
 
