@@ -296,7 +296,7 @@ file's decoded JSON, and stop at the answer before it's printed. They cover ever
 - **A check.** Harvests are approved just when the whole history would be accepted with them entered.
   Apart from showing help, `check` exits with 0 only if it approved just the named blocks.
 - **A plan.** Given each block's growth, it's refused just for an unknown or repeated name, or a refused
-  event. It places no harvest in a closed month.
+  event. None of its harvests is in a closed month, unless the history has it on that day.
 - **Each step of a plan,** for the figures that the step is given. A block is never placed in the past,
   before its trees are ready, or over the yearly cut. No earlier day would have done, nor any day if
   it gets none.

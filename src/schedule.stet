@@ -168,6 +168,7 @@ proof fn later_felling_ends_later(schedule: Schedule, id: BlockId, day: Date, la
   }
 }
 
+// If the block lacks room, this also gives the next day that's worth trying.
 fn Schedule.room_on(self, id: BlockId, day: Date) -> Room<Date> {
   require 0 <= id < @stands.size
 

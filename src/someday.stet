@@ -1,5 +1,5 @@
 // Compares times that may never come, such as a pass, a change of rule or the end of a spell. Each
-// is an optional day or instant, and in every module none means never.
+// is an optional day or instant, where none means never. No real date stands in for that.
 
 pub fn is_before<T: Plain + Ordered>(time: T, someday: T?) -> Bool {
   if someday is some(then) { time < then } else { true }

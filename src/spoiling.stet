@@ -82,11 +82,8 @@ spec fn are_harvests(forecast: Forecast, fellings: [Felling]) -> Bool {
 // True means that the candidate's opening is within the limit from `from` to `to`. False settles
 // nothing, since the ground that it adds up may never all be open at once.
 fn Search.always_fits(self, from: Instant, to: Instant) -> Bool {
-  Ground { from, to, candidate: @candidate }.is_within(
-    @forecast,
-    @land,
-    @limit.least(from.day, to.day),
-  )
+  ground = Ground { from, to, candidate: @candidate }
+  ground.is_within(@forecast, @land, @limit.least(from.day, to.day))
 }
 
 // Adds to `found` every harvest from `from` to `to` that's in the opening of `start` at its time.

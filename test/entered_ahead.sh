@@ -12,7 +12,8 @@ ulimit -t 45
 # harvest entered within five years, and a fire. No two of those events are in neighboring blocks.
 # The first block's harvest is always entered, for 2031.
 plan() {
-  awk -v seed="$1" -v width="$2" -v limit="$3" -v dated="$4" -v entered="$5" -v burned="$6" "$writer"'
+  awk -v seed="$1" -v width="$2" -v limit="$3" \
+    -v dated="$4" -v entered="$5" -v burned="$6" "$writer"'
   function below(n) { seed = seed * 16807 % 2147483647; return seed % n }
   function random_date(year) { return date(year + below(5), 1 + below(12), 1 + below(28)) }
   BEGIN {

@@ -1,6 +1,6 @@
 #!/bin/sh
-# Runs `report` and `check` on 200,000 blocks of one hectare. Half of them burn in one long strip, and
-# each of the others borders it, so walking the burn once for each neighbor would take far too long.
+# Runs `report` and `check` on 200,000 blocks of one hectare. Half of them burn in one long strip,
+# and each of the others borders it, so walking the burn for each neighbor would take far too long.
 set -eu
 
 writer=$(cat "$(dirname "$0")/estate.awk")
