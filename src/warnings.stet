@@ -48,19 +48,21 @@ fn first_unforeseeable(history: [Event], day: Date) -> Event? {
 // Names each block that counts as standing only because it has no event yet, though its original
 // trees aren't expected to have regrown. They come in the file's order.
 fn seedlings(given: Records, today: Date) -> List<Warning> {
-  var has_event = Set<Str>(), found = List<Warning>()
-  for event in given.history {
-    if event.date <= today { _ = has_event.add(event.block) }
-  }
-
+  var young = List<(Str, Date)>()
   for origin in given.origins {
     planted = origin.planted else continue
     growth = given.growth.get(origin.standard) else continue
     is_grown = planted.plus_months(growth.regrowth_months) is some(grown) and grown <= today
-    if not is_grown and not has_event.has(origin.block) {
-      found.push(:seedlings(origin.block, planted))
-    }
+    if not is_grown { young.push((origin.block, planted)) }
   }
 
-  found
+  if young.is_empty() { return [] }  // Most files have none, and a history can be long.
+
+  var has_event = Set<Str>()
+  for event in given.history {
+    if event.date <= today { _ = has_event.add(event.block) }
+  }
+
+  young.retain(((block, _)) => not has_event.has(block))
+  young.map(((block, planted)) => Warning.seedlings(block, planted))
 }
